@@ -1,0 +1,44 @@
+// Collects typed bytes into AT command lines. Like a modem, it ignores whatever comes before an AT.
+
+pub const max_size = 255  // This doesn't count the AT.
+
+// The characters in registers S3 and S5.
+pub data EditingKeys { enter: u8, backspace: u8 }
+
+pub type Entry = line(List<u8>) | too_long
+
+type Stage = before_a | before_t | in_line | overflowed
+
+pub type CommandLine { stage: Stage = :before_a, typed: List<u8> = [], previous: List<u8> = [] }
+
+pub fn CommandLine.new() -> CommandLine { CommandLine {} }
+
+// Returns the line, without its AT, if this byte completes one.
+pub fn CommandLine.press(edit self, byte: u8, keys: EditingKeys) -> Entry? {
+  key = byte & 0x7f  // The top bit may be parity.
+  is_enter = key == keys.enter or key == '\n'
+  match (@stage, key) {
+    (:before_a | :before_t, 'A' | 'a') => @stage = :before_t
+    (:before_t, 'T' | 't') => {
+      @typed.clear()
+      @stage = :in_line
+    }
+    (:before_t, '/') => return @finish(:line(@previous))
+    (:before_a | :before_t, _) => @stage = :before_a
+    (:overflowed, _) => if is_enter { return @finish(:too_long) }
+    (:in_line, _) if is_enter => {
+      @previous = @typed
+      return @finish(:line(@typed))
+    }
+    (:in_line, _) if key == keys.backspace or key == 0x7f => _ = @typed.pop()
+    (:in_line, _) if key < ' ' => {}
+    (:in_line, _) => if @typed.size < max_size { @typed.push(key) } else { @stage = :overflowed }
+  }
+
+  none
+}
+
+fn CommandLine.finish(edit self, take entry: Entry) -> Entry {
+  @stage = :before_a
+  entry
+}

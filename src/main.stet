@@ -1,0 +1,29 @@
+// modems --listen HOST:PORT
+//
+// A telephone network for old computers, on which each TCP connection is a modem.
+import cli
+import net
+import tasks
+import server/listener
+import ./exchange { Exchange }
+import ./talk
+
+data Options is cli.Cli {
+  listen: net.Address,  // where machines connect
+}
+
+// The exit code is 2 for a bad option, and 1 for any other failure.
+fn main() {
+  Options { listen: address } = cli.read<Options>("modems")
+  with Exchange = exchange.new() {
+    has_listened = listener.serve(
+      address.host,
+      address.port,
+      talk.options,
+      port => Console.line("listening on {address.line_with_port(port)}"),
+      connection => talk.handle_connection(edit connection),
+      talk.send_goodbye,
+    )
+    if not has_listened { tasks.quit(1) }
+  }
+}

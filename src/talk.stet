@@ -1,0 +1,34 @@
+// Joins one connection to its modem.
+import net
+import tasks
+import server/listener
+import ./exchange { Exchange }
+import ./modem { Modem }
+
+pub const options: listener.Options = listener.Options {
+  max_connections: 5_000,
+  files_per_connection: 0,
+  shutdown_timeout: 4s,
+  limits: tasks.Limits { cpu: :per_slice(10s), memory: 2 << 20 },
+}
+
+pub fn handle_connection(edit connection: listener.Connection) {
+  var modem = Modem(Exchange.plug_in() else fail listener.EndReason.full)
+
+  // A board may wait days for a call. Keepalive drops a dead one.
+  connection.idle_timeout = forever
+  loop {
+    connection.mark_idle()
+    if connection.buffered_size() == 0 { connection.fill_buffer() }
+    taken = modem.take_input(connection.buffered())
+    connection.skip(taken)
+    connection.send(modem.take_output())
+  }
+}
+
+pub fn send_goodbye(socket: net.Conn, reason: listener.EndReason) {
+  match reason {
+    :full => _ = Net.write(socket, "\r\nNO DIALTONE\r\n")
+    :draining | :idle | :too_long | :stopped(_) | :closed | :aborted => {}
+  }
+}
