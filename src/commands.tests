@@ -1,0 +1,19 @@
+expect parse("") == []
+expect parse("e v1 &f") == [:set(:echo, 0), :set(:verbose, 1), :load_factory]
+expect parse("S0=2S7?S11=") == [:set_register(0, 2), :show_register(7), :set_register(11, 0)]
+expect parse("+FCLASS=0;Z") == [:nothing, :reset]
+
+test "old programs' init strings are accepted" {
+  line = each("E1V1X4S7=60S11=55S0=0", "&F&C1&D2&K3\\N3%C1W2S95=47", "&F1&B1&H1&R2&A3&M4M0Q0")
+  expect parse(line) is not none
+}
+
+test "a line with a mistake is refused" {
+  mistake =
+    each("E2", "X5", "S0", "S0=256", "S256?", "S3=128", "&", "+FCLASS=1", "E".pad_end(99, '9'))
+  expect parse("V1{mistake}") is none
+}
+
+test "any line can be parsed, whatever its case" (line: List<u8>) {
+  expect parse(line) == parse(line.lower_ascii())
+}
