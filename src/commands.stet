@@ -1,4 +1,5 @@
 // Parses what follows the AT on a command line.
+import ./numbers { Number }
 import ./profile { Switch }
 
 pub type Command =
@@ -10,6 +11,8 @@ pub type Command =
   | reset
   | load_factory
   | store
+  | sign_in(key: Text)
+  | claim_number(Number)
   | nothing
 
 // Returns none if any part of the line is wrong, so that such a line changes nothing.
@@ -46,6 +49,11 @@ fn Parser.with_value(edit self, max: u8, take command: Command) -> Command? {
   command
 }
 
+// Returns `command` if nothing follows it.
+fn Parser.last(self, take command: Command) -> Command? {
+  if @rest().is_empty() { command } else { none }
+}
+
 fn Parser.command(edit self) -> Command? {
   if @accept("+") { return @extended_command() }
   if @accept("S") { return @register_command() }
@@ -78,6 +86,8 @@ fn Parser.extended_command(edit self) -> Command? {
   _ = @accept(";")
   match text.cut('=') {
     ("FCLASS", some("0")) => :nothing  // This asks for data calls, and there are no others.
+    ("KEY", some(key)) => :sign_in(key)
+    ("CLAIM", some(number)) => @last(:claim_number(try numbers.parse(number)))
     else => none
   }
 }

@@ -2,6 +2,8 @@ expect parse("") == []
 expect parse("e v1 &f") == [:set(:echo, 0), :set(:verbose, 1), :load_factory]
 expect parse("S0=2S7?S11=") == [:set_register(0, 2), :show_register(7), :set_register(11, 0)]
 expect parse("+FCLASS=0;Z") == [:nothing, :reset]
+expect parse("+key=abc;+CLAIM=867-5309") == [:sign_in("ABC"), :claim_number("8675309")]
+expect parse(each("+CLAIM=8675309;Z", "+CLAIM=12", "+CLAIM")) is none
 
 test "old programs' init strings are accepted" {
   line = each("E1V1X4S7=60S11=55S0=0", "&F&C1&D2&K3\\N3%C1W2S95=47", "&F1&B1&H1&R2&A3&M4M0Q0")

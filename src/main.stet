@@ -1,20 +1,22 @@
-// modems --listen HOST:PORT
+// modems --listen HOST:PORT [--data DIR]
 //
 // A telephone network for old computers, on which each TCP connection is a modem.
 import cli
 import net
+import system
 import tasks
 import server/listener
+import server/saved_state
+import ./directory { database }
 import ./exchange { Exchange }
 import ./talk
 
 data Options is cli.Cli {
   listen: net.Address,  // where machines connect
+  data: cli.File?,      // the folder that holds the claimed numbers (data by default)
 }
 
-// The exit code is 2 for a bad option, and 1 for any other failure.
-fn main() {
-  Options { listen: address } = cli.read<Options>("modems")
+fn serve(address: net.Address) {
   with Exchange = exchange.new() {
     has_listened = listener.serve(
       address.host,
@@ -25,5 +27,16 @@ fn main() {
       talk.send_goodbye,
     )
     if not has_listened { tasks.quit(1) }
+  }
+}
+
+// The exit code is 2 for a bad option, 3 if the data is in use, 4 if it's damaged, and 1 for any
+// other failure.
+fn main() {
+  system.private_file_modes()
+  options = cli.read<Options>("modems")
+  data: Path = options.data?.path() else "data"
+  with saved_state.Store = database.open_in(data) {
+    database.upkeep().run(() => serve(options.listen))
   }
 }

@@ -1,5 +1,8 @@
 // These tests run the real main on a simulated network and clock. Each name is one machine.
-import server/scenarios { checkpoint, send_sigterm, wait, write_bytes }
+import tasks
+import server/scenarios {
+  checkpoint, power_loss, send_sigterm, set_disk_fault, start, wait, write_bytes,
+}
 
 with scenarios
 
@@ -10,10 +13,34 @@ fn with_server(scenario: fn()) {
 // Sends text, and returns the reply. If there's none, this takes a fifth of a second.
 fn send(machine: Str, text: Str) -> Text { write_bytes(machine, text, 200ms).bytes().utf8_lossy() }
 
+// Sends text, and reads until the reply ends with `ending`, or for a minute.
+fn send_until(machine: Str, text: Str, ending: Str) -> Text {
+  reply = scenarios.write_bytes_until(machine, text, 1m, so_far => so_far.bytes().ends_with(ending))
+  reply.bytes().utf8_lossy()
+}
+
 // The scene's own checks that the server is up use some lines, so a test has to ask for its number.
 fn number_of(machine: Str) -> Text {
   send(machine, "ATI\r").words().first_where(word => word.starts_with("555"))
     else panic("no number")
+}
+
+const ok = "\r\nOK\r\n"
+const error = "\r\nERROR\r\n"
+
+// Connects machines, with their echo turned off.
+fn switch_on(machines: [Str]) {
+  for machine in machines { expect send(machine, "ATE0&W\r") == "ATE0&W\r{ok}" }
+}
+
+fn key_in(reply: Str) -> Text? { try reply.words().first_where(word => word.size == 26) }
+
+// Returns the number's key.
+fn claim_number(machine: Str, number: Str) -> Text {
+  reply = send(machine, "AT+CLAIM={number}\r")
+  key = key_in(reply) else panic("no key")
+  expect reply == "\r\nKEY {key}\r\n{ok}"
+  key
 }
 
 // ## Commands
@@ -23,7 +50,7 @@ test "each machine has a modem with its own number" {
     expect send("ann", "AT\r") == "AT\r\r\nOK\r\n"
     number = number_of("ann")
     expect number.size == 7 and number != number_of("bob")
-    expect send("ann", "ATI\r") == "ATI\r\r\n{number}\r\n\r\nOK\r\n"
+    expect send("ann", "ATI\r") == "ATI\r\r\nLINE {number}\r\n\r\nOK\r\n"
     expect send("ann", "AT?!\r") == "AT?!\r\r\nERROR\r\n"
   })
 }
@@ -66,5 +93,75 @@ test "an idle modem stays connected, and a shutdown doesn't wait for it" {
     send_sigterm()
     expect since.exit_codes() == [0]
     expect checkpoint().at - since.at < 1000
+  })
+}
+
+// ## Keeping a number
+
+test "a claimed number and its stored settings survive a power failure" {
+  with_server(() => {
+    switch_on(["before"])
+    key = claim_number("before", "867-5309")
+    expect send("before", "ATS7=9&WS7=8\r") == ok
+
+    power_loss()
+    start([])
+    switch_on(["after"])
+    expect send("after", "AT+KEY={key.lower_ascii()}\r") == ok
+    expect send("after", "ATI\r").contains("NUMBER 8675309")
+    expect send("after", "ATS7?S7=1ZS7?\r") == "\r\n009\r\n\r\n009\r\n{ok}"
+    expect scenarios.count_files_containing(key) == 0
+  })
+}
+
+test "only its key gets a number, or changes its stored settings" {
+  with_server(() => {
+    switch_on(["ann", "eve"])
+    _ = claim_number("ann", "8675309")
+    expect send("eve", "AT+CLAIM=8675309\r") == error
+    expect send("eve", "AT+CLAIM={number_of("ann")}\r") == error
+    expect send("eve", "AT+KEY={"A".repeat(26)}\rAT+KEY=\r") == error + error
+    expect not send("eve", "ATI\r").contains("8675309")
+
+    _ = claim_number("eve", "8675310")
+    expect send("eve", "ATS7=1&W\r") == ok
+    expect send("ann", "ATZS7?\r") == "\r\n050\r\n{ok}"
+  })
+}
+
+test "of several machines that claim a number at once, one gets it" {
+  with_server(() => {
+    replies = simulate(only: [], () => tasks.map_index(3, i => send("{i}", "AT+CLAIM=411\r")))
+    expect replies.count(reply => reply.ends_with(ok)) == 1
+    expect replies.count(reply => reply.ends_with(error)) == 2
+  })
+}
+
+test "one address can claim only twenty numbers in a day" {
+  with_server(() => {
+    switch_on(["ann"])
+    for number in 100..120 { _ = claim_number("ann", "{number}") }
+    expect send("ann", "AT+CLAIM=120\r") == error
+  })
+}
+
+test "settings that can't be saved get ERROR" {
+  with_server(() => {
+    switch_on(["ann"])
+    _ = claim_number("ann", "411")
+    set_disk_fault(:full)
+    expect send("ann", "ATS7=9&W\r") == error
+    expect send("ann", "ATZS7?\r") == "\r\n050\r\n{ok}"
+  })
+}
+
+test "whatever fails, a number is either still free, or opens with the key that was shown" {
+  with_server(() => {
+    reply = simulate(() => send_until("ann", "AT+CLAIM=411\r", ok))
+
+    switch_on(["later"])
+    is_kept = key_in(reply) is some(key) and send("later", "AT+KEY={key}\r") == ok
+    if reply.ends_with(ok) { expect is_kept }
+    if not is_kept { _ = claim_number("later", "411") }
   })
 }

@@ -1,20 +1,30 @@
 // One machine's modem. It's given what the machine sends, and collects what to send back.
+import server/rate
 import ./command_line { CommandLine, EditingKeys }
 import ./commands { Command }
+import ./directory { Subscription }
 import ./exchange { Jack }
-import ./numbers
+import ./numbers { Number }
 import ./profile { Profile }
 import ./results { Result }
 
+// This keeps one address from taking all the numbers.
+const claims = rate.Rate { name: "claims", n: 20, per: 24h }
+
+data Claim { number: Number, key: Text }
+
 pub unique type Modem {
   jack: Jack,
+  source: u64,  // where the machine connects from
+  subscription: Subscription? = none,
+  unsaved_claim: Claim? = none,
   settings: Profile = profile.factory(),
-  stored: Profile = profile.factory(),  // what AT&W stored, for ATZ
+  stored: Profile = profile.factory(),  // what AT&W stored, until there's a subscription
   editor: CommandLine = CommandLine(),
   output: List<u8> = [],
 }
 
-pub fn Modem.new(take jack: Jack) -> Modem { Modem { jack } }
+pub fn Modem.new(take jack: Jack, source: u64) -> Modem { Modem { jack, source } }
 
 // ## Output
 
@@ -46,22 +56,90 @@ pub fn Modem.take_input(edit self, input: [u8]) -> Size {
   input.size
 }
 
+// What follows a command. With `:result_later`, the line's result comes when its work has ended.
+type Outcome = next_command | result(Result) | result_later
+
 fn Modem.run_line(edit self, line: [u8]) {
   parsed = commands.parse(line) else return @report(:error)
-  for command in parsed { @run(command) }
+  for command in parsed {
+    match @run(command) {
+      :next_command => {}
+      :result(result) => return @report(result)
+      :result_later => return
+    }
+  }
+
   @report(:ok)
 }
 
-fn Modem.run(edit self, command: Command) {
+fn Modem.run(edit self, command: Command) -> Outcome {
   match command {
     :set(switch, value) => @settings.set(switch, value)
     :set_register(register, value) => @settings.set_register(register, value)
     :show_register(register) => @show([@settings.register(register).zero_pad(3)])
-    :show_identity => @show([numbers.of_line(@jack.line)])
+    :show_identity => @show(@identity())
     :show_profile => @show(@settings.describe())
-    :reset => @settings = @stored
+    :reset => @settings = @stored_profile()
     :load_factory => @settings = profile.factory()
-    :store => @stored = @settings
+    :store => return @store_profile()
+    :sign_in(key) => {
+      @subscribe(directory.sign_in(key) else return :result(:error))
+      @settings = @stored_profile()
+    }
+    :claim_number(number) => return @begin_claim(number)
     :nothing => {}
   }
+
+  :next_command
+}
+
+// ## Keeping a number and a profile
+
+fn Modem.identity(self) -> List<Text> {
+  var lines: List<Text> = ["LINE {numbers.of_line(@jack.line)}"]
+  if @subscription is some(subscription) { lines.push("NUMBER {subscription.number}") }
+  lines
+}
+
+fn Modem.subscribe(edit self, take subscription: Subscription) { @subscription = subscription }
+
+fn Modem.stored_profile(self) -> Profile {
+  if @subscription is some(subscription) { subscription.stored_profile() } else { @stored }
+}
+
+fn Modem.store_profile(edit self) -> Outcome {
+  if @subscription is some(subscription) {
+    subscription.store_profile(@settings) catch e {
+      Log.line("can't store a profile: {e}")
+      return :result(:error)
+    }
+  } else {
+    @stored = @settings
+  }
+
+  :next_command
+}
+
+// The key is sent before it's saved, so that a crash can't leave a number whose key nobody has.
+fn Modem.begin_claim(edit self, number: Number) -> Outcome {
+  if not directory.can_claim(number) or not rate.spend(claims, "{@source}", 1) {
+    return :result(:error)
+  }
+
+  key = directory.new_key()
+  @show(["KEY {key}"])
+  @unsaved_claim = Claim { number, key }
+  :result_later
+}
+
+// Saves the number that the last command claimed, if it did. Send the modem's output first.
+pub fn Modem.finish_claim(edit self) {
+  Claim { number, key } = @unsaved_claim.take() else return
+  claimed = directory.claim_number(number, key, @stored_profile()) catch e {
+    Log.line("can't save a number: {e}")
+    return @report(:error)
+  }
+
+  @subscribe(claimed else return @report(:error))
+  @report(:ok)
 }

@@ -9,4 +9,15 @@ pub type Number = Text where 3 <= it.size <= 15 and it.bytes.all(byte => byte.is
 
 pub fn of_line(id: LineId) -> Number { "555{id.zero_pad(4)}" }
 
+// Whether a number belongs to a line, connected or not. Any other can be claimed.
+pub fn is_for_lines(number: Number) -> Bool { number.size == 7 and number.starts_with("555") }
+
+// Reads a number that may be punctuated, as in (212)555-1234.
+pub fn parse(text: Str) -> Number? {
+  Number.of(try text.bytes.filter(byte => byte is not '(' | ')' | '-' | '.').into_text())
+}
+
 expect of_line(42) == "5550042"
+expect is_for_lines(of_line(each(0, 9_999))) and not is_for_lines(each("555123", "55512345"))
+expect parse("(212)555-1234") == "2125551234"
+expect parse(each("", "12", "12a4", "1234567890123456")) is none

@@ -1,4 +1,5 @@
 // A modem's settings, which are its switches, such as E1, and its S-registers.
+import server/store
 
 // Those after `result_level` have nothing to control over TCP. They're accepted and remembered,
 // because old programs' init strings are full of them.
@@ -57,6 +58,8 @@ pub fn register_allows(register: u8, value: u8) -> Bool {
 
 // This holds only what has been set, and the rest is as it left the factory.
 pub type Profile { switches: Map<Text, u8> = Map(), registers: Map<u8, u8> = Map() }
+
+pub Profile is store.Row, Equal
 
 pub fn factory() -> Profile { Profile {} }
 

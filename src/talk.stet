@@ -13,7 +13,8 @@ pub const options: listener.Options = listener.Options {
 }
 
 pub fn handle_connection(edit connection: listener.Connection) {
-  var modem = Modem(Exchange.plug_in() else fail listener.EndReason.full)
+  jack = Exchange.plug_in() else fail listener.EndReason.full
+  var modem = Modem(jack, connection.source())
 
   // A board may wait days for a call. Keepalive drops a dead one.
   connection.idle_timeout = forever
@@ -22,8 +23,15 @@ pub fn handle_connection(edit connection: listener.Connection) {
     if connection.buffered_size() == 0 { connection.fill_buffer() }
     taken = modem.take_input(connection.buffered())
     connection.skip(taken)
-    connection.send(modem.take_output())
+    send_output(edit connection, edit modem)
+    modem.finish_claim()
+    send_output(edit connection, edit modem)
   }
+}
+
+fn send_output(edit connection: listener.Connection, edit modem: Modem) {
+  connection.send(modem.take_output())
+  connection.flush()
 }
 
 pub fn send_goodbye(socket: net.Conn, reason: listener.EndReason) {

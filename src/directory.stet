@@ -1,0 +1,80 @@
+// The numbers that have been claimed, each with its key and its stored profile. It's all on disk.
+import codec
+import sha256
+import server/rules
+import server/saved_state
+import server/store
+import ./numbers { Number }
+import ./profile { Profile }
+
+const max_listings = 100_000
+
+type KeyHash = [u8; 32]
+
+data Listing { key_hash: KeyHash, stored: Profile }
+data ListingIndexes { key: store.Index<KeyHash> }
+
+ListingIndexes is store.Indexes<Number, Listing> {
+  fn add_keys(edit self, _number: Number, listing: Listing) { @key.add_unique(listing.key_hash) }
+}
+
+pub type State {
+  listings: store.Table<Number, Listing, store.InMemory, ListingIndexes> =
+    store.Table(max_rows: max_listings),
+}
+
+pub State is store.Tables
+
+pub State is saved_state.Stored {
+  fn rules(before: State, after: State, edit tx: saved_state.Tx) {
+    keeps_owners = after.listings.all_changes(
+      before.listings,
+      (_, was, now) => was is none or was?.key_hash == now?.key_hash,
+    )
+    tx.guard_rule("a number is never taken away, and its key never changes", keeps_owners)
+  }
+}
+
+pub const database = saved_state.Database<State>.new()
+
+// The right to use a number. Only this module makes one, from the number's key.
+pub type Subscription { pub readonly number: Number }
+
+// A key has 128 random bits, in capitals and digits that any old keyboard can type.
+pub fn new_key() -> Text {
+  codec.base32_with(Random.bytes(16), codec.Base32Options { hex: false, padded: false })
+}
+
+pub fn can_claim(number: Number) -> Bool { database.state().is_free(number) }
+
+fn State.is_free(self, number: Number) -> Bool {
+  not numbers.is_for_lines(number) and not @listings.has(number)
+}
+
+// Returns none if the number isn't free.
+pub fn claim_number(number: Number, key: Str, stored: Profile) -> Subscription? {
+  key_hash = sha256.sha256(key)
+  database.change(rules.no_caller(), (state, _) => {
+    if not state.is_free(number) { return none }
+    state.listings.insert(number, Listing { key_hash, stored })
+    Subscription { number }
+  })
+}
+
+pub fn sign_in(key: Str) -> Subscription? {
+  (number, _) = try database.state().listings.find(it => it.key, sha256.sha256(key))
+  Subscription { number }
+}
+
+pub fn Subscription.stored_profile(self) -> Profile {
+  database.state().listings.get(@number)?.stored else panic("a listing is never removed")
+}
+
+// Returns once the profile is on disk.
+pub fn Subscription.store_profile(self, stored: Profile) {
+  was_found = database.change(
+    rules.no_caller(),
+    (state, _) => state.listings.update(@number, listing => { listing.stored = stored }),
+  )
+  if not was_found { panic("a listing is never removed") }
+}
