@@ -13,6 +13,9 @@ pub type Command =
   | store
   | sign_in(key: Text)
   | claim_number(Number)
+  | dial(Number?)  // This is none if what was dialed can't be a number.
+  | hang_up
+  | pick_up
   | nothing
 
 // Returns none if any part of the line is wrong, so that such a line changes nothing.
@@ -57,6 +60,11 @@ fn Parser.last(self, take command: Command) -> Command? {
 fn Parser.command(edit self) -> Command? {
   if @accept("+") { return @extended_command() }
   if @accept("S") { return @register_command() }
+  if @accept("D") { return @dial_command() }
+  if @accept("H") {
+    return if (try @value(1)) == 0 { :hang_up } else { :pick_up }
+  }
+
   if @accept("I") { return @with_value(9, :show_identity) }
   if @accept("Z") { return @with_value(0, :reset) }
   if @accept("&F") { return @with_value(2, :load_factory) }
@@ -77,6 +85,17 @@ fn Parser.register_command(edit self) -> Command? {
   if not @accept("=") { return none }
   value = try @value(255)
   if profile.register_allows(register, value) { :set_register(register, value) } else { none }
+}
+
+// These choose tone or pulse dialing, or pause, so they make no difference here.
+const dial_modifiers = ascii_set("TPW,@!")
+
+// A dial command takes the rest of the line.
+fn Parser.dial_command(edit self) -> Command? {
+  dialed = try @rest().filter(byte => not dial_modifiers.has(byte)).into_text()
+  @at = @text.size
+  if dialed.is_empty() or dialed.has(';') { return none }  // Those are for voice calls.
+  :dial(numbers.parse(dialed.trim_prefix("*70")))          // *70 turned off call waiting.
 }
 
 // An extended command runs to a semicolon, or to the end of the line.

@@ -1,16 +1,52 @@
-// Shares one switchboard among all the connections.
-import ./numbers { LineId }
-import ./switchboard { Switchboard }
+// Shares one switchboard among all the connections, and wakes a line's task when the far end has
+// changed something.
+must not panic
 
-pub shared port Exchange = Office { plug_in, unplug }
+import tasks
+import ./numbers { Destination, LineId, Number }
+import ./switchboard { Dialed, State, Switchboard }
+
+pub shared port Exchange = Office { plug_in, unplug, join_group, state, dial, hang_up, pick_up }
+
+const line_changed = tasks.Notify.new()
+
+pub fn signal_for(line: LineId) -> tasks.Notify { line_changed.derive(line) }
 
 pub type Office { board: Switchboard }
 
 pub fn new() -> Office { Office { board: Switchboard() } }
+
+// A woken task runs only after this one's operation, so this can come before or after the change.
+fn Office.wake_far_end(self, line: LineId) {
+  if @board.far_end(line) is some(other) { signal_for(other).wake_all() }
+}
 
 // A machine's hold on its line. However its connection ends, dropping this frees the line.
 pub unique type Jack { pub readonly line: LineId } cleanup Exchange.unplug(line)
 
 fn Office.plug_in(edit self) -> Jack? { Jack { line: try @board.plug_in() } }
 
-fn Office.unplug(edit self, line: LineId) { @board.unplug(line) }
+fn Office.unplug(edit self, line: LineId) {
+  @wake_far_end(line)
+  @board.unplug(line)
+}
+
+fn Office.join_group(edit self, line: LineId, number: Number) { @board.join_group(line, number) }
+
+fn Office.state(self, line: LineId) -> State { @board.state(line) }
+
+fn Office.dial(edit self, line: LineId, destination: Destination, now: MonotonicTime) -> Dialed {
+  dialed = @board.dial(line, destination, now)
+  @wake_far_end(line)
+  dialed
+}
+
+fn Office.hang_up(edit self, line: LineId) {
+  @wake_far_end(line)
+  @board.hang_up(line)
+}
+
+fn Office.pick_up(edit self, line: LineId) {
+  @wake_far_end(line)
+  @board.pick_up(line)
+}

@@ -1,7 +1,7 @@
 // These tests run the real main on a simulated network and clock. Each name is one machine.
 import tasks
 import server/scenarios {
-  checkpoint, power_loss, send_sigterm, set_disk_fault, start, wait, write_bytes,
+  checkpoint, close, power_loss, send_sigterm, set_disk_fault, start, wait, write_bytes,
 }
 
 with scenarios
@@ -12,6 +12,8 @@ fn with_server(scenario: fn()) {
 
 // Sends text, and returns the reply. If there's none, this takes a fifth of a second.
 fn send(machine: Str, text: Str) -> Text { write_bytes(machine, text, 200ms).bytes().utf8_lossy() }
+
+fn receive(machine: Str) -> Text { send(machine, "") }
 
 // Sends text, and reads until the reply ends with `ending`, or for a minute.
 fn send_until(machine: Str, text: Str, ending: Str) -> Text {
@@ -27,6 +29,10 @@ fn number_of(machine: Str) -> Text {
 
 const ok = "\r\nOK\r\n"
 const error = "\r\nERROR\r\n"
+const ring = "\r\nRING\r\n"
+const busy = "\r\nBUSY\r\n"
+const no_answer = "\r\nNO ANSWER\r\n"
+const no_carrier = "\r\nNO CARRIER\r\n"
 
 // Connects machines, with their echo turned off.
 fn switch_on(machines: [Str]) {
@@ -42,6 +48,15 @@ fn claim_number(machine: Str, number: Str) -> Text {
   expect reply == "\r\nKEY {key}\r\n{ok}"
   key
 }
+
+// Makes these machines the lines of a board whose number is 867-5309.
+fn open_board(lines: [Str]) {
+  switch_on(lines)
+  key = claim_number(lines[0], "8675309")
+  for line in lines[1..] { expect send(line, "AT+KEY={key}\r") == ok }
+}
+
+const dial_board = "ATDT867-5309\r"
 
 // ## Commands
 
@@ -163,5 +178,71 @@ test "whatever fails, a number is either still free, or opens with the key that 
     is_kept = key_in(reply) is some(key) and send("later", "AT+KEY={key}\r") == ok
     if reply.ends_with(ok) { expect is_kept }
     if not is_kept { _ = claim_number("later", "411") }
+  })
+}
+
+// ## Dialing
+
+test "a line rings every six seconds, until the caller has waited for S7" {
+  with_server(() => {
+    switch_on(["ann", "bob"])
+    expect send("ann", "ATS7=15DT{number_of("bob")}\r\n") == ""
+    expect send("bob", "ATH\r") == ring + ok
+    wait(13s)
+    expect send("bob", "ATS1?\r") == "{ring}{ring}\r\n003\r\n{ok}"
+    expect receive("ann") == ""
+    wait(10s)
+    expect receive("ann") == no_answer
+    expect send("bob", "ATS1?\r") == "\r\n000\r\n{ok}"
+  })
+}
+
+test "callers hunt through a board's lines, and hear busy once they're all taken" {
+  with_server(() => {
+    open_board(["one", "two", "three"])
+    switch_on(["ann", "bob", "cy"])
+    expect send("one", "ATH1\r") == ok
+    expect send("ann", dial_board) == "" and receive("two") == ring
+    expect send("bob", dial_board) == "" and receive("three") == ring
+    expect send("cy", dial_board) == busy
+    expect send("cy", "ATX2\r{dial_board}") == ok + no_carrier
+
+    expect send("bob", " ") == no_carrier  // Any key gives up.
+    expect send("cy", dial_board) == "" and receive("three") == ring
+    close("ann")
+    expect send("bob", dial_board) == "" and receive("two") == ring
+    expect receive("one") == ""
+  })
+}
+
+test "when four callers dial three lines at once, just one hears busy" {
+  with_server(() => {
+    lines: List<Str> = ["one", "two", "three"]
+    open_board(lines)
+    replies = simulate(only: [], () => tasks.map_index(4, i => send("{i}", dial_board)))
+    expect replies.count(reply => reply.ends_with(busy)) == 1
+    for line in lines { expect receive(line) == ring }
+  })
+}
+
+test "a number with no line connected doesn't answer" {
+  with_server(() => {
+    open_board(["one"])
+    switch_on(["ann"])
+    close("one")
+    for number in ["8675309", "5559999", "411", "1"] {
+      expect send("ann", "ATD{number}\r") == no_answer
+    }
+  })
+}
+
+test "a ringing line can't dial, and its caller is told if it's picked up or unplugged" {
+  with_server(() => {
+    open_board(["one"])
+    switch_on(["ann"])
+    _ = send("ann", dial_board)
+    expect send("one", "ATD411\r") == "{ring}\r\nNO DIALTONE\r\n"
+    if each(true, false) { _ = send("one", "ATH1\r") } else { close("one") }
+    expect receive("ann") == no_carrier
   })
 }

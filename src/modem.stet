@@ -1,12 +1,15 @@
 // One machine's modem. It's given what the machine sends, and collects what to send back.
+part modem_calls
+
 import server/rate
 import ./command_line { CommandLine, EditingKeys }
 import ./commands { Command }
 import ./directory { Subscription }
-import ./exchange { Jack }
-import ./numbers { Number }
+import ./exchange { Exchange, Jack }
+import ./numbers { LineId, Number }
 import ./profile { Profile }
 import ./results { Result }
+import ./switchboard
 
 // This keeps one address from taking all the numbers.
 const claims = rate.Rate { name: "claims", n: 20, per: 24h }
@@ -21,10 +24,14 @@ pub unique type Modem {
   settings: Profile = profile.factory(),
   stored: Profile = profile.factory(),  // what AT&W stored, until there's a subscription
   editor: CommandLine = CommandLine(),
+  call: Call = :idle,
+  seen: switchboard.State = :on_hook,  // the line, as `advance` last left it
   output: List<u8> = [],
 }
 
 pub fn Modem.new(take jack: Jack, source: u64) -> Modem { Modem { jack, source } }
+
+pub fn Modem.line(self) -> LineId { @jack.line }
 
 // ## Output
 
@@ -34,10 +41,21 @@ fn Modem.report(edit self, result: Result) { @output.append(results.format(resul
 
 fn Modem.show(edit self, lines: [Text]) { @output.append(results.format_lines(lines, @settings)) }
 
-// ## Commands
+// ## Input
 
-// Takes the machine's bytes up to the end of one command line, and returns how many it took.
+// Takes some of the machine's bytes, and returns how many.
 pub fn Modem.take_input(edit self, input: [u8]) -> Size {
+  match @call {
+    :idle | :ringing(_, _) => @take_command(input)
+    :dialing(since) => {
+      @press_key_while_dialing(since)
+      1
+    }
+  }
+}
+
+// This stops after one command line, so that a flood of them can't pile up output.
+fn Modem.take_command(edit self, input: [u8]) -> Size {
   keys = EditingKeys {
     enter: @settings.register(profile.enter_key),
     backspace: @settings.register(profile.backspace_key),
@@ -55,6 +73,8 @@ pub fn Modem.take_input(edit self, input: [u8]) -> Size {
 
   input.size
 }
+
+// ## Commands
 
 // What follows a command. With `:result_later`, the line's result comes when its work has ended.
 type Outcome = next_command | result(Result) | result_later
@@ -76,10 +96,21 @@ fn Modem.run(edit self, command: Command) -> Outcome {
   match command {
     :set(switch, value) => @settings.set(switch, value)
     :set_register(register, value) => @settings.set_register(register, value)
-    :show_register(register) => @show([@settings.register(register).zero_pad(3)])
+    :show_register(register) => {
+      value = if register == profile.ring_count {
+        @ring_count()
+      } else {
+        @settings.register(register)
+      }
+
+      @show([value.zero_pad(3)])
+    }
     :show_identity => @show(@identity())
     :show_profile => @show(@settings.describe())
-    :reset => @settings = @stored_profile()
+    :reset => {
+      @hang_up()
+      @settings = @stored_profile()
+    }
     :load_factory => @settings = profile.factory()
     :store => return @store_profile()
     :sign_in(key) => {
@@ -87,6 +118,9 @@ fn Modem.run(edit self, command: Command) -> Outcome {
       @settings = @stored_profile()
     }
     :claim_number(number) => return @begin_claim(number)
+    :dial(number) => return @dial(number)
+    :hang_up => @hang_up()
+    :pick_up => Exchange.pick_up(@line())
     :nothing => {}
   }
 
@@ -96,12 +130,15 @@ fn Modem.run(edit self, command: Command) -> Outcome {
 // ## Keeping a number and a profile
 
 fn Modem.identity(self) -> List<Text> {
-  var lines: List<Text> = ["LINE {numbers.of_line(@jack.line)}"]
+  var lines: List<Text> = ["LINE {numbers.of_line(@line())}"]
   if @subscription is some(subscription) { lines.push("NUMBER {subscription.number}") }
   lines
 }
 
-fn Modem.subscribe(edit self, take subscription: Subscription) { @subscription = subscription }
+fn Modem.subscribe(edit self, take subscription: Subscription) {
+  Exchange.join_group(@line(), subscription.number)
+  @subscription = subscription
+}
 
 fn Modem.stored_profile(self) -> Profile {
   if @subscription is some(subscription) { subscription.stored_profile() } else { @stored }

@@ -30,9 +30,11 @@ pub table Switch | letters: Str | max: u8 | factory: u8 {
 }
 
 // The registers that have an effect.
+pub const ring_count: u8 = 1
 pub const enter_key: u8 = 3
 pub const line_feed: u8 = 4
 pub const backspace_key: u8 = 5
+pub const carrier_wait: u8 = 7  // in seconds
 
 table factory_value(register: u8) -> u8 {
   2    => '+'
@@ -52,6 +54,7 @@ table factory_value(register: u8) -> u8 {
 pub fn register_allows(register: u8, value: u8) -> Bool {
   match register {
     3..=5 => value <= 127
+    7 => value >= 1
     else => true
   }
 }

@@ -1,18 +1,24 @@
 // What a modem says, worded as its settings ask.
 import ./profile { Profile }
 
-pub type Result = ok | error
+pub type Result = ok | ring | no_carrier | error | no_dial_tone | busy | no_answer
 
-fn code_and_words(result: Result) -> (Int, Text) {
+// `level` is the X switch. At a low one, a program is spared the results that it may not know.
+fn code_and_words(result: Result, level: u8) -> (Int, Text) {
   match result {
     :ok => (0, "OK")
+    :ring => (2, "RING")
     :error => (4, "ERROR")
+    :no_dial_tone if level is 2 | 4 => (6, "NO DIALTONE")
+    :busy if level >= 3 => (7, "BUSY")
+    :no_answer if level >= 3 => (8, "NO ANSWER")
+    :no_carrier | :no_dial_tone | :busy | :no_answer => (3, "NO CARRIER")
   }
 }
 
 pub fn format(result: Result, settings: Profile) -> List<u8> {
   if settings.is_on(:quiet) { return [] }
-  (code, words) = code_and_words(result)
+  (code, words) = code_and_words(result, settings.get(:result_level))
   if settings.is_on(:verbose) { return format_lines([words], settings) }
   concat(["{code}", [settings.register(profile.enter_key)]])
 }

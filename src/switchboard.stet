@@ -1,14 +1,42 @@
-// The lines of all the connected machines. It's edited in place, where a panic would end the whole
-// server, so it's proved not to.
+// The lines of all the connected machines, and the calls between them. It's edited in place, where
+// a panic would end the whole server, so it's proved not to.
 must not panic
 
-import ./numbers { line_count, LineId }
+import ./numbers { line_count, Destination, LineId, Number }
 
-data Line {}
+// A line is free only when it's on the hook.
+pub type State = on_hook | off_hook | calling(to: LineId) | ringing(from: LineId)
+
+// `group` is the claimed number that the line answers to, besides its own.
+data Line {
+  group: Number? = none,
+  state: State = :on_hook,
+  last_rung: MonotonicTime = MonotonicTime.distant_past(),
+}
 
 pub type Switchboard { lines: Map<LineId, Line> = Map(), newest: LineId = 0 }
+  // A call has two different ends, and each knows only the other.
+  claim every id, line in @lines {
+    match line.state {
+      :on_hook | :off_hook => true
+      :calling(to) => to != id and @lines.get(to)?.state == :ringing(id)
+      :ringing(from) => from != id and @lines.get(from)?.state == :calling(id)
+    }
+  }
 
 pub fn Switchboard.new() -> Switchboard { Switchboard {} }
+
+// A line that isn't plugged in can't be rung, like one that's off the hook.
+pub fn Switchboard.state(self, id: LineId) -> State { @lines.get(id)?.state else :off_hook }
+
+pub fn Switchboard.far_end(self, id: LineId) -> LineId? {
+  match @state(id) {
+    :calling(other) | :ringing(other) => other
+    :on_hook | :off_hook => none
+  }
+}
+
+// ## Lines
 
 // Returns a new line, or none if they're all in use. Ids are given out in rotation, so that a call
 // for a machine that has just left doesn't ring a stranger.
@@ -27,4 +55,108 @@ pub fn Switchboard.plug_in(edit self) -> LineId? {
   none
 }
 
-pub fn Switchboard.unplug(edit self, id: LineId) { @lines.swap_remove(id) }
+pub fn Switchboard.unplug(edit self, id: LineId) {
+  @leave_call(id, :off_hook)
+  @lines.swap_remove(id)
+}
+
+pub fn Switchboard.join_group(edit self, id: LineId, number: Number) {
+  if edit @lines.get(id) is some(line) { line.group = number }
+}
+
+// ## Dialing
+
+// `:no_dial_tone` means that the caller's line is ringing or in a call already.
+pub type Dialed = rings(LineId) | busy | no_lines | no_dial_tone
+
+fn Line.answers_to(self, id: LineId, destination: Destination) -> Bool {
+  match destination {
+    :line(wanted) => id == wanted
+    :group(number) => @group == number
+  }
+}
+
+// Picks the free line that was rung longest ago, so that a machine which has stopped answering
+// doesn't get every call.
+fn Switchboard.hunt(self, caller: LineId, destination: Destination) -> Dialed {
+  lines = @lines.keys().filter(id => @lines[id].answers_to(id, destination))
+  if lines.is_empty() { return :no_lines }
+  free = lines.filter(id => id != caller and @lines[id].state is :on_hook)
+  :rings(free.min_by(id => (@lines[id].last_rung, id)) else return :busy)
+}
+
+spec fn Switchboard.is_in(self, id: LineId, destination: Destination) -> Bool {
+  @lines.has(id)
+    and (destination == :line(id) or (destination is :group(number) and @lines[id].group == number))
+}
+
+pub fn Switchboard.dial(
+  edit self,
+  caller: LineId,
+  destination: Destination,
+  now: MonotonicTime,
+) -> Dialed {
+  spec before = old self
+
+  // **Busy.** A caller hears busy only if the number has lines, and every one of them is taken.
+  claim if result is :busy {
+    (any id, _ in before.lines { before.is_in(id, destination) })
+      and every id, line in before.lines {
+        if before.is_in(id, destination) { id == caller or line.state is not :on_hook }
+      }
+  }
+
+  // Nor is a call turned away in other words, unless there's no line to ring or to ring from.
+  claim if result is :no_lines {
+    every id, _ in before.lines { not before.is_in(id, destination) }
+  }
+
+  claim (result is :no_dial_tone)
+    == not (before.lines.has(caller) and before.state(caller) is :on_hook | :off_hook)
+
+  // The line that rings is one of that number's, and it was free. No other line is disturbed.
+  claim if result is :rings(id) {
+    before.is_in(id, destination)
+      and before.state(id) is :on_hook
+      and @state(id) == :ringing(caller)
+  }
+
+  claim every other: LineId {
+    other == caller or result == :rings(other) or @lines.get(other) == before.lines.get(other)
+  }
+
+  if not @lines.has(caller) or @state(caller) is not :on_hook | :off_hook { return :no_dial_tone }
+  dialed = @hunt(caller, destination)
+  if dialed is :rings(callee) {
+    @lines[caller].state = :calling(callee)
+    @lines[callee].state = :ringing(caller)
+    @lines[callee].last_rung = now
+  }
+
+  dialed
+}
+
+// ## Ending a call
+
+// A line that's ringing is on the hook already, so it goes on ringing.
+pub fn Switchboard.hang_up(edit self, id: LineId) {
+  if @state(id) is not :ringing(_) { @leave_call(id, :on_hook) }
+}
+
+// Takes a line off the hook without a carrier, which makes it busy and turns away any caller.
+pub fn Switchboard.pick_up(edit self, id: LineId) {
+  if @state(id) is :on_hook | :ringing(_) { @leave_call(id, :off_hook) }
+}
+
+fn Switchboard.leave_call(edit self, id: LineId, next: State) {
+  proved require next is :on_hook | :off_hook
+
+  line = @lines.get(id) else return
+  match line.state {
+    :calling(to) => @lines[to].state = :on_hook
+    :ringing(from) => @lines[from].state = :off_hook
+    :on_hook | :off_hook => {}
+  }
+
+  @lines[id].state = next
+}

@@ -7,3 +7,40 @@ test "a line's id is given out again only after all the others" {
   expect board.plug_in() == 1
   expect board.plug_in() is none
 }
+
+const board_number: Destination = :group("411")
+
+fn second(n: Int) -> MonotonicTime { MonotonicTime.distant_past() + 1s * n }
+
+// Lines 1 to 3 are a board's, and 4 to 7 are its callers'.
+fn town() -> Switchboard {
+  var board = Switchboard()
+  for _ in 1..=7 { _ = board.plug_in() }
+  for id in 1..=3 { board.join_group(id, "411") }
+  board
+}
+
+test "a hunt skips the lines that are taken" {
+  var board = town()
+  board.pick_up(2)
+  expect board.dial(4, board_number, second(1)) == :rings(1)
+  expect board.dial(5, board_number, second(1)) == :rings(3)
+  expect board.dial(6, board_number, second(1)) == :busy
+  board.hang_up(2)
+  expect board.dial(6, board_number, second(1)) == :rings(2)
+}
+
+test "a line that doesn't answer isn't rung again until the others have been" {
+  var board = town()
+  for at, expected in [1, 2, 3, 1] {
+    expect board.dial(4, board_number, second(at + 1)) == :rings(expected)
+    board.hang_up(4)
+  }
+}
+
+test "a line doesn't ring itself, and a number with no lines isn't busy" {
+  var board = town()
+  expect board.dial(1, :line(1), second(1)) == :busy
+  expect board.dial(1, each(Destination.line(8), Destination.group("412")), second(1)) == :no_lines
+  expect board.dial(1, board_number, second(1)) == :rings(2)
+}

@@ -20,13 +20,24 @@ pub fn handle_connection(edit connection: listener.Connection) {
   connection.idle_timeout = forever
   loop {
     connection.mark_idle()
-    if connection.buffered_size() == 0 { connection.fill_buffer() }
-    taken = modem.take_input(connection.buffered())
-    connection.skip(taken)
-    send_output(edit connection, edit modem)
-    modem.finish_claim()
+    woken_by = connection.wait_for_input_or(
+      exchange.signal_for(modem.line()),
+      max(modem.deadline() - Clock.monotonic(), 1ms),
+      () => modem.has_news(),
+    )
+
+    modem.advance()
+    if woken_by is :input { pass_input(edit connection, edit modem) }
     send_output(edit connection, edit modem)
   }
+}
+
+fn pass_input(edit connection: listener.Connection, edit modem: Modem) {
+  taken = modem.take_input(connection.buffered())
+  connection.skip(taken)
+  send_output(edit connection, edit modem)
+  modem.finish_claim()
+  modem.advance()
 }
 
 fn send_output(edit connection: listener.Connection, edit modem: Modem) {

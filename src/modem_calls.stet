@@ -1,0 +1,83 @@
+// A modem's side of a call.
+part of modem
+
+const ring_interval = 6s
+
+// For this long after a dial command, a key doesn't give up the call. It may be the line's end.
+const dial_grace = 125ms
+
+type Call = idle | ringing(count: u8, next_ring: MonotonicTime) | dialing(since: MonotonicTime)
+
+// Whether something has changed on the line since the last `advance`.
+pub fn Modem.has_news(self) -> Bool { Exchange.state(@line()) != @seen }
+
+// When `advance` next has something to do, if there's no news before then.
+pub fn Modem.deadline(self) -> MonotonicTime {
+  match @call {
+    :idle => MonotonicTime.distant_future()
+    :ringing(_, next_ring) => next_ring
+    :dialing(since) => since + @carrier_wait()
+  }
+}
+
+fn Modem.carrier_wait(self) -> Duration { 1s * Int(@settings.register(profile.carrier_wait)) }
+
+// Catches up with the line and the clock.
+pub fn Modem.advance(edit self) {
+  now = Clock.monotonic()
+  match (@call, Exchange.state(@line())) {
+    (:idle, :ringing(_)) => @ring(1, now)
+    (:idle, _) => {}
+    (:ringing(count, next_ring), :ringing(_)) => {
+      if now >= next_ring { @ring(count.saturating_add(1), now) }  // S1 stops at 255.
+    }
+    (:ringing(_, _), _) => @call = :idle
+    (:dialing(_), :calling(_)) => if now >= @deadline() { @end_call(:no_answer) }
+    (:dialing(_), _) => @end_call(:no_carrier)
+  }
+
+  @seen = Exchange.state(@line())
+}
+
+fn Modem.ring(edit self, count: u8, now: MonotonicTime) {
+  @call = :ringing(count, now + ring_interval)
+  @report(:ring)
+}
+
+fn Modem.ring_count(self) -> u8 {
+  if @call is :ringing(count, _) { count } else { 0 }
+}
+
+fn Modem.dial(edit self, number: Number?) -> Outcome {
+  now = Clock.monotonic()
+  destination = numbers.destination(number else return @fail_to_dial(:no_answer))
+  match Exchange.dial(@line(), destination, now) {
+    :rings(_) => {
+      @call = :dialing(now)
+      :result_later
+    }
+    :busy => @fail_to_dial(:busy)
+    :no_lines => @fail_to_dial(:no_answer)
+    :no_dial_tone => :result(:no_dial_tone)
+  }
+}
+
+// The line may have been off the hook before the dial command.
+fn Modem.fail_to_dial(edit self, result: Result) -> Outcome {
+  @hang_up()
+  :result(result)
+}
+
+fn Modem.press_key_while_dialing(edit self, since: MonotonicTime) {
+  if Clock.monotonic() - since >= dial_grace { @end_call(:no_carrier) }
+}
+
+fn Modem.hang_up(edit self) {
+  Exchange.hang_up(@line())
+  if @call is not :ringing(_, _) { @call = :idle }
+}
+
+fn Modem.end_call(edit self, result: Result) {
+  @hang_up()
+  @report(result)
+}
