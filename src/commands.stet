@@ -14,6 +14,7 @@ pub type Command =
   | sign_in(key: Text)
   | claim_number(Number)
   | dial(Number?)  // This is none if what was dialed can't be a number.
+  | answer
   | hang_up
   | pick_up
   | nothing
@@ -60,6 +61,7 @@ fn Parser.last(self, take command: Command) -> Command? {
 fn Parser.command(edit self) -> Command? {
   if @accept("+") { return @extended_command() }
   if @accept("S") { return @register_command() }
+  if @accept("A") { return @last(:answer) }
   if @accept("D") { return @dial_command() }
   if @accept("H") {
     return if (try @value(1)) == 0 { :hang_up } else { :pick_up }

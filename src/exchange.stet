@@ -4,9 +4,19 @@ must not panic
 
 import tasks
 import ./numbers { Destination, LineId, Number }
+import ./speeds { Offer, Speed }
 import ./switchboard { Dialed, State, Switchboard }
 
-pub shared port Exchange = Office { plug_in, unplug, join_group, state, dial, hang_up, pick_up }
+pub shared port Exchange = Office {
+  plug_in,
+  unplug,
+  join_group,
+  state,
+  dial,
+  answer,
+  hang_up,
+  pick_up,
+}
 
 const line_changed = tasks.Notify.new()
 
@@ -35,10 +45,21 @@ fn Office.join_group(edit self, line: LineId, number: Number) { @board.join_grou
 
 fn Office.state(self, line: LineId) -> State { @board.state(line) }
 
-fn Office.dial(edit self, line: LineId, destination: Destination, now: MonotonicTime) -> Dialed {
-  dialed = @board.dial(line, destination, now)
+fn Office.dial(
+  edit self,
+  line: LineId,
+  destination: Destination,
+  offer: Offer,
+  now: MonotonicTime,
+) -> Dialed {
+  dialed = @board.dial(line, destination, offer, now)
   @wake_far_end(line)
   dialed
+}
+
+fn Office.answer(edit self, line: LineId, offer: Offer) -> Speed? {
+  @wake_far_end(line)
+  @board.answer(line, offer)
 }
 
 fn Office.hang_up(edit self, line: LineId) {

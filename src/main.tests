@@ -29,6 +29,7 @@ fn number_of(machine: Str) -> Text {
 
 const ok = "\r\nOK\r\n"
 const error = "\r\nERROR\r\n"
+const connect = "\r\nCONNECT 33600\r\n"
 const ring = "\r\nRING\r\n"
 const busy = "\r\nBUSY\r\n"
 const no_answer = "\r\nNO ANSWER\r\n"
@@ -92,9 +93,9 @@ test "ATZ brings back what AT&W stored, and AT&F the factory's settings" {
   with_server(() => {
     _ = send("ann", "ATE0M0S95=47&W\rATM2S95=1\r")
     stored = send("ann", "ATZ&V\r")
-    expect stored.starts_with("\r\nE0 Q0 V1 X4 ") and stored.contains(" M0 ")
+    expect stored.starts_with("\r\nE0 Q0 V1 N1 X4 ") and stored.contains(" M0 ")
     expect stored.contains("S95:047") and stored.lines().all(line => line.size < 40)
-    expect send("ann", "AT&F&V\r").starts_with("\r\nE1 Q0 V1 X4 ")
+    expect send("ann", "AT&F&V\r").starts_with("\r\nE1 Q0 V1 N1 X4 ")
   })
 }
 
@@ -244,5 +245,71 @@ test "a ringing line can't dial, and its caller is told if it's picked up or unp
     expect send("one", "ATD411\r") == "{ring}\r\nNO DIALTONE\r\n"
     if each(true, false) { _ = send("one", "ATH1\r") } else { close("one") }
     expect receive("ann") == no_carrier
+  })
+}
+
+// ## Answering
+
+test "ATA answers, and a line is busy until its caller has gone" {
+  with_server(() => {
+    open_board(["board"])
+    switch_on(["ann", "bob"])
+    expect send("board", "ATA\r") == no_carrier
+    _ = send("ann", dial_board)
+    expect send("board", "ATA\r") == ring + connect
+    expect receive("ann") == connect
+    expect send("bob", dial_board) == busy
+
+    close("ann")
+    expect receive("board") == no_carrier
+    expect send("bob", dial_board) == "" and receive("board") == ring
+  })
+}
+
+test "S0 is the ring on which a modem answers by itself" {
+  with_server(() => {
+    open_board(["board"])
+    switch_on(["ann"])
+    expect send("board", "ATS0=2\r") == ok
+    _ = send("ann", dial_board)
+    wait(5s)
+    expect receive("board") == ring and receive("ann") == ""
+    wait(1s)
+    expect receive("board") == ring + connect and receive("ann") == connect
+  })
+}
+
+test "a call has the fastest speed that both ends allow" {
+  (caller, board, result) = each(
+    ("S37=6", "S37=9", "CONNECT 2400"),
+    ("S37=0", "S37=5", "CONNECT 1200"),
+    ("S37=9N0", "S37=11", "CONNECT 9600"),
+    ("S37=3", "N0", "CONNECT"),
+    ("X0", "X0", "CONNECT"),
+    ("S37=9N0", "S37=6", "NO CARRIER"),
+  )
+  with_server(() => {
+    open_board(["board"])
+    switch_on(["ann"])
+    expect send("board", "AT{board}S0=1\r") == ok
+    expect send("ann", "AT{caller}D8675309\r") == "\r\n{result}\r\n"
+    expect receive("board") == "{ring}\r\n{result}\r\n"
+  })
+}
+
+test "if a caller gives up just as it's answered, the two ends agree on what happened" {
+  with_server(() => {
+    open_board(["board"])
+    switch_on(["ann"])
+    _ = send("ann", dial_board)
+    expect receive("board") == ring
+    (caller, board) =
+      simulate(only: [], () => tasks.all(() => send("ann", " "), () => send("board", "ATA\r")))
+    if caller == connect {
+      expect board == connect
+    } else {
+      expect caller == no_carrier and board == no_carrier
+      expect send("ann", dial_board) == "" and receive("board") == ring
+    }
   })
 }

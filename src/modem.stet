@@ -9,6 +9,7 @@ import ./exchange { Exchange, Jack }
 import ./numbers { LineId, Number }
 import ./profile { Profile }
 import ./results { Result }
+import ./speeds { Speed }
 import ./switchboard
 
 // This keeps one address from taking all the numbers.
@@ -51,6 +52,7 @@ pub fn Modem.take_input(edit self, input: [u8]) -> Size {
       @press_key_while_dialing(since)
       1
     }
+    :connected => input.size
   }
 }
 
@@ -68,7 +70,8 @@ fn Modem.take_command(edit self, input: [u8]) -> Size {
       :too_long => @report(:error)
     }
 
-    return at + 1
+    // Many programs end a command with CR LF, and that LF isn't part of a call.
+    return if input.get(at + 1) is some('\n' | 0) and byte != '\n' { at + 2 } else { at + 1 }
   }
 
   input.size
@@ -119,6 +122,7 @@ fn Modem.run(edit self, command: Command) -> Outcome {
     }
     :claim_number(number) => return @begin_claim(number)
     :dial(number) => return @dial(number)
+    :answer => return :result(@answer())
     :hang_up => @hang_up()
     :pick_up => Exchange.pick_up(@line())
     :nothing => {}

@@ -6,7 +6,11 @@ const ring_interval = 6s
 // For this long after a dial command, a key doesn't give up the call. It may be the line's end.
 const dial_grace = 125ms
 
-type Call = idle | ringing(count: u8, next_ring: MonotonicTime) | dialing(since: MonotonicTime)
+type Call =
+  | idle
+  | ringing(count: u8, next_ring: MonotonicTime)
+  | dialing(since: MonotonicTime)
+  | connected
 
 // Whether something has changed on the line since the last `advance`.
 pub fn Modem.has_news(self) -> Bool { Exchange.state(@line()) != @seen }
@@ -14,7 +18,7 @@ pub fn Modem.has_news(self) -> Bool { Exchange.state(@line()) != @seen }
 // When `advance` next has something to do, if there's no news before then.
 pub fn Modem.deadline(self) -> MonotonicTime {
   match @call {
-    :idle => MonotonicTime.distant_future()
+    :idle | :connected => MonotonicTime.distant_future()
     :ringing(_, next_ring) => next_ring
     :dialing(since) => since + @carrier_wait()
   }
@@ -33,15 +37,31 @@ pub fn Modem.advance(edit self) {
     }
     (:ringing(_, _), _) => @call = :idle
     (:dialing(_), :calling(_)) => if now >= @deadline() { @end_call(:no_answer) }
+    (:dialing(_), :talking(_, speed) | :ending(speed)) => @report(@connect(speed))
     (:dialing(_), _) => @end_call(:no_carrier)
+    (:connected, _) => {}
   }
 
+  if @call is :connected and Exchange.state(@line()) is :ending(_) { @end_call(:no_carrier) }
   @seen = Exchange.state(@line())
 }
 
 fn Modem.ring(edit self, count: u8, now: MonotonicTime) {
   @call = :ringing(count, now + ring_interval)
   @report(:ring)
+  if 0 < @settings.register(profile.rings_to_answer) <= count { @report(@answer()) }
+}
+
+fn Modem.answer(edit self) -> Result {
+  if @call is :connected { return :error }
+  if Exchange.answer(@line(), @settings.offer()) is some(speed) { return @connect(speed) }
+  @hang_up()
+  :no_carrier
+}
+
+fn Modem.connect(edit self, speed: Speed) -> Result {
+  @call = :connected
+  :connect(speed)
 }
 
 fn Modem.ring_count(self) -> u8 {
@@ -49,9 +69,10 @@ fn Modem.ring_count(self) -> u8 {
 }
 
 fn Modem.dial(edit self, number: Number?) -> Outcome {
+  if @call is :connected { return :result(:error) }
   now = Clock.monotonic()
   destination = numbers.destination(number else return @fail_to_dial(:no_answer))
-  match Exchange.dial(@line(), destination, now) {
+  match Exchange.dial(@line(), destination, @settings.offer(), now) {
     :rings(_) => {
       @call = :dialing(now)
       :result_later
@@ -74,7 +95,7 @@ fn Modem.press_key_while_dialing(edit self, since: MonotonicTime) {
 
 fn Modem.hang_up(edit self) {
   Exchange.hang_up(@line())
-  if @call is not :ringing(_, _) { @call = :idle }
+  if Exchange.state(@line()) is :on_hook { @call = :idle }
 }
 
 fn Modem.end_call(edit self, result: Result) {

@@ -1,5 +1,6 @@
 // A modem's settings, which are its switches, such as E1, and its S-registers.
 import server/store
+import ./speeds { Offer }
 
 // Those after `result_level` have nothing to control over TCP. They're accepted and remembered,
 // because old programs' init strings are full of them.
@@ -7,6 +8,7 @@ pub table Switch | letters: Str | max: u8 | factory: u8 {
   echo           | "E"          | 1       | 1
   quiet          | "Q"          | 1       | 0
   verbose        | "V"          | 1       | 1
+  may_fall_back  | "N"          | 1       | 1
   result_level   | "X"          | 4       | 4
   standard       | "B"          | 1       | 1
   loudness       | "L"          | 3       | 2
@@ -30,11 +32,13 @@ pub table Switch | letters: Str | max: u8 | factory: u8 {
 }
 
 // The registers that have an effect.
+pub const rings_to_answer: u8 = 0
 pub const ring_count: u8 = 1
 pub const enter_key: u8 = 3
 pub const line_feed: u8 = 4
 pub const backspace_key: u8 = 5
 pub const carrier_wait: u8 = 7  // in seconds
+const line_speed: u8 = 37
 
 table factory_value(register: u8) -> u8 {
   2    => '+'
@@ -55,6 +59,7 @@ pub fn register_allows(register: u8, value: u8) -> Bool {
   match register {
     3..=5 => value <= 127
     7 => value >= 1
+    37 => value == 0 or speeds.from_setting(value) is not none
     else => true
   }
 }
@@ -86,12 +91,18 @@ pub fn Profile.set_register(edit self, register: u8, value: u8) {
   @registers[register] = value
 }
 
+// S37 is the top speed, or 0 for any, and N0 insists on it.
+pub fn Profile.offer(self) -> Offer {
+  fastest = speeds.from_setting(@register(line_speed)) else return Offer {}
+  if @is_on(:may_fall_back) { Offer { fastest } } else { Offer { slowest: fastest, fastest } }
+}
+
 // The lines that AT&V shows, which fit a screen of 40 columns.
 pub fn Profile.describe(self) -> List<Text> {
   switches = Switch.all.map(switch => "{switch.letters}{@get(switch)}")
   var registers = List<Text>()
   for register in u8(0)..=255 {
-    if register <= 12 or @registers.has(register) {
+    if register <= 12 or register == line_speed or @registers.has(register) {
       registers.push("S{register.zero_pad(2)}:{@register(register).zero_pad(3)}")
     }
   }

@@ -1,12 +1,15 @@
 // What a modem says, worded as its settings ask.
 import ./profile { Profile }
+import ./speeds { Speed }
 
-pub type Result = ok | ring | no_carrier | error | no_dial_tone | busy | no_answer
+pub type Result = ok | connect(Speed) | ring | no_carrier | error | no_dial_tone | busy | no_answer
 
 // `level` is the X switch. At a low one, a program is spared the results that it may not know.
 fn code_and_words(result: Result, level: u8) -> (Int, Text) {
   match result {
     :ok => (0, "OK")
+    :connect(speed) if level >= 1 and speed.bps > 300 => (speed.code, "CONNECT {speed.bps}")
+    :connect(_) => (1, "CONNECT")
     :ring => (2, "RING")
     :error => (4, "ERROR")
     :no_dial_tone if level is 2 | 4 => (6, "NO DIALTONE")

@@ -3,24 +3,35 @@
 must not panic
 
 import ./numbers { line_count, Destination, LineId, Number }
+import ./speeds { Offer, Speed }
 
-// A line is free only when it's on the hook.
-pub type State = on_hook | off_hook | calling(to: LineId) | ringing(from: LineId)
+// A line is free only when it's on the hook. It's `:ending` from when the far end hangs up until
+// its own modem has been told.
+pub type State =
+  | on_hook
+  | off_hook
+  | calling(to: LineId)
+  | ringing(from: LineId)
+  | talking(to: LineId, speed: Speed)
+  | ending(speed: Speed)
 
-// `group` is the claimed number that the line answers to, besides its own.
+// `group` is the claimed number that the line answers to, besides its own. `offer` is the speeds
+// that it allowed when it last dialed.
 data Line {
   group: Number? = none,
   state: State = :on_hook,
+  offer: Offer = Offer {},
   last_rung: MonotonicTime = MonotonicTime.distant_past(),
 }
 
 pub type Switchboard { lines: Map<LineId, Line> = Map(), newest: LineId = 0 }
-  // A call has two different ends, and each knows only the other.
+  // A call has two different ends, and each knows only the other. Both have the same speed.
   claim every id, line in @lines {
     match line.state {
-      :on_hook | :off_hook => true
+      :on_hook | :off_hook | :ending(_) => true
       :calling(to) => to != id and @lines.get(to)?.state == :ringing(id)
       :ringing(from) => from != id and @lines.get(from)?.state == :calling(id)
+      :talking(to, speed) => to != id and @lines.get(to)?.state == :talking(id, speed)
     }
   }
 
@@ -31,8 +42,8 @@ pub fn Switchboard.state(self, id: LineId) -> State { @lines.get(id)?.state else
 
 pub fn Switchboard.far_end(self, id: LineId) -> LineId? {
   match @state(id) {
-    :calling(other) | :ringing(other) => other
-    :on_hook | :off_hook => none
+    :calling(other) | :ringing(other) | :talking(other, _) => other
+    :on_hook | :off_hook | :ending(_) => none
   }
 }
 
@@ -94,6 +105,7 @@ pub fn Switchboard.dial(
   edit self,
   caller: LineId,
   destination: Destination,
+  offer: Offer,
   now: MonotonicTime,
 ) -> Dialed {
   spec before = old self
@@ -119,6 +131,7 @@ pub fn Switchboard.dial(
     before.is_in(id, destination)
       and before.state(id) is :on_hook
       and @state(id) == :ringing(caller)
+      and @lines[caller].offer == offer
   }
 
   claim every other: LineId {
@@ -129,11 +142,35 @@ pub fn Switchboard.dial(
   dialed = @hunt(caller, destination)
   if dialed is :rings(callee) {
     @lines[caller].state = :calling(callee)
+    @lines[caller].offer = offer
     @lines[callee].state = :ringing(caller)
     @lines[callee].last_rung = now
   }
 
   dialed
+}
+
+// Answers a line that's ringing, and returns the call's speed. If the two ends have no speed in
+// common, the call is over.
+pub fn Switchboard.answer(edit self, id: LineId, offer: Offer) -> Speed? {
+  spec before = old self
+
+  claim if before.state(id) is :ringing(caller) {
+    result == speeds.agree(before.lines[caller].offer, offer)
+      and if result is some(speed) { @state(id) == :talking(caller, speed) }
+  } else {
+    result is none and identical(self, before)
+  }
+
+  :ringing(caller) = @state(id) else return none
+  speed = speeds.agree(@lines[caller].offer, offer) else {
+    @leave_call(id, :on_hook)
+    return none
+  }
+
+  @lines[caller].state = :talking(id, speed)
+  @lines[id].state = :talking(caller, speed)
+  speed
 }
 
 // ## Ending a call
@@ -155,7 +192,8 @@ fn Switchboard.leave_call(edit self, id: LineId, next: State) {
   match line.state {
     :calling(to) => @lines[to].state = :on_hook
     :ringing(from) => @lines[from].state = :off_hook
-    :on_hook | :off_hook => {}
+    :talking(to, speed) => @lines[to].state = :ending(speed)
+    :on_hook | :off_hook | :ending(_) => {}
   }
 
   @lines[id].state = next

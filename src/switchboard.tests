@@ -23,24 +23,25 @@ fn town() -> Switchboard {
 test "a hunt skips the lines that are taken" {
   var board = town()
   board.pick_up(2)
-  expect board.dial(4, board_number, second(1)) == :rings(1)
-  expect board.dial(5, board_number, second(1)) == :rings(3)
-  expect board.dial(6, board_number, second(1)) == :busy
+  expect board.dial(4, board_number, Offer {}, second(1)) == :rings(1)
+  expect board.dial(5, board_number, Offer {}, second(1)) == :rings(3)
+  expect board.dial(6, board_number, Offer {}, second(1)) == :busy
   board.hang_up(2)
-  expect board.dial(6, board_number, second(1)) == :rings(2)
+  expect board.dial(6, board_number, Offer {}, second(1)) == :rings(2)
 }
 
 test "a line that doesn't answer isn't rung again until the others have been" {
   var board = town()
   for at, expected in [1, 2, 3, 1] {
-    expect board.dial(4, board_number, second(at + 1)) == :rings(expected)
+    expect board.dial(4, board_number, Offer {}, second(at + 1)) == :rings(expected)
     board.hang_up(4)
   }
 }
 
 test "a line doesn't ring itself, and a number with no lines isn't busy" {
   var board = town()
-  expect board.dial(1, :line(1), second(1)) == :busy
-  expect board.dial(1, each(Destination.line(8), Destination.group("412")), second(1)) == :no_lines
-  expect board.dial(1, board_number, second(1)) == :rings(2)
+  expect board.dial(1, :line(1), Offer {}, second(1)) == :busy
+  expect board.dial(1, each(Destination.line(8), Destination.group("412")), Offer {}, second(1))
+    == :no_lines
+  expect board.dial(1, board_number, Offer {}, second(1)) == :rings(2)
 }
