@@ -11,9 +11,13 @@ pub shared port Exchange = Office {
   plug_in,
   unplug,
   join_group,
-  state,
+  status,
   dial,
   answer,
+  room,
+  send,
+  receive,
+  lose_carrier,
   hang_up,
   pick_up,
 }
@@ -43,7 +47,12 @@ fn Office.unplug(edit self, line: LineId) {
 
 fn Office.join_group(edit self, line: LineId, number: Number) { @board.join_group(line, number) }
 
-fn Office.state(self, line: LineId) -> State { @board.state(line) }
+// All that a modem waits for a change in.
+pub data Status { state: State = :on_hook, has_bytes: Bool = false, has_room: Bool = true }
+
+fn Office.status(self, line: LineId) -> Status {
+  Status { state: @board.state(line), has_bytes: @board.has_bytes(line), has_room: @room(line) > 0 }
+}
 
 fn Office.dial(
   edit self,
@@ -61,6 +70,20 @@ fn Office.answer(edit self, line: LineId, offer: Offer) -> Speed? {
   @wake_far_end(line)
   @board.answer(line, offer)
 }
+
+fn Office.room(self, line: LineId) -> Size { @board.room(line) }
+
+fn Office.send(edit self, line: LineId, bytes: [u8]) {
+  @wake_far_end(line)
+  @board.send(line, bytes)
+}
+
+fn Office.receive(edit self, line: LineId, max_size: Size) -> List<u8> {
+  @wake_far_end(line)
+  @board.receive(line, max_size)
+}
+
+fn Office.lose_carrier(edit self, line: LineId) -> Bool { @board.lose_carrier(line) }
 
 fn Office.hang_up(edit self, line: LineId) {
   @wake_far_end(line)

@@ -59,6 +59,18 @@ fn open_board(lines: [Str]) {
 
 const dial_board = "ATDT867-5309\r"
 
+// Connects ann to a board, with these commands before she dials.
+fn call_board(setup: Str = "") {
+  open_board(["board"])
+  switch_on(["ann"])
+  expect send("board", "ATS0=1\r") == ok
+  connected = send("ann", "AT{setup}D8675309\r\n")
+  expect connected.contains("CONNECT") and receive("board") == ring + connected
+}
+
+// Text in which no stretch repeats, so that a lost or moved piece shows.
+fn long_text(size: Size) -> Text { List.filled_by(size / 8, i => "{i.zero_pad(7)} ").join("") }
+
 // ## Commands
 
 test "each machine has a modem with its own number" {
@@ -306,10 +318,94 @@ test "if a caller gives up just as it's answered, the two ends agree on what hap
     (caller, board) =
       simulate(only: [], () => tasks.all(() => send("ann", " "), () => send("board", "ATA\r")))
     if caller == connect {
-      expect board == connect
+      expect board == "{connect} "  // The key came too late, so it was data.
     } else {
       expect caller == no_carrier and board == no_carrier
       expect send("ann", dial_board) == "" and receive("board") == ring
     }
+  })
+}
+
+// ## Carrying bytes
+
+test "every byte passes unchanged in both directions, and none is taken for a command" {
+  with_server(() => {
+    call_board()
+    bytes = concat([List.filled_by(256, i => u8(i)), "ATH\r+++ATH\r"])
+    for (from, to) in [("ann", "board"), ("board", "ann")] {
+      expect write_bytes(from, bytes, 1s).bytes() == ""
+      expect write_bytes(to, "", 1s).bytes() == bytes
+    }
+  })
+}
+
+test "bytes arrive at the call's speed" {
+  (setting, per_second) = each(("S37=3", 30), ("S37=6", 240), ("S37=0", 3_360))
+  with_server(() => {
+    call_board(setting)
+    text = "x".repeat(10 * per_second) + "."
+    began = checkpoint().at
+    _ = send("board", text)
+    expect send_until("ann", "", ".") == text
+    expect 10_000 <= checkpoint().at - began <= 10_200
+  })
+}
+
+test "all that was sent before a disconnection arrives before NO CARRIER" {
+  text = long_text(each(0, 800, 100_000))
+  with_server(() => {
+    call_board()
+    _ = send("board", text)
+    close("board")
+    expect send_until("ann", "", no_carrier) == text + no_carrier
+  })
+}
+
+test "a line stays busy until it has received the last call's bytes" {
+  with_server(() => {
+    call_board("S37=3")
+    switch_on(["bob"])
+    _ = send("ann", long_text(160))
+    close("ann")
+    expect send("bob", dial_board) == busy
+    expect send_until("board", "", no_carrier) == long_text(160) + no_carrier
+    expect send("bob", dial_board) == connect and receive("bob") == ""
+  })
+}
+
+test "a call that ends as soon as it's answered still delivers its bytes" {
+  with_server(() => {
+    open_board(["board"])
+    switch_on(["ann"])
+    _ = send("ann", dial_board)
+    simulate(only: [], () => {
+      _ = write_bytes("board", "ATA\rClosed today.", 0s)
+      close("board")
+    })
+
+    expect send_until("ann", "", no_carrier) == "{connect}Closed today.{no_carrier}"
+  })
+}
+
+test "data that was held back when the far end hung up isn't run as commands" {
+  with_server(() => {
+    call_board("S37=3")
+    expect send("board", "ATI\r".repeat(25_000)) == ""
+    close("ann")
+    wait(2s)
+    expect receive("board") == no_carrier
+    expect send("board", "AT\r") == ok
+  })
+}
+
+test "a shutdown doesn't wait for a call's backlog, or say NO CARRIER ahead of it" {
+  with_server(() => {
+    call_board("S37=3")
+    _ = send("board", long_text(100_000))
+    since = checkpoint()
+    send_sigterm()
+    expect since.exit_codes() == [0]
+    expect checkpoint().at - since.at < 1000
+    expect long_text(100_000).starts_with(receive("ann"))
   })
 }

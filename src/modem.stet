@@ -5,12 +5,12 @@ import server/rate
 import ./command_line { CommandLine, EditingKeys }
 import ./commands { Command }
 import ./directory { Subscription }
-import ./exchange { Exchange, Jack }
+import ./exchange { Exchange, Jack, Status }
+import ./link { Link }
 import ./numbers { LineId, Number }
 import ./profile { Profile }
 import ./results { Result }
 import ./speeds { Speed }
-import ./switchboard
 
 // This keeps one address from taking all the numbers.
 const claims = rate.Rate { name: "claims", n: 20, per: 24h }
@@ -26,7 +26,7 @@ pub unique type Modem {
   stored: Profile = profile.factory(),  // what AT&W stored, until there's a subscription
   editor: CommandLine = CommandLine(),
   call: Call = :idle,
-  seen: switchboard.State = :on_hook,  // the line, as `advance` last left it
+  seen: Status = Status {},  // the line, as `advance` last left it
   output: List<u8> = [],
 }
 
@@ -46,14 +46,22 @@ fn Modem.show(edit self, lines: [Text]) { @output.append(results.format_lines(li
 
 // Takes some of the machine's bytes, and returns how many.
 pub fn Modem.take_input(edit self, input: [u8]) -> Size {
+  if edit @call is :connected(link) { return link.take_data(input) }
   match @call {
-    :idle | :ringing(_, _) => @take_command(input)
+    :idle | :ringing(_, _) | :connected(_) => @take_command(input)
     :dialing(since) => {
       @press_key_while_dialing(since)
       1
     }
-    :connected => input.size
   }
+}
+
+// Whether the machine has to wait for the far end to catch up, before more of its input is taken.
+pub fn Modem.is_held_back(self) -> Bool { @call is :connected(_) and not @seen.has_room }
+
+// Takes the last bytes of a machine that has disconnected, which still count if they're data.
+pub fn Modem.take_last_input(edit self, input: [u8]) {
+  if edit @call is :connected(link) { link.take_last_data(input) }
 }
 
 // This stops after one command line, so that a flood of them can't pile up output.

@@ -10,17 +10,18 @@ type Call =
   | idle
   | ringing(count: u8, next_ring: MonotonicTime)
   | dialing(since: MonotonicTime)
-  | connected
+  | connected(Link)
 
 // Whether something has changed on the line since the last `advance`.
-pub fn Modem.has_news(self) -> Bool { Exchange.state(@line()) != @seen }
+pub fn Modem.has_news(self) -> Bool { Exchange.status(@line()) != @seen }
 
 // When `advance` next has something to do, if there's no news before then.
 pub fn Modem.deadline(self) -> MonotonicTime {
   match @call {
-    :idle | :connected => MonotonicTime.distant_future()
+    :idle => MonotonicTime.distant_future()
     :ringing(_, next_ring) => next_ring
     :dialing(since) => since + @carrier_wait()
+    :connected(link) => link.deadline(@seen)
   }
 }
 
@@ -29,7 +30,7 @@ fn Modem.carrier_wait(self) -> Duration { 1s * Int(@settings.register(profile.ca
 // Catches up with the line and the clock.
 pub fn Modem.advance(edit self) {
   now = Clock.monotonic()
-  match (@call, Exchange.state(@line())) {
+  match (@call, Exchange.status(@line()).state) {
     (:idle, :ringing(_)) => @ring(1, now)
     (:idle, _) => {}
     (:ringing(count, next_ring), :ringing(_)) => {
@@ -39,11 +40,15 @@ pub fn Modem.advance(edit self) {
     (:dialing(_), :calling(_)) => if now >= @deadline() { @end_call(:no_answer) }
     (:dialing(_), :talking(_, speed) | :ending(speed)) => @report(@connect(speed))
     (:dialing(_), _) => @end_call(:no_carrier)
-    (:connected, _) => {}
+    (:connected(_), _) => {}
   }
 
-  if @call is :connected and Exchange.state(@line()) is :ending(_) { @end_call(:no_carrier) }
-  @seen = Exchange.state(@line())
+  if edit @call is :connected(link) {
+    @output.append(link.deliver(now, was_held_back: not @seen.has_room))
+    if link.lose_carrier(now) { @end_call(:no_carrier) }
+  }
+
+  @seen = Exchange.status(@line())
 }
 
 fn Modem.ring(edit self, count: u8, now: MonotonicTime) {
@@ -53,14 +58,14 @@ fn Modem.ring(edit self, count: u8, now: MonotonicTime) {
 }
 
 fn Modem.answer(edit self) -> Result {
-  if @call is :connected { return :error }
+  if @call is :connected(_) { return :error }
   if Exchange.answer(@line(), @settings.offer()) is some(speed) { return @connect(speed) }
   @hang_up()
   :no_carrier
 }
 
 fn Modem.connect(edit self, speed: Speed) -> Result {
-  @call = :connected
+  @call = :connected(Link(@line(), speed, Clock.monotonic()))
   :connect(speed)
 }
 
@@ -69,7 +74,7 @@ fn Modem.ring_count(self) -> u8 {
 }
 
 fn Modem.dial(edit self, number: Number?) -> Outcome {
-  if @call is :connected { return :result(:error) }
+  if @call is :connected(_) { return :result(:error) }
   now = Clock.monotonic()
   destination = numbers.destination(number else return @fail_to_dial(:no_answer))
   match Exchange.dial(@line(), destination, @settings.offer(), now) {
@@ -95,7 +100,7 @@ fn Modem.press_key_while_dialing(edit self, since: MonotonicTime) {
 
 fn Modem.hang_up(edit self) {
   Exchange.hang_up(@line())
-  if Exchange.state(@line()) is :on_hook { @call = :idle }
+  if Exchange.status(@line()).state is :on_hook { @call = :idle }
 }
 
 fn Modem.end_call(edit self, result: Result) {

@@ -33,3 +33,9 @@ pub fn agree(a: Offer, b: Offer) -> Speed? {
   speed = if a.fastest.bps < b.fastest.bps { a.fastest } else { b.fastest }
   if speed.bps >= max(a.slowest.bps, b.slowest.bps) { speed } else { none }
 }
+
+// Bytes are delivered in thirty bursts a second, which is one byte each at the slowest speed.
+pub const burst_interval = 33_334us
+
+// A byte takes ten bits, with its start and stop bits.
+pub fn Speed.burst_size(self) -> Size { @bps / 10 / 30 }

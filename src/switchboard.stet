@@ -5,6 +5,9 @@ must not panic
 import ./numbers { line_count, Destination, LineId, Number }
 import ./speeds { Offer, Speed }
 
+// A modem stops reading from its machine while this many of its bytes are on their way.
+const max_backlog = 64 << 10
+
 // A line is free only when it's on the hook. It's `:ending` from when the far end hangs up until
 // its own modem has been told.
 pub type State =
@@ -21,6 +24,7 @@ data Line {
   group: Number? = none,
   state: State = :on_hook,
   offer: Offer = Offer {},
+  inbox: List<u8> = [],  // what the far end has sent, and this one has yet to receive
   last_rung: MonotonicTime = MonotonicTime.distant_past(),
 }
 
@@ -33,6 +37,10 @@ pub type Switchboard { lines: Map<LineId, Line> = Map(), newest: LineId = 0 }
       :ringing(from) => from != id and @lines.get(from)?.state == :calling(id)
       :talking(to, speed) => to != id and @lines.get(to)?.state == :talking(id, speed)
     }
+  }
+  // No bytes outlast their call, so none can turn up in the next.
+  claim every _, line in @lines {
+    line.inbox.is_empty() or line.state is :talking(_, _) | :ending(_)
   }
 
 pub fn Switchboard.new() -> Switchboard { Switchboard {} }
@@ -47,6 +55,14 @@ pub fn Switchboard.far_end(self, id: LineId) -> LineId? {
   }
 }
 
+spec fn Switchboard.inbox(self, id: LineId) -> [u8] {
+  if @lines.has(id) { @lines[id].inbox } else { [] }
+}
+
+spec fn Switchboard.keeps_inboxes(self, before: Switchboard, apart_from: LineId?) -> Bool {
+  every id: LineId { id == apart_from or @inbox(id) == before.inbox(id) }
+}
+
 // ## Lines
 
 // Returns a new line, or none if they're all in use. Ids are given out in rotation, so that a call
@@ -54,6 +70,7 @@ pub fn Switchboard.far_end(self, id: LineId) -> LineId? {
 pub fn Switchboard.plug_in(edit self) -> LineId? {
   // Nobody is given a line that's in use.
   claim if result is some(id) { not (old @lines).has(id) and @lines.has(id) }
+  claim @keeps_inboxes(old self, none)
 
   for step in 1..=line_count {
     id: LineId = (@newest + step) % line_count
@@ -67,11 +84,16 @@ pub fn Switchboard.plug_in(edit self) -> LineId? {
 }
 
 pub fn Switchboard.unplug(edit self, id: LineId) {
+  claim @keeps_inboxes(old self, id)
+  claim if (old self).state(id) is :talking(to, speed) { @state(to) == :ending(speed) }
+
   @leave_call(id, :off_hook)
   @lines.swap_remove(id)
 }
 
 pub fn Switchboard.join_group(edit self, id: LineId, number: Number) {
+  claim @keeps_inboxes(old self, none)
+
   if edit @lines.get(id) is some(line) { line.group = number }
 }
 
@@ -138,6 +160,8 @@ pub fn Switchboard.dial(
     other == caller or result == :rings(other) or @lines.get(other) == before.lines.get(other)
   }
 
+  claim @keeps_inboxes(before, none)
+
   if not @lines.has(caller) or @state(caller) is not :on_hook | :off_hook { return :no_dial_tone }
   dialed = @hunt(caller, destination)
   if dialed is :rings(callee) {
@@ -162,6 +186,8 @@ pub fn Switchboard.answer(edit self, id: LineId, offer: Offer) -> Speed? {
     result is none and identical(self, before)
   }
 
+  claim @keeps_inboxes(before, none)
+
   :ringing(caller) = @state(id) else return none
   speed = speeds.agree(@lines[caller].offer, offer) else {
     @leave_call(id, :on_hook)
@@ -173,15 +199,67 @@ pub fn Switchboard.answer(edit self, id: LineId, offer: Offer) -> Speed? {
   speed
 }
 
+// ## Carrying bytes
+
+// How many more bytes a line should send for now. Outside a call there's always room.
+pub fn Switchboard.room(self, id: LineId) -> Size {
+  :talking(to, _) = @state(id) else return max_backlog
+  max(max_backlog - @lines[to].inbox.size, 0)
+}
+
+pub fn Switchboard.has_bytes(self, id: LineId) -> Bool {
+  @lines.get(id) is some(line) and not line.inbox.is_empty()
+}
+
+// This takes all the bytes, even if there isn't room. If the far end has hung up, they go nowhere.
+pub fn Switchboard.send(edit self, id: LineId, bytes: [u8]) {
+  // The bytes join the end of the far end's inbox, and nobody else's.
+  claim if (old self).state(id) is :talking(to, _) {
+    @inbox(to) == (old self).inbox(to) + bytes and @keeps_inboxes(old self, to)
+  } else {
+    @keeps_inboxes(old self, none)
+  }
+
+  if @state(id) is :talking(to, _) { @lines[to].inbox.extend(bytes) }
+}
+
+pub fn Switchboard.receive(edit self, id: LineId, max_size: Size) -> List<u8> {
+  // Bytes leave an inbox once each, oldest first.
+  claim (old self).inbox(id) == result + @inbox(id) and @keeps_inboxes(old self, id)
+  claim result.size == min(max_size, (old self).inbox(id).size)
+
+  edit line = @lines.get(id) else return []
+  bytes = copy line.inbox.first_items(max_size)
+  line.inbox.remove_range(0, bytes.size)
+  bytes
+}
+
 // ## Ending a call
+
+// Returns true, and frees the line, if it's time to tell its machine that the far end has hung up.
+pub fn Switchboard.lose_carrier(edit self, id: LineId) -> Bool {
+  // **Hanging up.** That's only once the line has received all that was sent to it.
+  claim result == ((old self).state(id) is :ending(_) and (old self).inbox(id).size == 0)
+  claim @keeps_inboxes(old self, none)
+
+  if @state(id) is not :ending(_) or @has_bytes(id) { return false }
+  @leave_call(id, :on_hook)
+  true
+}
 
 // A line that's ringing is on the hook already, so it goes on ringing.
 pub fn Switchboard.hang_up(edit self, id: LineId) {
+  // The far end keeps what it was sent, and its line stays taken while it receives that.
+  claim @keeps_inboxes(old self, id)
+  claim if (old self).state(id) is :talking(to, speed) { @state(to) == :ending(speed) }
+
   if @state(id) is not :ringing(_) { @leave_call(id, :on_hook) }
 }
 
 // Takes a line off the hook without a carrier, which makes it busy and turns away any caller.
 pub fn Switchboard.pick_up(edit self, id: LineId) {
+  claim @keeps_inboxes(old self, none)
+
   if @state(id) is :on_hook | :ringing(_) { @leave_call(id, :off_hook) }
 }
 
@@ -197,4 +275,5 @@ fn Switchboard.leave_call(edit self, id: LineId, next: State) {
   }
 
   @lines[id].state = next
+  @lines[id].inbox = []
 }

@@ -8,6 +8,7 @@ import ./modem { Modem }
 pub const options: listener.Options = listener.Options {
   max_connections: 5_000,
   files_per_connection: 0,
+  memory_per_connection: 256 << 10,
   shutdown_timeout: 4s,
   limits: tasks.Limits { cpu: :per_slice(10s), memory: 2 << 20 },
 }
@@ -18,17 +19,36 @@ pub fn handle_connection(edit connection: listener.Connection) {
 
   // A board may wait days for a call. Keepalive drops a dead one.
   connection.idle_timeout = forever
+  run(edit connection, edit modem) catch reason {
+    modem.take_last_input(connection.buffered())
+    fail reason
+  }
+}
+
+fn run(edit connection: listener.Connection, edit modem: Modem) {
   loop {
     connection.mark_idle()
-    woken_by = connection.wait_for_input_or(
-      exchange.signal_for(modem.line()),
-      max(modem.deadline() - Clock.monotonic(), 1ms),
-      () => modem.has_news(),
-    )
-
+    event = wait(edit connection, modem)
     modem.advance()
-    if woken_by is :input { pass_input(edit connection, edit modem) }
+    if event is :input { pass_input(edit connection, edit modem) }
     send_output(edit connection, edit modem)
+  }
+}
+
+type Event = input | other
+
+fn wait(edit connection: listener.Connection, modem: Modem) -> Event {
+  signal = exchange.signal_for(modem.line())
+  timeout = max(modem.deadline() - Clock.monotonic(), 1ms)
+  if modem.is_held_back() {
+    // If the machine has closed its connection, its last bytes still have to wait their turn.
+    _ = connection.wait_for(signal, timeout, () => modem.has_news())
+    return :other
+  }
+
+  match connection.wait_for_input_or(signal, timeout, () => modem.has_news()) {
+    :input => :input
+    :condition_met | :timed_out => :other
   }
 }
 
