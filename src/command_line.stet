@@ -38,6 +38,9 @@ pub fn CommandLine.press(edit self, byte: u8, keys: EditingKeys) -> Entry? {
   none
 }
 
+// Forgets a line that's half typed.
+pub fn CommandLine.abandon(edit self) { @stage = :before_a }
+
 fn CommandLine.finish(edit self, take entry: Entry) -> Entry {
   @stage = :before_a
   entry

@@ -15,6 +15,7 @@ pub type Command =
   | claim_number(Number)
   | dial(Number?)  // This is none if what was dialed can't be a number.
   | answer
+  | go_online
   | hang_up
   | pick_up
   | nothing
@@ -62,6 +63,7 @@ fn Parser.command(edit self) -> Command? {
   if @accept("+") { return @extended_command() }
   if @accept("S") { return @register_command() }
   if @accept("A") { return @last(:answer) }
+  if @accept("O") { return @last(try @with_value(1, :go_online)) }
   if @accept("D") { return @dial_command() }
   if @accept("H") {
     return if (try @value(1)) == 0 { :hang_up } else { :pick_up }

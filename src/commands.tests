@@ -6,7 +6,7 @@ expect parse("+key=abc;+CLAIM=867-5309") == [:sign_in("ABC"), :claim_number("867
 expect parse(each("+CLAIM=8675309;Z", "+CLAIM=12", "+CLAIM")) is none
 expect parse(each("D8675309", "dt 867-5309", "DP*70,W(867) 5309,,")) == [:dial("8675309")]
 expect parse("H1H0HDT12") == [:pick_up, :hang_up, :hang_up, :dial(none)]
-expect parse(each("D", "DT8675309;", "H2", "AH", "S37=4")) is none
+expect parse(each("D", "DT8675309;", "H2", "AH", "OH", "S12=0", "S37=4")) is none
 
 test "old programs' init strings are accepted" {
   line = each("E1V1X4S7=60S11=55S0=0", "&F&C1&D2&K3\\N3%C1W2S95=47", "&F1&B1&H1&R2&A3&M4M0Q0")

@@ -1,5 +1,6 @@
 // One end of a call that has connected. It passes its machine's bytes on, and delivers the far
 // end's at the call's speed.
+import ./escape { Escape }
 import ./exchange { Exchange, Status }
 import ./numbers { LineId }
 import ./speeds { burst_interval, Speed }
@@ -8,35 +9,80 @@ import ./speeds { burst_interval, Speed }
 // discarded for this long before NO CARRIER, since afterwards it would be taken for commands.
 const discard_time = 1s
 
-pub type Link { line: LineId, speed: Speed, next_burst: MonotonicTime, earliest_end: MonotonicTime }
+type Mode = online(Escape) | commands
 
-pub fn Link.new(line: LineId, speed: Speed, now: MonotonicTime) -> Link {
-  Link { line, speed, next_burst: now, earliest_end: now }
+pub type Link {
+  line: LineId,
+  pub readonly speed: Speed,
+  mode: Mode,
+  next_burst: MonotonicTime,
+  earliest_end: MonotonicTime,
 }
+
+pub fn Link.new(line: LineId, speed: Speed, take escape: Escape, now: MonotonicTime) -> Link {
+  Link { line, speed, mode: :online(escape), next_burst: now, earliest_end: now }
+}
+
+pub fn Link.is_online(self) -> Bool { @mode is :online(_) }
+
+pub fn Link.go_online(edit self, take escape: Escape) { @mode = :online(escape) }
 
 // When there's next something to do, if the line's status stays as it is.
 pub fn Link.deadline(self, status: Status) -> MonotonicTime {
-  if status.has_bytes { return @next_burst }
-  if status.state is :ending(_) { @earliest_end } else { MonotonicTime.distant_future() }
+  var deadline = MonotonicTime.distant_future()
+  if @can_deliver(status) {
+    deadline = @next_burst
+  } else if status.state is :ending(_) {
+    deadline = @earliest_end
+  }
+
+  // Nobody is listening to a machine that's held back, so it can't be found silent.
+  if @mode is :online(escape) and status.has_room {
+    min(deadline, escape.deadline())
+  } else {
+    deadline
+  }
 }
 
 // ## From the machine
 
 // Takes as much as the far end has room for, and returns how much that was.
-pub fn Link.take_data(edit self, input: [u8]) -> Size {
-  data = input.first_items(Exchange.room(@line))
-  Exchange.send(@line, data)
-  data.size
+pub fn Link.take_data(edit self, input: [u8], now: MonotonicTime) -> Size {
+  bytes = input.first_items(Exchange.room(@line))
+  if edit @mode is :online(escape) and not bytes.is_empty() {
+    Exchange.send(@line, escape.hear(bytes, now))
+  }
+
+  bytes.size
 }
 
-pub fn Link.take_last_data(edit self, input: [u8]) { Exchange.send(@line, input) }
+// No silence follows a machine's last bytes, so they're all data.
+pub fn Link.take_last_data(self, input: [u8]) {
+  if @mode is :online(escape) { Exchange.send(@line, concat([escape.held(), input])) }
+}
+
+// Notes that the machine had sent nothing more by `time`, and returns true if it has just escaped.
+pub fn Link.pause(edit self, time: MonotonicTime) -> Bool {
+  :online(escape) = edit @mode else return false
+  match escape.pause(time) {
+    :data(bytes) => if not bytes.is_empty() { Exchange.send(@line, bytes) }
+    :escaped => @mode = :commands
+  }
+
+  not @is_online()
+}
 
 // ## To the machine
+
+// In command mode the far end's bytes wait for ATO, unless it has hung up.
+fn Link.can_deliver(self, status: Status) -> Bool {
+  status.has_bytes and (@is_online() or status.state is :ending(_))
+}
 
 // Returns the bytes that are due.
 pub fn Link.deliver(edit self, now: MonotonicTime, was_held_back: Bool) -> List<u8> {
   if was_held_back { @earliest_end = now + discard_time }
-  if now < @next_burst or not Exchange.status(@line).has_bytes { return [] }
+  if now < @next_burst or not @can_deliver(Exchange.status(@line)) { return [] }
 
   // A burst that's a little late doesn't delay the rest, but an idle line saves up no time.
   began = if now - @next_burst < burst_interval { @next_burst } else { now }

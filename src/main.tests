@@ -68,6 +68,12 @@ fn call_board(setup: Str = "") {
   expect connected.contains("CONNECT") and receive("board") == ring + connected
 }
 
+// Waits for the guard time, and then escapes to command mode.
+fn escape(machine: Str) {
+  wait(1s)
+  expect send_until(machine, "+++", ok) == ok
+}
+
 // Text in which no stretch repeats, so that a lost or moved piece shows.
 fn long_text(size: Size) -> Text { List.filled_by(size / 8, i => "{i.zero_pad(7)} ").join("") }
 
@@ -407,5 +413,119 @@ test "a shutdown doesn't wait for a call's backlog, or say NO CARRIER ahead of i
     expect since.exit_codes() == [0]
     expect checkpoint().at - since.at < 1000
     expect long_text(100_000).starts_with(receive("ann"))
+  })
+}
+
+// ## Escaping
+
+test "+++ between silences reaches command mode, and ATO goes back to the call" {
+  with_server(() => {
+    call_board()
+    escape("ann")
+    expect send("board", "Still there?") == ""
+    expect send("ann", "ATD411\rATA\rAT\r") == error + error + ok
+    expect send("ann", "ATO\r\nYes.") == "{connect}Still there?"
+    expect receive("board") == "Yes."
+  })
+}
+
+test "plus signs without silence on both sides are data" {
+  (before, pluses, after) = each(
+    (700ms, "+++", 2s),
+    (2s, "+++", 700ms),
+    (2s, "++++", 2s),
+    (2s, "++", 2s),
+    (2s, "+++ATH\r", 2s),
+  )
+  with_server(() => {
+    call_board()
+    for (text, pause) in [("a", before), (pluses, after), ("b", 0s)] {
+      expect send("ann", text) == ""
+      wait(pause)
+    }
+
+    expect receive("board") == "a{pluses}b"
+  })
+}
+
+test "plus signs that were held arrive after a silence, or before the sender's NO CARRIER" {
+  with_server(() => {
+    call_board()
+    wait(1s)
+    _ = send("ann", "++")
+    wait(1s)
+    expect receive("board") == "++"
+    _ = send("ann", "+++")
+    close("ann")
+    expect receive("board") == "+++{no_carrier}"
+  })
+}
+
+test "S2 and S12 set the escape's key and its silence" {
+  with_server(() => {
+    call_board("S2=42S12=5")
+    expect send("ann", "+++") == ""
+    expect send("ann", "***") == ok
+    expect send("ann", "ATS2=128O\r") == connect
+    wait(1s)
+    expect write_bytes("ann", [128, 128, 128], 1s).bytes() == ""
+    expect write_bytes("board", "", 1s).bytes() == concat(["+++", [u8(128), 128, 128]])
+  })
+}
+
+test "a board's goodbye arrives before NO CARRIER, though it hung up long before" {
+  with_server(() => {
+    call_board("S37=3")
+    _ = send("board", long_text(800))
+    escape("board")
+    expect send("board", each("ATH\r", "ATZ\r")) == ok
+    expect send("board", "ATO\r") == no_carrier
+    expect send_until("ann", "", no_carrier) == long_text(800) + no_carrier
+  })
+}
+
+test "in command mode, the far end's last bytes still come before NO CARRIER" {
+  with_server(() => {
+    call_board()
+    escape("ann")
+    _ = send("board", "Bye.")
+    close("board")
+    expect receive("ann") == "Bye.{no_carrier}"
+  })
+}
+
+test "bytes that a machine hung up on don't turn up in its next call" {
+  with_server(() => {
+    call_board()
+    switch_on(["bob"])
+    escape("board")
+    _ = send("ann", "secret")
+    expect send("board", "ATH\r") == ok and receive("ann") == no_carrier
+    expect send("bob", dial_board) == connect and receive("board") == ring + connect
+  })
+}
+
+test "an escape works while the far end's bytes are pouring in" {
+  with_server(() => {
+    call_board()
+    text = long_text(20_000)
+    _ = send("board", text)
+    wait(1s)
+    before = send_until("ann", "+++", ok)
+    after = send_until("ann", "ATO\r", text.last_bytes(8))
+    expect before.trim_suffix(ok) + after.trim_prefix(connect) == text
+  })
+}
+
+test "being held back isn't silence, so plus signs in a long upload stay data" {
+  with_server(() => {
+    call_board()
+    escape("board")
+    text = "{long_text(64 << 10)}+++"
+    expect send("ann", text) == ""
+    wait(5s)
+    expect send_until("board", "ATO\r", "+++") == connect + text
+    wait(2s)
+    expect receive("ann") == ""
   })
 }

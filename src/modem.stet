@@ -5,6 +5,7 @@ import server/rate
 import ./command_line { CommandLine, EditingKeys }
 import ./commands { Command }
 import ./directory { Subscription }
+import ./escape { Escape }
 import ./exchange { Exchange, Jack, Status }
 import ./link { Link }
 import ./numbers { LineId, Number }
@@ -46,7 +47,10 @@ fn Modem.show(edit self, lines: [Text]) { @output.append(results.format_lines(li
 
 // Takes some of the machine's bytes, and returns how many.
 pub fn Modem.take_input(edit self, input: [u8]) -> Size {
-  if edit @call is :connected(link) { return link.take_data(input) }
+  if edit @call is :connected(link) and link.is_online() {
+    return link.take_data(input, Clock.monotonic())
+  }
+
   match @call {
     :idle | :ringing(_, _) | :connected(_) => @take_command(input)
     :dialing(since) => {
@@ -56,12 +60,19 @@ pub fn Modem.take_input(edit self, input: [u8]) -> Size {
   }
 }
 
+// Notes that the machine had sent nothing more by `time`.
+pub fn Modem.note_silence(edit self, time: MonotonicTime) {
+  if edit @call is :connected(link) and link.pause(time) { @report(:ok) }
+}
+
 // Whether the machine has to wait for the far end to catch up, before more of its input is taken.
-pub fn Modem.is_held_back(self) -> Bool { @call is :connected(_) and not @seen.has_room }
+pub fn Modem.is_held_back(self) -> Bool {
+  @call is :connected(link) and link.is_online() and not @seen.has_room
+}
 
 // Takes the last bytes of a machine that has disconnected, which still count if they're data.
-pub fn Modem.take_last_input(edit self, input: [u8]) {
-  if edit @call is :connected(link) { link.take_last_data(input) }
+pub fn Modem.take_last_input(self, input: [u8]) {
+  if @call is :connected(link) { link.take_last_data(input) }
 }
 
 // This stops after one command line, so that a flood of them can't pile up output.
@@ -131,6 +142,7 @@ fn Modem.run(edit self, command: Command) -> Outcome {
     :claim_number(number) => return @begin_claim(number)
     :dial(number) => return @dial(number)
     :answer => return :result(@answer())
+    :go_online => return :result(@go_online())
     :hang_up => @hang_up()
     :pick_up => Exchange.pick_up(@line())
     :nothing => {}

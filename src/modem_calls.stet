@@ -43,8 +43,9 @@ pub fn Modem.advance(edit self) {
     (:connected(_), _) => {}
   }
 
+  was_held_back = @is_held_back()
   if edit @call is :connected(link) {
-    @output.append(link.deliver(now, was_held_back: not @seen.has_room))
+    @output.append(link.deliver(now, was_held_back))
     if link.lose_carrier(now) { @end_call(:no_carrier) }
   }
 
@@ -65,8 +66,21 @@ fn Modem.answer(edit self) -> Result {
 }
 
 fn Modem.connect(edit self, speed: Speed) -> Result {
-  @call = :connected(Link(@line(), speed, Clock.monotonic()))
+  @call = :connected(Link(@line(), speed, @new_escape(), Clock.monotonic()))
+  @editor.abandon()
   :connect(speed)
+}
+
+fn Modem.go_online(edit self) -> Result {
+  escape = @new_escape()
+  :connected(link) = edit @call else return :no_carrier
+  link.go_online(escape)
+  :connect(link.speed)
+}
+
+fn Modem.new_escape(self) -> Escape {
+  guard = 20ms * Int(@settings.register(profile.guard_time))
+  Escape(@settings.register(profile.escape_key), guard, Clock.monotonic())
 }
 
 fn Modem.ring_count(self) -> u8 {

@@ -34,10 +34,12 @@ pub table Switch | letters: Str | max: u8 | factory: u8 {
 // The registers that have an effect.
 pub const rings_to_answer: u8 = 0
 pub const ring_count: u8 = 1
+pub const escape_key: u8 = 2
 pub const enter_key: u8 = 3
 pub const line_feed: u8 = 4
 pub const backspace_key: u8 = 5
 pub const carrier_wait: u8 = 7  // in seconds
+pub const guard_time: u8 = 12   // in fiftieths of a second
 const line_speed: u8 = 37
 
 table factory_value(register: u8) -> u8 {
@@ -58,7 +60,7 @@ table factory_value(register: u8) -> u8 {
 pub fn register_allows(register: u8, value: u8) -> Bool {
   match register {
     3..=5 => value <= 127
-    7 => value >= 1
+    7 | 12 => value >= 1
     37 => value == 0 or speeds.from_setting(value) is not none
     else => true
   }

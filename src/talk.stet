@@ -30,16 +30,22 @@ fn run(edit connection: listener.Connection, edit modem: Modem) {
     connection.mark_idle()
     event = wait(edit connection, modem)
     modem.advance()
-    if event is :input { pass_input(edit connection, edit modem) }
+    match event {
+      :input => pass_input(edit connection, edit modem)
+      :silence(until) => modem.note_silence(until)
+      :other => {}
+    }
+
     send_output(edit connection, edit modem)
   }
 }
 
-type Event = input | other
+type Event = input | silence(until: MonotonicTime) | other
 
 fn wait(edit connection: listener.Connection, modem: Modem) -> Event {
   signal = exchange.signal_for(modem.line())
-  timeout = max(modem.deadline() - Clock.monotonic(), 1ms)
+  now = Clock.monotonic()
+  timeout = max(modem.deadline() - now, 1ms)
   if modem.is_held_back() {
     // If the machine has closed its connection, its last bytes still have to wait their turn.
     _ = connection.wait_for(signal, timeout, () => modem.has_news())
@@ -48,7 +54,10 @@ fn wait(edit connection: listener.Connection, modem: Modem) -> Event {
 
   match connection.wait_for_input_or(signal, timeout, () => modem.has_news()) {
     :input => :input
-    :condition_met | :timed_out => :other
+    // A server that's running late may see a timeout before it sees the input that came first. So
+    // a wait only shows that there was none when it began, and a second, short one does the rest.
+    :timed_out => :silence(now)
+    :condition_met => :other
   }
 }
 
