@@ -408,11 +408,12 @@ test "a shutdown doesn't wait for a call's backlog, or say NO CARRIER ahead of i
   with_server(() => {
     call_board("S37=3")
     _ = send("board", long_text(100_000))
+    heard = write_bytes("ann", long_text(each(0, 100_000)), 0s).bytes()
     since = checkpoint()
     send_sigterm()
     expect since.exit_codes() == [0]
     expect checkpoint().at - since.at < 1000
-    expect long_text(100_000).starts_with(receive("ann"))
+    expect long_text(100_000).bytes.starts_with(concat([heard, receive("ann")]))
   })
 }
 

@@ -117,6 +117,7 @@ fn Modem.run_line(edit self, line: [u8]) {
 fn Modem.run(edit self, command: Command) -> Outcome {
   match command {
     :set(switch, value) => @settings.set(switch, value)
+    // allow(slow-guard): the loop is over the nine speeds.
     :set_register(register, value) => @settings.set_register(register, value)
     :show_register(register) => {
       value = if register == profile.ring_count {

@@ -5,10 +5,12 @@ import server/listener
 import ./exchange { Exchange }
 import ./modem { Modem }
 
+const max_unread_size = 256 << 10
+
 pub const options: listener.Options = listener.Options {
   max_connections: 5_000,
   files_per_connection: 0,
-  memory_per_connection: 256 << 10,
+  memory_per_connection: 512 << 10,
   shutdown_timeout: 4s,
   limits: tasks.Limits { cpu: :per_slice(10s), memory: 2 << 20 },
 }
@@ -20,9 +22,22 @@ pub fn handle_connection(edit connection: listener.Connection) {
   // A board may wait days for a call. Keepalive drops a dead one.
   connection.idle_timeout = forever
   run(edit connection, edit modem) catch reason {
-    modem.take_last_input(connection.buffered())
+    modem.take_last_input(unread_input(connection))
     fail reason
   }
+}
+
+// A write to a machine that has disconnected ends the session at once, though the system may still
+// hold bytes that it sent before that.
+fn unread_input(connection: listener.Connection) -> List<u8> {
+  var unread = copy connection.buffered()
+  tasks.limit_waits(100ms, () => {
+    while unread.size < max_unread_size {
+      if Net.read(connection.socket, edit unread, 64 << 10) is not :ok(_) { break }
+    }
+  })
+
+  unread
 }
 
 fn run(edit connection: listener.Connection, edit modem: Modem) {
@@ -47,8 +62,11 @@ fn wait(edit connection: listener.Connection, modem: Modem) -> Event {
   now = Clock.monotonic()
   timeout = max(modem.deadline() - now, 1ms)
   if modem.is_held_back() {
+    // A shutdown doesn't end this kind of wait, so it's kept short.
+    if listener.is_draining() { fail listener.EndReason.draining }
+
     // If the machine has closed its connection, its last bytes still have to wait their turn.
-    _ = connection.wait_for(signal, timeout, () => modem.has_news())
+    _ = connection.wait_for(signal, min(timeout, 500ms), () => modem.has_news())
     return :other
   }
 
@@ -66,6 +84,9 @@ fn pass_input(edit connection: listener.Connection, edit modem: Modem) {
   connection.skip(taken)
   send_output(edit connection, edit modem)
   modem.finish_claim()
+
+  // With more input buffered, the next wait returns at once, and a flood would keep the core.
+  _ = tasks.yield_now()
   modem.advance()
 }
 

@@ -1,0 +1,158 @@
+#!/usr/bin/env python3
+"""Tries the built server for what a simulation can't show: real sockets, real time and load."""
+import asyncio
+import os
+import random
+import signal
+import subprocess
+
+PORT = int(os.environ["PORT"])
+OK = b"\r\nOK\r\n"
+BUSY = b"\r\nBUSY\r\n"
+CONNECT = b"\r\nCONNECT 33600\r\n"
+RING = b"\r\nRING\r\n"
+NO_CARRIER = b"\r\nNO CARRIER\r\n"
+
+
+class Machine:
+    @staticmethod
+    async def connect():
+        machine = Machine()
+        machine.reader, machine.writer = await asyncio.open_connection(
+            "127.0.0.1", PORT, limit=1 << 20
+        )
+        await machine.command(b"E0S0=1&W")
+        return machine
+
+    def send(self, data):
+        self.writer.write(data)
+
+    async def command(self, line):
+        self.send(b"AT" + line + b"\r")
+        return await self.reader.readuntil(OK)
+
+    async def expect(self, wanted):
+        got = await self.reader.readexactly(len(wanted))
+        assert got == wanted, f"expected …{wanted[-60:]}, got …{got[-60:]}"
+
+
+async def call():
+    caller, board = await Machine.connect(), await Machine.connect()
+    number = (await board.command(b"I")).split()[1]
+    caller.send(b"ATD" + number + b"\r")
+    await caller.expect(CONNECT)
+    await board.expect(RING + CONNECT)
+    return caller, board
+
+
+async def busy_evening(line_count=200, caller_count=250):
+    """More callers than lines dial at once, and those who get through have their data echoed."""
+    lines = [await Machine.connect() for _ in range(line_count)]
+    key = (await lines[0].command(b"+CLAIM=8675309")).split()[1]
+    for line in lines:
+        await line.command(b"+KEY=" + key)
+    callers = [await Machine.connect() for _ in range(caller_count)]
+    size = 10_000
+
+    async def echo(line):
+        await line.expect(RING + CONNECT)
+        line.send(await line.reader.readexactly(size))
+        await asyncio.sleep(2)
+        line.send(b"+++")
+        await line.expect(OK)
+        await line.command(b"H")
+
+    async def dial(caller):
+        caller.send(b"ATDT867-5309\r")
+        result = await caller.reader.readline() + await caller.reader.readline()
+        if result == CONNECT:
+            data = random.randbytes(size)
+            caller.send(data)
+            await caller.expect(data + NO_CARRIER)
+        return result
+
+    results = await asyncio.gather(*map(dial, callers), *map(echo, lines))
+    assert results.count(CONNECT) == line_count
+    assert results.count(BUSY) == caller_count - line_count
+
+
+async def more_than_the_backlog():
+    caller, board = await call()
+    data = random.randbytes(80_000)
+    board.send(data)
+    board.writer.close()
+    await caller.expect(data + NO_CARRIER)
+
+
+async def typing_at_a_board_that_has_gone():
+    """The caller's keys make the board's closed connection reset, with its data still unread."""
+    caller, board = await call()
+    data = random.randbytes(140_000)
+    board.send(data)
+    await asyncio.sleep(1)
+    board.writer.close()
+    for _ in range(10):
+        caller.send(b"?")
+        await asyncio.sleep(0.1)
+    await caller.expect(data + NO_CARRIER)
+
+
+async def flood_of_commands():
+    """The longest line with the longest answer is repeated, and others are still served."""
+    flooder, other = await Machine.connect(), await Machine.connect()
+    for register in range(38, 256):
+        await flooder.command(b"S%d=255" % register)
+    answer = await flooder.command(b"&V" * 127)
+    flooder.send(b"A/" * 500)
+
+    async def read_answers():
+        for _ in range(500):
+            await flooder.expect(answer)
+
+    await asyncio.gather(read_answers(), asyncio.wait_for(other.command(b""), 5))
+    flooder.send(b"AT" + b"Z" * 10_000_000 + b"\r")
+    await flooder.expect(b"\r\nERROR\r\n")
+
+
+async def flood_that_gets_no_replies():
+    """A quiet modem never waits to write, but it still has to let the others have a turn."""
+    flooder, other = await Machine.connect(), await Machine.connect()
+    flooder.send(b"AT" + b"&F" * 120 + b"E0Q1\r" + b"A/" * 500_000)
+    await asyncio.sleep(0.2)
+    await asyncio.wait_for(other.command(b""), 1)
+
+
+async def server_that_runs_late(server):
+    """A byte arrives within the guard time, but the server doesn't run again until after it."""
+    caller, board = await call()
+    await asyncio.sleep(1.5)
+    caller.send(b"+++")
+    await asyncio.sleep(0.1)
+    server.send_signal(signal.SIGSTOP)
+    caller.send(b"x")
+    await asyncio.sleep(2)
+    server.send_signal(signal.SIGCONT)
+    await board.expect(b"+++x")
+
+
+async def check(server):
+    await server_that_runs_late(server)
+    await flood_of_commands()
+    await asyncio.gather(busy_evening(), more_than_the_backlog(), typing_at_a_board_that_has_gone())
+    await flood_that_gets_no_replies()
+
+
+def main():
+    command = [os.environ["PROGRAM"], "--listen", f"127.0.0.1:{PORT}"]
+    server = subprocess.Popen(command, stdout=subprocess.PIPE)
+    try:
+        assert server.stdout.readline().startswith(b"listening")
+        asyncio.run(asyncio.wait_for(check(server), 120))
+        server.terminate()
+        assert server.wait(10) == 0
+    finally:
+        server.kill()
+
+
+if __name__ == "__main__":
+    main()
