@@ -530,3 +530,52 @@ test "being held back isn't silence, so plus signs in a long upload stay data" {
     expect receive("ann") == ""
   })
 }
+
+// ## Anything at all
+
+table Machine | label: Str {
+  first       | "one"
+  second      | "two"
+  caller      | "ann"
+}
+
+table Keys  | text: Str {
+  dial      | "ATD8675309\r"
+  answer    | "ATA\r"
+  hang_up   | "ATH\r"
+  pick_up   | "ATH1\r"
+  go_online | "ATO\r"
+  slow_down | "ATS37=3N0\r"
+  pluses    | "+++"
+  data      | "some data\r"
+}
+
+type Step = press(Machine, Keys) | pause
+
+type Steps = List<Step> where it.size <= 30
+
+test "whatever came before, every modem can hang up, and the next call is clean" (steps: Steps) {
+  with_server(() => {
+    open_board(["one", "two"])
+    switch_on(["ann"])
+    expect send("one", "ATS0=1\r") == ok
+    for step in steps {
+      match step {
+        :press(machine, keys) => _ = send(machine.label, keys.text)
+        :pause => wait(1s)
+      }
+    }
+
+    // The second round is for a modem that connected, or gave up dialing, during the first.
+    for text in ["+++", "\rATH\r", "+++", "\rATZ\r"] {
+      wait(1s)
+      for machine in Machine.all { _ = write_bytes(machine.label, text, 0s) }
+      wait(1s)
+    }
+
+    for machine in Machine.all { _ = receive(machine.label) }
+    expect send("one", "ATH1\r") == ok and send("two", "ATS0=1\r") == ok
+    expect send("ann", dial_board) == connect and send("ann", "hello") == ""
+    expect receive("two") == "{ring}{connect}hello"
+  })
+}
