@@ -8,6 +8,10 @@
   So they share one stored profile, though each has its own active settings.
 - **Is a board with no line connected busy?** Here it isn't. The caller hears NO ANSWER.
 - **Does the agreed speed limit the bytes?** Here it does, at ten bits to a byte.
+- **What about a machine that sends far faster than its call?** Once it's 64 KB ahead, it isn't read
+  until the far end catches up. Its silences can't be seen meanwhile, so rule 1 gives way to rule 2,
+  and a `+++` is data. If it disconnects when over 128 KB ahead, and is then sent anything, TCP can
+  drop the excess, which rule 4 then doesn't cover.
 
 ## Rules that must always hold
 1. Three plus signs with silence on both sides get me to command mode, and my call stays up.
@@ -16,4 +20,33 @@
 4. I get all that was sent before the far end hung up, and only then NO CARRIER.
 5. Nobody breaks into my call, and none of it turns up in somebody else's.
 6. Both ends of a call use the same speed, and it's one that both allow.
-7. Once the modem has said OK, my number and stored settings are kept, and only my key gets them.
+7. Once the modem has said OK, my claimed number and its stored settings are kept, and only my key
+   gets them.
+
+## Other rules
+- A command line has up to 255 characters after its AT, and ends at S3 or a line feed. Case, spaces
+  and the parity bit don't matter, and whatever comes before the AT is ignored.
+- A line with a mistake in it gets ERROR, and none of it runs. `A`, `O` and `+CLAIM` have to come last.
+- An LF or a NUL that arrives together with a command's return isn't passed into the call.
+- S7 and S12 can't be 0. A dial string that's empty or has a semicolon gets ERROR, as do `A` and `D`
+  during a call.
+- Without a claimed number, what `&W` stores lasts until the machine disconnects. A new number starts
+  with what was last stored.
+- A claim's key is shown before it's saved, and only OK says that it was. After an ERROR or a lost
+  connection, try the key before claiming again.
+- One address can claim 20 numbers a day, and there's room for 100,000. Up to 5,000 machines can be
+  connected, and one that's turned away gets NO DIALTONE. An idle one is never disconnected.
+- A hunt rings the free line that was rung longest ago, and doesn't move on if that doesn't answer.
+- A line is taken while it's dialing, ringing, off the hook, in a call, or receiving the last of one.
+- A line rings every 6 seconds. If it dials then, it gets NO DIALTONE. If it's picked up by `H1` or
+  disconnects, or has no speed in common with the caller, the caller gets NO CARRIER.
+- A caller gets NO ANSWER after S7, or at once if the number isn't in service. Below `X3`, that and
+  BUSY are NO CARRIER. A key in the first 125 ms of dialing is ignored.
+- The three plus signs of an escape aren't passed on. Each has to follow the last within the guard
+  time, and up to three that follow a silence are delayed until it's known what they are.
+- In command mode, the far end's bytes wait for `ATO`. If it hangs up they're delivered anyway, and
+  if this end hangs up they're dropped.
+- Closing a connection hangs up. So does reading nothing for a minute once its buffers are full.
+- If the far end hangs up on a machine that's 64 KB ahead, the rest of its data is discarded for a
+  second before NO CARRIER, so that it isn't taken for commands.
+- A shutdown closes the connections, and drops what was still on its way, with no NO CARRIER for that.
