@@ -255,6 +255,25 @@ test "a number with no line connected doesn't answer" {
   })
 }
 
+test "a line that was off the hook is free again, however its command ends" {
+  (command, result) = each(
+    ("H", ok),
+    ("Z", ok),
+    ("A", no_carrier),
+    ("D8675309", busy),
+    ("D411", no_answer),
+    ("D5559999", no_answer),
+    ("D1", no_answer),
+  )
+  with_server(() => {
+    open_board(["one"])
+    switch_on(["ann"])
+    expect send("one", "ATH1\r") == ok and send("ann", dial_board) == busy
+    expect send("one", "AT{command}\r") == result
+    expect send("ann", dial_board) == "" and receive("one") == ring
+  })
+}
+
 test "a ringing line can't dial, and its caller is told if it's picked up or unplugged" {
   with_server(() => {
     open_board(["one"])

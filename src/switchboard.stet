@@ -42,6 +42,17 @@ pub type Switchboard { lines: Map<LineId, Line> = Map(), newest: LineId = 0 }
   claim every _, line in @lines {
     line.inbox.is_empty() or line.state is :talking(_, _) | :ending(_)
   }
+  // Only these take or free a line, and each says exactly which.
+  claim every method except [
+    plug_in,
+    unplug,
+    dial,
+    answer,
+    lose_carrier,
+    hang_up,
+    pick_up,
+    leave_call,
+  ] { @keeps_states(old self, none, none) }
 
 pub fn Switchboard.new() -> Switchboard { Switchboard {} }
 
@@ -63,6 +74,26 @@ spec fn Switchboard.keeps_inboxes(self, before: Switchboard, apart_from: LineId?
   every id: LineId { id == apart_from or @inbox(id) == before.inbox(id) }
 }
 
+spec fn Switchboard.keeps_states(
+  self,
+  before: Switchboard,
+  end: LineId?,
+  far_end: LineId?,
+) -> Bool {
+  every id: LineId { id == end or id == far_end or @state(id) == before.state(id) }
+}
+
+// Whether the rest of the board is as it should be once this line has left its call, if it had one.
+// A line that it was ringing is free, and one that was calling it is left off the hook.
+spec fn Switchboard.has_left_call(self, before: Switchboard, id: LineId) -> Bool {
+  match before.state(id) {
+    :calling(to) => @state(to) is :on_hook and @keeps_states(before, id, to)
+    :ringing(from) => @state(from) is :off_hook and @keeps_states(before, id, from)
+    :talking(to, speed) => @state(to) == :ending(speed) and @keeps_states(before, id, to)
+    :on_hook | :off_hook | :ending(_) => @keeps_states(before, id, none)
+  }
+}
+
 // ## Lines
 
 // Returns a new line, or none if they're all in use. Ids are given out in rotation, so that a call
@@ -70,6 +101,8 @@ spec fn Switchboard.keeps_inboxes(self, before: Switchboard, apart_from: LineId?
 pub fn Switchboard.plug_in(edit self) -> LineId? {
   // Nobody is given a line that's in use.
   claim if result is some(id) { not (old @lines).has(id) and @lines.has(id) }
+  claim if result is some(id) { @state(id) is :on_hook }
+  claim @keeps_states(old self, result, none)
   claim @keeps_inboxes(old self, none)
 
   for step in 1..=line_count {
@@ -84,8 +117,9 @@ pub fn Switchboard.plug_in(edit self) -> LineId? {
 }
 
 pub fn Switchboard.unplug(edit self, id: LineId) {
+  // The line is gone, so it can't be rung or make its number busy.
+  claim not @lines.has(id) and @has_left_call(old self, id)
   claim @keeps_inboxes(old self, id)
-  claim if (old self).state(id) is :talking(to, speed) { @state(to) == :ending(speed) }
 
   @leave_call(id, :off_hook)
   @lines.swap_remove(id)
@@ -160,6 +194,9 @@ pub fn Switchboard.dial(
     other == caller or result == :rings(other) or @lines.get(other) == before.lines.get(other)
   }
 
+  // A call that's turned away takes no line, not even the caller's.
+  claim if result is not :rings(_) { identical(self, before) }
+
   claim @keeps_inboxes(before, none)
 
   if not @lines.has(caller) or @state(caller) is not :on_hook | :off_hook { return :no_dial_tone }
@@ -181,7 +218,11 @@ pub fn Switchboard.answer(edit self, id: LineId, offer: Offer) -> Speed? {
 
   claim if before.state(id) is :ringing(caller) {
     result == speeds.agree(before.lines[caller].offer, offer)
-      and if result is some(speed) { @state(id) == :talking(caller, speed) }
+      and @keeps_states(before, id, caller)
+      and match result {
+        some(speed) => @state(id) == :talking(caller, speed)
+        none => @state(id) is :on_hook and @state(caller) is :off_hook
+      }
   } else {
     result is none and identical(self, before)
   }
@@ -240,6 +281,12 @@ pub fn Switchboard.receive(edit self, id: LineId, max_size: Size) -> List<u8> {
 pub fn Switchboard.lose_carrier(edit self, id: LineId) -> Bool {
   // **Hanging up.** That's only once the line has received all that was sent to it.
   claim result == ((old self).state(id) is :ending(_) and (old self).inbox(id).size == 0)
+  claim if result {
+    @state(id) is :on_hook and @keeps_states(old self, id, none)
+  } else {
+    identical(self, old self)
+  }
+
   claim @keeps_inboxes(old self, none)
 
   if @state(id) is not :ending(_) or @has_bytes(id) { return false }
@@ -249,15 +296,26 @@ pub fn Switchboard.lose_carrier(edit self, id: LineId) -> Bool {
 
 // A line that's ringing is on the hook already, so it goes on ringing.
 pub fn Switchboard.hang_up(edit self, id: LineId) {
+  claim if @lines.has(id) and (old self).state(id) is not :ringing(_) {
+    @state(id) is :on_hook and @has_left_call(old self, id)
+  } else {
+    identical(self, old self)
+  }
+
   // The far end keeps what it was sent, and its line stays taken while it receives that.
   claim @keeps_inboxes(old self, id)
-  claim if (old self).state(id) is :talking(to, speed) { @state(to) == :ending(speed) }
 
   if @state(id) is not :ringing(_) { @leave_call(id, :on_hook) }
 }
 
 // Takes a line off the hook without a carrier, which makes it busy and turns away any caller.
 pub fn Switchboard.pick_up(edit self, id: LineId) {
+  claim if (old self).state(id) is :on_hook | :ringing(_) {
+    @state(id) is :off_hook and @has_left_call(old self, id)
+  } else {
+    identical(self, old self)
+  }
+
   claim @keeps_inboxes(old self, none)
 
   if @state(id) is :on_hook | :ringing(_) { @leave_call(id, :off_hook) }
