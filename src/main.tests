@@ -234,6 +234,35 @@ test "callers hunt through a board's lines, and hear busy once they're all taken
   })
 }
 
+test "a line that signs in again gets the second number's calls, and no longer the first's" {
+  with_server(() => {
+    open_board(["one"])
+    switch_on(["ann", "two"])
+    if each(true, false) {
+      _ = claim_number("one", "411")
+    } else {
+      expect send("one", "AT+KEY={claim_number("two", "411")}\r") == ok
+      close("two")
+    }
+
+    expect send("one", "ATI\r").contains("NUMBER 411\r")
+    expect send("ann", dial_board) == no_answer and receive("one") == ""
+    expect send("ann", "ATD411\r") == "" and receive("one") == ring
+  })
+}
+
+test "a line whose key or claim is refused keeps the number that it had, and gets no other" {
+  with_server(() => {
+    open_board(["one"])
+    switch_on(["ann", "eve"])
+    _ = claim_number("eve", "411")
+    expect send("eve", each("AT+KEY=WRONG\r", "AT+CLAIM=8675309\r")) == error
+    close("one")
+    expect send("ann", dial_board) == no_answer
+    expect send("ann", "ATD411\r") == "" and receive("eve") == ring
+  })
+}
+
 test "when four callers dial three lines at once, just one hears busy" {
   with_server(() => {
     lines: List<Str> = ["one", "two", "three"]

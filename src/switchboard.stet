@@ -42,6 +42,8 @@ pub type Switchboard { lines: Map<LineId, Line> = Map(), newest: LineId = 0 }
   claim every _, line in @lines {
     line.inbox.is_empty() or line.state is :talking(_, _) | :ending(_)
   }
+  // Only these change which lines a number has.
+  claim every method except [plug_in, unplug, join_group] { @keeps_numbers(old self, none) }
   // Only these take or free a line, and each says exactly which.
   claim every method except [
     plug_in,
@@ -83,6 +85,19 @@ spec fn Switchboard.keeps_states(
   every id: LineId { id == end or id == far_end or @state(id) == before.state(id) }
 }
 
+spec fn Switchboard.is_in(self, id: LineId, destination: Destination) -> Bool {
+  @lines.has(id)
+    and (destination == :line(id) or (destination is :group(number) and @lines[id].group == number))
+}
+
+spec fn Switchboard.keeps_numbers(self, before: Switchboard, apart_from: LineId?) -> Bool {
+  every id: LineId {
+    id == apart_from
+      or (@lines.has(id) == before.lines.has(id)
+        and @lines.get(id)?.group == before.lines.get(id)?.group)
+  }
+}
+
 // Whether the rest of the board is as it should be once this line has left its call, if it had one.
 // A line that it was ringing is free, and one that was calling it is left off the hook.
 spec fn Switchboard.has_left_call(self, before: Switchboard, id: LineId) -> Bool {
@@ -101,8 +116,10 @@ spec fn Switchboard.has_left_call(self, before: Switchboard, id: LineId) -> Bool
 pub fn Switchboard.plug_in(edit self) -> LineId? {
   // Nobody is given a line that's in use.
   claim if result is some(id) { not (old @lines).has(id) and @lines.has(id) }
-  claim if result is some(id) { @state(id) is :on_hook }
-  claim @keeps_states(old self, result, none)
+
+  // It's free, and doesn't get the calls of a board that had it before.
+  claim if result is some(id) { @state(id) is :on_hook and @lines[id].group is none }
+  claim @keeps_states(old self, result, none) and @keeps_numbers(old self, result)
   claim @keeps_inboxes(old self, none)
 
   for step in 1..=line_count {
@@ -119,14 +136,20 @@ pub fn Switchboard.plug_in(edit self) -> LineId? {
 pub fn Switchboard.unplug(edit self, id: LineId) {
   // The line is gone, so it can't be rung or make its number busy.
   claim not @lines.has(id) and @has_left_call(old self, id)
-  claim @keeps_inboxes(old self, id)
+  claim @keeps_inboxes(old self, id) and @keeps_numbers(old self, id)
 
   @leave_call(id, :off_hook)
   @lines.swap_remove(id)
 }
 
 pub fn Switchboard.join_group(edit self, id: LineId, number: Number) {
-  claim @keeps_inboxes(old self, none)
+  // The line gets this number's calls, and no longer any other group's.
+  claim every group: Number {
+    @is_in(id, :group(group)) == ((old @lines).has(id) and group == number)
+  }
+
+  claim @lines.has(id) == (old @lines).has(id)
+  claim @keeps_inboxes(old self, none) and @keeps_numbers(old self, id)
 
   if edit @lines.get(id) is some(line) { line.group = number }
 }
@@ -150,11 +173,6 @@ fn Switchboard.hunt(self, caller: LineId, destination: Destination) -> Dialed {
   if lines.is_empty() { return :no_lines }
   free = lines.filter(id => id != caller and @lines[id].state is :on_hook)
   :rings(free.min_by(id => (@lines[id].last_rung, id)) else return :busy)
-}
-
-spec fn Switchboard.is_in(self, id: LineId, destination: Destination) -> Bool {
-  @lines.has(id)
-    and (destination == :line(id) or (destination is :group(number) and @lines[id].group == number))
 }
 
 pub fn Switchboard.dial(
