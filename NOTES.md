@@ -27,6 +27,7 @@
 - A command line has up to 255 characters after its AT, and ends at S3 or a line feed. Case, spaces
   and the parity bit don't matter, and whatever comes before the AT is ignored.
 - A line with a mistake in it gets ERROR, and none of it runs. `A`, `O` and `+CLAIM` have to come last.
+- A command that's half typed when a call connects is forgotten.
 - An LF or a NUL that arrives together with a command's return isn't passed into the call.
 - S7 and S12 can't be 0. A dial string that's empty or has a semicolon gets ERROR, as do `A` and `D`
   during a call.

@@ -345,6 +345,25 @@ test "S0 is the ring on which a modem answers by itself" {
   })
 }
 
+test "a command that's half typed when a call is answered is forgotten" {
+  (typed, rest) = each(("A", "TS7=9\r"), ("ATS7=", "9\r"), ("AT".pad_end(300, 'Z'), "\r"))
+  with_server(() => {
+    open_board(["board"])
+    switch_on(["ann"])
+    expect send("board", "ATS0=1\r") == ok and send("board", typed) == ""
+    expect send("ann", dial_board) == connect and receive("board") == ring + connect
+    if each(true, false) {
+      escape("board")
+    } else {
+      close("ann")
+      expect receive("board") == no_carrier
+    }
+
+    expect send("board", rest) == ""
+    expect send("board", "ATS7?\r") == "\r\n050\r\n{ok}"
+  })
+}
+
 test "a call has the fastest speed that both ends allow" {
   (caller, board, result) = each(
     ("S37=6", "S37=9", "CONNECT 2400"),

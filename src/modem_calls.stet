@@ -66,6 +66,9 @@ fn Modem.answer(edit self) -> Result {
 }
 
 fn Modem.connect(edit self, speed: Speed) -> Result {
+  // A command that was half typed can't be finished by whatever follows the call.
+  claim @editor.is_blank()
+
   @call = :connected(Link(@line(), speed, @new_escape(), Clock.monotonic()))
   @editor.abandon()
   :connect(speed)
