@@ -1,8 +1,10 @@
 // These tests run the real main on a simulated network and clock. Each name is one machine.
+import sim
 import tasks
 import server/scenarios {
   checkpoint, close, power_loss, send_sigterm, set_disk_fault, start, wait, write_bytes,
 }
+import ./traffic
 
 with scenarios
 
@@ -599,6 +601,19 @@ test "being held back isn't silence, so plus signs in a long upload stay data" {
 }
 
 // ## Anything at all
+
+table Rate | setting: Int | bps: Int {
+  slowest  | 3            | 300
+  middling | 6            | 2_400
+  fastest  | 19           | 33_600
+}
+
+test "timed traffic and hang-ups from both ends arrive as a plain model says" (rates: [Rate; 4]) {
+  sim.set_max_delay(0ms)  // The model says in which tick each thing arrives.
+  with_server(() => {
+    for rate in rates { traffic.play_call(rate.setting, rate.bps) }
+  })
+}
 
 table Machine | label: Str {
   first       | "one"

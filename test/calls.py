@@ -4,6 +4,8 @@ import asyncio
 import os
 import random
 import signal
+import socket
+import struct
 import subprocess
 
 PORT = int(os.environ["PORT"])
@@ -97,6 +99,18 @@ async def typing_at_a_board_that_has_gone():
     await caller.expect(data + NO_CARRIER)
 
 
+async def last_words_and_a_reset(delay):
+    """A board says goodbye and resets its connection, while the caller's bytes are pouring in."""
+    caller, board = await call()
+    caller.send(b"?" * 10_000)
+    await asyncio.sleep(delay)
+    board.send(b"Goodbye.")
+    linger = struct.pack("ii", 1, 0)
+    board.writer.get_extra_info("socket").setsockopt(socket.SOL_SOCKET, socket.SO_LINGER, linger)
+    board.writer.close()
+    await caller.expect(b"Goodbye." + NO_CARRIER)
+
+
 async def flood_of_commands():
     """The longest line with the longest answer is repeated, and others are still served."""
     flooder, other = await Machine.connect(), await Machine.connect()
@@ -137,6 +151,7 @@ async def server_that_runs_late(server):
 
 async def check(server):
     await server_that_runs_late(server)
+    await asyncio.gather(*(last_words_and_a_reset(0.2 + ms / 1000) for ms in range(100)))
     await flood_of_commands()
     await asyncio.gather(busy_evening(), more_than_the_backlog(), typing_at_a_board_that_has_gone())
     await flood_that_gets_no_replies()

@@ -1,0 +1,49 @@
+// A machine's own connection to a scene's server. A scene's named connections take 50 ms or more
+// for each step, which is too coarse to time a silence or to make two machines act at once.
+import net
+import tasks
+
+pub unique type Terminal { connection: net.Conn?, has_finished: Bool = false }
+
+// Connects, and runs these commands with the echo turned off.
+pub fn Terminal.new(setup: Str) -> Terminal {
+  connection = net.connect("127.0.0.1", 8090) catch e { panic("can't connect: {e}") }
+  terminal = Terminal { connection }
+  expect terminal.ask("ATE0{setup}\r") == "ATE0{setup}\r\r\nOK\r\n"
+  terminal
+}
+
+pub fn Terminal.send(self, text: Str) {
+  if @connection is some(connection) { expect Net.write(connection, text) is :sent }
+}
+
+// Returns what has arrived so far. This takes a millisecond, even after a disconnection.
+pub fn Terminal.receive(self) -> Text {
+  connection = @connection else {
+    _ = tasks.sleep(1ms)
+    return ""
+  }
+
+  var bytes = List<u8>()
+  tasks.limit_waits(1ms, () => {
+    while Net.read(connection, edit bytes, 64 << 10) is :ok(_) {}
+  })
+
+  if @has_finished { "" } else { bytes.utf8_lossy() }
+}
+
+pub fn Terminal.ask(self, text: Str) -> Text {
+  @send(text)
+  _ = tasks.sleep(20ms)
+  @receive()
+}
+
+pub fn Terminal.number(self) -> Text { @ask("ATI\r").words().get(1) else panic("no number") }
+
+// Disconnects with no reset. Whatever arrives afterwards is read and thrown away.
+pub fn Terminal.finish_sending(edit self) {
+  if @connection is some(connection) { _ = Net.shutdown(connection) }
+  @has_finished = true
+}
+
+pub fn Terminal.disconnect(edit self) { @connection = none }

@@ -1,0 +1,191 @@
+// Draws timed traffic and hang-ups for both ends of a call, and compares what arrives with a plain
+// model of rules 1, 2 and 4 in NOTES.md. The model calls none of the server's code.
+import sim
+import tasks
+import ./terminal { Terminal }
+
+// The machines act between ticks. A tick is longer than the gap between two bursts, and each guard
+// time is half a tick from a whole number of them, so that a pause is plainly a silence or not.
+const tick = 40ms
+
+// There are thirty bursts a second, and ten bits to a byte.
+fn burst_size(bps: Int) -> Int { bps / 30 / 10 }
+
+// A call is `over` for a machine that has hung up, or has been told NO CARRIER.
+type Mode = online | commands | over
+
+unique type End {
+  terminal: Terminal,
+  key: Text,
+  guard: Duration,
+  mode: Mode = :online,
+  sent: Text = "",              // all that it has sent online, less its escapes
+  since_silence: Text? = none,  // the last of that, or none until there has been a silence
+  quiet_for: Duration = 0s,
+  heard: Text = "",              // the far end's data that has arrived
+  ahead: Duration = 0s,          // how much sooner that came than the call's speed could bring it
+  results_due: List<Text> = [],  // what its own modem has to say by the end of this tick
+}
+
+// ## What a machine does
+
+// What the far end is owed so far, which leaves out the keys that may yet be an escape.
+fn End.data(self) -> Str {
+  if @mode is :online and @since_silence is some(keys) and @key.repeat(3).starts_with(keys) {
+    @sent[..@sent.size - keys.size]
+  } else {
+    @sent
+  }
+}
+
+fn End.send(edit self, text: Str, bps: Int) {
+  if @mode is :over { return }
+  if @mode is :commands {
+    @terminal.send("ATO\r{text}")
+    @results_due.push(connect_result(bps))
+    @mode = :online
+    @since_silence = none
+  } else {
+    @terminal.send(text)
+  }
+
+  @sent.add(text)
+  @since_silence = @since_silence.map(earlier => earlier + text)
+  @quiet_for = 0s
+}
+
+fn connect_result(bps: Int) -> Text {
+  if bps == 300 { "CONNECT" } else { "CONNECT {bps}" }
+}
+
+fn End.hang_up(edit self) {
+  match @mode {
+    :commands if Sim.below(4) > 0 => {
+      @terminal.send("ATH\r")
+      @results_due.push("OK")
+    }
+    :commands | :online => {
+      // Unlike Linux, the simulated network loses unread bytes to a reset. So a machine that has
+      // only just sent some closes in the way that can't cause one, and calls.py tries the other.
+      if @quiet_for == 0s { @terminal.finish_sending() } else { @terminal.disconnect() }
+      @results_due.clear()
+    }
+    :over => {}
+  }
+
+  @mode = :over
+}
+
+fn End.stay_quiet(edit self) {
+  @quiet_for += tick
+  if @mode is not :online or @quiet_for < @guard { return }
+  if @since_silence == @key.repeat(3) {
+    @sent.truncate(@sent.size - 3)
+    @results_due.push("OK")
+    @mode = :commands
+  }
+
+  @since_silence = ""
+}
+
+// Mostly escape keys. The rest is numbered, so that a lost or moved piece shows.
+fn End.draw_text(self, bps: Int) -> Text {
+  match Sim.below(10) {
+    0..=2 => @key.repeat(3)
+    3..=5 => @key.repeat(sim.one_of([1, 1, 1, 2, 2, 4]))
+    6 => sim.one_of(["+++", "***", "+++ATH\r"])
+    7 => "x"
+    else => List.filled_by(1 + Sim.below(2 * burst_size(bps)), i => "{@sent.size + i} ").join("")
+  }
+}
+
+// ## What it hears
+
+// Splits what arrived into data and results. No data here has a CR LF, and a result is between two.
+fn sort_out(arrived: Str) -> (Text, List<Text>) {
+  var data = "", results = List<Text>()
+  for at, piece in arrived.split_text("\r\n").list() {
+    if at % 2 == 0 { data.add(piece) } else { results.push(piece) }
+  }
+
+  (data, results)
+}
+
+// An end as a tick begins: its mode, and how much of the far end's data is waiting for it.
+data Start { mode: Mode, waiting: Int, has_far_end_gone: Bool }
+
+fn End.start(self, far: End) -> Start {
+  Start { mode: @mode, waiting: far.data().size - @heard.size, has_far_end_gone: far.mode is :over }
+}
+
+// Checks all that arrived in a tick.
+fn End.listen(edit self, start: Start, far_data: Str, bps: Int) {
+  arrived = @terminal.receive()
+  (in_call, afterwards) = arrived.cut_text("\r\nNO CARRIER\r\n")
+  (data, results) = sort_out(in_call)
+  results_due = replace(edit @results_due, [])
+  if start.mode is :over and results_due.is_empty() { expect arrived == "" }
+
+  // Data arrives once, in order, and at the call's speed. In command mode it waits for ATO.
+  @heard.add(data)
+  expect @heard == far_data.first_bytes(@heard.size)
+  @ahead = max(@ahead + 10s * data.size / bps - tick, 0s)
+  expect @ahead <= 2s / 30  // A burst comes all at once, and one that's late may catch up.
+  if start.mode is :commands and not start.has_far_end_gone {
+    expect data == ""
+  } else if start.mode is not :over and (@mode is :online or start.has_far_end_gone) {
+    expect data.size >= min(start.waiting, burst_size(bps))
+  }
+
+  // NO CARRIER comes as soon as the last byte has, and no sooner.
+  has_heard_all = start.has_far_end_gone and @heard == far_data
+  if afterwards is some(rest) {
+    expect has_heard_all and sort_out(rest).0 == ""
+    expect results_due.starts_with(results)  // The call may have ended before the rest were due.
+    @mode = :over
+  } else {
+    expect not has_heard_all or start.mode is :over
+    expect results == results_due
+  }
+}
+
+// ## The call
+
+unique type Call { ends: [End; 2], bps: Int }
+
+fn Call.wait(edit self, ticks: Int) {
+  for _ in 0..ticks {
+    starts = [@ends[0].start(@ends[1]), @ends[1].start(@ends[0])]
+    _ = tasks.sleep(tick - 2ms)  // Listening takes the rest.
+    for edit end in @ends { end.stay_quiet() }
+    for at in 0..2 {
+      @ends[at].listen(starts[at], copy @ends[1 - at].data(), @bps)
+    }
+  }
+}
+
+// One end may send something, and then there's a pause of up to a little over a guard time.
+fn Call.take_step(edit self) {
+  at = Sim.below(2)
+  if Sim.below(5) > 0 { @ends[at].send(@ends[at].draw_text(@bps), @bps) }
+  @wait(Sim.below(7))
+}
+
+// Makes a call at the speed that this value of S37 asks for, and plays it to its end.
+pub fn play_call(setting: Int, bps: Int) {
+  caller = End { terminal: Terminal("S12=5S37={setting}"), key: "+", guard: 100ms }
+  board = End { terminal: Terminal("S12=9S2=42S0=1"), key: "*", guard: 180ms }
+  connected = "\r\n{connect_result(bps)}\r\n"
+  caller.terminal.send("ATD{board.terminal.number()}\r")
+  _ = tasks.sleep(3ms)
+  expect caller.terminal.receive() == connected
+  expect board.terminal.receive() == "\r\nRING\r\n{connected}"
+
+  var call = Call { ends: [caller, board], bps }
+  for _ in 0..Sim.below(60) { call.take_step() }
+  while call.ends.any(end => end.mode is not :over) {
+    if Sim.below(8) == 0 { call.ends[Sim.below(2)].hang_up() } else { call.take_step() }
+  }
+
+  call.wait(10)
+}
