@@ -4,6 +4,9 @@
 - **How is a machine recognized when it comes back?** The spec doesn't say. Every connection gets a
   number for as long as it lasts. A machine that wants to keep a number and its settings claims one,
   and gets a key to sign in with. Anyone may claim any free number, and nothing gives one back.
+- **Should a machine confirm its key before its number is kept?** Here it doesn't. The key is sent
+  before it's saved, but a connection that breaks just then can lose it, and then nobody can use
+  that number. The machine never saw OK, so rule 7 holds, and it can claim another.
 - **What makes a board's lines a group?** Here, all the machines that have signed in with one key.
   So they share one stored profile, though each has its own active settings.
 - **Is a board with no line connected busy?** Here it isn't. The caller hears NO ANSWER.
@@ -34,7 +37,7 @@
 - Without a claimed number, what `&W` stores lasts until the machine disconnects. A new number starts
   with what was last stored.
 - A claim's key is shown before it's saved, and only OK says that it was. After an ERROR or a lost
-  connection, try the key before claiming again.
+  connection, keep the key, since a slow disk may still save it, and try it before claiming again.
 - One address can claim 20 numbers a day, and there's room for 100,000. Up to 5,000 machines can be
   connected, and one that's turned away gets NO DIALTONE. An idle one is never disconnected.
 - A hunt rings the free line that was rung longest ago, and doesn't move on if that doesn't answer.

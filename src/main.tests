@@ -1,4 +1,5 @@
 // These tests run the real main on a simulated network and clock. Each name is one machine.
+import fake_net { Network }
 import sim
 import tasks
 import server/scenarios {
@@ -191,14 +192,51 @@ test "settings that can't be saved get ERROR" {
   })
 }
 
-test "whatever fails, a number is either still free, or opens with the key that was shown" {
-  with_server(() => {
-    reply = simulate(() => send_until("ann", "AT+CLAIM=411\r", ok))
+// What the server has sent since recording began, including what a broken connection lost.
+fn sent_by_server() -> Text {
+  Network.recorded_events()
+    .flat_map(event => if event.side is :server and event.kind is :sent(bytes) {
+      copy bytes
+    } else {
+      []
+    })
+    .utf8_lossy()
+}
 
+fn claim_despite_faults(replay: Str = "") {
+  with_server(() => {
+    Network.set_recording(true)
+    reply = simulate(replay: replay, () => send_until("ann", "AT+CLAIM=411\r", ok))
+    if not reply.ends_with(ok) { wait(10s) }  // A slow disk may still be saving the claim.
+
+    sent_key = key_in(reply) else key_in(sent_by_server())
     switch_on(["later"])
-    is_kept = key_in(reply) is some(key) and send("later", "AT+KEY={key}\r") == ok
+    is_kept = sent_key is some(key) and send("later", "AT+KEY={key}\r") == ok
     if reply.ends_with(ok) { expect is_kept }
     if not is_kept { _ = claim_number("later", "411") }
+  })
+}
+
+test "whatever fails, a number is either still free, or opens with the key that was sent" {
+  claim_despite_faults()
+}
+
+test "a power failure that loses a key on its way leaves the number with that key" {
+  claim_despite_faults(
+    "random_fault(step, 1), random_fault(step, 2), order(3229601472), dice(2094)"
+  )
+}
+
+test "a claim whose connection is lost while it's being saved opens with its key afterwards" {
+  with_server(() => {
+    switch_on(["ann", "later"])
+    set_disk_fault(:slow(2s))
+    shown = send("ann", "AT+CLAIM=411\r")
+    key = key_in(shown) else panic("no key")
+    expect shown == "\r\nKEY {key}\r\n"
+    close("ann")
+    expect send_until("later", "AT+CLAIM=411\r", error).ends_with(error)
+    expect send("later", "AT+KEY={key}\r") == ok
   })
 }
 

@@ -182,7 +182,7 @@ fn Modem.store_profile(edit self) -> Outcome {
   :next_command
 }
 
-// The key is sent before it's saved, so that a crash can't leave a number whose key nobody has.
+// The key is sent before it's saved, so that a crash can't leave a number whose key was never sent.
 fn Modem.begin_claim(edit self, number: Number) -> Outcome {
   if not directory.can_claim(number) or not rate.spend(claims, "{@source}", 1) {
     return :result(:error)
