@@ -5,6 +5,7 @@ import tasks
 import server/scenarios {
   checkpoint, close, power_loss, send_sigterm, set_disk_fault, start, wait, write_bytes,
 }
+import ./dialing
 import ./traffic
 
 with scenarios
@@ -348,7 +349,7 @@ test "a ringing line can't dial, and its caller is told if it's picked up or unp
     open_board(["one"])
     switch_on(["ann"])
     _ = send("ann", dial_board)
-    expect send("one", "ATD411\r") == "{ring}\r\nNO DIALTONE\r\n"
+    expect send("one", each("ATD411\r", "ATD1\r")) == "{ring}\r\nNO DIALTONE\r\n"
     if each(true, false) { _ = send("one", "ATH1\r") } else { close("one") }
     expect receive("ann") == no_carrier
   })
@@ -639,6 +640,12 @@ test "being held back isn't silence, so plus signs in a long upload stay data" {
 }
 
 // ## Anything at all
+
+type StepCount = Int where 100 <= it <= 200
+
+test "four machines dial, answer, hang up and sign in as a plain model says" (steps: StepCount) {
+  with_server(() => dialing.play_evening(steps))
+}
 
 table Rate | setting: Int | bps: Int {
   slowest  | 3            | 300

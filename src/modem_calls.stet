@@ -92,6 +92,7 @@ fn Modem.ring_count(self) -> u8 {
 
 fn Modem.dial(edit self, number: Number?) -> Outcome {
   if @call is :connected(_) { return :result(:error) }
+  if Exchange.status(@line()).state is :ringing(_) { return :result(:no_dial_tone) }
   now = Clock.monotonic()
   destination = numbers.destination(number else return @fail_to_dial(:no_answer))
   match Exchange.dial(@line(), destination, @settings.offer(), now) {
