@@ -23,6 +23,36 @@ pub fn Escape.new(key: u8, guard: Duration, now: MonotonicTime) -> Escape {
   Escape { key, guard, last_heard: now }
 }
 
+// Whether it's `before`, once that has heard these bytes at this time.
+pub spec fn Escape.has_heard(self, before: Escape, bytes: [u8], now: MonotonicTime) -> Bool {
+  @since_silence == before.since_silence + bytes
+    and @was_silent == before.was_silent
+    and @last_heard == now
+    and @key == before.key
+    and @guard == before.guard
+}
+
+// Whether it's `before`, once that has heard nothing more by `time`.
+pub spec fn Escape.has_paused(self, before: Escape, time: MonotonicTime) -> Bool {
+  if time - before.last_heard >= before.guard {
+    @held_count == 0
+      and @was_silent
+      and @since_silence.size == 0
+      and @key == before.key
+      and @guard == before.guard
+  } else {
+    identical(self, before)
+  }
+}
+
+// Whether a silence and three keys have been heard, and staying silent until `time` is enough.
+pub spec fn Escape.is_complete_at(self, time: MonotonicTime) -> Bool {
+  @was_silent
+    and @key <= 127
+    and @since_silence == [@key, @key, @key]
+    and time - @last_heard >= @guard
+}
+
 pub fn Escape.held(self) -> List<u8> { List.filled(@held_count, @key) }
 
 // When a silence will be long enough to matter.
@@ -36,8 +66,7 @@ pub fn Escape.hear(edit self, bytes: [u8], now: MonotonicTime) -> List<u8> {
 
   // No byte is lost, added or moved.
   claim result + @held() == (old self).held() + bytes
-  claim @since_silence == old @since_silence + bytes and @was_silent == old @was_silent
-  claim @last_heard == now and @key == old @key and @guard == old @guard
+  claim @has_heard(old self, bytes, now)
 
   @last_heard = now
   @since_silence = proof_only(@since_silence + bytes)
@@ -58,20 +87,12 @@ pub type Pause = escaped | data(List<u8>)
 
 // Notes that the machine had sent nothing more by `time`.
 pub fn Escape.pause(edit self, time: MonotonicTime) -> Pause {
-  spec is_silence = time - old @last_heard >= old @guard
-  spec key = old @key
-  spec were_three_keys = key <= 127 and old @since_silence == [key, key, key]
-
   // **Escaping.** It takes exactly three keys between two silences, and that always escapes.
-  claim (result is :escaped) == (old @was_silent and were_three_keys and is_silence)
+  claim (result is :escaped) == (old self).is_complete_at(time)
 
   // Otherwise the held keys are data, and a silence lets all of them go.
   claim if result is :data(bytes) { bytes + @held() == (old self).held() }
-  claim if is_silence {
-    @held_count == 0 and @was_silent and @since_silence.size == 0
-  } else {
-    identical(self, old self)
-  }
+  claim @has_paused(old self, time)
 
   if time - @last_heard < @guard { return :data([]) }
   held = @held()

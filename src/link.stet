@@ -12,16 +12,31 @@ const discard_time = 1s
 type Mode = online(Escape) | commands
 
 pub type Link {
-  line: LineId,
+  pub readonly line: LineId,
   pub readonly speed: Speed,
   mode: Mode,
   next_burst: MonotonicTime,
   earliest_end: MonotonicTime,
 }
+  claim every method { @line == old @line and @speed == old @speed }
 
 pub fn Link.new(line: LineId, speed: Speed, take escape: Escape, now: MonotonicTime) -> Link {
   Link { line, speed, mode: :online(escape), next_burst: now, earliest_end: now }
 }
+
+// The detector of a link that's online.
+pub spec fn Link.escape(self) -> Escape? {
+  if @mode is :online(escape) { escape } else { none }
+}
+
+pub spec fn Link.held(self) -> [u8] {
+  if @mode is :online(escape) { escape.held() } else { [] }
+}
+
+// All that the claim's function has handed to the exchange, and all that it has had from it.
+pub spec fn sent() -> [u8] { Exchange.send.calls.flat_map(call => call.args.bytes) }
+
+pub spec fn received() -> [u8] { Exchange.receive.calls.flat_map(call => call.result else []) }
 
 pub fn Link.is_online(self) -> Bool { @mode is :online(_) }
 
@@ -48,6 +63,21 @@ pub fn Link.deadline(self, status: Status) -> MonotonicTime {
 
 // Takes as much as the far end has room for, and returns how much that was.
 pub fn Link.take_data(edit self, input: [u8], now: MonotonicTime) -> Size {
+  proved require @is_online()
+
+  // It takes all that there's room for.
+  claim any Exchange.room(line) returned room { line == @line and result == min(input.size, room) }
+
+  // Every byte that's taken is heard by the detector, and is then sent or still held.
+  claim sent() + @held() == (old self).held() + input[..result]
+  claim if result > 0 {
+    @escape() is some(escape)
+      and (old self).escape() is some(before)
+      and escape.has_heard(before, input[..result], now)
+  } else {
+    identical(self, old self)
+  }
+
   bytes = input.first_items(Exchange.room(@line))
   if edit @mode is :online(escape) and not bytes.is_empty() {
     Exchange.send(@line, escape.hear(bytes, now))
@@ -58,11 +88,21 @@ pub fn Link.take_data(edit self, input: [u8], now: MonotonicTime) -> Size {
 
 // No silence follows a machine's last bytes, so they're all data.
 pub fn Link.take_last_data(self, input: [u8]) {
+  claim sent() == if @is_online() { @held() + input } else { [] }
+
   if @mode is :online(escape) { Exchange.send(@line, concat([escape.held(), input])) }
 }
 
 // Notes that the machine had sent nothing more by `time`, and returns true if it has just escaped.
 pub fn Link.pause(edit self, time: MonotonicTime) -> Bool {
+  // The three keys of an escape go nowhere, and any others are sent or still held.
+  claim result == ((old self).escape() is some(escape) and escape.is_complete_at(time))
+  claim @is_online() == ((old self).is_online() and not result)
+  claim if result { sent() == [] } else { sent() + @held() == (old self).held() }
+  claim if @escape() is some(escape) {
+    (old self).escape() is some(before) and escape.has_paused(before, time)
+  }
+
   :online(escape) = edit @mode else return false
   match escape.pause(time) {
     :data(bytes) => if not bytes.is_empty() { Exchange.send(@line, bytes) }
@@ -81,6 +121,17 @@ fn Link.can_deliver(self, status: Status) -> Bool {
 
 // Returns the bytes that are due.
 pub fn Link.deliver(edit self, now: MonotonicTime, was_held_back: Bool) -> List<u8> {
+  claim result == received() and identical(@mode, old @mode)
+
+  // A burst that's due is delivered, if this end is listening or the far end has gone.
+  claim Exchange.receive(@line, @speed.burst_size()) called
+    == (now >= old @next_burst
+      and any Exchange.status(_) returned status {
+        status.has_bytes and (@is_online() or status.state is :ending(_))
+      })
+
+  claim if now >= old @next_burst { Exchange.status(@line) called }
+
   if was_held_back { @earliest_end = now + discard_time }
   if now < @next_burst or not @can_deliver(Exchange.status(@line)) { return [] }
 
@@ -92,5 +143,8 @@ pub fn Link.deliver(edit self, now: MonotonicTime, was_held_back: Bool) -> List<
 
 // Returns true if the far end has hung up, and all its bytes have been delivered.
 pub fn Link.lose_carrier(self, now: MonotonicTime) -> Bool {
+  claim result == Exchange.lose_carrier(@line) returned true
+  claim if now >= @earliest_end { Exchange.lose_carrier(@line) called }
+
   now >= @earliest_end and Exchange.lose_carrier(@line)
 }
