@@ -9,7 +9,13 @@ import server/listener
 import server/saved_state
 import ./directory { database }
 import ./exchange { Exchange }
+import ./modem { Modem }
 import ./talk
+
+// A call's bytes come and go only by these, whose claims account for each one.
+claim never uses Exchange.send except [Modem.take_input, Modem.note_silence, Modem.take_last_input]
+claim never uses Exchange.receive except [Modem.advance]
+claim never uses Exchange.lose_carrier except [Modem.advance]
 
 data Options is cli.Cli {
   listen: net.Address,  // where machines connect

@@ -7,7 +7,7 @@ import ./commands { Command }
 import ./directory { Subscription }
 import ./escape { Escape }
 import ./exchange { Exchange, Jack, Status }
-import ./link { Link }
+import ./link { received, sent, Link }
 import ./numbers { LineId, Number }
 import ./profile { Profile }
 import ./results { Result }
@@ -28,16 +28,45 @@ pub unique type Modem {
   editor: CommandLine = CommandLine(),
   call: Call = :idle,
   seen: Status = Status {},  // the line, as `advance` last left it
-  output: List<u8> = [],
+  pub readonly output: List<u8> = [],
 }
+  // A call's bytes go by the modem's own line.
+  claim if @call is :connected(link) { link.line == @jack.line }
+  claim every method { @jack.line == old @jack.line }
+  claim every pub method {
+    before Exchange.send(line, _) { line == old @jack.line }
+  }
+  claim every pub method {
+    before Exchange.receive(line, _) { line == old @jack.line }
+  }
+  claim every pub method {
+    before Exchange.hang_up(line) { line == old @jack.line }
+  }
+  // Only these can change a call, or what its detector has heard.
+  claim every pub method except [take_input, note_silence, advance] { identical(@call, old @call) }
+  // What the machine is to be sent is never dropped or moved.
+  claim every method except [take_output] { @output.starts_with(old @output) }
 
 pub fn Modem.new(take jack: Jack, source: u64) -> Modem { Modem { jack, source } }
 
 pub fn Modem.line(self) -> LineId { @jack.line }
 
+// The escape detector of a modem that's online, and the keys that it's holding back.
+spec fn Modem.escape(self) -> Escape? {
+  if @call is :connected(link) { link.escape() } else { none }
+}
+
+spec fn Modem.held(self) -> [u8] {
+  if @call is :connected(link) { link.held() } else { [] }
+}
+
 // ## Output
 
-pub fn Modem.take_output(edit self) -> List<u8> { replace(edit @output, []) }
+pub fn Modem.take_output(edit self) -> List<u8> {
+  claim result == old @output and @output == []
+
+  replace(edit @output, [])
+}
 
 fn Modem.report(edit self, result: Result) { @output.append(results.format(result, @settings)) }
 
@@ -47,6 +76,22 @@ fn Modem.show(edit self, lines: [Text]) { @output.append(results.format_lines(li
 
 // Takes some of the machine's bytes, and returns how many.
 pub fn Modem.take_input(edit self, input: [u8]) -> Size {
+  // Online, every byte that's taken is heard by the detector, and is then sent or still held. None
+  // is run as a command. At other times, nothing is sent.
+  claim if (old self).escape() is some(before) {
+    sent() + @held() == (old self).held() + input[..result]
+      and Modem.take_command never called
+      and @output == old @output
+      and @escape() is some(escape)
+      and if result > 0 {
+        any Clock.monotonic() returned now { escape.has_heard(before, input[..result], now) }
+      } else {
+        identical(escape, before)
+      }
+  } else {
+    Exchange.send never called
+  }
+
   if edit @call is :connected(link) and link.is_online() {
     return link.take_data(input, Clock.monotonic())
   }
@@ -62,6 +107,25 @@ pub fn Modem.take_input(edit self, input: [u8]) -> Size {
 
 // Notes that the machine had sent nothing more by `time`.
 pub fn Modem.note_silence(edit self, time: MonotonicTime) {
+  spec escapes = (old self).escape() is some(before) and before.is_complete_at(time)
+
+  // **Escaping.** It says OK and goes to command mode exactly when the detector finds an escape.
+  claim if escapes {
+    @escape() is none and @output == old @output + results.format(:ok, @settings) and sent() == []
+  } else {
+    (@escape() is none) == ((old self).escape() is none)
+      and @output == old @output
+      and sent() + @held() == (old self).held()
+  }
+
+  claim if @escape() is some(escape) {
+    (old self).escape() is some(before) and escape.has_paused(before, time)
+  }
+
+  // The call stays up.
+  claim (@call is :connected(_)) == (old @call is :connected(_))
+  claim never uses Exchange except [Exchange.send]
+
   if edit @call is :connected(link) and link.pause(time) { @report(:ok) }
 }
 
@@ -72,6 +136,9 @@ pub fn Modem.is_held_back(self) -> Bool {
 
 // Takes the last bytes of a machine that has disconnected, which still count if they're data.
 pub fn Modem.take_last_input(self, input: [u8]) {
+  claim before Exchange.send(line, _) { line == @jack.line }
+  claim sent() == if @escape() is none { [] } else { @held() + input }
+
   if @call is :connected(link) { link.take_last_data(input) }
 }
 

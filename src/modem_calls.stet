@@ -27,9 +27,40 @@ pub fn Modem.deadline(self) -> MonotonicTime {
 
 fn Modem.carrier_wait(self) -> Duration { 1s * Int(@settings.register(profile.carrier_wait)) }
 
+// What the claim's function has received, and then `goodbye` if the carrier was lost.
+spec fn delivery(goodbye: [u8]) -> [u8] {
+  if Exchange.lose_carrier returned true { received() + goodbye } else { received() }
+}
+
 // Catches up with the line and the clock.
 pub fn Modem.advance(edit self) {
+  spec no_carrier = results.format(:no_carrier, old @settings)
+
+  // **Hanging up.** In a call, the machine is given all that's received and nothing else, until the
+  // switchboard says that there's no more. NO CARRIER then comes after the last byte.
+  claim if old @call is :connected(_) { @output == old @output + delivery(no_carrier) }
+  claim @output.ends_with(delivery(no_carrier))
+
+  // The modem doesn't end a call by itself until then, even one that has only just been answered.
+  claim before Exchange.hang_up(_) {
+    Exchange.lose_carrier returned true
+      or (last Exchange.status returned status and status.state is not :talking(_, _) | :ending(_))
+  }
+
+  claim if old @call is :connected(_) and not Exchange.lose_carrier returned true {
+    @call is :connected(_) and identical(@escape(), (old self).escape())
+  }
+
   now = Clock.monotonic()
+  @follow_line(now)
+  @deliver(now)
+  @seen = Exchange.status(@line())
+}
+
+fn Modem.follow_line(edit self, now: MonotonicTime) {
+  claim if old @call is :connected(_) { identical(self, old self) }
+  claim identical(@settings, old @settings)
+
   match (@call, Exchange.status(@line()).state) {
     (:idle, :ringing(_)) => @ring(1, now)
     (:idle, _) => {}
@@ -42,14 +73,19 @@ pub fn Modem.advance(edit self) {
     (:dialing(_), _) => @end_call(:no_carrier)
     (:connected(_), _) => {}
   }
+}
+
+fn Modem.deliver(edit self, now: MonotonicTime) {
+  claim @output == old @output + delivery(results.format(:no_carrier, old @settings))
+  claim if old @call is :connected(_) and not Exchange.lose_carrier returned true {
+    @call is :connected(_) and identical(@escape(), (old self).escape())
+  }
 
   was_held_back = @is_held_back()
   if edit @call is :connected(link) {
     @output.append(link.deliver(now, was_held_back))
     if link.lose_carrier(now) { @end_call(:no_carrier) }
   }
-
-  @seen = Exchange.status(@line())
 }
 
 fn Modem.ring(edit self, count: u8, now: MonotonicTime) {
