@@ -92,6 +92,10 @@ pub fn Modem.take_input(edit self, input: [u8]) -> Size {
     Exchange.send never called
   }
 
+  claim if (old self).escape() is not none {
+    any Exchange.room(_) returned room { result == min(input.size, room) }
+  }
+
   if edit @call is :connected(link) and link.is_online() {
     return link.take_data(input, Clock.monotonic())
   }

@@ -40,6 +40,7 @@ pub fn Modem.advance(edit self) {
   // switchboard says that there's no more. NO CARRIER then comes after the last byte.
   claim if old @call is :connected(_) { @output == old @output + delivery(no_carrier) }
   claim @output.ends_with(delivery(no_carrier))
+  claim if old @call is :connected(_) { Link.deliver called and Link.lose_carrier called }
 
   // The modem doesn't end a call by itself until then, even one that has only just been answered.
   claim before Exchange.hang_up(_) {

@@ -16,6 +16,11 @@ pub const options: listener.Options = listener.Options {
 }
 
 pub fn handle_connection(edit connection: listener.Connection) {
+  // However the session ends, the modem gets the input that's left before its line is unplugged.
+  claim after run failed _ {
+    any unread_input(_) returned unread { Modem.take_last_input(input: unread) called }
+  }
+
   jack = Exchange.plug_in() else fail listener.EndReason.full
   var modem = Modem(jack, connection.source())
 
@@ -30,6 +35,8 @@ pub fn handle_connection(edit connection: listener.Connection) {
 // A write to a machine that has disconnected ends the session at once, though the system may still
 // hold bytes that it sent before that.
 fn unread_input(connection: listener.Connection) -> List<u8> {
+  claim result.starts_with(connection.buffered())
+
   var unread = copy connection.buffered()
   tasks.limit_waits(100ms, () => {
     while unread.size < max_unread_size {
@@ -41,6 +48,13 @@ fn unread_input(connection: listener.Connection) -> List<u8> {
 }
 
 fn run(edit connection: listener.Connection, edit modem: Modem) {
+  // **Silence.** The modem is only told of one that the latest wait found.
+  claim before Modem.note_silence(_, time) { last wait returned :silence(until) and time == until }
+
+  // All its output has been written before it waits.
+  proved require modem.output == []
+  claim before wait(_, waiting) { waiting.output == [] }
+
   loop {
     connection.mark_idle()
     event = wait(edit connection, modem)
@@ -58,6 +72,14 @@ fn run(edit connection: listener.Connection, edit modem: Modem) {
 type Event = input | silence(until: MonotonicTime) | other
 
 fn wait(edit connection: listener.Connection, modem: Modem) -> Event {
+  // A silence is a wait for input that timed out, and its time was read before that wait began.
+  claim if succeeds {
+    (result is :silence(_)) == listener.Connection.wait_for_input_or returned :timed_out
+  }
+
+  claim if succeeds and result is :silence(until) { Clock.monotonic.calls.first()?.result == until }
+  claim before listener.Connection.wait_for_input_or { Clock.monotonic returned _ }
+
   signal = exchange.signal_for(modem.line())
   now = Clock.monotonic()
   timeout = max(modem.deadline() - now, 1ms)
@@ -80,6 +102,16 @@ fn wait(edit connection: listener.Connection, modem: Modem) -> Event {
 }
 
 fn pass_input(edit connection: listener.Connection, edit modem: Modem) {
+  // The modem is offered all the input, and what it doesn't take stays for the next time.
+  claim Modem.take_input.calls.size == 1
+  claim any Modem.take_input(_, input) returned taken {
+    input == (old connection).buffered()
+      and connection.consumed == (old connection).consumed + input.first_items(taken)
+  }
+
+  // A claim's key has been written before its number is saved.
+  claim before Modem.finish_claim(saving) { saving.output == [] and send_output returned _ }
+
   taken = modem.take_input(connection.buffered())
   connection.skip(taken)
   send_output(edit connection, edit modem)
@@ -91,6 +123,10 @@ fn pass_input(edit connection: listener.Connection, edit modem: Modem) {
 }
 
 fn send_output(edit connection: listener.Connection, edit modem: Modem) {
+  claim listener.Connection.send.calls.size == 1
+  claim before listener.Connection.send(_, bytes) { bytes == (old modem).output }
+  claim if succeeds { modem.output == [] and listener.Connection.flush returned _ }
+
   connection.send(modem.take_output())
   connection.flush()
 }
