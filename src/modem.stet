@@ -42,6 +42,19 @@ pub unique type Modem {
   claim every pub method {
     before Exchange.hang_up(line) { line == old @jack.line }
   }
+  // **Busy.** The machine hears it only from the switchboard.
+  claim every pub method {
+    before Modem.report(_, said) { said is not :busy or Exchange.dial returned :busy }
+  }
+  // A call has the speed that the switchboard gave it.
+  claim every pub method {
+    before Modem.connect(_, speed) {
+      last Exchange.answer returned some(speed_given) and speed_given == speed
+        or (last Exchange.status returned status
+          and (status.state is :talking(_, agreed) | :ending(agreed))
+          and agreed == speed)
+    }
+  }
   // Only these can change a call, or what its detector has heard.
   claim every pub method except [take_input, note_silence, advance] { identical(@call, old @call) }
   // What the machine is to be sent is never dropped or moved.
@@ -186,6 +199,8 @@ fn Modem.run_line(edit self, line: [u8]) {
 }
 
 fn Modem.run(edit self, command: Command) -> Outcome {
+  claim if command is :hang_up | :reset { Exchange.hang_up(@line()) called }
+
   match command {
     :set(switch, value) => @settings.set(switch, value)
     // allow(slow-guard): the loop is over the nine speeds.

@@ -96,6 +96,12 @@ fn Modem.ring(edit self, count: u8, now: MonotonicTime) {
 }
 
 fn Modem.answer(edit self) -> Result {
+  claim before Exchange.answer(line, offer) {
+    line == (old self).line() and offer == (old @settings).offer()
+  }
+
+  claim if result is :no_carrier { Exchange.hang_up(@line()) called }
+
   if @call is :connected(_) { return :error }
   if Exchange.answer(@line(), @settings.offer()) is some(speed) { return @connect(speed) }
   @hang_up()
@@ -105,6 +111,7 @@ fn Modem.answer(edit self) -> Result {
 fn Modem.connect(edit self, speed: Speed) -> Result {
   // A command that was half typed can't be finished by whatever follows the call.
   claim @editor.is_blank()
+  claim result == :connect(speed) and @call is :connected(link) and link.speed == speed
 
   @call = :connected(Link(@line(), speed, @new_escape(), Clock.monotonic()))
   @editor.abandon()
@@ -128,6 +135,20 @@ fn Modem.ring_count(self) -> u8 {
 }
 
 fn Modem.dial(edit self, number: Number?) -> Outcome {
+  claim before Exchange.dial(line, destination, offer, _) {
+    line == (old self).line()
+      and offer == (old @settings).offer()
+      and number is some(dialed)
+      and destination == numbers.destination(dialed)
+  }
+
+  // A dial that doesn't go through frees the line, unless it was in use already.
+  claim match result {
+    :result_later => Exchange.dial returned :rings(_) and @call is :dialing(_)
+    :result(:error | :no_dial_tone) => identical(self, old self)
+    :result(_) | :next_command => Exchange.hang_up(@line()) called
+  }
+
   if @call is :connected(_) { return :result(:error) }
   if Exchange.status(@line()).state is :ringing(_) { return :result(:no_dial_tone) }
   now = Clock.monotonic()
@@ -159,6 +180,8 @@ fn Modem.hang_up(edit self) {
 }
 
 fn Modem.end_call(edit self, result: Result) {
+  claim Exchange.hang_up(@line()) called
+
   @hang_up()
   @report(result)
 }

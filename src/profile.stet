@@ -1,6 +1,6 @@
 // A modem's settings, which are its switches, such as E1, and its S-registers.
 import server/store
-import ./speeds { Offer }
+import ./speeds { Offer, Speed }
 
 // Those after `result_level` have nothing to control over TCP. They're accepted and remembered,
 // because old programs' init strings are full of them.
@@ -95,6 +95,21 @@ pub fn Profile.set_register(edit self, register: u8, value: u8) {
 
 // S37 is the top speed, or 0 for any, and N0 insists on it.
 pub fn Profile.offer(self) -> Offer {
+  spec top = @register(37)
+
+  claim if top == 0 {
+    every speed: Speed { result.allows(speed) }
+  }
+
+  claim every fastest: Speed {
+    if fastest.setting == top {
+      every speed: Speed {
+        result.allows(speed)
+          == (speed == fastest or (speed.bps < fastest.bps and @is_on(:may_fall_back)))
+      }
+    }
+  }
+
   fastest = speeds.from_setting(@register(line_speed)) else return Offer {}
   if @is_on(:may_fall_back) { Offer { fastest } } else { Offer { slowest: fastest, fastest } }
 }
