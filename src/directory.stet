@@ -31,7 +31,8 @@ pub State is saved_state.Stored {
       before.listings,
       (_, was, now) => was is none or was?.key_hash == now?.key_hash,
     )
-    tx.guard_rule("a number is never taken away, and its key never changes", keeps_owners)
+    kept = tx.keeps_rule("a number is never taken away, and its key never changes", keeps_owners)
+    proved require kept
   }
 }
 
@@ -53,28 +54,58 @@ fn State.is_free(self, number: Number) -> Bool {
 
 // Returns none if the number isn't free.
 pub fn claim_number(number: Number, key: Str, stored: Profile) -> Subscription? {
-  key_hash = sha256.sha256(key)
-  database.change(rules.no_caller(), (state, _) => {
-    if not state.is_free(number) { return none }
-    state.listings.insert(number, Listing { key_hash, stored })
-    Subscription { number }
-  })
+  claim if succeeds { saved_state.Database.change returned _ }
+
+  listing = Listing { key_hash: sha256.sha256(key), stored }
+  database.change(rules.no_caller(), (state, _) => state.add(number, listing))
 }
 
-pub fn sign_in(key: Str) -> Subscription? {
-  (number, _) = try database.state().listings.find(it => it.key, sha256.sha256(key))
+fn State.add(edit self, number: Number, listing: Listing) -> Subscription? {
+  claim @listings.differs_only_at(old @listings, number)
+  claim if succeeds and result is some(subscription) {
+    subscription.number == number
+      and (old @listings).row(number) is none
+      and @listings.row(number) == listing
+  }
+
+  if not @is_free(number) { return none }
+  @listings.insert(number, listing)
   Subscription { number }
 }
 
-pub fn Subscription.stored_profile(self) -> Profile {
-  database.state().listings.get(@number)?.stored else panic("a listing is never removed")
+pub fn sign_in(key: Str) -> Subscription? { database.state().sign_in(key) }
+
+fn State.sign_in(self, key: Str) -> Subscription? {
+  // Only its key gets a number, and a number's key is never refused.
+  claim match result {
+    some(subscription) => @listings.row(subscription.number)?.key_hash == sha256.sha256(key)
+    none => every number: Number { @listings.row(number)?.key_hash != sha256.sha256(key) }
+  }
+
+  (number, _) = try @listings.find(it => it.key, sha256.sha256(key))
+  Subscription { number }
+}
+
+pub fn Subscription.stored_profile(self) -> Profile { database.state().stored_profile(self) }
+
+fn State.stored_profile(self, subscription: Subscription) -> Profile {
+  claim @listings.row(subscription.number)?.stored == result
+
+  @listings.get(subscription.number)?.stored else panic("a listing is never removed")
 }
 
 // Returns once the profile is on disk.
 pub fn Subscription.store_profile(self, stored: Profile) {
-  was_found = database.change(
-    rules.no_caller(),
-    (state, _) => state.listings.update(@number, listing => { listing.stored = stored }),
-  )
+  claim if succeeds { saved_state.Database.change returned _ }
+
+  was_found = database.change(rules.no_caller(), (state, _) => state.store_profile(self, stored))
   if not was_found { panic("a listing is never removed") }
+}
+
+fn State.store_profile(edit self, subscription: Subscription, stored: Profile) -> Bool {
+  // A subscription changes its own number's profile, and no other's.
+  claim @listings.differs_only_at(old @listings, subscription.number)
+  claim if succeeds and result { @listings.row(subscription.number)?.stored == stored }
+
+  @listings.update(subscription.number, listing => { listing.stored = stored })
 }

@@ -55,6 +55,10 @@ pub unique type Modem {
           and agreed == speed)
     }
   }
+  // A line joins a group only by a subscription to its number.
+  claim every pub method {
+    before Exchange.join_group(line, number) { line == old @jack.line and has_subscribed(number) }
+  }
   // Only these can change a call, or what its detector has heard.
   claim every pub method except [take_input, note_silence, advance] { identical(@call, old @call) }
   // What the machine is to be sent is never dropped or moved.
@@ -240,6 +244,12 @@ fn Modem.run(edit self, command: Command) -> Outcome {
 
 // ## Keeping a number and a profile
 
+// Whether the claim's function has signed in to this number, or claimed it.
+spec fn has_subscribed(number: Number) -> Bool {
+  (any directory.sign_in returned some(found) { found.number == number })
+    or any directory.claim_number returned some(claimed) { claimed.number == number }
+}
+
 fn Modem.identity(self) -> List<Text> {
   var lines: List<Text> = ["LINE {numbers.of_line(@line())}"]
   if @subscription is some(subscription) { lines.push("NUMBER {subscription.number}") }
@@ -247,6 +257,9 @@ fn Modem.identity(self) -> List<Text> {
 }
 
 fn Modem.subscribe(edit self, take subscription: Subscription) {
+  claim @subscription?.number == (old subscription).number
+  claim Exchange.join_group(@line(), (old subscription).number) called
+
   Exchange.join_group(@line(), subscription.number)
   @subscription = subscription
 }
@@ -256,6 +269,13 @@ fn Modem.stored_profile(self) -> Profile {
 }
 
 fn Modem.store_profile(edit self) -> Outcome {
+  // A claimed number's line goes on to say OK only once its settings have been saved.
+  claim if @subscription is some(subscription) and result != :result(:error) {
+    any Subscription.store_profile(saver, saved) returned _ {
+      saver.number == subscription.number and saved == @settings
+    }
+  }
+
   if @subscription is some(subscription) {
     subscription.store_profile(@settings) catch e {
       Log.line("can't store a profile: {e}")
@@ -282,6 +302,13 @@ fn Modem.begin_claim(edit self, number: Number) -> Outcome {
 
 // Saves the number that the last command claimed, if it did. Send the modem's output first.
 pub fn Modem.finish_claim(edit self) {
+  // It says OK only once the number has been saved, with the key that was shown.
+  claim before Modem.report(_, said) {
+    said is :error or any directory.claim_number(number, key, _) returned some(_) {
+      old @unsaved_claim is some(shown) and number == shown.number and key == shown.key
+    }
+  }
+
   Claim { number, key } = @unsaved_claim.take() else return
   claimed = directory.claim_number(number, key, @stored_profile()) catch e {
     Log.line("can't save a number: {e}")
