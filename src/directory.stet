@@ -109,3 +109,36 @@ fn State.store_profile(edit self, subscription: Subscription, stored: Profile) -
 
   @listings.update(subscription.number, listing => { listing.stored = stored })
 }
+
+// ## Secrecy
+
+// All that a machine can learn from the directory: whether a number is free, and what a key opens.
+data Answers { is_free: Bool, opened: (Number, Profile)? }
+
+fn State.answers(self, number: Number, key: Str) -> Answers {
+  opened = @sign_in(key).map(found => (found.number, @stored_profile(found)))
+  Answers { is_free: @is_free(number), opened }
+}
+
+// A number's key and stored profile make no difference to a machine that tries some other key.
+// Nothing calls this, which is here to be proved.
+pub fn keeps_secrets(
+  edit state: State,
+  asked: Number,
+  key: Str,
+  hidden: Number,
+  other_hash: [u8; 32],
+  other_profile: Profile,
+) -> ProofOnly<Bool> fails nothing {
+  claim result
+
+  listing = state.listings.get(hidden) else return proof_only(true)
+  if sha256.sha256(key) == listing.key_hash or sha256.sha256(key) == other_hash {
+    return proof_only(true)
+  }
+
+  before = state.answers(asked, key)
+  state.listings.put(hidden, Listing { key_hash: other_hash, stored: other_profile })
+  after = state.answers(asked, key)
+  proof_only(identical(before, after))
+}

@@ -639,6 +639,50 @@ test "being held back isn't silence, so plus signs in a long upload stay data" {
   })
 }
 
+// ## Secrets
+
+// Returns all that eve is told, in a world where the board's key, its stored settings and the words
+// of its call all depend on `secret`.
+fn heard_by_eve(secret: Int) -> Text {
+  var heard = ""
+  with_server(() => {
+    switch_on(["board", "ann", "eve"])
+    for number in 0..secret { _ = claim_number("ann", "10{number}") }  // This changes the next key.
+    key = claim_number("board", "8675309")
+    expect send("board", "ATS0=1S95={secret}M{secret}&W\r") == ok
+    expect send("ann", dial_board) == connect
+    escape("ann")
+    _ = send("board", "The password is {secret}.")  // This waits for an ATO that never comes.
+
+    probes: List<Text> = [
+      "+CLAIM=8675309",
+      "+KEY=",
+      "+KEY={key[..25]}",
+      "+KEY={key}A",
+      "I",
+      "&V",
+      "Z&V",
+      "S95?",
+      "A",
+      "O",
+      "D{number_of("ann")}",
+      "D8675309",
+    ]
+    for probe in probes { heard.add(send("eve", "AT{probe}\r")) }
+    close("ann")
+    for probe in probes { heard.add(send("eve", "AT{probe}\r")) }
+    heard.add(receive("eve"))
+  })
+
+  heard
+}
+
+test "nothing that a stranger is told depends on a key, a stored profile or another's call" {
+  heard = heard_by_eve(0)
+  expect heard.contains(busy) and heard.ends_with(connect)
+  expect heard_by_eve(1) == heard
+}
+
 // ## Anything at all
 
 type StepCount = Int where 100 <= it <= 200
