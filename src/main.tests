@@ -6,6 +6,7 @@ import server/scenarios {
   checkpoint, close, power_loss, send_sigterm, set_disk_fault, start, wait, write_bytes,
 }
 import ./dialing
+import ./terminal { Terminal }
 import ./traffic
 
 with scenarios
@@ -512,6 +513,45 @@ test "data that was held back when the far end hung up isn't run as commands" {
   })
 }
 
+test "what a held-back machine goes on sending is discarded for a second, and then it's told" {
+  with_server(() => {
+    call_board("S37=3")
+    expect send("board", "ATI\r".repeat(25_000)) == ""
+    began = checkpoint().at
+    close("ann")
+    for _ in 0..3 { expect send("board", "ATI\r") == "" }
+    expect send_until("board", "", no_carrier) == no_carrier
+    expect 1_000 <= checkpoint().at - began <= 1_200
+  })
+}
+
+// Sizes on both sides of the 64 KB at which a machine is held back.
+type UploadSize = Int where 60_000 <= it <= 70_000
+
+test "when both ends upload and one goes, the other gets it all, and runs none of its own" (
+  sizes: [UploadSize; 2],
+  tenths: u8,
+) {
+  with_server(() => {
+    var leaver = Terminal("S0=1")
+    stayer = Terminal("")
+    expect stayer.ask("ATD{leaver.number()}\r") == connect
+    text = long_text(sizes[0])
+    leaver.send(text)
+    stayer.send("ATI\r".repeat(sizes[1] / 4))
+
+    var heard = ""
+    for tenth in 0..300 {
+      if tenth == tenths { leaver.finish_sending() }
+      _ = tasks.sleep(100ms)
+      _ = leaver.receive()
+      heard.add(stayer.receive())
+    }
+
+    expect heard == text + no_carrier
+  })
+}
+
 test "a shutdown doesn't wait for a call's backlog, or say NO CARRIER ahead of it" {
   with_server(() => {
     call_board("S37=3")
@@ -623,6 +663,18 @@ test "an escape works while the far end's bytes are pouring in" {
     before = send_until("ann", "+++", ok)
     after = send_until("ann", "ATO\r", text.last_bytes(8))
     expect before.trim_suffix(ok) + after.trim_prefix(connect) == text
+  })
+}
+
+test "a machine that's just under 64 KB ahead can still escape" {
+  with_server(() => {
+    call_board()
+    escape("board")
+    text = "x".repeat(65_535)
+    expect send("ann", text) == ""
+    escape("ann")
+    expect send("ann", "ATH\r") == ok
+    expect send_until("board", "", no_carrier) == text + no_carrier
   })
 }
 

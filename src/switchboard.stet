@@ -262,6 +262,13 @@ pub fn Switchboard.answer(edit self, id: LineId, offer: Offer) -> Speed? {
 
 // How many more bytes a line should send for now. Outside a call there's always room.
 pub fn Switchboard.room(self, id: LineId) -> Size {
+  // A machine is held back exactly when it's 64 KB ahead.
+  claim if @state(id) is :talking(to, _) {
+    result == max(65_536 - @inbox(to).size, 0)
+  } else {
+    result > 0
+  }
+
   :talking(to, _) = @state(id) else return max_backlog
   max(max_backlog - @lines[to].inbox.size, 0)
 }
