@@ -84,6 +84,18 @@ fn long_text(size: Size) -> Text { List.filled_by(size / 8, i => "{i.zero_pad(7)
 
 // ## Commands
 
+test "5,000 machines can be connected, and the next gets NO DIALTONE until one leaves" {
+  with_server(() => {
+    var machines = List.filled_by(5_000, _ => Terminal.connect())
+    wait(10s)
+    expect Terminal.connect().ask("") == "\r\nNO DIALTONE\r\n"
+    expect machines.all(machine => machine.receive() == "")
+    machines[0].disconnect()
+    wait(1s)
+    expect Terminal.connect().ask("AT\r") == "AT\r{ok}"
+  })
+}
+
 test "each machine has a modem with its own number" {
   with_server(() => {
     expect send("ann", "AT\r") == "AT\r\r\nOK\r\n"
@@ -109,6 +121,14 @@ test "a line with a mistake changes nothing" {
   with_server(() => {
     expect send("ann", "ATE0X9\r") == "ATE0X9\r\r\nERROR\r\n"
     expect send("ann", "AT\r") == "AT\r\r\nOK\r\n"
+  })
+}
+
+test "a line that's too long gets ERROR, and S5 is the backspace" {
+  with_server(() => {
+    switch_on(["ann"])
+    expect send("ann", "ATE1{"M".repeat(254)}\r") == error
+    expect send("ann", "ATS5=35\rATS7=12#S7?\r") == "{ok}\r\n001\r\n{ok}"
   })
 }
 
@@ -315,6 +335,28 @@ test "when four callers dial three lines at once, just one hears busy" {
   })
 }
 
+test "a key gives up dialing only after 125 ms" {
+  sim.set_max_delay(0ms)
+  with_server(() => {
+    (ann, bob) = (Terminal(""), Terminal(""))
+    ann.send("ATD{bob.number()}\r")
+    _ = tasks.sleep(115ms)
+    expect ann.ask("\n") == ""
+    expect ann.ask("\n") == no_carrier
+  })
+}
+
+test "setting S0 to a ring that has passed answers on the next" {
+  with_server(() => {
+    open_board(["board"])
+    switch_on(["ann"])
+    _ = send("ann", "ATS7=255D8675309\r")
+    wait(13s)
+    expect send("board", "ATS0=1\r") == ring.repeat(3) + ok
+    expect send_until("board", "", connect) == ring + connect
+  })
+}
+
 test "a number with no line connected doesn't answer" {
   with_server(() => {
     open_board(["one"])
@@ -451,6 +493,28 @@ test "every byte passes unchanged in both directions, and none is taken for a co
       expect write_bytes(from, bytes, 1s).bytes() == ""
       expect write_bytes(to, "", 1s).bytes() == bytes
     }
+  })
+}
+
+test "only an LF or a NUL that comes with a command's return is kept out of the call" {
+  (typed, data) = each(("\r\nHi", "Hi"), ("\r\0Hi", "Hi"), ("\r\n\nHi", "\nHi"), ("\n\nHi", "\nHi"))
+  with_server(() => {
+    open_board(["board"])
+    switch_on(["ann"])
+    _ = send("ann", dial_board)
+    expect send("board", "ATA{typed}") == ring + connect
+    expect receive("ann") == connect + data
+  })
+}
+
+test "a machine that stops reading is hung up on after a minute, and its caller is told" {
+  with_server(() => {
+    call_board()
+    _ = send("ann", long_text(80_000))
+    wait(70s)
+    expect receive("ann") == ""
+    wait(20s)
+    expect receive("ann") == no_carrier and send("ann", dial_board) == no_answer
   })
 }
 

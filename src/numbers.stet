@@ -30,3 +30,7 @@ expect is_for_lines(of_line(each(0, 9_999))) and not is_for_lines(each("555123",
 expect destination("5550042") == :line(42) and destination("411") == :group("411")
 expect parse("(212)555-1234") == "2125551234"
 expect parse(each("", "12", "12a4", "1234567890123456")) is none
+
+test "each line's number reaches that line" {
+  for id in 0..line_count { expect destination(of_line(id)) == :line(id) }
+}

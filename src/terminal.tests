@@ -5,10 +5,14 @@ import tasks
 
 pub unique type Terminal { connection: net.Conn?, has_finished: Bool = false }
 
+pub fn Terminal.connect() -> Terminal {
+  connection = net.connect("127.0.0.1", 8090) catch e { panic("can't connect: {e}") }
+  Terminal { connection }
+}
+
 // Connects, and runs these commands with the echo turned off.
 pub fn Terminal.new(setup: Str) -> Terminal {
-  connection = net.connect("127.0.0.1", 8090) catch e { panic("can't connect: {e}") }
-  terminal = Terminal { connection }
+  terminal = Terminal.connect()
   expect terminal.ask("ATE0{setup}\r") == "ATE0{setup}\r\r\nOK\r\n"
   terminal
 }
