@@ -55,6 +55,9 @@ fn State.is_free(self, number: Number) -> Bool {
 // Returns none if the number isn't free.
 pub fn claim_number(number: Number, key: Str, stored: Profile) -> Subscription? {
   claim if succeeds { saved_state.Database.change returned _ }
+  claim before State.add(_, added, listing) {
+    added == number and listing.key_hash == sha256.sha256(key) and identical(listing.stored, stored)
+  }
 
   listing = Listing { key_hash: sha256.sha256(key), stored }
   database.change(rules.no_caller(), (state, _) => state.add(number, listing))
@@ -73,7 +76,11 @@ fn State.add(edit self, number: Number, listing: Listing) -> Subscription? {
   Subscription { number }
 }
 
-pub fn sign_in(key: Str) -> Subscription? { database.state().sign_in(key) }
+pub fn sign_in(key: Str) -> Subscription? {
+  claim any State.sign_in(_, tried) returned found { tried == key and found == result }
+
+  database.state().sign_in(key)
+}
 
 fn State.sign_in(self, key: Str) -> Subscription? {
   // Only its key gets a number, and a number's key is never refused.
@@ -97,6 +104,9 @@ fn State.stored_profile(self, subscription: Subscription) -> Profile {
 // Returns once the profile is on disk.
 pub fn Subscription.store_profile(self, stored: Profile) {
   claim if succeeds { saved_state.Database.change returned _ }
+  claim before State.store_profile(_, owner, profile_to_store) {
+    owner.number == @number and identical(profile_to_store, stored)
+  }
 
   was_found = database.change(rules.no_caller(), (state, _) => state.store_profile(self, stored))
   if not was_found { panic("a listing is never removed") }

@@ -25,3 +25,8 @@ test "another number can be claimed, and a profile can be stored" {
   expect is_allowed(state => state.listings.put("411", quiet))
   expect is_allowed(state => state.listings.insert("611", listing("SECOND")))
 }
+
+test "every part of a key is random" {
+  keys = List.filled_by(200, _ => new_key())
+  for at in 0..25 { expect Set.of(keys.map(key => key[at])).size > 16 }
+}

@@ -204,6 +204,64 @@ test "one address can claim only twenty numbers in a day" {
   })
 }
 
+test "the limit on claims is for each address, outlasts a connection, and takes a day to recover" {
+  with_server(() => {
+    fake_net.at("198.51.100.1")
+    for number in 100..120 { expect Terminal("").ask("AT+CLAIM={number}\r").ends_with(ok) }
+    wait(1h)
+    expect Terminal("").ask("AT+CLAIM=120\r") == error
+
+    fake_net.at("203.0.113.1")
+    expect Terminal("").ask("AT+CLAIM=120\r").ends_with(ok)
+
+    wait(23h)
+    fake_net.at("198.51.100.1")
+    for number in 200..220 { expect Terminal("").ask("AT+CLAIM={number}\r").ends_with(ok) }
+  })
+}
+
+test "a new number starts with the settings that were last stored" {
+  with_server(() => {
+    switch_on(["ann", "later"])
+    expect send("ann", "ATS7=1&WS7=2\r") == ok
+    first = claim_number("ann", "411")
+    expect send("later", "AT+KEY={first};S7?\r") == "\r\n001\r\n{ok}"
+
+    expect send("ann", "ATS7=3&WS7=4\r") == ok
+    second = claim_number("ann", "611")
+    expect send("later", "AT+KEY={second};S7?\r") == "\r\n003\r\n{ok}"
+  })
+}
+
+test "whatever fails, the stored settings are the old or the new, and the new after OK" {
+  with_server(() => {
+    switch_on(["ann"])
+    key = claim_number("ann", "411")
+    expect send("ann", "ATS7=1S8=1&W\r") == ok
+    reply = simulate(() => send_until("ann", "ATS7=2S8=2&W\r", ok))
+    power_loss()
+    start([])
+
+    switch_on(["later"])
+    stored = send("later", "AT+KEY={key};S7?S8?\r")
+    if stored != "\r\n002\r\n\r\n002\r\n{ok}" {
+      expect reply != ok and stored == "\r\n001\r\n\r\n001\r\n{ok}"
+    }
+  })
+}
+
+test "when a board's lines store their settings at once, one line's are kept whole" {
+  with_server(() => {
+    lines: List<Str> = ["0", "1", "2"]
+    open_board(lines)
+    replies =
+      simulate(only: [], () => tasks.map(lines, line => send(line, "ATS8={line}S9={line}&W\r")))
+    expect replies == [ok, ok, ok]
+    stored = lines.map(line => send(line, "ATZS8?S9?\r"))
+    expect lines.any(line => stored.all(it => it == "\r\n00{line}\r\n".repeat(2) + ok))
+  })
+}
+
 test "settings that can't be saved get ERROR" {
   with_server(() => {
     switch_on(["ann"])
