@@ -30,7 +30,7 @@ pub unique type Modem {
   seen: Status = Status {},  // the line, as `advance` last left it
   pub readonly output: List<u8> = [],
 }
-  // A call's bytes go by the modem's own line.
+  // A modem sends, receives, hangs up and picks up only on its own line.
   claim if @call is :connected(link) { link.line == @jack.line }
   claim every method { @jack.line == old @jack.line }
   claim every pub method {
@@ -42,6 +42,9 @@ pub unique type Modem {
   claim every pub method {
     before Exchange.hang_up(line) { line == old @jack.line }
   }
+  claim every pub method {
+    before Exchange.pick_up(line) { line == old @jack.line }
+  }
   // **Busy.** The machine hears it only from the switchboard.
   claim every pub method {
     before Modem.report(_, said) { said is not :busy or Exchange.dial returned :busy }
@@ -49,7 +52,7 @@ pub unique type Modem {
   // A call has the speed that the switchboard gave it.
   claim every pub method {
     before Modem.connect(_, speed) {
-      last Exchange.answer returned some(speed_given) and speed_given == speed
+      (last Exchange.answer returned some(given) and given == speed)
         or (last Exchange.status returned status
           and (status.state is :talking(_, agreed) | :ending(agreed))
           and agreed == speed)
@@ -109,6 +112,7 @@ pub fn Modem.take_input(edit self, input: [u8]) -> Size {
     Exchange.send never called
   }
 
+  // It takes all that the call has room for.
   claim if (old self).escape() is not none {
     any Exchange.room(_) returned room { result == min(input.size, room) }
   }
@@ -190,6 +194,8 @@ fn Modem.take_command(edit self, input: [u8]) -> Size {
 type Outcome = next_command | result(Result) | result_later
 
 fn Modem.run_line(edit self, line: [u8]) {
+  claim before Modem.report(_, said) { said is not :busy or Exchange.dial returned :busy }
+
   parsed = commands.parse(line) else return @report(:error)
   for command in parsed {
     match @run(command) {
@@ -204,6 +210,7 @@ fn Modem.run_line(edit self, line: [u8]) {
 
 fn Modem.run(edit self, command: Command) -> Outcome {
   claim if command is :hang_up | :reset { Exchange.hang_up(@line()) called }
+  claim (result is :result(:busy)) == Exchange.dial returned :busy
 
   match command {
     :set(switch, value) => @settings.set(switch, value)

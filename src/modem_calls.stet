@@ -142,6 +142,8 @@ fn Modem.dial(edit self, number: Number?) -> Outcome {
       and destination == numbers.destination(dialed)
   }
 
+  claim (result is :result(:busy)) == Exchange.dial returned :busy
+
   // A dial that doesn't go through frees the line, unless it was in use already.
   claim match result {
     :result_later => Exchange.dial returned :rings(_) and @call is :dialing(_)

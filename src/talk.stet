@@ -48,8 +48,10 @@ fn unread_input(connection: listener.Connection) -> List<u8> {
 }
 
 fn run(edit connection: listener.Connection, edit modem: Modem) {
-  // **Silence.** The modem is only told of one that the latest wait found.
+  // **Silence.** The modem is told of each one that a wait finds, and of no other.
   claim before Modem.note_silence(_, time) { last wait returned :silence(until) and time == until }
+  claim after wait returned :silence(until) { Modem.note_silence(time: until) called }
+  claim after wait returned :input { pass_input called }
 
   // All its output has been written before it waits.
   proved require modem.output == []
