@@ -56,20 +56,56 @@ The other registers, and the usual init-string switches such as `M0`, `&C1` and 
 remembered and have no effect. NOTES.md has the finer rules.
 
 ## What's proved
-- **The switchboard** (src/switchboard.stet) answers busy only if the number has lines and all are
-  taken. Dialing rings a free line of that number and disturbs no other. A call has two ends, which
-  know only each other and have the same speed.
-- There, sent bytes go only to the far end, which receives them once each and in order, even after
-  the sender hangs up. It can't lose its carrier until it has received them all, and none are left
-  for the next call. The switchboard can't panic.
-- **The escape detector** (src/escape.stet) escapes exactly when three escape keys, and nothing else,
-  come between two silences. It passes on every other byte, once and in order.
-- **The agreed speed** (src/speeds.stet) is the fastest that both ends allow, and there's none only
-  if they have none in common.
+**Busy and hunting** (src/switchboard.stet, src/modem_calls.stet)
+- A modem reports BUSY only if the switchboard does, which is only if the number has lines and all
+  are taken. Dialing rings a free line of that number and disturbs no other.
+- Hanging up and losing the carrier free a line, unless it's ringing, and unplugging removes it. A
+  modem hangs up after `H`, after `Z`, and after a dial that's busy or has no line to ring. Sending,
+  receiving and signing in take and free no line.
+- A line that joins a number's group leaves any other, and a new line is in none.
 
-That a claimed number never changes hands is checked on every save.
+**Calls** (src/switchboard.stet, src/speeds.stet, src/profile.stet)
+- A call has two ends, which know only each other. A modem sends, receives and hangs up only on its
+  own line. No bytes are left for the next call, and the switchboard can't panic.
+- Both ends have the same speed. It's the fastest that S37 and `N` allow at both, and there's none
+  only if they have none in common.
+- A half-typed command is forgotten when a call connects.
 
-The rest is only tested: the AT commands, ringing, pacing, noticing that a connection is silent,
-moving bytes between the sockets and the proved parts, signing in, and that numbers and settings
-survive crashes. src/main.tests runs the server on a simulated network, clock and disk, and
-test/calls.py runs the built one with real sockets, 450 machines at once and floods.
+**Escaping** (src/escape.stet, src/link.stet, src/modem.stet, src/talk.stet)
+- A modem that's online goes to command mode exactly when three escape keys, and nothing else, come
+  between two silences. It then says OK, and its call stays up.
+- It passes every other byte that it takes to the call, once and in order, and runs none as a command.
+- It's told of a silence exactly when a wait for input times out, and only up to when that wait began.
+
+**Delivery** (the same files, and src/modem_calls.stet)
+- Sent bytes go only to the far end, which receives them once each and in order, even after the
+  sender hangs up. It can't lose its carrier until it has received them all.
+- Its modem doesn't end the call by itself before then. It gives its machine each byte that it
+  receives, with NO CARRIER after the last, and all of that is written before it next waits for input.
+
+**Numbers and keys** (src/directory.stet, src/modem.stet)
+- No change to the saved data removes a claimed number or changes its key. That's also checked on
+  every save.
+- A key opens a number exactly when its hash is that number's, and a line joins a group only by its
+  key or by claiming it. Storing a profile changes no other number's.
+- The steps that save a claim or a profile report success only after the store has.
+- A number's key and stored profile make no difference to what the directory tells a machine that
+  has some other key. It can tell that the number is taken, and timing isn't covered.
+
+### Where the proofs stop
+Each proof is about one step of one part. A modem's are about what it asks of the exchange and does
+with the answers. That src/exchange.stet passes those on to the switchboard and wakes the far end,
+and that a modem and the switchboard agree through a whole call, is only tested. The proofs trust
+Stet's listener and store, and say nothing about bytes that TCP loses.
+
+## What's only tested
+- Reading AT commands and numbers, which step each command runs, and the words and digits of results.
+- When things happen: ringing, pacing, waking to look for a silence, and that S2 and S12 set it.
+- Which free line a hunt picks, and the limits on connections and claims.
+- Reading a machine's last bytes after a reset, and that numbers and settings survive crashes.
+- That no reply to a stranger depends on a key, a stored profile or another's call.
+
+src/main.tests runs the server on a simulated network, clock and disk. Two of its tests compare it
+with plain models: src/traffic.tests draws timed traffic and hang-ups from both ends of a call, and
+src/dialing.tests draws commands for four machines. test/calls.py runs the built server with real
+sockets, 450 machines at once and floods.
