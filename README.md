@@ -60,8 +60,8 @@ remembered and have no effect. NOTES.md has the finer rules.
 - A modem reports BUSY only if the switchboard does, which is only if the number has lines and all
   are taken. Dialing rings a free line of that number and disturbs no other.
 - Hanging up and losing the carrier free a line, unless it's ringing, and unplugging removes it. A
-  modem hangs up after `H`, after `Z`, and after a dial that's busy or has no line to ring. Sending,
-  receiving and signing in take and free no line.
+  modem hangs up after `H`, after `Z`, and after a dial that gets BUSY or NO ANSWER at once.
+  Sending, receiving and signing in take and free no line.
 - A line that joins a number's group leaves any other, and a new line is in none.
 
 **Calls** (src/switchboard.stet, src/speeds.stet, src/profile.stet)

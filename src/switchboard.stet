@@ -139,6 +139,9 @@ pub fn Switchboard.unplug(edit self, id: LineId) {
   claim @keeps_inboxes(old self, id) and @keeps_numbers(old self, id)
 
   @leave_call(id, :off_hook)
+
+  // No other line knows this one now, so removing it leaves every call whole.
+  prove every other: LineId { @far_end(other) != id }
   @lines.swap_remove(id)
 }
 
@@ -348,6 +351,9 @@ pub fn Switchboard.pick_up(edit self, id: LineId) {
 
 fn Switchboard.leave_call(edit self, id: LineId, next: State) {
   proved require next is :on_hook | :off_hook
+
+  claim if @lines.has(id) { @state(id) == next and @inbox(id).size == 0 }
+  claim @has_left_call(old self, id) and @keeps_inboxes(old self, id)
 
   line = @lines.get(id) else return
   match line.state {
