@@ -576,6 +576,31 @@ test "a machine that stops reading is hung up on after a minute, and its caller 
   })
 }
 
+// Returns a caller and the board that it has called, at the top speed.
+fn call_between_terminals() -> (Terminal, Terminal) {
+  (ann, board) = (Terminal(""), Terminal("S0=1"))
+  expect ann.ask("ATD{board.number()}\r") == connect and board.receive() == ring + connect
+  (ann, board)
+}
+
+// A real system takes bytes for a slow program in steps, with no sign of life between them.
+test "a terminal that reads at 300 bps gets all of a faster call, and then NO CARRIER" {
+  with_server(() => {
+    var (ann, board) = call_between_terminals()
+    text = long_text(80_000)
+    board.send(text)
+    board.finish_sending()
+
+    var heard = ""
+    for _ in 0..21 {
+      _ = tasks.sleep(133s)
+      heard.add(ann.receive(4_000))
+    }
+
+    expect heard == text + no_carrier
+  })
+}
+
 test "bytes arrive at the call's speed" {
   (setting, per_second) = each(("S37=3", 30), ("S37=6", 240), ("S37=0", 3_360))
   with_server(() => {

@@ -22,7 +22,7 @@ pub fn Terminal.send(self, text: Str) {
 }
 
 // Returns what has arrived so far. This takes a millisecond, even after a disconnection.
-pub fn Terminal.receive(self) -> Text {
+pub fn Terminal.receive(self, max_size: Size = 1 << 30) -> Text {
   connection = @connection else {
     _ = tasks.sleep(1ms)
     return ""
@@ -30,7 +30,11 @@ pub fn Terminal.receive(self) -> Text {
 
   var bytes = List<u8>()
   tasks.limit_waits(1ms, () => {
-    while Net.read(connection, edit bytes, 64 << 10) is :ok(_) {}
+    while bytes.size < max_size {
+      if Net.read(connection, edit bytes, min(max_size - bytes.size, 64 << 10)) is not :ok(_) {
+        break
+      }
+    }
   })
 
   if @has_finished { "" } else { bytes.utf8_lossy() }
