@@ -592,12 +592,43 @@ test "a terminal that reads at 300 bps gets all of a faster call, and then NO CA
     board.finish_sending()
 
     var heard = ""
-    for _ in 0..21 {
-      _ = tasks.sleep(133s)
-      heard.add(ann.receive(4_000))
+    for _ in 0..21 { heard.add(ann.receive_after(133s, 4_000)) }
+    expect heard == text + no_carrier
+  })
+}
+
+// A pause, and how much a terminal reads after it.
+data Gulp { seconds: u8, size: u16 }
+
+// These are more than the simulated network holds for a machine that isn't reading.
+type DownloadSize = Int where 66_000 <= it <= 100_000
+
+test "however a terminal paces its reading, it gets all that's due to it" (
+  size: DownloadSize,
+  gulps: [Gulp; 3],
+  is_in_call: Bool,
+) {
+  with_server(() => {
+    var (ann, board) = call_between_terminals()
+    due = if is_in_call {
+      board.send(long_text(size))
+      board.finish_sending()
+      long_text(size) + no_carrier
+    } else {
+      board.finish_sending()
+      expect ann.ask("") == no_carrier
+      reply = ann.ask("AT&V\r")
+      ann.send("A/".repeat(size / reply.size))
+      reply.repeat(size / reply.size)
     }
 
-    expect heard == text + no_carrier
+    var heard = ""
+    for gulp in gulps {
+      heard.add(ann.receive_after(1s * Int(gulp.seconds), gulp.size))
+    }
+
+    for _ in 0..40 { heard.add(ann.receive_after(1s)) }
+    expect heard == due
   })
 }
 

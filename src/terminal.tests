@@ -40,10 +40,14 @@ pub fn Terminal.receive(self, max_size: Size = 1 << 30) -> Text {
   if @has_finished { "" } else { bytes.utf8_lossy() }
 }
 
+pub fn Terminal.receive_after(self, pause: Duration, max_size: Size = 1 << 30) -> Text {
+  _ = tasks.sleep(pause)
+  @receive(max_size)
+}
+
 pub fn Terminal.ask(self, text: Str) -> Text {
   @send(text)
-  _ = tasks.sleep(20ms)
-  @receive()
+  @receive_after(20ms)
 }
 
 pub fn Terminal.number(self) -> Text { @ask("ATI\r").words().get(1) else panic("no number") }
