@@ -565,13 +565,13 @@ test "only an LF or a NUL that comes with a command's return is kept out of the 
   })
 }
 
-test "a machine that stops reading is hung up on after a minute, and its caller is told" {
+test "a machine that stops reading keeps its call until it disconnects, and its caller is told" {
   with_server(() => {
     call_board()
     _ = send("ann", long_text(80_000))
-    wait(70s)
+    wait(5m)
     expect receive("ann") == ""
-    wait(20s)
+    close("board")
     expect receive("ann") == no_carrier and send("ann", dial_board) == no_answer
   })
 }

@@ -11,6 +11,8 @@ pub const options: listener.Options = listener.Options {
   max_connections: 5_000,
   files_per_connection: 0,
   memory_per_connection: 512 << 10,
+  // A slow terminal's system can go many minutes between signs that it's reading.
+  write_timeout: forever,
   shutdown_timeout: 4s,
   limits: tasks.Limits { cpu: :per_slice(10s), memory: 2 << 20 },
 }
