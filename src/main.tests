@@ -844,6 +844,21 @@ test "an escape works while the far end's bytes are pouring in" {
   })
 }
 
+test "a terminal that's far behind with its reading can still type, escape and hang up" {
+  with_server(() => {
+    (ann, board) = call_between_terminals()
+    board.send(long_text(80_000))
+    _ = tasks.sleep(30s)
+
+    ann.send("Stop")
+    expect board.receive_after(2s) == "Stop"
+    ann.send("+++")
+    expect board.receive_after(2s) == ""
+    ann.send("ATH\r")
+    expect board.receive_after(2s) == no_carrier
+  })
+}
+
 test "a machine that's just under 64 KB ahead can still escape" {
   with_server(() => {
     call_board()
