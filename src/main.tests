@@ -859,6 +859,47 @@ test "a terminal that's far behind with its reading can still type, escape and h
   })
 }
 
+type Interruption = types(u8) | escapes_and_returns | reads(u8) | waits(u8)
+
+// The simulated network holds 64 KB for a machine, which takes 19.5 s at the top speed.
+type SecondsBehind = Int where 15 <= it <= 25
+
+test "whatever a terminal has left unread, it's heard at once, and its download is whole" (
+  behind: SecondsBehind,
+  interruptions: [Interruption; 8],
+) {
+  with_server(() => {
+    (ann, board) = call_between_terminals()
+    text = long_text(90_000)
+    board.send(text)
+    _ = tasks.sleep(1s * behind)
+
+    var heard = "", escapes = 0
+    for interruption in interruptions {
+      match interruption {
+        :types(key) => {
+          ann.send("{key}")
+          expect board.receive_after(100ms) == "{key}"
+        }
+        :escapes_and_returns => {
+          for keys in ["", "+++", "ATO\r"] {
+            ann.send(keys)
+            expect board.receive_after(1100ms) == ""
+          }
+
+          escapes += 1
+        }
+        :reads(size) => heard.add(ann.receive(size))
+        :waits(tenths) => _ = tasks.sleep(100ms * Int(tenths))
+      }
+    }
+
+    for _ in 0..15 { heard.add(ann.receive_after(1s)) }
+    pieces = heard.split_text(ok + connect).list()
+    expect pieces.size == escapes + 1 and pieces.join("") == text
+  })
+}
+
 test "a machine that's just under 64 KB ahead can still escape" {
   with_server(() => {
     call_board()
