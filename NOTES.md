@@ -50,7 +50,8 @@
   time, and up to three that follow a silence are delayed until it's known what they are.
 - In command mode, the far end's bytes wait for `ATO`. If it hangs up they're delivered anyway, and
   if this end hangs up they're dropped.
-- Closing a connection hangs up. A machine that stops reading keeps its call, and its bytes wait.
+- Closing a connection hangs up. A machine that stops reading keeps its call, and its bytes wait. It
+  can still type, escape and hang up, until it has left a further 3 KB of replies unread.
 - If the far end hangs up on a machine that's 64 KB ahead, the rest of its data is discarded for a
   second before NO CARRIER, so that it isn't taken for commands.
 - A shutdown closes the connections, and drops what was still on its way, with no NO CARRIER for that.

@@ -119,13 +119,19 @@ fn Link.can_deliver(self, status: Status) -> Bool {
   status.has_bytes and (@is_online() or status.state is :ending(_))
 }
 
-// Returns the bytes that are due.
-pub fn Link.deliver(edit self, now: MonotonicTime, was_held_back: Bool) -> List<u8> {
+// Returns the bytes that are due. A machine that's behind with its reading misses its turn.
+pub fn Link.deliver(
+  edit self,
+  now: MonotonicTime,
+  was_held_back: Bool,
+  is_behind: Bool,
+) -> List<u8> {
   claim result == received() and identical(@mode, old @mode)
 
   // A burst that's due is delivered, if this end is listening or the far end has gone.
   claim Exchange.receive(@line, @speed.burst_size()) called
     == (now >= old @next_burst
+      and not is_behind
       and any Exchange.status(_) returned status {
         status.has_bytes and (@is_online() or status.state is :ending(_))
       })
@@ -138,7 +144,7 @@ pub fn Link.deliver(edit self, now: MonotonicTime, was_held_back: Bool) -> List<
   // A burst that's a little late doesn't delay the rest, but an idle line saves up no time.
   began = if now - @next_burst < burst_interval { @next_burst } else { now }
   @next_burst = began + burst_interval
-  Exchange.receive(@line, @speed.burst_size())
+  if is_behind { [] } else { Exchange.receive(@line, @speed.burst_size()) }
 }
 
 // Returns true if the far end has hung up, and all its bytes have been delivered.

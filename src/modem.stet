@@ -16,6 +16,11 @@ import ./speeds { Speed }
 // This keeps one address from taking all the numbers.
 const claims = rate.Rate { name: "claims", n: 20, per: 24h }
 
+// With this much output unwritten, the far end's bytes wait. What's left of the second limit is for
+// replies, so that a machine that's behind with its reading can still escape and hang up.
+const behind_size = 1 << 10
+const max_kept_output = 4 << 10
+
 data Claim { number: Number, key: Text }
 
 pub unique type Modem {
@@ -65,7 +70,7 @@ pub unique type Modem {
   // Only these can change a call, or what its detector has heard.
   claim every pub method except [take_input, note_silence, advance] { identical(@call, old @call) }
   // What the machine is to be sent is never dropped or moved.
-  claim every method except [take_output] { @output.starts_with(old @output) }
+  claim every method except [drop_output] { @output.starts_with(old @output) }
 
 pub fn Modem.new(take jack: Jack, source: u64) -> Modem { Modem { jack, source } }
 
@@ -82,10 +87,18 @@ spec fn Modem.held(self) -> [u8] {
 
 // ## Output
 
-pub fn Modem.take_output(edit self) -> List<u8> {
-  claim result == old @output and @output == []
+// Forgets the start of the output, once that has been written.
+pub fn Modem.drop_output(edit self, size: Size) {
+  require size <= @output.size
+  claim @output == (old @output)[size..]
 
-  replace(edit @output, [])
+  @output = @output.split_off(size)
+}
+
+// Whether what the machine has no room for can be written later. While its line is in use, waiting
+// to write would keep the modem from hearing it.
+pub fn Modem.can_keep_output(self) -> Bool {
+  @call is not :idle and not @has_unsaved_claim() and @output.size <= max_kept_output
 }
 
 fn Modem.report(edit self, result: Result) { @output.append(results.format(result, @settings)) }
@@ -306,6 +319,8 @@ fn Modem.begin_claim(edit self, number: Number) -> Outcome {
   @unsaved_claim = Claim { number, key }
   :result_later
 }
+
+pub fn Modem.has_unsaved_claim(self) -> Bool { @unsaved_claim is not none }
 
 // Saves the number that the last command claimed, if it did. Send the modem's output first.
 pub fn Modem.finish_claim(edit self) {

@@ -41,6 +41,9 @@ pub fn Modem.advance(edit self) {
   claim if old @call is :connected(_) { @output == old @output + delivery(no_carrier) }
   claim @output.ends_with(delivery(no_carrier))
   claim if old @call is :connected(_) { Link.deliver called and Link.lose_carrier called }
+  claim if old @call is :connected(_) and old @output == [] {
+    Link.deliver(is_behind: false) called
+  }
 
   // The modem doesn't end a call by itself until then, even one that has only just been answered.
   claim before Exchange.hang_up(_) {
@@ -83,8 +86,9 @@ fn Modem.deliver(edit self, now: MonotonicTime) {
   }
 
   was_held_back = @is_held_back()
+  is_behind = @output.size >= behind_size
   if edit @call is :connected(link) {
-    @output.append(link.deliver(now, was_held_back))
+    @output.append(link.deliver(now, was_held_back, is_behind))
     if link.lose_carrier(now) { @end_call(:no_carrier) }
   }
 }

@@ -4,6 +4,7 @@ import tasks
 import server/listener
 import ./exchange { Exchange }
 import ./modem { Modem }
+import ./speeds { burst_interval }
 
 const max_unread_size = 256 << 10
 
@@ -55,11 +56,20 @@ fn run(edit connection: listener.Connection, edit modem: Modem) {
   claim after wait returned :silence(until) { Modem.note_silence(time: until) called }
   claim after wait returned :input { pass_input called }
 
-  // All its output has been written before it waits.
+  // Before it waits, all its output has been written, unless the machine has no room for it.
   proved require modem.output == []
-  claim before wait(_, waiting) { waiting.output == [] }
+  claim before wait(_, waiting) {
+    waiting.output == []
+      or (last Net.write_some(_, offered) returned :sent(size)
+        and waiting.output == offered[size..])
+  }
+
+  // A machine that never reads can't pile up output.
+  claim before wait(_, waiting) { waiting.output.size <= 4_096 }
 
   loop {
+    invariant modem.output.size <= 4_096
+
     connection.mark_idle()
     event = wait(edit connection, modem)
     modem.advance()
@@ -86,7 +96,10 @@ fn wait(edit connection: listener.Connection, modem: Modem) -> Event {
 
   signal = exchange.signal_for(modem.line())
   now = Clock.monotonic()
-  timeout = max(modem.deadline() - now, 1ms)
+  var timeout = max(modem.deadline() - now, 1ms)
+
+  // Nothing says when a machine has made room for the output that's left, so that's tried again.
+  if not modem.output.is_empty() { timeout = min(timeout, burst_interval) }
   if modem.is_held_back() {
     // A shutdown doesn't end this kind of wait, so it's kept short.
     if listener.is_draining() { fail listener.EndReason.draining }
@@ -114,7 +127,9 @@ fn pass_input(edit connection: listener.Connection, edit modem: Modem) {
   }
 
   // A claim's key has been written before its number is saved.
-  claim before Modem.finish_claim(saving) { saving.output == [] and send_output returned _ }
+  claim before Modem.finish_claim(saving) {
+    not saving.has_unsaved_claim() or (saving.output == [] and flush_output returned _)
+  }
 
   taken = modem.take_input(connection.buffered())
   connection.skip(taken)
@@ -127,12 +142,33 @@ fn pass_input(edit connection: listener.Connection, edit modem: Modem) {
 }
 
 fn send_output(edit connection: listener.Connection, edit modem: Modem) {
+  if modem.can_keep_output() and not modem.output.is_empty() {
+    offer_output(connection, edit modem)
+  } else {
+    flush_output(edit connection, edit modem)
+  }
+}
+
+// Writes what the machine has room for, without waiting.
+fn offer_output(connection: listener.Connection, edit modem: Modem) {
+  claim Net.write_some.calls.size == 1
+  claim before Net.write_some(_, bytes) { bytes == (old modem).output }
+  claim if succeeds {
+    any Net.write_some(_, _) returned :sent(size) { modem.output == (old modem).output[size..] }
+  }
+
+  :sent(size) = Net.write_some(connection.socket, modem.output) else fail listener.EndReason.aborted
+  modem.drop_output(size)
+}
+
+fn flush_output(edit connection: listener.Connection, edit modem: Modem) {
   claim listener.Connection.send.calls.size == 1
   claim before listener.Connection.send(_, bytes) { bytes == (old modem).output }
   claim if succeeds { modem.output == [] and listener.Connection.flush returned _ }
 
-  connection.send(modem.take_output())
+  connection.send(modem.output)
   connection.flush()
+  modem.drop_output(modem.output.size)
 }
 
 pub fn send_goodbye(socket: net.Conn, reason: listener.EndReason) {
