@@ -157,12 +157,12 @@ async def check(server):
     await flood_that_gets_no_replies()
 
 
-def main():
+def run(check, seconds):
     command = [os.environ["PROGRAM"], "--listen", f"127.0.0.1:{PORT}"]
     server = subprocess.Popen(command, stdout=subprocess.PIPE)
     try:
         assert server.stdout.readline().startswith(b"listening")
-        asyncio.run(asyncio.wait_for(check(server), 120))
+        asyncio.run(asyncio.wait_for(check(server), seconds))
         server.terminate()
         assert server.wait(10) == 0
     finally:
@@ -170,4 +170,4 @@ def main():
 
 
 if __name__ == "__main__":
-    main()
+    run(check, 120)

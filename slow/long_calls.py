@@ -1,0 +1,61 @@
+#!/usr/bin/env python3
+"""Calls on real sockets that take minutes. After `stet build`, run this in an empty folder, with
+the server's path in PROGRAM and a free port in PORT."""
+import asyncio
+import fcntl
+import pathlib
+import random
+import struct
+import sys
+import termios
+
+sys.dont_write_bytecode = True
+sys.path.append(str(pathlib.Path(__file__).parent.parent / "test"))
+from calls import CONNECT, NO_CARRIER, RING, Machine, run
+
+
+def unsent_size(machine):
+    """How many of a machine's bytes the server's system has yet to accept."""
+    transport = machine.writer.transport
+    queued = fcntl.ioctl(transport.get_extra_info("socket"), termios.TIOCOUTQ, bytes(4))
+    return transport.get_write_buffer_size() + struct.unpack("i", queued)[0]
+
+
+async def call_with_accepted(data):
+    """Makes calls until the server's system has grown a buffer for all of a board's data."""
+    for _ in range(100):
+        caller, board = await Machine.connect(), await Machine.connect()
+        for _ in range(20):
+            board.send(b" " * random.randrange(60_000, 200_000))
+            number = (await board.command(b"I")).split()[1]
+            await asyncio.sleep(0.01)
+        caller.send(b"ATD" + number + b"\r")
+        await caller.expect(CONNECT)
+        await board.expect(RING + CONNECT)
+        board.send(data)
+        await asyncio.sleep(0.5)
+        if unsent_size(board) == 0:
+            return caller, board
+        caller.writer.transport.abort()
+        board.writer.transport.abort()
+    raise AssertionError("this system's receive buffers don't grow enough for the test")
+
+
+async def typing_at_a_board_that_left_a_long_file():
+    """The caller's keys make the board's closed connection reset, with far more than 256 KB unread."""
+    data = random.randbytes(430_000)
+    caller, board = await call_with_accepted(data)
+    board.writer.close()
+    for _ in range(10):
+        caller.send(b"?")
+        await asyncio.sleep(0.1)
+    heard = await caller.reader.readuntil(NO_CARRIER)
+    assert heard == data + NO_CARRIER, f"got {len(heard) - len(NO_CARRIER)} of {len(data)} bytes"
+
+
+async def check(_server):
+    await typing_at_a_board_that_left_a_long_file()
+
+
+if __name__ == "__main__":
+    run(check, 400)
