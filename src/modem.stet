@@ -76,6 +76,8 @@ pub fn Modem.new(take jack: Jack, source: u64) -> Modem { Modem { jack, source }
 
 pub fn Modem.line(self) -> LineId { @jack.line }
 
+pub fn Modem.is_online(self) -> Bool { @call is :connected(link) and link.is_online() }
+
 // The escape detector of a modem that's online, and the keys that it's holding back.
 spec fn Modem.escape(self) -> Escape? {
   if @call is :connected(link) { link.escape() } else { none }
@@ -168,9 +170,7 @@ pub fn Modem.note_silence(edit self, time: MonotonicTime) {
 }
 
 // Whether the machine has to wait for the far end to catch up, before more of its input is taken.
-pub fn Modem.is_held_back(self) -> Bool {
-  @call is :connected(link) and link.is_online() and not @seen.has_room
-}
+pub fn Modem.is_held_back(self) -> Bool { @is_online() and not @seen.has_room }
 
 // Takes the last bytes of a machine that has disconnected, which still count if they're data.
 pub fn Modem.take_last_input(self, input: [u8]) {

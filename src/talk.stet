@@ -56,6 +56,10 @@ fn run(edit connection: listener.Connection, edit modem: Modem) {
   claim after wait returned :silence(until) { Modem.note_silence(time: until) called }
   claim after wait returned :input { pass_input called }
 
+  // **Hanging up.** A machine that's online is read to its end, whatever becomes of its output.
+  // +CLAIM ends its line and so never leaves a machine online, but the parser isn't proved.
+  claim if fails and modem.is_online() and not modem.has_unsaved_claim() { wait failed _ }
+
   // Before it waits, all its output has been written, unless the machine has no room for it.
   proved require modem.output == []
   claim before wait(_, waiting) {
