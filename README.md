@@ -80,7 +80,8 @@ remembered and have no effect. NOTES.md has the finer rules.
 **Delivery** (the same files, and src/modem_calls.stet)
 - Sent bytes go only to the far end, which receives them once each and in order, even after the
   sender hangs up. It can't lose its carrier until it has received them all.
-- Its modem doesn't end the call by itself before then. It gives its machine each byte that it
+- A write that fails doesn't stop an online machine's input from being read.
+- The far end's modem doesn't end the call by itself until it has received it all. It gives its machine each byte that it
   receives, with NO CARRIER after the last. Before it next waits for input, all of that is written,
   apart from what the connection had no room for, which is kept in order.
 
@@ -104,7 +105,7 @@ Stet's listener and store, and say nothing about bytes that TCP loses.
 - When things happen: ringing, pacing, waking to look for a silence, and that S2 and S12 set it.
 - That a machine which reads slowly is still heard, and is sent the rest once it has room.
 - Which free line a hunt picks, and the limits on connections and claims.
-- Reading a machine's last bytes after a reset, and that numbers and settings survive crashes.
+- That the listener hands over all of a machine's last bytes after a reset, and that numbers and settings survive crashes.
 - That no reply to a stranger depends on a key, a stored profile or another's call.
 
 src/main.tests runs the server on a simulated network, clock and disk. Two of its tests compare it

@@ -41,11 +41,14 @@ async def call_with_accepted(data):
     raise AssertionError("this system's receive buffers don't grow enough for the test")
 
 
-async def typing_at_a_board_that_left_a_long_file():
-    """The caller's keys make the board's closed connection reset, with far more than 256 KB unread."""
+async def typing_at_a_board_that_left_a_long_file(resets_at_once):
+    """A board's connection is reset, by itself or by the caller's keys, with most of a file unread."""
     data = random.randbytes(430_000)
     caller, board = await call_with_accepted(data)
-    board.writer.close()
+    if resets_at_once:
+        board.reset()
+    else:
+        board.writer.close()
     for _ in range(10):
         caller.send(b"?")
         await asyncio.sleep(0.1)
@@ -54,7 +57,7 @@ async def typing_at_a_board_that_left_a_long_file():
 
 
 async def check(_server):
-    await typing_at_a_board_that_left_a_long_file()
+    await asyncio.gather(*map(typing_at_a_board_that_left_a_long_file, [False, False, True, True]))
 
 
 if __name__ == "__main__":

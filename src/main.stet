@@ -16,7 +16,7 @@ import ./talk
 claim never uses Exchange.send except [Modem.take_input, Modem.note_silence, Modem.take_last_input]
 claim never uses Exchange.receive except [Modem.advance]
 claim never uses Exchange.lose_carrier except [Modem.advance]
-claim never uses Modem.drop_output except [talk.offer_output, talk.flush_output]
+claim never uses Modem.drop_output except [talk.send_output, talk.flush_output]
 
 data Options is cli.Cli {
   listen: net.Address,  // where machines connect

@@ -100,7 +100,7 @@ pub fn Modem.drop_output(edit self, size: Size) {
 // Whether what the machine has no room for can be written later. While its line is in use, waiting
 // to write would keep the modem from hearing it.
 pub fn Modem.can_keep_output(self) -> Bool {
-  @call is not :idle and not @has_unsaved_claim() and @output.size <= max_kept_output
+  @call is not :idle and @output.size <= max_kept_output
 }
 
 fn Modem.report(edit self, result: Result) { @output.append(results.format(result, @settings)) }

@@ -6,8 +6,6 @@ import ./exchange { Exchange }
 import ./modem { Modem }
 import ./speeds { burst_interval }
 
-const max_unread_size = 256 << 10
-
 pub const options: listener.Options = listener.Options {
   max_connections: 5_000,
   files_per_connection: 0,
@@ -20,9 +18,7 @@ pub const options: listener.Options = listener.Options {
 
 pub fn handle_connection(edit connection: listener.Connection) {
   // However the session ends, the modem gets the input that's left before its line is unplugged.
-  claim after run failed _ {
-    any unread_input(_) returned unread { Modem.take_last_input(input: unread) called }
-  }
+  claim after run failed _ { Modem.take_last_input(input: connection.buffered()) called }
 
   jack = Exchange.plug_in() else fail listener.EndReason.full
   var modem = Modem(jack, connection.source())
@@ -30,24 +26,9 @@ pub fn handle_connection(edit connection: listener.Connection) {
   // A board may wait days for a call. Keepalive drops a dead one.
   connection.idle_timeout = forever
   run(edit connection, edit modem) catch reason {
-    modem.take_last_input(unread_input(connection))
+    modem.take_last_input(connection.buffered())
     fail reason
   }
-}
-
-// A write to a machine that has disconnected ends the session at once, though the system may still
-// hold bytes that it sent before that.
-fn unread_input(connection: listener.Connection) -> List<u8> {
-  claim result.starts_with(connection.buffered())
-
-  var unread = copy connection.buffered()
-  tasks.limit_waits(100ms, () => {
-    while unread.size < max_unread_size {
-      if Net.read(connection.socket, edit unread, 64 << 10) is not :ok(_) { break }
-    }
-  })
-
-  unread
 }
 
 fn run(edit connection: listener.Connection, edit modem: Modem) {
@@ -131,14 +112,16 @@ fn pass_input(edit connection: listener.Connection, edit modem: Modem) {
   }
 
   // A claim's key has been written before its number is saved.
-  claim before Modem.finish_claim(saving) {
-    not saving.has_unsaved_claim() or (saving.output == [] and flush_output returned _)
-  }
+  claim before Modem.finish_claim(saving) { saving.output == [] and flush_output returned _ }
 
   taken = modem.take_input(connection.buffered())
   connection.skip(taken)
+  if modem.has_unsaved_claim() {
+    flush_output(edit connection, edit modem)
+    modem.finish_claim()
+  }
+
   send_output(edit connection, edit modem)
-  modem.finish_claim()
 
   // With more input buffered, the next wait returns at once, and a flood would keep the core.
   _ = tasks.yield_now()
@@ -146,10 +129,22 @@ fn pass_input(edit connection: listener.Connection, edit modem: Modem) {
 }
 
 fn send_output(edit connection: listener.Connection, edit modem: Modem) {
-  if modem.can_keep_output() and not modem.output.is_empty() {
-    offer_output(connection, edit modem)
-  } else {
-    flush_output(edit connection, edit modem)
+  // Output is only dropped once it has been written, or can't be.
+  claim offer_output called or flush_output called
+  claim if last Net.write_some(_, _) returned :sent(size) {
+    modem.output == (old modem).output[size..]
+  }
+
+  {
+    if modem.can_keep_output() and not modem.output.is_empty() {
+      offer_output(connection, edit modem)
+    } else {
+      flush_output(edit connection, edit modem)
+    }
+  } catch reason {
+    // The machine has gone, but the system may still hold any amount that it sent for the call.
+    if not modem.is_online() { fail reason }
+    modem.drop_output(modem.output.size)
   }
 }
 

@@ -29,6 +29,11 @@ class Machine:
     def send(self, data):
         self.writer.write(data)
 
+    def reset(self):
+        linger = struct.pack("ii", 1, 0)
+        self.writer.get_extra_info("socket").setsockopt(socket.SOL_SOCKET, socket.SO_LINGER, linger)
+        self.writer.close()
+
     async def command(self, line):
         self.send(b"AT" + line + b"\r")
         return await self.reader.readuntil(OK)
@@ -105,9 +110,7 @@ async def last_words_and_a_reset(delay):
     caller.send(b"?" * 10_000)
     await asyncio.sleep(delay)
     board.send(b"Goodbye.")
-    linger = struct.pack("ii", 1, 0)
-    board.writer.get_extra_info("socket").setsockopt(socket.SOL_SOCKET, socket.SO_LINGER, linger)
-    board.writer.close()
+    board.reset()
     await caller.expect(b"Goodbye." + NO_CARRIER)
 
 
