@@ -703,6 +703,18 @@ test "what a held-back machine goes on sending is discarded for a second, and th
   })
 }
 
+test "a caller's last line, which the board echoes, doesn't change the board's stored settings" {
+  with_server(() => {
+    call_board()
+    expect send("ann", "ATS7=1&W\r") == ""
+    close("ann")
+    _ = send("board", receive("board").trim_suffix(no_carrier))
+    wait(2s)
+    _ = receive("board")
+    expect send("board", "ATZS7?\r") == "\r\n050\r\n{ok}"
+  })
+}
+
 // Sizes on both sides of the 64 KB at which a machine is held back.
 type UploadSize = Int where 60_000 <= it <= 70_000
 
