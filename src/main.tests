@@ -715,6 +715,33 @@ test "a caller's last line, which the board echoes, doesn't change the board's s
   })
 }
 
+type EchoTicks = Int where 1 <= it <= 90  // of 10 ms
+
+test "a board's replies to a call's bytes are never run as commands, whenever the caller goes" (
+  rate: Rate,
+  lines: u8,
+  hang_up_tick: u8,
+  delay: EchoTicks,
+) {
+  sim.set_max_delay(0ms)
+  with_server(() => {
+    var (ann, board) = (Terminal("S37={rate.setting}"), Terminal("S0=1"))
+    expect ann.ask("ATD{board.number()}\r").contains("CONNECT")
+    _ = board.receive()
+    text = "ATI\r".repeat(lines % 20)
+    ann.send(text)
+
+    var heard = List<Text>()
+    for tick in 0..500 {
+      if tick == hang_up_tick { ann.finish_sending() }
+      heard.push(board.receive_after(9ms))
+      if tick >= delay { board.send(heard[tick - delay].trim_suffix(no_carrier)) }
+    }
+
+    expect heard.join("") == text + no_carrier
+  })
+}
+
 // Sizes on both sides of the 64 KB at which a machine is held back.
 type UploadSize = Int where 60_000 <= it <= 70_000
 
