@@ -52,6 +52,7 @@
   if this end hangs up they're dropped.
 - Closing a connection hangs up. A machine that stops reading keeps its call, and its bytes wait. It
   can still type, escape and hang up, until it has left a further 3 KB of replies unread.
-- If the far end hangs up on a machine that's 64 KB ahead, the rest of its data is discarded for a
-  second before NO CARRIER, so that it isn't taken for commands.
+- NO CARRIER comes no sooner than a second after the call's last byte, or after the far end hangs up
+  on a machine that's 64 KB ahead. An online machine's echoes and other data are discarded
+  meanwhile, so that they aren't taken for commands.
 - A shutdown closes the connections, and drops what was still on its way, with no NO CARRIER for that.

@@ -116,6 +116,7 @@ fn Town.chat(edit self, one: Size, other: Size) {
   }
 
   @check()
+  _ = tasks.sleep(1s)  // NO CARRIER would wait for this long after a call's last byte.
   for end in [one, other] {
     @machines[end].terminal.send("+++")
     @tell(end, "OK")

@@ -5,8 +5,9 @@ import ./exchange { Exchange, Status }
 import ./numbers { LineId }
 import ./speeds { burst_interval, Speed }
 
-// If a call ends while a machine is being held back, more of its data is still on the way. That's
-// discarded for this long before NO CARRIER, since afterwards it would be taken for commands.
+// When a call ends, a machine's data may still be on the way, because it's being held back or is
+// echoing the last bytes. That's discarded for this long before NO CARRIER, since afterwards it
+// would be taken for commands.
 const discard_time = 1s
 
 type Mode = online(Escape) | commands
@@ -144,6 +145,7 @@ pub fn Link.deliver(
   // A burst that's a little late doesn't delay the rest, but an idle line saves up no time.
   began = if now - @next_burst < burst_interval { @next_burst } else { now }
   @next_burst = began + burst_interval
+  @earliest_end = now + discard_time
   if is_behind { [] } else { Exchange.receive(@line, @speed.burst_size()) }
 }
 

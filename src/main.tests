@@ -823,7 +823,7 @@ test "plus signs that were held arrive after a silence, or before the sender's N
     expect receive("board") == "++"
     _ = send("ann", "+++")
     close("ann")
-    expect receive("board") == "+++{no_carrier}"
+    expect send_until("board", "", no_carrier) == "+++{no_carrier}"
   })
 }
 
@@ -856,7 +856,7 @@ test "in command mode, the far end's last bytes still come before NO CARRIER" {
     escape("ann")
     _ = send("board", "Bye.")
     close("board")
-    expect receive("ann") == "Bye.{no_carrier}"
+    expect send_until("ann", "", no_carrier) == "Bye.{no_carrier}"
   })
 }
 

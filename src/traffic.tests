@@ -22,9 +22,10 @@ unique type End {
   sent: Text = "",              // all that it has sent online, less its escapes
   since_silence: Text? = none,  // the last of that, or none until there has been a silence
   quiet_for: Duration = 0s,
-  heard: Text = "",              // the far end's data that has arrived
-  ahead: Duration = 0s,          // how much sooner that came than the call's speed could bring it
-  results_due: List<Text> = [],  // what its own modem has to say by the end of this tick
+  heard: Text = "",                // the far end's data that has arrived
+  ahead: Duration = 0s,            // how much sooner that came than the call's speed could bring it
+  since_data: Duration = forever,  // how long ago the last of that came, to the nearest tick
+  results_due: List<Text> = [],    // what its own modem has to say by the end of this tick
 }
 
 // ## What a machine does
@@ -137,14 +138,15 @@ fn End.listen(edit self, start: Start, far_data: Str, bps: Int) {
     expect data.size >= min(start.waiting, burst_size(bps))
   }
 
-  // NO CARRIER comes as soon as the last byte has, and no sooner.
+  // NO CARRIER comes a second after the last byte, or else as soon as the far end has gone.
+  @since_data = if data.is_empty() { @since_data + tick } else { 0s }
   has_heard_all = start.has_far_end_gone and @heard == far_data
   if afterwards is some(rest) {
-    expect has_heard_all and sort_out(rest).0 == ""
+    expect has_heard_all and @since_data >= 1s and sort_out(rest).0 == ""
     expect results_due.starts_with(results)  // The call may have ended before the rest were due.
     @mode = :over
   } else {
-    expect not has_heard_all or start.mode is :over
+    expect not has_heard_all or @since_data <= 1s or start.mode is :over
     expect results == results_due
   }
 }
