@@ -795,6 +795,18 @@ test "+++ between silences reaches command mode, and ATO goes back to the call" 
   })
 }
 
+test "the silence before +++ counts, though the call connected during it" {
+  with_server(() => {
+    open_board(["board"])
+    switch_on(["ann"])
+    _ = send("ann", dial_board)
+    wait(2s)
+    expect send("board", "ATA\r") == ring + connect
+    expect send_until("ann", "+++", ok) == connect + ok
+    expect receive("board") == ""
+  })
+}
+
 test "plus signs without silence on both sides are data" {
   (before, pluses, after) = each(
     (700ms, "+++", 2s),
