@@ -173,17 +173,45 @@ fn Call.take_step(edit self) {
   @wait(Sim.below(7))
 }
 
-// Makes a call at the speed that this value of S37 asks for, and plays it to its end.
-pub fn play_call(setting: Int, bps: Int) {
+// One end has been quiet for some ticks when the call connects. That's the board if it answers by
+// itself, and the caller if it has to wait for ATA.
+fn connect_call(setting: Int, bps: Int) -> Call {
+  answers_itself = Sim.below(2) == 0
+  ticks = Sim.below(7)
   caller = End { terminal: Terminal("S12=5S37={setting}"), key: "+", guard: 100ms }
-  board = End { terminal: Terminal("S12=9S2=42S0=1"), key: "*", guard: 180ms }
+  board = End {
+    terminal: Terminal("S12=9S2=42S0={if answers_itself { 1 } else { 0 }}"),
+    key: "*",
+    guard: 180ms,
+  }
+
+  dial = "ATD{board.terminal.number()}\r"
+
+  // The last 5 ms of the last tick come below, and asking for the number took 21 ms.
+  if answers_itself {
+    _ = tasks.sleep(tick * ticks + 14ms)
+    caller.terminal.send(dial)
+  } else {
+    caller.terminal.send(dial)
+    _ = tasks.sleep(tick * ticks + 35ms)
+    board.terminal.send("ATA\r")
+  }
+
   connected = "\r\n{connect_result(bps)}\r\n"
-  caller.terminal.send("ATD{board.terminal.number()}\r")
-  _ = tasks.sleep(3ms)
-  expect caller.terminal.receive() == connected
+  expect caller.terminal.receive_after(3ms) == connected
   expect board.terminal.receive() == "\r\nRING\r\n{connected}"
 
   var call = Call { ends: [caller, board], bps }
+  for _ in 0..=ticks {
+    call.ends[if answers_itself { 1 } else { 0 }].stay_quiet()
+  }
+
+  call
+}
+
+// Makes a call at the speed that this value of S37 asks for, and plays it to its end.
+pub fn play_call(setting: Int, bps: Int) {
+  var call = connect_call(setting, bps)
   for _ in 0..Sim.below(60) { call.take_step() }
   while call.ends.any(end => end.mode is not :over) {
     if Sim.below(8) == 0 { call.ends[Sim.below(2)].hang_up() } else { call.take_step() }
