@@ -76,6 +76,7 @@ remembered and have no effect. NOTES.md has the finer rules.
   between two silences. It then says OK, and its call stays up.
 - It passes every other byte that it takes to the call, once and in order, and runs none as a command.
 - It's told of a silence exactly when a wait for input times out, and only up to when that wait began.
+  A new detector has S2's key and S12's silence, counted from the machine's last byte.
 
 **Delivery** (the same files, and src/modem_calls.stet)
 - Sent bytes go only to the far end, which receives them once each and in order, even after the
@@ -102,7 +103,7 @@ Stet's listener and store, and say nothing about bytes that TCP loses.
 
 ## What's only tested
 - Reading AT commands and numbers, which step each command runs, and the words and digits of results.
-- When things happen: ringing, pacing, waking to look for a silence, and that S2 and S12 set it.
+- When things happen: ringing, pacing, and waking to look for a silence.
 - That a machine which reads slowly is still heard, and is sent the rest once it has room.
 - Which free line a hunt picks, and the limits on connections and claims.
 - That the listener hands over all of a machine's last bytes after a reset, and that numbers and settings survive crashes.

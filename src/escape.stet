@@ -19,8 +19,8 @@ pub type Escape {
       and every byte in @since_silence { byte == @key and byte <= 127 })
   claim @held_count == if @is_armed { @since_silence.size } else { 0 }
 
-pub fn Escape.new(key: u8, guard: Duration, now: MonotonicTime) -> Escape {
-  Escape { key, guard, last_heard: now }
+pub fn Escape.new(key: u8, guard: Duration, last_heard: MonotonicTime) -> Escape {
+  Escape { key, guard, last_heard }
 }
 
 // Whether it's `before`, once that has heard these bytes at this time.

@@ -807,6 +807,21 @@ test "the silence before +++ counts, though the call connected during it" {
   })
 }
 
+test "what a machine sent in its last call ends a silence, so +++ just after it is data" {
+  with_server(() => {
+    var (ann, bob, board) = (Terminal(""), Terminal(""), Terminal("S0=1"))
+    dial = "ATD{board.number()}\r"
+    expect ann.ask(dial) == connect and board.receive() == ring + connect
+    wait(2s)
+    board.send("x")
+    ann.finish_sending()
+    expect board.ask("") == no_carrier
+    expect bob.ask(dial) == connect
+    board.send("+++")
+    expect bob.receive_after(2s) == "+++"
+  })
+}
+
 test "plus signs without silence on both sides are data" {
   (before, pluses, after) = each(
     (700ms, "+++", 2s),

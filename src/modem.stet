@@ -31,6 +31,7 @@ pub unique type Modem {
   settings: Profile = profile.factory(),
   stored: Profile = profile.factory(),  // what AT&W stored, until there's a subscription
   editor: CommandLine = CommandLine(),
+  last_heard: MonotonicTime = MonotonicTime.distant_past(),  // when input last came, in any mode
   call: Call = :idle,
   seen: Status = Status {},  // the line, as `advance` last left it
   pub readonly output: List<u8> = [],
@@ -132,8 +133,12 @@ pub fn Modem.take_input(edit self, input: [u8]) -> Size {
     any Exchange.room(_) returned room { result == min(input.size, room) }
   }
 
+  // Any input ends a silence, as far as the next call is concerned.
+  claim any Clock.monotonic() returned now { @last_heard == now }
+
+  @last_heard = Clock.monotonic()
   if edit @call is :connected(link) and link.is_online() {
-    return link.take_data(input, Clock.monotonic())
+    return link.take_data(input, @last_heard)
   }
 
   match @call {

@@ -130,8 +130,13 @@ fn Modem.go_online(edit self) -> Result {
 }
 
 fn Modem.new_escape(self) -> Escape {
+  // It has S2's key and S12's silence, which counts from the machine's last byte.
+  claim result.key == @settings.register(2)
+    and result.guard * 50 == 1s * Int(@settings.register(12))
+  claim result.last_heard == @last_heard
+
   guard = 20ms * Int(@settings.register(profile.guard_time))
-  Escape(@settings.register(profile.escape_key), guard, Clock.monotonic())
+  Escape(@settings.register(profile.escape_key), guard, @last_heard)
 }
 
 fn Modem.ring_count(self) -> u8 {
