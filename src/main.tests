@@ -565,6 +565,16 @@ test "only an LF or a NUL that comes with a command's return is kept out of the 
   })
 }
 
+test "an LF with a parity bit is kept out of the call too" {
+  with_server(() => {
+    open_board(["board"])
+    switch_on(["ann"])
+    _ = send("ann", dial_board)
+    _ = write_bytes("board", "ATA\r\n".bytes.map(byte => byte | 0x80), 200ms)
+    expect receive("ann") == connect
+  })
+}
+
 test "a machine that stops reading keeps its call until it disconnects, and its caller is told" {
   with_server(() => {
     call_board()
