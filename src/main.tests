@@ -554,13 +554,17 @@ test "every byte passes unchanged in both directions, and none is taken for a co
   })
 }
 
-test "only an LF or a NUL that comes with a command's return is kept out of the call" {
-  (typed, data) = each(("\r\nHi", "Hi"), ("\r\0Hi", "Hi"), ("\r\n\nHi", "\nHi"), ("\n\nHi", "\nHi"))
+test "only an LF or a NUL that comes with a command's return is kept out of the call" (
+  parity: [Bool; 5],
+) {
+  (ending, data) = each(("\r\n", "Hi"), ("\r\0", "Hi"), ("\r\n", "\nHi"), ("\n", "\nHi"))
+  command = "ATA{ending}"
+  typed = List.filled_by(command.size, at => command[at] | (if parity[at] { 0x80 } else { 0 }))
   with_server(() => {
     open_board(["board"])
     switch_on(["ann"])
     _ = send("ann", dial_board)
-    expect send("board", "ATA{typed}") == ring + connect
+    expect write_bytes("board", concat([typed, data]), 200ms).bytes() == (ring + connect).bytes
     expect receive("ann") == connect + data
   })
 }
