@@ -31,7 +31,8 @@
   and the parity bit don't matter, and whatever comes before the AT is ignored.
 - A line with a mistake in it gets ERROR, and none of it runs. `A`, `O` and `+CLAIM` have to come last.
 - A command that's half typed when a call connects is forgotten.
-- An LF or a NUL that arrives together with a command's return isn't passed into the call.
+- An LF or a NUL, of any parity, that arrives together with a command's return isn't passed into the
+  call.
 - S7 and S12 can't be 0. A dial string that's empty or has a semicolon gets ERROR, as do `A` and `D`
   during a call.
 - Without a claimed number, what `&W` stores lasts until the machine disconnects. A new number starts

@@ -13,6 +13,8 @@ pub type CommandLine { stage: Stage = :before_a, typed: List<u8> = [], previous:
 
 pub fn CommandLine.new() -> CommandLine { CommandLine {} }
 
+pub fn without_parity(byte: u8) -> u8 { byte & 0x7f }
+
 // Whether no part of a line has been typed, not even the A of its AT.
 pub spec fn CommandLine.is_blank(self) -> Bool { @stage is :before_a }
 
@@ -21,7 +23,7 @@ pub fn CommandLine.press(edit self, byte: u8, keys: EditingKeys) -> Entry? {
   // A line is returned once, and nothing of it is left half typed.
   claim if result is not none { @is_blank() }
 
-  key = byte & 0x7f  // The top bit may be parity.
+  key = without_parity(byte)
   is_enter = key == keys.enter or key == '\n'
   match (@stage, key) {
     (:before_a | :before_t, 'A' | 'a') => @stage = :before_t

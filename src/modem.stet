@@ -2,7 +2,7 @@
 part modem_calls
 
 import server/rate
-import ./command_line { CommandLine, EditingKeys }
+import ./command_line { without_parity, CommandLine, EditingKeys }
 import ./commands { Command }
 import ./directory { Subscription }
 import ./escape { Escape }
@@ -200,7 +200,8 @@ fn Modem.take_command(edit self, input: [u8]) -> Size {
     }
 
     // Many programs end a command with CR LF, and that LF isn't part of a call.
-    return if input.get(at + 1) is some('\n' | 0) and byte != '\n' { at + 2 } else { at + 1 }
+    next = input.get(at + 1).map(it => without_parity(it))
+    return if next is some('\n' | 0) and without_parity(byte) != '\n' { at + 2 } else { at + 1 }
   }
 
   input.size
