@@ -336,6 +336,14 @@ test "a line rings every six seconds, until the caller has waited for S7" {
   })
 }
 
+test "AT&V shows the rings so far in S1" {
+  with_server(() => {
+    switch_on(["ann", "bob"])
+    _ = send("ann", "ATD{number_of("bob")}\r")
+    expect send("bob", "AT&V\r").contains("S01:001")
+  })
+}
+
 test "callers hunt through a board's lines, and hear busy once they're all taken" {
   with_server(() => {
     open_board(["one", "two", "three"])
