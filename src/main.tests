@@ -344,6 +344,27 @@ test "AT&V shows the rings so far in S1" {
   })
 }
 
+test "AT&V and S? agree on every register, whatever was set and whether or not it's ringing" (
+  settings: [(u8, u8); 4],
+  is_ringing: Bool,
+) {
+  with_server(() => {
+    (ann, bob) = (Terminal(""), Terminal(""))
+    if is_ringing {
+      expect ann.ask("ATD{bob.number()}\r") == "" and bob.receive() == ring
+    }
+
+    for (register, value) in settings { _ = bob.ask("ATS{register}={value}S3=13S4=10S5=8\r") }
+
+    shown = bob.ask("AT&V\r").words().filter(word => word.has(':'))
+    expect shown.size >= 14
+    for word in shown {
+      (register, value) = word.cut(':')
+      expect bob.ask("AT{register}?\r") == "\r\n{value else ""}\r\n{ok}"
+    }
+  })
+}
+
 test "callers hunt through a board's lines, and hear busy once they're all taken" {
   with_server(() => {
     open_board(["one", "two", "three"])
