@@ -235,17 +235,9 @@ fn Modem.run(edit self, command: Command) -> Outcome {
     :set(switch, value) => @settings.set(switch, value)
     // allow(slow-guard): the loop is over the nine speeds.
     :set_register(register, value) => @settings.set_register(register, value)
-    :show_register(register) => {
-      value = if register == profile.ring_count {
-        @ring_count()
-      } else {
-        @settings.register(register)
-      }
-
-      @show([value.zero_pad(3)])
-    }
+    :show_register(register) => @show([@shown_settings().register(register).zero_pad(3)])
     :show_identity => @show(@identity())
-    :show_profile => @show(@settings.describe())
+    :show_profile => @show(@shown_settings().describe())
     :reset => {
       @hang_up()
       @settings = @stored_profile()
@@ -266,6 +258,13 @@ fn Modem.run(edit self, command: Command) -> Outcome {
   }
 
   :next_command
+}
+
+// S1 counts the rings, whatever was written to it.
+fn Modem.shown_settings(self) -> Profile {
+  var shown = copy @settings
+  shown.set_register(profile.ring_count, @ring_count())
+  shown
 }
 
 // ## Keeping a number and a profile
