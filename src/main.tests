@@ -336,6 +336,19 @@ test "a line rings every six seconds, until the caller has waited for S7" {
   })
 }
 
+test "a call that comes just as the last one is given up has a first ring of its own" {
+  sim.set_max_delay(0ms)
+  with_server(() => {
+    (ann, bob, board) = (Terminal(""), Terminal(""), Terminal(""))
+    dial = "ATD{board.number()}\r"
+    ann.send(dial)
+    expect board.receive_after(1s) == ring
+    ann.send(" ")
+    bob.send(dial)
+    expect bob.receive_after(1s) == "" and board.receive() == ring
+  })
+}
+
 test "AT&V shows the rings so far in S1" {
   with_server(() => {
     switch_on(["ann", "bob"])
