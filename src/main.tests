@@ -349,6 +349,32 @@ test "a call that comes just as the last one is given up has a first ring of its
   })
 }
 
+// A call that's given up before it's answered, and how soon it follows the last one.
+data Attempt { is_anns: Bool, gap_ms: GapMs, seconds: RingSeconds }
+
+type GapMs = Int where 0 <= it <= 5
+type RingSeconds = Int where 0 <= it <= 15
+
+test "every call rings at once and then every six seconds, whatever came before" (
+  attempts: [Attempt; 6],
+) {
+  sim.set_max_delay(0ms)
+  with_server(() => {
+    (callers, board) = ([Terminal(""), Terminal("")], Terminal("S0=4"))
+    dial = "ATD{board.number()}\r"
+    for attempt in attempts {
+      at = if attempt.is_anns { 0 } else { 1 }
+      if attempt.gap_ms > 0 { _ = tasks.sleep(1ms * attempt.gap_ms) }
+      callers[at].send(dial)
+
+      rings = 1 + attempt.seconds / 6
+      expect board.receive_after(1s * attempt.seconds + 500ms) == ring.repeat(rings)
+      expect board.ask("ATS1?\r") == "\r\n00{rings}\r\n{ok}"
+      callers[at].send(" ")
+    }
+  })
+}
+
 test "AT&V shows the rings so far in S1" {
   with_server(() => {
     switch_on(["ann", "bob"])
