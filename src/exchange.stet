@@ -48,10 +48,20 @@ fn Office.unplug(edit self, line: LineId) {
 fn Office.join_group(edit self, line: LineId, number: Number) { @board.join_group(line, number) }
 
 // All that a modem waits for a change in.
-pub data Status { state: State = :on_hook, has_bytes: Bool = false, has_room: Bool = true }
+pub data Status {
+  state: State = :on_hook,
+  has_bytes: Bool = false,
+  has_room: Bool = true,
+  last_rung: MonotonicTime? = none,  // This tells a call from the one just before it.
+}
 
 fn Office.status(self, line: LineId) -> Status {
-  Status { state: @board.state(line), has_bytes: @board.has_bytes(line), has_room: @room(line) > 0 }
+  Status {
+    state: @board.state(line),
+    has_bytes: @board.has_bytes(line),
+    has_room: @room(line) > 0,
+    last_rung: @board.last_rung(line),
+  }
 }
 
 fn Office.dial(

@@ -365,7 +365,13 @@ test "every call rings at once and then every six seconds, whatever came before"
     for attempt in attempts {
       at = if attempt.is_anns { 0 } else { 1 }
       if attempt.gap_ms > 0 { _ = tasks.sleep(1ms * attempt.gap_ms) }
-      callers[at].send(dial)
+
+      // With no gap, the dial may overtake the other caller's key, and then the line is still
+      // taken.
+      if callers[at].ask(dial).ends_with(busy) {
+        expect attempt.gap_ms == 0
+        callers[at].send(dial)
+      }
 
       rings = 1 + attempt.seconds / 6
       expect board.receive_after(1s * attempt.seconds + 500ms) == ring.repeat(rings)

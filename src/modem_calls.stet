@@ -65,9 +65,11 @@ fn Modem.follow_line(edit self, now: MonotonicTime) {
   claim if old @call is :connected(_) { identical(self, old self) }
   claim identical(@settings, old @settings)
 
-  match (@call, Exchange.status(@line()).state) {
+  status = Exchange.status(@line())
+  match (@call, status.state) {
     (:idle, :ringing(_)) => @ring(1, now)
     (:idle, _) => {}
+    (:ringing(_, _), :ringing(_)) if status.last_rung != @seen.last_rung => @ring(1, now)
     (:ringing(count, next_ring), :ringing(_)) => {
       if now >= next_ring { @ring(count.saturating_add(1), now) }  // S1 stops at 255.
     }

@@ -61,6 +61,8 @@ pub fn Switchboard.new() -> Switchboard { Switchboard {} }
 // A line that isn't plugged in can't be rung, like one that's off the hook.
 pub fn Switchboard.state(self, id: LineId) -> State { @lines.get(id)?.state else :off_hook }
 
+pub fn Switchboard.last_rung(self, id: LineId) -> MonotonicTime? { @lines.get(id)?.last_rung }
+
 pub fn Switchboard.far_end(self, id: LineId) -> LineId? {
   match @state(id) {
     :calling(other) | :ringing(other) | :talking(other, _) => other
