@@ -70,6 +70,8 @@ pub unique type Modem {
   }
   // Only these can change a call, or what its detector has heard.
   claim every pub method except [take_input, note_silence, advance] { identical(@call, old @call) }
+  // Only input ends a silence.
+  claim every pub method except [take_input] { @last_heard == old @last_heard }
   // What the machine is to be sent is never dropped or moved.
   claim every method except [drop_output] { @output.starts_with(old @output) }
 

@@ -118,6 +118,9 @@ fn Modem.connect(edit self, speed: Speed) -> Result {
   // A command that was half typed can't be finished by whatever follows the call.
   claim @editor.is_blank()
   claim result == :connect(speed) and @call is :connected(link) and link.speed == speed
+  claim any Modem.new_escape(_) returned fresh {
+    @escape() is some(escape) and identical(escape, fresh)
+  }
 
   @call = :connected(Link(@line(), speed, @new_escape(), Clock.monotonic()))
   @editor.abandon()
@@ -125,6 +128,14 @@ fn Modem.connect(edit self, speed: Speed) -> Result {
 }
 
 fn Modem.go_online(edit self) -> Result {
+  // It's the same call, at the same speed, with a new detector.
+  claim if old @call is :connected(link) {
+    result == :connect(link.speed)
+      and any Modem.new_escape(_) returned fresh {
+        @escape() is some(escape) and identical(escape, fresh)
+      }
+  }
+
   escape = @new_escape()
   :connected(link) = edit @call else return :no_carrier
   link.go_online(escape)
