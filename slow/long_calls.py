@@ -5,13 +5,14 @@ import asyncio
 import fcntl
 import pathlib
 import random
+import socket
 import struct
 import sys
 import termios
 
 sys.dont_write_bytecode = True
 sys.path.append(str(pathlib.Path(__file__).parent.parent / "test"))
-from calls import CONNECT, NO_CARRIER, RING, Machine, run
+from calls import CONNECT, NO_CARRIER, OK, RING, Machine, call, run
 
 
 def unsent_size(machine):
@@ -56,8 +57,27 @@ async def typing_at_a_board_that_left_a_long_file(resets_at_once):
     assert heard == data + NO_CARRIER, f"got {len(heard) - len(NO_CARRIER)} of {len(data)} bytes"
 
 
+async def terminal_that_falls_behind():
+    """A serial bridge with small buffers takes nothing for two minutes, and its user then hangs up."""
+    caller, board = await call(
+        (socket.IPPROTO_TCP, socket.TCP_MAXSEG, 1460), (socket.SOL_SOCKET, socket.SO_RCVBUF, 4096)
+    )
+    caller.writer.transport.pause_reading()
+    data = random.randbytes(430_000)
+    board.send(data)
+    await asyncio.sleep(120)
+    for keys in [b"Stop", b"+++", b"ATH\r"]:
+        caller.send(keys)
+        await asyncio.sleep(1.5)
+    await asyncio.wait_for(board.expect(b"Stop" + NO_CARRIER), 5)
+    caller.writer.transport.resume_reading()
+    heard = await caller.reader.readuntil(OK + OK)
+    assert data.startswith(heard.removesuffix(OK + OK))
+
+
 async def check(_server):
-    await asyncio.gather(*map(typing_at_a_board_that_left_a_long_file, [False, False, True, True]))
+    long_files = map(typing_at_a_board_that_left_a_long_file, [False, False, True, True])
+    await asyncio.gather(*long_files, terminal_that_falls_behind())
 
 
 if __name__ == "__main__":

@@ -18,11 +18,12 @@ NO_CARRIER = b"\r\nNO CARRIER\r\n"
 
 class Machine:
     @staticmethod
-    async def connect():
-        machine = Machine()
-        machine.reader, machine.writer = await asyncio.open_connection(
-            "127.0.0.1", PORT, limit=1 << 20
-        )
+    async def connect(*options):
+        machine, sock = Machine(), socket.socket(proto=socket.IPPROTO_TCP)
+        for option in options:
+            sock.setsockopt(*option)
+        sock.connect(("127.0.0.1", PORT))
+        machine.reader, machine.writer = await asyncio.open_connection(sock=sock, limit=1 << 20)
         await machine.command(b"E0S0=1&W")
         return machine
 
@@ -43,8 +44,8 @@ class Machine:
         assert got == wanted, f"expected …{wanted[-60:]}, got …{got[-60:]}"
 
 
-async def call():
-    caller, board = await Machine.connect(), await Machine.connect()
+async def call(*caller_options):
+    caller, board = await Machine.connect(*caller_options), await Machine.connect()
     number = (await board.command(b"I")).split()[1]
     caller.send(b"ATD" + number + b"\r")
     await caller.expect(CONNECT)
