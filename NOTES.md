@@ -1,6 +1,20 @@
 # Notes
 
 ## Open questions about the spec
+- **Should a board be protected from its own echo?** Here it's only partly, so rule 7 can be broken.
+  A caller can have a board echo `+++`, send `ATS0=0&W` and hang up. Rule 4 delivers those bytes in
+  command mode, and if the board echoes them, they run. So does an echo that's over a second late.
+  A real modem drops the bytes instead, which would give up rule 4 in command mode. Or `&W` could
+  ask for the key again, which would protect what's stored, and break old programs' setup strings.
+- **Should a line with no key answer by itself?** Here it does. A call that connects just as a machine
+  sends `AT+KEY=` gets the key as data, and so does a caller who fakes NO CARRIER to a board that
+  signs in after every call. A key can't be changed once it's out.
+- **How far ahead of its call may a machine get?** Here it's 64 KB, which is 20 seconds at the top
+  speed. It then isn't read until the far end catches up, which one that's in command mode or isn't
+  reading may never do. Meanwhile rule 1 gives way to rule 2, so `+++` and `ATH` are data, and a
+  disconnection isn't noticed, so the line stays taken. If it disconnects when over 128 KB ahead, and
+  is then sent anything, its own system can drop the excess, which rule 4 then doesn't cover. A
+  higher limit only moves all this, and each of 5,000 machines could use that much memory.
 - **How is a machine recognized when it comes back?** The spec doesn't say. Every connection gets a
   number for as long as it lasts. A machine that wants to keep a number and its settings claims one,
   and gets a key to sign in with. Anyone may claim any free number, and nothing gives one back.
@@ -11,10 +25,10 @@
   So they share one stored profile, though each has its own active settings.
 - **Is a board with no line connected busy?** Here it isn't. The caller hears NO ANSWER.
 - **Does the agreed speed limit the bytes?** Here it does, at ten bits to a byte.
-- **What about a machine that sends far faster than its call?** Once it's 64 KB ahead, it isn't read
-  until the far end catches up. Its silences can't be seen meanwhile, so rule 1 gives way to rule 2,
-  and a `+++` is data. If it disconnects when over 128 KB ahead, and is then sent anything, TCP can
-  drop the excess, which rule 4 then doesn't cover.
+- **Is a plus sign with a parity bit an escape key?** Here it isn't, since a call carries all eight
+  bits. So a terminal with odd or mark parity can dial, but can't escape with `+++`.
+- **Should silent connections be limited?** Here they aren't, since a board may wait days for a call.
+  Two Internet addresses, or one on a private network, can take nearly all 5,000 lines.
 
 ## Rules that must always hold
 1. Three plus signs with silence on both sides get me to command mode, and my call stays up.
@@ -48,7 +62,8 @@
 - A caller gets NO ANSWER after S7, or at once if the number isn't in service. Below `X3`, that and
   BUSY are NO CARRIER. A key in the first 125 ms of dialing is ignored.
 - The three plus signs of an escape aren't passed on. Each has to follow the last within the guard
-  time, and up to three that follow a silence are delayed until it's known what they are.
+  time, and up to three that follow a silence are delayed until it's known what they are. The
+  silence before them may have begun before CONNECT.
 - In command mode, the far end's bytes wait for `ATO`. If it hangs up they're delivered anyway, and
   if this end hangs up they're dropped.
 - Closing a connection hangs up. A machine that stops reading keeps its call, and its bytes wait. It

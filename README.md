@@ -30,10 +30,14 @@ reconnects, sends `AT+KEY=` and that key to get the number and the stored settin
 A machine needn't claim anything to call or be called. `ATI` shows its line's own number, 555-xxxx,
 which lasts as long as its connection.
 
+A caller can fool a board whose software echoes, or looks for NO CARRIER. So have each line send
+`AT+KEY=` just once, before it sets S0, and set S2 to a key that the board never echoes. On a slow
+serial port, set S37 to match, or results will wait behind a long backlog.
+
 ## Commands
 | Command | What it does |
 |-|-|
-| `D` *number* | Dials. Punctuation, pauses, `T`, `P` and `*70` are ignored, and any key gives up |
+| `D` *number* | Dials. Any of `()-.`, pauses, `T`, `P` and `*70` are ignored, and any key gives up |
 | `A`, `O` | Answers; goes back to the call after `+++` |
 | `H0`, `H1` | Hangs up; takes the line off the hook, so that it's busy |
 | `E`, `Q`, `V`, `X` | Echo; no results; results as words or digits; which results are used |
@@ -73,18 +77,20 @@ remembered and have no effect. NOTES.md has the finer rules.
 
 **Escaping** (src/escape.stet, src/link.stet, src/modem.stet, src/talk.stet)
 - A modem that's online goes to command mode exactly when three escape keys, and nothing else, come
-  between two silences. It then says OK, and its call stays up.
+  between two silences that it's told of. It then says OK, and its call stays up.
 - It passes every other byte that it takes to the call, once and in order, and runs none as a command.
 - It's told of a silence exactly when a wait for input times out, and only up to when that wait began.
-  A new detector has S2's key and S12's silence, counted from the machine's last byte.
+  There's no such wait while a machine is 64 KB ahead (see NOTES.md).
+- After each CONNECT it listens for S2's key and S12's silence, counted from the machine's last byte.
 
 **Delivery** (the same files, and src/modem_calls.stet)
 - Sent bytes go only to the far end, which receives them once each and in order, even after the
   sender hangs up. It can't lose its carrier until it has received them all.
-- A write that fails doesn't stop an online machine's input from being read.
-- The far end's modem doesn't end the call by itself until it has received it all. It gives its machine each byte that it
+- Its modem doesn't end the call by itself before then. It gives its machine each byte that it
   receives, with NO CARRIER after the last. Before it next waits for input, all of that is written,
-  apart from what the connection had no room for, which is kept in order.
+  unless the connection has broken. What there was no room for is kept in order, up to 4 KB.
+- A write that fails doesn't stop an online machine's input from being read, given that `+CLAIM`
+  never leaves one online, which is only tested.
 
 **Numbers and keys** (src/directory.stet, src/modem.stet)
 - No change to the saved data removes a claimed number or changes its key. That's also checked on
@@ -104,12 +110,15 @@ Stet's listener and store, and say nothing about bytes that TCP loses.
 ## What's only tested
 - Reading AT commands and numbers, which step each command runs, and the words and digits of results.
 - When things happen: ringing, pacing, and waking to look for a silence.
+- That a machine's echo of a call's last bytes isn't run as a command, if it comes within a second.
 - That a machine which reads slowly is still heard, and is sent the rest once it has room.
 - Which free line a hunt picks, and the limits on connections and claims.
-- That the listener hands over all of a machine's last bytes after a reset, and that numbers and settings survive crashes.
+- That the listener hands over all of a machine's last bytes after a reset, and that numbers and
+  settings survive crashes.
 - That no reply to a stranger depends on a key, a stored profile or another's call.
 
 src/main.tests runs the server on a simulated network, clock and disk. Two of its tests compare it
 with plain models: src/traffic.tests draws timed traffic and hang-ups from both ends of a call, and
 src/dialing.tests draws commands for four machines. test/calls.py runs the built server with real
-sockets, 450 machines at once and floods.
+sockets, 450 machines at once and floods. slow/long_calls.py, which is run by hand, does so for calls
+that take minutes.
