@@ -1079,6 +1079,55 @@ test "being held back isn't silence, so plus signs in a long upload stay data" {
   })
 }
 
+// ## Locking
+
+// Sets up a board whose number is 2003, and returns its key.
+fn open_answering_board() -> Text {
+  switch_on(["board", "ann"])
+  key = claim_number("board", "2003")
+  expect send("board", "ATS0=1&W\r") == ok
+  key
+}
+
+fn call_answering_board() {
+  expect send("ann", "ATD2003\r") == connect and receive("board") == ring + connect
+}
+
+// What a register shows on a new connection that signs in.
+fn stored_value(key: Str, register: Int) -> Text {
+  reply = Terminal("").ask("AT+KEY={key};S{register}?\r")
+  expect reply.ends_with(ok)
+  reply.trim_suffix(ok).trim()
+}
+
+test "a caller who gets a board to escape and echo &W doesn't change its stored settings" {
+  with_server(() => {
+    key = open_answering_board()
+    call_answering_board()
+    escape("board")
+    expect send("ann", "ATS0=0&W\r") == ""
+    close("ann")
+    expect receive("board") == "ATS0=0&W\r"
+    expect send_until("board", "ATS0=0&W\r", no_carrier) == error + no_carrier
+    expect stored_value(key, 0) == "001"
+  })
+}
+
+test "what a board sends just after its caller has gone keeps its settings and its number" {
+  with_server(() => {
+    key = open_answering_board()
+    anns_key = claim_number("ann", "666")
+    call_answering_board()
+    close("ann")
+    expect receive("board") == no_carrier
+
+    late = each("ATS0=0&W\r", "Have you tried AT&F&W\r\n", "AT+KEY={anns_key}\r")
+    expect send("board", late).ends_with(error)
+    expect send("board", "ATI\r").contains("NUMBER 2003\r")
+    expect stored_value(key, 0) == "001"
+  })
+}
+
 // ## Secrets
 
 // Returns all that eve is told, in a world where the board's key, its stored settings and the words
