@@ -16,6 +16,7 @@ unique type Machine {
   terminal: Terminal,
   number: Text,
   board: Board? = none,
+  has_talked: Bool = false,  // whether it has been in a call since it last gave a key
   speeds: Speeds = Speeds {},
   line: Line = :free,
   last_rung: Int = 0,
@@ -83,6 +84,7 @@ fn Town.answer(edit self, who: Size) {
     if bps >= ours.slowest and bps >= theirs.slowest {
       for (end, other) in [(who, caller), (caller, who)] {
         @machines[end].line = :talking(other, bps)
+        @machines[end].has_talked = true
         @tell(end, "CONNECT {bps}")
       }
 
@@ -166,6 +168,11 @@ fn Town.act(edit self, who: Size, action: Action) {
     :sign_in => {
       board = sim.one_of(@boards)
       @command(who, "+KEY={board.key}")
+      if @machines[who].has_talked and @machines[who].board is some(own) and own != board {
+        return @tell(who, "ERROR")
+      }
+
+      @machines[who].has_talked = @machines[who].line is :talking(_, _)
       @machines[who].speeds = board.stored
       @machines[who].board = board
       @tell(who, "OK")

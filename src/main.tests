@@ -6,6 +6,7 @@ import server/scenarios {
   checkpoint, close, power_loss, send_sigterm, set_disk_fault, start, wait, write_bytes,
 }
 import ./dialing
+import ./locking
 import ./terminal { Terminal }
 import ./traffic
 
@@ -1128,6 +1129,61 @@ test "what a board sends just after its caller has gone keeps its settings and i
   })
 }
 
+// All that a caller might get a board to send, for which it doesn't need the board's key.
+type Echoed =
+  | pluses
+  | repeat
+  | set_register(u8, u8)
+  | load_factory
+  | store
+  | reset
+  | hang_up
+  | callers_key
+  | claim_number
+  | dial_caller
+
+type Mischief = echo(Echoed) | caller_leaves | caller_dials | pause
+
+test "whatever a caller gets a board to send, and whenever, it keeps its settings and its number" (
+  mischief: [Mischief; 16],
+) {
+  with_server(() => {
+    var (ann, board) = (Terminal("S0=1&W"), Terminal("S0=1&W"))
+    anns_key = key_in(ann.ask("AT+CLAIM=666\r")) else panic("no key")
+    key = key_in(board.ask("AT+CLAIM=2003\r")) else panic("no key")
+    stored = board.ask("AT+KEY={key};&V&W\r")
+    expect ann.ask("ATD2003\r") == connect
+
+    for step in mischief {
+      match step {
+        :echo(:pluses) => {
+          wait(1s)
+          board.send("+++")
+          wait(1s)
+        }
+        :echo(:repeat) => board.send("A/")
+        :echo(:set_register(register, value)) => board.send("ATS{register % 13}={value}\r")
+        :echo(:load_factory) => board.send("AT&F\r")
+        :echo(:store) => board.send("AT&W\r")
+        :echo(:reset) => board.send("ATZ\r")
+        :echo(:hang_up) => board.send("ATH\r")
+        :echo(:callers_key) => board.send("AT+KEY={anns_key}\r")
+        :echo(:claim_number) => board.send("AT+CLAIM=2004\r")
+        :echo(:dial_caller) => board.send("ATD666\r")
+        :caller_leaves => ann = Terminal("+KEY={anns_key}")
+        :caller_dials => ann.send("ATD2003\r")
+        :pause => wait(1s)
+      }
+
+      expect not board.ask("").contains("KEY ")
+    }
+
+    // A number with no line connected would give NO ANSWER at once.
+    expect Terminal("").ask("ATD2003\r") != no_answer
+    expect Terminal("").ask("AT+KEY={key};&V\r") == stored
+  })
+}
+
 // ## Secrets
 
 // Returns all that eve is told, in a world where the board's key, its stored settings and the words
@@ -1178,6 +1234,10 @@ type StepCount = Int where 100 <= it <= 200
 
 test "four machines dial, answer, hang up and sign in as a plain model says" (steps: StepCount) {
   with_server(() => dialing.play_evening(steps))
+}
+
+test "a line is locked and unlocked as a plain model says" (steps: StepCount) {
+  with_server(() => locking.play_day(steps / 2))
 }
 
 table Rate | setting: Int | bps: Int {

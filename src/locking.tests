@@ -1,0 +1,225 @@
+// Draws calls and command lines for one machine, and compares its replies, its number and every
+// number's stored settings with a plain model of the lock. The model calls none of the server's
+// code.
+import sim
+import tasks
+import ./terminal { Terminal }
+
+// A register and a switch, which begin with the factory's values.
+data Settings { s0: Int = 0, m: Int = 1 }
+
+data Board { number: Text, key: Text, stored: Settings }
+
+// A key is given by its board's position.
+type Command =
+  | set_s0(Int)
+  | set_m(Int)
+  | load_factory
+  | store
+  | reset
+  | hang_up
+  | sign_in(Size)
+  | wrong_key
+  | claim_number
+
+// A machine that's in a call is left in command mode between steps.
+unique type Day {
+  machine: Terminal,
+  line_number: Text,
+  far_end: Terminal,
+  owner: Terminal,  // This has every key, and is never in a call.
+  boards: List<Board>,
+  board: Size? = none,
+  active: Settings = Settings {},
+  stored: Settings = Settings {},    // until it has a number
+  last_line: List<Command>? = none,  // none if A/ isn't to repeat it
+
+  // Moments are counted in commands and calls.
+  now: Int = 0,
+  is_in_call: Bool = false,
+  last_call_ended: Int = -1,
+  key_given: Map<Size, Int> = Map(),
+}
+
+const ok = "\r\nOK\r\n"
+const error = "\r\nERROR\r\n"
+const connect = "\r\nCONNECT 33600\r\n"
+const ring = "\r\nRING\r\n"
+const no_carrier = "\r\nNO CARRIER\r\n"
+
+// ## The model
+
+fn Day.is_locked(self) -> Bool {
+  board = @board else return false
+  @is_in_call or @last_call_ended >= (@key_given.get(board) else 0)
+}
+
+fn Day.stored_settings(self) -> Settings {
+  if @board is some(board) { @boards[board].stored } else { @stored }
+}
+
+fn Day.end_call(edit self) {
+  if @is_in_call { @last_call_ended = @now }
+  @is_in_call = false
+}
+
+// Returns false if the command is refused. `reply` is only read for a new number's key.
+fn Day.run(edit self, command: Command, is_repeated: Bool, reply: Str) -> Bool {
+  @now += 1
+  match command {
+    :set_s0(value) => @active.s0 = value
+    :set_m(value) => @active.m = value
+    :load_factory => @active = Settings {}
+    :store if @is_locked() => return @active == @stored_settings()
+    :store => if @board is some(board) {
+      @boards[board].stored = @active
+    } else {
+      @stored = @active
+    }
+    :reset => {
+      @end_call()
+      @active = @stored_settings()
+    }
+    :hang_up => @end_call()
+    :sign_in(board) => {
+      if @is_locked() and @board != board { return false }
+      if not is_repeated { @key_given[board] = @now }
+      @board = board
+      @active = @stored_settings()
+    }
+    :wrong_key => return false
+    :claim_number => {
+      if @is_locked() { return false }
+      key = reply.words().get(1) else ""
+      @boards.push(Board { number: @free_number(), key, stored: @stored_settings() })
+      @board = @boards.size - 1
+      @key_given[@boards.size - 1] = @now
+    }
+  }
+
+  true
+}
+
+// ## Driving the server
+
+fn Day.free_number(self) -> Text { "{100 + @boards.size}" }
+
+fn Day.text(self, command: Command) -> Text {
+  match command {
+    :set_s0(value) => "S0={value}"
+    :set_m(value) => "M{value}"
+    :load_factory => "&FE0"
+    :store => "&W"
+    :reset => "Z"
+    :hang_up => "H"
+    :sign_in(board) => "+KEY={@boards[board].key};"
+    :wrong_key => "+KEY=WRONG;"
+    :claim_number => "+CLAIM={@free_number()}"
+  }
+}
+
+fn Day.draw_command(self) -> Command {
+  match Sim.below(12) {
+    0..=1 => :set_s0(min(Sim.below(3), 1))
+    2 => :set_m(Sim.below(2))
+    3..=5 => :store
+    6..=7 => :sign_in(@board else 0)
+    8 => :sign_in(Sim.below(@boards.size))
+    else => sim.one_of<Command>([:load_factory, :reset, :hang_up, :wrong_key])
+  }
+}
+
+fn Day.send_line(edit self, line: [Command], is_repeated: Bool) {
+  (was_in_call, board_count) = (@is_in_call, @boards.size)
+  typed = if is_repeated { "A/" } else { "AT{line.map(command => @text(command)).join("")}\r" }
+  reply = @machine.ask(typed)
+
+  var done = 0
+  while done < line.size and @run(line[done], is_repeated, reply) { done += 1 }
+  shown = @boards[board_count..].map(board => "\r\nKEY {board.key}\r\n").join("")
+  expect reply == shown + if done == line.size { ok } else { error }
+  expect @far_end.receive() == if was_in_call and not @is_in_call { no_carrier } else { "" }
+
+  // A claim can't be repeated once its number is taken.
+  @last_line = if line.has(:claim_number) { none } else { copy line }
+}
+
+fn Day.send_new_line(edit self) {
+  var line = List.filled_by(1 + Sim.below(3), _ => @draw_command())
+  if Sim.below(8) == 0 and @boards.size < 6 { line.push(:claim_number) }
+  @send_line(line, is_repeated: false)
+}
+
+// The machine dials, or answers by itself or by ATA. It then escapes.
+fn Day.begin_call(edit self) {
+  if Sim.below(4) == 0 {
+    expect @machine.ask("ATD{@far_end.number()}\r") == connect
+    expect @far_end.receive() == ring + connect
+    @last_line = none
+  } else {
+    @far_end.send("ATD{@line_number}\r")
+    if @active.s0 == 0 {
+      expect @machine.ask("") == ring and @machine.ask("ATA\r") == connect
+      @last_line = none
+    } else {
+      expect @machine.ask("") == ring + connect
+    }
+
+    expect @far_end.receive() == connect
+  }
+
+  @is_in_call = true
+  _ = tasks.sleep(1100ms)
+  @machine.send("+++")
+  expect @machine.receive_after(1100ms) == ok
+}
+
+fn Day.lose_carrier(edit self) {
+  @far_end = Terminal("S0=1")
+  expect @machine.ask("") == no_carrier
+  @end_call()
+}
+
+fn Day.store_on_another_line(edit self) {
+  board = Sim.below(@boards.size)
+  stored = Settings { s0: Sim.below(2), m: Sim.below(2) }
+  expect @owner.ask("AT+KEY={@boards[board].key};S0={stored.s0}M{stored.m}&W\r") == ok
+  @boards[board].stored = stored
+}
+
+fn shows(reply: Str, settings: Settings) -> Bool {
+  reply.contains("S00:00{settings.s0}") and reply.contains(" M{settings.m} ")
+}
+
+fn Day.check_machine(edit self) {
+  reply = @machine.ask("ATI&V\r")
+  number = reply.cut_text("NUMBER ").1?.words().first()
+  expect number == @board.map(board => @boards[board].number[..]) and shows(reply, @active)
+  @last_line = none
+}
+
+pub fn play_day(step_count: Int) {
+  (machine, owner) = (Terminal("&W"), Terminal("&W"))
+  boards = ["100", "101"].map(number => {
+    key = owner.ask("AT+CLAIM={number}\r").words().get(1) else panic("no key")
+    Board { number, key, stored: Settings {} }
+  })
+
+  line_number = machine.number()
+  var day = Day { machine, line_number, far_end: Terminal("S0=1"), owner, boards }
+  for _ in 0..step_count {
+    match Sim.below(12) {
+      0..=3 => if day.is_in_call { day.lose_carrier() } else { day.begin_call() }
+      4..=5 if day.last_line is some(line) => day.send_line(copy line, is_repeated: true)
+      6 => day.store_on_another_line()
+      7 => day.check_machine()
+      else => day.send_new_line()
+    }
+
+    for board in day.boards {
+      expect shows(day.owner.ask("AT+KEY={board.key};&V\r"), board.stored)
+    }
+  }
+
+  day.check_machine()
+}
