@@ -1,11 +1,6 @@
 # Notes
 
 ## Open questions about the spec
-- **Should a board be protected from its own echo?** Here it's only partly, so rule 7 can be broken.
-  A caller can have a board echo `+++`, send `ATS0=0&W` and hang up. Rule 4 delivers those bytes in
-  command mode, and if the board echoes them, they run. So does an echo that's over a second late.
-  A real modem drops the bytes instead, which would give up rule 4 in command mode. Or `&W` could
-  ask for the key again, which would protect what's stored, and break old programs' setup strings.
 - **Should a line with no key answer by itself?** Here it does. A call that connects just as a machine
   sends `AT+KEY=` gets the key as data, and so does a caller who fakes NO CARRIER to a board that
   signs in after every call. A key can't be changed once it's out.
@@ -39,6 +34,8 @@
 6. Both ends of a call use the same speed, and it's one that both allow.
 7. Once the modem has said OK, my claimed number and its stored settings are kept, and only my key
    gets them.
+8. Without my key, nothing that the far end sends, or gets my machine to repeat, changes my stored
+   settings or takes my line off its number.
 
 ## Other rules
 - A command line has up to 255 characters after its AT, and ends at S3 or a line feed. Case, spaces
@@ -53,6 +50,10 @@
   with what was last stored.
 - A claim's key is shown before it's saved, and only OK says that it was. After an ERROR or a lost
   connection, keep the key, since a slow disk may still save it, and try it before claiming again.
+- For the lock in README.md, a call lasts until this end hangs up or is told NO CARRIER. A line that
+  signs in or claims a number during a call is locked at once. Ringing and dialing don't lock a line.
+- A locked line's `&W` compares each switch and register, other than S1, with what's stored at that
+  moment, which another line may have changed. A factory value that was set by hand is no change.
 - One address can claim 20 numbers a day, and there's room for 100,000. Up to 5,000 machines can be
   connected, and one that's turned away gets NO DIALTONE. An idle one is never disconnected.
 - A hunt rings the free line that was rung longest ago, and doesn't move on if that doesn't answer.

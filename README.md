@@ -30,9 +30,29 @@ reconnects, sends `AT+KEY=` and that key to get the number and the stored settin
 A machine needn't claim anything to call or be called. `ATI` shows its line's own number, 555-xxxx,
 which lasts as long as its connection.
 
-A caller can fool a board whose software echoes, or looks for NO CARRIER. So have each line send
-`AT+KEY=` just once, before it sets S0, and set S2 to a key that the board never echoes. On a slow
-serial port, set S37 to match, or results will wait behind a long backlog.
+## Storing settings after a call
+A modem can't tell a command from a caller's words that its machine is repeating. So a line with a
+claimed number is *locked* if it has been in a connected call, dialed or answered, at any moment since
+it last gave that number's key or claimed it. On a locked line:
+- `&W` stores nothing. It gets ERROR, unless the active settings already equal the stored ones, so a
+  setup string that's repeated after every call still gets OK.
+- `+CLAIM`, and `+KEY=` with any other key, get ERROR. No key is shown, no claim is used up, and the
+  line keeps its number.
+- The commands before the refused one have run, and those after it don't.
+
+To store settings, hang up and give the key again. That loads the stored settings, so put the changes
+after it, as in `AT+KEY=4Q2W…;S37=6&W`. Only the key unlocks a line, and not one that `A/` repeats.
+A line with no claimed number is never locked.
+
+## Advice to boards
+A caller can fool a board whose software echoes, or looks for NO CARRIER. As on a real modem, an echo
+can still run any command that the lock doesn't refuse: it can hang up, dial, or change the active
+settings, which `ATZ` restores. So set S2 to a key that the board never echoes.
+
+Have each line send `AT+KEY=` just once, before it sets S0, and not after every call. A caller who
+fakes NO CARRIER would be sent the key, and after a real one, a late echo would find the line unlocked.
+
+On a slow serial port, set S37 to match, or results will wait behind a long backlog.
 
 ## Commands
 | Command | What it does |
@@ -45,7 +65,7 @@ serial port, set S37 to match, or results will wait behind a long backlog.
 | `&W`, `Z`, `&F`, `&V` | Stores the settings; hangs up and restores them; loads the factory's; shows them |
 | `I` | Shows the line's number, and the claimed one |
 | `+CLAIM=`*number* | Claims a free number of 3 to 15 digits, other than 555-xxxx, and shows its key |
-| `+KEY=`*key* | Makes this a line of that key's number, and loads its stored settings |
+| `+KEY=`*key* | Makes this a line of that key's number, loads its stored settings, and unlocks it |
 | `A/` | Repeats the last line, with no AT |
 
 | Register | Meaning | At first |

@@ -5,7 +5,8 @@ pub const max_size = 255  // This doesn't count the AT.
 // The characters in registers S3 and S5.
 pub data EditingKeys { enter: u8, backspace: u8 }
 
-pub type Entry = line(List<u8>) | too_long
+// `:repeated` is the last line again, for A/.
+pub type Entry = line(List<u8>) | repeated(List<u8>) | too_long
 
 type Stage = before_a | before_t | in_line | overflowed
 
@@ -31,7 +32,7 @@ pub fn CommandLine.press(edit self, byte: u8, keys: EditingKeys) -> Entry? {
       @typed.clear()
       @stage = :in_line
     }
-    (:before_t, '/') => return @finish(:line(@previous))
+    (:before_t, '/') => return @finish(:repeated(@previous))
     (:before_a | :before_t, _) => @stage = :before_a
     (:overflowed, _) => if is_enter { return @finish(:too_long) }
     (:in_line, _) if is_enter => {

@@ -1129,6 +1129,84 @@ test "what a board sends just after its caller has gone keeps its settings and i
   })
 }
 
+fn have_a_call() {
+  call_answering_board()
+  escape("ann")
+  expect send("ann", "ATH\r") == ok and receive("board") == no_carrier
+}
+
+test "after a call, &W gets OK only if there's nothing new to store, or with the key" {
+  with_server(() => {
+    key = open_answering_board()
+    have_a_call()
+    expect send("board", "ATZ\r") == ok and send("board", "ATS0=1&W\r") == ok
+    expect send("board", "ATS37=6&WS7=9\r") == error
+    expect send("board", "ATS37?S7?\r") == "\r\n006\r\n\r\n050\r\n{ok}"
+    expect send("board", "ATZS37?\r") == "\r\n000\r\n{ok}"
+    expect send("board", "AT+KEY={key};S37=6&W\r") == ok
+    expect stored_value(key, 37) == "006"
+  })
+}
+
+test "a locked line's &W goes by the settings' values, however they were set" {
+  (setup, result) = each(
+    ("&FE0S0=1", ok),
+    ("V1X4&C1S7=50S255=0", ok),
+    ("S1=3", ok),
+    ("%C1", error),
+    ("S255=1", error),
+    ("&FE0", error),
+  )
+  with_server(() => {
+    _ = open_answering_board()
+    have_a_call()
+    set_disk_fault(:full, optional: true)  // Storing anything would get ERROR.
+    expect send("board", "AT{setup}&W\r") == result
+  })
+}
+
+test "a line that has dialed out can't claim a number or take another's, and uses up no claim" {
+  with_server(() => {
+    _ = open_answering_board()
+    anns_key = claim_number("ann", "666")
+    expect send("ann", "ATS0=1\r") == ok and send("board", "ATD666\r") == connect
+    close("ann")
+    expect receive("board") == no_carrier
+
+    for _ in 0..21 { expect send("board", "AT+CLAIM=2004\r") == error }
+    expect send("board", "AT+KEY={anns_key}\r") == error
+    expect send("board", "ATI\r").contains("NUMBER 2003\r")
+    switch_on(["bob"])
+    _ = claim_number("bob", "2004")
+  })
+}
+
+test "a key doesn't unlock a line if A/ repeats it, or if it's given during a call" {
+  with_server(() => {
+    key = open_answering_board()
+    expect send("board", "AT+KEY={key}\r") == ok
+    have_a_call()
+    expect send("board", "A/") == ok and send("board", "ATS7=9&W\r") == error
+
+    call_answering_board()
+    escape("board")
+    expect send("board", "AT+KEY={key}\r") == ok and send("board", "ATH\r") == ok
+    expect send("board", "ATS7=9&W\r") == error
+    expect send("board", "AT+KEY={key};S7=9&W\r") == ok
+  })
+}
+
+test "a line with no claimed number isn't locked, and nor is one that claims after its call" {
+  with_server(() => {
+    call_board()
+    escape("ann")
+    expect send("ann", "ATH\r") == ok and send("ann", "ATS37=5&W\r") == ok
+    key = claim_number("ann", "2005")
+    expect send("ann", "ATS37=6&W\r") == ok
+    expect stored_value(key, 37) == "006"
+  })
+}
+
 // All that a caller might get a board to send, for which it doesn't need the board's key.
 type Echoed =
   | pluses

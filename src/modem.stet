@@ -27,6 +27,7 @@ pub unique type Modem {
   jack: Jack,
   source: u64,  // where the machine connects from
   subscription: Subscription? = none,
+  has_had_call: Bool = false,  // whether it's been in one since it last gave a key or claimed
   unsaved_claim: Claim? = none,
   settings: Profile = profile.factory(),
   stored: Profile = profile.factory(),  // what AT&W stored, until there's a subscription
@@ -197,7 +198,8 @@ fn Modem.take_command(edit self, input: [u8]) -> Size {
   for at, byte in input {
     if @settings.is_on(:echo) { @output.push(byte) }
     match @editor.press(byte, keys) else continue {
-      :line(line) => @run_line(line)
+      :line(line) => @run_line(line, is_repeated: false)
+      :repeated(line) => @run_line(line, is_repeated: true)
       :too_long => @report(:error)
     }
 
@@ -214,12 +216,12 @@ fn Modem.take_command(edit self, input: [u8]) -> Size {
 // What follows a command. With `:result_later`, the line's result comes when its work has ended.
 type Outcome = next_command | result(Result) | result_later
 
-fn Modem.run_line(edit self, line: [u8]) {
+fn Modem.run_line(edit self, line: [u8], is_repeated: Bool) {
   claim before Modem.report(_, said) { said is not :busy or Exchange.dial returned :busy }
 
   parsed = commands.parse(line) else return @report(:error)
   for command in parsed {
-    match @run(command) {
+    match @run(command, is_repeated) {
       :next_command => {}
       :result(result) => return @report(result)
       :result_later => return
@@ -229,7 +231,7 @@ fn Modem.run_line(edit self, line: [u8]) {
   @report(:ok)
 }
 
-fn Modem.run(edit self, command: Command) -> Outcome {
+fn Modem.run(edit self, command: Command, is_repeated: Bool) -> Outcome {
   claim if command is :hang_up | :reset { Exchange.hang_up(@line()) called }
   claim (result is :result(:busy)) == Exchange.dial returned :busy
 
@@ -246,10 +248,7 @@ fn Modem.run(edit self, command: Command) -> Outcome {
     }
     :load_factory => @settings = profile.factory()
     :store => return @store_profile()
-    :sign_in(key) => {
-      @subscribe(directory.sign_in(key) else return :result(:error))
-      @settings = @stored_profile()
-    }
+    :sign_in(key) => return @sign_in(key, is_repeated)
     :claim_number(number) => return @begin_claim(number)
     :dial(number) => return @dial(number)
     :answer => return :result(@answer())
@@ -283,6 +282,25 @@ fn Modem.identity(self) -> List<Text> {
   lines
 }
 
+// Once a call has connected, any command may be the far end's words, which the machine is
+// repeating. So until it gives its key again, the line can't change its stored settings or leave
+// its number.
+fn Modem.is_locked(self) -> Bool { @subscription is not none and @has_had_call }
+
+// A call that's still up locks the line again at once.
+fn Modem.unlock(edit self) { @has_had_call = @call is :connected(_) }
+
+fn Modem.sign_in(edit self, key: Str, is_repeated: Bool) -> Outcome {
+  subscription = directory.sign_in(key) else return :result(:error)
+  if @is_locked() and @subscription?.number != subscription.number { return :result(:error) }
+  @subscribe(subscription)
+  @settings = @stored_profile()
+
+  // It takes no key to have a machine send A/.
+  if not is_repeated { @unlock() }
+  :next_command
+}
+
 fn Modem.subscribe(edit self, take subscription: Subscription) {
   claim @subscription?.number == (old subscription).number
   claim Exchange.join_group(@line(), (old subscription).number) called
@@ -296,10 +314,26 @@ fn Modem.stored_profile(self) -> Profile {
 }
 
 fn Modem.store_profile(edit self) -> Outcome {
-  // A claimed number's line goes on to say OK only once its settings have been saved.
+  // A claimed number's line goes on to say OK only once its settings have been saved, or if it's
+  // locked and they're what's stored already.
   claim if @subscription is some(subscription) and result != :result(:error) {
-    any Subscription.store_profile(saver, saved) returned _ {
-      saver.number == subscription.number and saved == @settings
+    if @is_locked() {
+      any Subscription.stored_profile(owner) returned stored {
+        owner.number == subscription.number and @settings.has_same_settings(stored)
+      }
+    } else {
+      any Subscription.store_profile(saver, saved) returned _ {
+        saver.number == subscription.number and saved == @settings
+      }
+    }
+  }
+
+  // Many programs repeat their setup string, &W and all, after every call.
+  if @is_locked() {
+    return if @settings.has_same_settings(@stored_profile()) {
+      :next_command
+    } else {
+      :result(:error)
     }
   }
 
@@ -317,7 +351,7 @@ fn Modem.store_profile(edit self) -> Outcome {
 
 // The key is sent before it's saved, so that a crash can't leave a number whose key was never sent.
 fn Modem.begin_claim(edit self, number: Number) -> Outcome {
-  if not directory.can_claim(number) or not rate.spend(claims, "{@source}", 1) {
+  if @is_locked() or not directory.can_claim(number) or not rate.spend(claims, "{@source}", 1) {
     return :result(:error)
   }
 
@@ -345,5 +379,6 @@ pub fn Modem.finish_claim(edit self) {
   }
 
   @subscribe(claimed else return @report(:error))
+  @unlock()
   @report(:ok)
 }

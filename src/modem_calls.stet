@@ -123,6 +123,7 @@ fn Modem.connect(edit self, speed: Speed) -> Result {
   }
 
   @call = :connected(Link(@line(), speed, @new_escape(), Clock.monotonic()))
+  @has_had_call = true
   @editor.abandon()
   :connect(speed)
 }

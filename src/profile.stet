@@ -93,6 +93,16 @@ pub fn Profile.set_register(edit self, register: u8, value: u8) {
   @registers[register] = value
 }
 
+// Unlike ==, this doesn't tell a factory value from the same one set by hand. What's written to S1
+// isn't a setting, since that always shows the rings so far.
+pub fn Profile.has_same_settings(self, other: Profile) -> Bool {
+  for register in u8(0)..=255 {
+    if register != ring_count and @register(register) != other.register(register) { return false }
+  }
+
+  Switch.all.all(switch => @get(switch) == other.get(switch))
+}
+
 // S37 is the top speed, or 0 for any, and N0 insists on it.
 pub fn Profile.offer(self) -> Offer {
   spec top = @register(37)
