@@ -117,7 +117,11 @@ remembered and have no effect. NOTES.md has the finer rules.
   every save.
 - A key opens a number exactly when its hash is that number's, and a line joins a group only by its
   key or by claiming it. Storing a profile changes no other number's.
-- The steps that save a claim or a profile report success only after the store has.
+- The steps that save a claim or a profile report success only after the store has. A locked line's
+  `&W` saves nothing, and succeeds only if each switch and register but S1 has its stored value.
+- A line with a claimed number is locked during a call, and stays so until it signs in to that number
+  on a command line that `A/` didn't repeat. Until then it stores nothing, claims nothing and keeps
+  its number.
 - A number's key and stored profile make no difference to what the directory tells a machine that
   has some other key. It can tell that the number is taken, and timing isn't covered.
 
@@ -131,14 +135,15 @@ Stet's listener and store, and say nothing about bytes that TCP loses.
 - Reading AT commands and numbers, which step each command runs, and the words and digits of results.
 - When things happen: ringing, pacing, and waking to look for a silence.
 - That a machine's echo of a call's last bytes isn't run as a command, if it comes within a second.
+- That a key does unlock a line, and that a locked line's other commands still work.
 - That a machine which reads slowly is still heard, and is sent the rest once it has room.
 - Which free line a hunt picks, and the limits on connections and claims.
 - That the listener hands over all of a machine's last bytes after a reset, and that numbers and
   settings survive crashes.
 - That no reply to a stranger depends on a key, a stored profile or another's call.
 
-src/main.tests runs the server on a simulated network, clock and disk. Two of its tests compare it
-with plain models: src/traffic.tests draws timed traffic and hang-ups from both ends of a call, and
-src/dialing.tests draws commands for four machines. test/calls.py runs the built server with real
-sockets, 450 machines at once and floods. slow/long_calls.py, which is run by hand, does so for calls
-that take minutes.
+src/main.tests runs the server on a simulated network, clock and disk. Three of its tests compare it
+with plain models: src/traffic.tests draws timed traffic and hang-ups from both ends of a call,
+src/dialing.tests draws commands for four machines, and src/locking.tests draws one machine's calls,
+keys and settings. test/calls.py runs the built server with real sockets, 450 machines at once and
+floods. slow/long_calls.py, which is run by hand, does so for calls that take minutes.

@@ -24,6 +24,9 @@ pub fn CommandLine.press(edit self, byte: u8, keys: EditingKeys) -> Entry? {
   // A line is returned once, and nothing of it is left half typed.
   claim if result is not none { @is_blank() }
 
+  // A new line has been typed out in full, so A/ never passes for one.
+  claim if result is some(:line(line)) { old @stage is :in_line and line == old @typed }
+
   key = without_parity(byte)
   is_enter = key == keys.enter or key == '\n'
   match (@stage, key) {

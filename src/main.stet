@@ -18,6 +18,10 @@ claim never uses Exchange.receive except [Modem.advance]
 claim never uses Exchange.lose_carrier except [Modem.advance]
 claim never uses Modem.drop_output except [talk.send_output, talk.flush_output]
 
+// Only a modem changes what's saved, so nothing gets around its lock.
+claim never uses directory.Subscription.store_profile except [Modem.take_input]
+claim never uses directory.claim_number except [Modem.finish_claim]
+
 data Options is cli.Cli {
   listen: net.Address,  // where machines connect
   data: cli.File?,      // the folder that holds the claimed numbers (data by default)

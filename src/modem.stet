@@ -69,6 +69,23 @@ pub unique type Modem {
   claim every pub method {
     before Exchange.join_group(line, number) { line == old @jack.line and has_subscribed(number) }
   }
+  // **The lock.** A call sets it, and it stays until the line's own key is typed.
+  claim if @call is :connected(_) { @has_had_call }
+  claim every pub method {
+    if (old self).locked_to() is some(number) { @locked_to() == number or has_typed_key(number) }
+  }
+  // Until then, nothing is stored or claimed, and the line gets no other number's calls.
+  claim every pub method {
+    before Subscription.store_profile { (old self).may_change_listing() }
+  }
+  claim every pub method {
+    before directory.claim_number { (old self).may_change_listing() }
+  }
+  claim every pub method {
+    before Exchange.join_group(_, number) {
+      (old self).locked_to() == number or (old self).may_change_listing()
+    }
+  }
   // Only these can change a call, or what its detector has heard.
   claim every pub method except [take_input, note_silence, advance] { identical(@call, old @call) }
   // Only input ends a silence.
@@ -221,6 +238,10 @@ fn Modem.run_line(edit self, line: [u8], is_repeated: Bool) {
 
   parsed = commands.parse(line) else return @report(:error)
   for command in parsed {
+    invariant if (old self).locked_to() is some(number) {
+      @locked_to() == number or (not is_repeated and has_signed_in(number))
+    }
+
     match @run(command, is_repeated) {
       :next_command => {}
       :result(result) => return @report(result)
@@ -270,10 +291,30 @@ fn Modem.shown_settings(self) -> Profile {
 
 // ## Keeping a number and a profile
 
-// Whether the claim's function has signed in to this number, or claimed it.
+// Whether the claim's function has signed in to this number.
+spec fn has_signed_in(number: Number) -> Bool {
+  any directory.sign_in returned some(found) { found.number == number }
+}
+
+// Whether it has done that, or claimed it.
 spec fn has_subscribed(number: Number) -> Bool {
-  (any directory.sign_in returned some(found) { found.number == number })
+  has_signed_in(number)
     or any directory.claim_number returned some(claimed) { claimed.number == number }
+}
+
+// Whether the claim's function has read a line that A/ didn't repeat, and signed in to this number.
+spec fn has_typed_key(number: Number) -> Bool {
+  CommandLine.press returned some(:line(_)) and has_signed_in(number)
+}
+
+// The number of a line that's locked, with no claim from before then still to be saved.
+spec fn Modem.locked_to(self) -> Number? {
+  if @has_had_call and @unsaved_claim is none { @subscription?.number } else { none }
+}
+
+// Whether it isn't locked, or else the claim's function has been given its key.
+spec fn Modem.may_change_listing(self) -> Bool {
+  if @locked_to() is some(number) { has_typed_key(number) } else { true }
 }
 
 fn Modem.identity(self) -> List<Text> {

@@ -96,6 +96,11 @@ pub fn Profile.set_register(edit self, register: u8, value: u8) {
 // Unlike ==, this doesn't tell a factory value from the same one set by hand. What's written to S1
 // isn't a setting, since that always shows the rings so far.
 pub fn Profile.has_same_settings(self, other: Profile) -> Bool {
+  claim result
+    == ((every switch: Switch { @get(switch) == other.get(switch) }) and every register: u8 {
+      register == 1 or @register(register) == other.register(register)
+    })
+
   for register in u8(0)..=255 {
     if register != ring_count and @register(register) != other.register(register) { return false }
   }

@@ -52,8 +52,12 @@ fn run(edit connection: listener.Connection, edit modem: Modem) {
   // A machine that never reads can't pile up output.
   claim before wait(_, waiting) { waiting.output.size <= 4_096 }
 
+  // A claim is saved as soon as it's made, so no call can connect and lock the line in between.
+  proved require not modem.has_unsaved_claim()
+  claim before Modem.advance(advancing) { not advancing.has_unsaved_claim() }
+
   loop {
-    invariant modem.output.size <= 4_096
+    invariant modem.output.size <= 4_096 and not modem.has_unsaved_claim()
 
     connection.mark_idle()
     event = wait(edit connection, modem)
