@@ -955,6 +955,45 @@ test "S2 and S12 set the escape's key and its silence" {
   })
 }
 
+fn with_mark_parity(text: Str) -> List<u8> { text.bytes.map(byte => byte | 0x80) }
+
+fn with_odd_parity(text: Str) -> List<u8> {
+  text.bytes.map(byte => if byte.count_ones() % 2 == 0 { byte | 0x80 } else { byte })
+}
+
+const marked_pluses: [u8; 3] = [0xab, 0xab, 0xab]
+
+test "a terminal with mark or odd parity can escape, and its other plus signs arrive as sent" {
+  (dial, go_online) = each(
+    (with_mark_parity(dial_board), with_mark_parity("ATO\r")),
+    (with_odd_parity(dial_board), with_odd_parity("ATO\r")),
+  )
+  with_server(() => {
+    open_board(["board"])
+    switch_on(["ann"])
+    expect send("board", "ATS0=1\r") == ok
+    expect write_bytes("ann", dial, 200ms).bytes() == connect.bytes
+    wait(1s)
+    expect write_bytes("ann", marked_pluses, 2s).bytes() == ok.bytes
+    expect receive("board") == ring + connect
+
+    expect write_bytes("ann", go_online, 200ms).bytes() == connect.bytes
+    wait(1s)
+    data: [u8; 4] = [0xab, 0x2b, 0xab, 0xf8]
+    for byte in data { expect write_bytes("ann", [byte], 100ms).bytes() == "" }
+    expect write_bytes("board", "", 1s).bytes() == data
+  })
+}
+
+test "plus signs with the top bit set are data from a terminal that dialed without it" {
+  with_server(() => {
+    call_board()
+    wait(1s)
+    expect write_bytes("ann", marked_pluses, 2s).bytes() == ""
+    expect write_bytes("board", "", 1s).bytes() == marked_pluses
+  })
+}
+
 test "a board's goodbye arrives before NO CARRIER, though it hung up long before" {
   with_server(() => {
     call_board("S37=3")
