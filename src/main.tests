@@ -994,6 +994,53 @@ test "plus signs with the top bit set are data from a terminal that dialed witho
   })
 }
 
+// What a board types before a call, and whether that's a command line. `middle` is from an A to a
+// return, if there's one.
+table Typing  | before: Str | middle: Str   | after: Str | is_line: Bool {
+  command     | ""          | "ATM0\r"      | ""         | true
+  among_noise | "xAa"       | "at\r"        | "\nx"      | true
+  corrected   | ""          | "ATX\x08\0\r" | ""         | true
+  mistaken    | ""          | "AT?\n"       | ""         | true
+  repeat      | ""          | "A/"          | ""         | false
+  not_a_line  | ""          | "AX\r"        | ""         | false
+}
+
+// The position, if there is one, of a byte that has its top bit set.
+type MarkedAt = Int where 0 <= it <= 9
+
+fn mark_one(text: Str, marked: MarkedAt) -> List<u8> {
+  List.filled_by(text.size, at => if at == marked { text[at] | 0x80 } else { text[at] })
+}
+
+test "the last command line alone says whether the escape key may have its top bit set" (
+  typings: [(Typing, MarkedAt); 3],
+  half_typed_mark: MarkedAt,
+  escape_key: u8,
+  top_bits: [Bool; 3],
+) {
+  with_server(() => {
+    (ann, board) = (Terminal(""), Terminal("S0=1S2={escape_key}"))
+    dial = "ATD{board.number()}\r"
+    var has_parity = false
+    for (typing, marked) in typings {
+      _ = board.ask(mark_one("{typing.before}{typing.middle}{typing.after}", marked))
+      if typing.is_line {
+        has_parity = 0 <= marked - typing.before.size < typing.middle.size
+      }
+    }
+
+    board.send(mark_one("ATZ", half_typed_mark))
+    wait(2s)
+    expect ann.ask(dial) == connect and board.receive() == ring + connect
+
+    keys = top_bits.map(is_set => if is_set { escape_key | 0x80 } else { escape_key & 0x7f })
+    escapes = escape_key <= 127 and (has_parity or not top_bits.has(true))
+    for key in keys { expect board.ask([key]) == "" }
+    expect board.receive_after(2s) == if escapes { ok } else { "" }
+    expect ann.receive_bytes() == if escapes { [] } else { keys }
+  })
+}
+
 test "a board's goodbye arrives before NO CARRIER, though it hung up long before" {
   with_server(() => {
     call_board("S37=3")

@@ -17,15 +17,15 @@ pub fn Terminal.new(setup: Str) -> Terminal {
   terminal
 }
 
-pub fn Terminal.send(self, text: Str) {
-  if @connection is some(connection) { expect Net.write(connection, text) is :sent }
+pub fn Terminal.send(self, bytes: [u8]) {
+  if @connection is some(connection) { expect Net.write(connection, bytes) is :sent }
 }
 
 // Returns what has arrived so far. This takes a millisecond, even after a disconnection.
-pub fn Terminal.receive(self, max_size: Size = 1 << 30) -> Text {
+pub fn Terminal.receive_bytes(self, max_size: Size = 1 << 30) -> List<u8> {
   connection = @connection else {
     _ = tasks.sleep(1ms)
-    return ""
+    return []
   }
 
   var bytes = List<u8>()
@@ -37,7 +37,11 @@ pub fn Terminal.receive(self, max_size: Size = 1 << 30) -> Text {
     }
   })
 
-  if @has_finished { "" } else { bytes.utf8_lossy() }
+  if @has_finished { [] } else { bytes }
+}
+
+pub fn Terminal.receive(self, max_size: Size = 1 << 30) -> Text {
+  @receive_bytes(max_size).utf8_lossy()
 }
 
 pub fn Terminal.receive_after(self, pause: Duration, max_size: Size = 1 << 30) -> Text {
@@ -45,8 +49,8 @@ pub fn Terminal.receive_after(self, pause: Duration, max_size: Size = 1 << 30) -
   @receive(max_size)
 }
 
-pub fn Terminal.ask(self, text: Str) -> Text {
-  @send(text)
+pub fn Terminal.ask(self, bytes: [u8]) -> Text {
+  @send(bytes)
   @receive_after(20ms)
 }
 

@@ -19,10 +19,11 @@ unique type End {
   key: Text,
   guard: Duration,
   mode: Mode = :online,
-  sent: Text = "",              // all that it has sent online, less its escapes
-  since_silence: Text? = none,  // the last of that, or none until there has been a silence
+  has_parity: Bool = false,         // whether a byte of its last command line had the top bit set
+  sent: List<u8> = [],              // all that it has sent online, less its escapes
+  since_silence: List<u8>? = none,  // the last of that, or none until there has been a silence
   quiet_for: Duration = 0s,
-  heard: Text = "",                // the far end's data that has arrived
+  heard: List<u8> = [],            // the far end's data that has arrived
   ahead: Duration = 0s,            // how much sooner that came than the call's speed could bring it
   since_data: Duration = forever,  // how long ago the last of that came, to the nearest tick
   results_due: List<Text> = [],    // what its own modem has to say by the end of this tick
@@ -30,28 +31,49 @@ unique type End {
 
 // ## What a machine does
 
+// Sets the top bit of no byte, of some or of all.
+fn draw_parity(text: Str) -> List<u8> {
+  chance = sim.one_of([0, 0, 1, 3])
+  text.bytes.map(byte => if Sim.below(3) < chance { byte | 0x80 } else { byte })
+}
+
+// Returns a command line for it to send.
+fn End.command(edit self, line: Str) -> List<u8> {
+  typed = draw_parity("AT{line}\r")
+  @has_parity = typed.any(byte => byte >= 128)
+  typed
+}
+
+fn End.are_escape_keys(self, bytes: [u8]) -> Bool {
+  bytes.all(byte => byte == @key[0] or (@has_parity and byte == @key[0] + 128))
+}
+
 // What the far end is owed so far, which leaves out the keys that may yet be an escape.
-fn End.data(self) -> Str {
-  if @mode is :online and @since_silence is some(keys) and @key.repeat(3).starts_with(keys) {
+fn End.data(self) -> [u8] {
+  if @mode is :online
+      and @since_silence is some(keys)
+      and keys.size <= 3
+      and @are_escape_keys(keys) {
     @sent[..@sent.size - keys.size]
   } else {
     @sent
   }
 }
 
-fn End.send(edit self, text: Str, bps: Int) {
+fn End.send(edit self, bytes: [u8], bps: Int) {
   if @mode is :over { return }
   if @mode is :commands {
-    @terminal.send("ATO\r{text}")
+    go_online = @command("O")
+    @terminal.send(concat([go_online, bytes]))
     @results_due.push(connect_result(bps))
     @mode = :online
     @since_silence = none
   } else {
-    @terminal.send(text)
+    @terminal.send(bytes)
   }
 
-  @sent.add(text)
-  @since_silence = @since_silence.map(earlier => earlier + text)
+  @sent.extend(bytes)
+  @since_silence = @since_silence.map(earlier => concat([earlier, bytes]))
   @quiet_for = 0s
 }
 
@@ -80,13 +102,13 @@ fn End.hang_up(edit self) {
 fn End.stay_quiet(edit self) {
   @quiet_for += tick
   if @mode is not :online or @quiet_for < @guard { return }
-  if @since_silence == @key.repeat(3) {
+  if @since_silence is some(keys) and keys.size == 3 and @are_escape_keys(keys) {
     @sent.truncate(@sent.size - 3)
     @results_due.push("OK")
     @mode = :commands
   }
 
-  @since_silence = ""
+  @since_silence = List<u8>()
 }
 
 // Mostly escape keys. The rest is numbered, so that a lost or moved piece shows.
@@ -103,13 +125,11 @@ fn End.draw_text(self, bps: Int) -> Text {
 // ## What it hears
 
 // Splits what arrived into data and results. No data here has a CR LF, and a result is between two.
-fn sort_out(arrived: Str) -> (Text, List<Text>) {
-  var data = "", results = List<Text>()
-  for at, piece in arrived.split_text("\r\n").list() {
-    if at % 2 == 0 { data.add(piece) } else { results.push(piece) }
-  }
-
-  (data, results)
+fn sort_out(arrived: [u8]) -> (List<u8>, List<Text>) {
+  (data, after_data) = arrived.cut_bytes("\r\n")
+  (result, rest) = (after_data else return (copy data, [])).cut_bytes("\r\n")
+  (later_data, later_results) = sort_out(rest else [])
+  (concat([data, later_data]), [result.utf8_lossy()] + later_results)
 }
 
 // An end as a tick begins: its mode, and how much of the far end's data is waiting for it.
@@ -120,16 +140,16 @@ fn End.start(self, far: End) -> Start {
 }
 
 // Checks all that arrived in a tick.
-fn End.listen(edit self, start: Start, far_data: Str, bps: Int) {
-  arrived = @terminal.receive()
-  (in_call, afterwards) = arrived.cut_text("\r\nNO CARRIER\r\n")
+fn End.listen(edit self, start: Start, far_data: [u8], bps: Int) {
+  arrived = @terminal.receive_bytes()
+  (in_call, afterwards) = arrived.cut_bytes("\r\nNO CARRIER\r\n")
   (data, results) = sort_out(in_call)
   results_due = replace(edit @results_due, [])
   if start.mode is :over and results_due.is_empty() { expect arrived == "" }
 
   // Data arrives once, in order, and at the call's speed. In command mode it waits for ATO.
-  @heard.add(data)
-  expect @heard == far_data.first_bytes(@heard.size)
+  @heard.extend(data)
+  expect @heard == far_data.first_items(@heard.size)
   @ahead = max(@ahead + 10s * data.size / bps - tick, 0s)
   expect @ahead <= 2s / 30  // A burst comes all at once, and one that's late may catch up.
   if start.mode is :commands and not start.has_far_end_gone {
@@ -169,7 +189,7 @@ fn Call.wait(edit self, ticks: Int) {
 // One end may send something, and then there's a pause of up to a little over a guard time.
 fn Call.take_step(edit self) {
   at = Sim.below(2)
-  if Sim.below(5) > 0 { @ends[at].send(@ends[at].draw_text(@bps), @bps) }
+  if Sim.below(5) > 0 { @ends[at].send(draw_parity(@ends[at].draw_text(@bps)), @bps) }
   @wait(Sim.below(7))
 }
 
@@ -178,23 +198,26 @@ fn Call.take_step(edit self) {
 fn connect_call(setting: Int, bps: Int) -> Call {
   answers_itself = Sim.below(2) == 0
   ticks = Sim.below(7)
-  caller = End { terminal: Terminal("S12=5S37={setting}"), key: "+", guard: 100ms }
-  board = End {
+  var caller = End { terminal: Terminal("S12=5S37={setting}"), key: "+", guard: 100ms }
+  var board = End {
     terminal: Terminal("S12=9S2=42S0={if answers_itself { 1 } else { 0 }}"),
     key: "*",
     guard: 180ms,
   }
 
-  dial = "ATD{board.terminal.number()}\r"
+  dial = caller.command("D{board.terminal.number()}")
+  attention = board.command("")
+  expect board.terminal.ask(attention) == "\r\nOK\r\n"
 
-  // The last 5 ms of the last tick come below, and asking for the number took 21 ms.
+  // The last 5 ms of the last tick come below, and the board's last command took 21 ms.
   if answers_itself {
     _ = tasks.sleep(tick * ticks + 14ms)
     caller.terminal.send(dial)
   } else {
     caller.terminal.send(dial)
     _ = tasks.sleep(tick * ticks + 35ms)
-    board.terminal.send("ATA\r")
+    answer = board.command("A")
+    board.terminal.send(answer)
   }
 
   connected = "\r\n{connect_result(bps)}\r\n"
