@@ -20,14 +20,14 @@
   So they share one stored profile, though each has its own active settings.
 - **Is a board with no line connected busy?** Here it isn't. The caller hears NO ANSWER.
 - **Does the agreed speed limit the bytes?** Here it does, at ten bits to a byte.
-- **Is a plus sign with a parity bit an escape key?** Here it isn't, since a call carries all eight
-  bits. So a terminal with odd or mark parity can dial, but can't escape with `+++`.
 - **Should silent connections be limited?** Here they aren't, since a board may wait days for a call.
   Two Internet addresses, or one on a private network, can take nearly all 5,000 lines.
 
 ## Rules that must always hold
-1. Three plus signs with silence on both sides get me to command mode, and my call stays up.
-2. Any other plus signs reach the far end like the rest of my data: once each, and in order.
+1. Three plus signs with silence on both sides get me to command mode, whatever my parity, and my
+   call stays up.
+2. Any other plus signs reach the far end like the rest of my data: as I sent them, once each, and
+   in order.
 3. I hear BUSY only when every line of the number that I dialed is taken.
 4. I get all that was sent before the far end hung up, and only then NO CARRIER.
 5. Nobody breaks into my call, and none of it turns up in somebody else's.
@@ -65,6 +65,9 @@
 - The three plus signs of an escape aren't passed on. Each has to follow the last within the guard
   time, and up to three that follow a silence are delayed until it's known what they are. The
   silence before them may have begun before CONNECT.
+- If any byte of a machine's last command line, from its A through its return, had the top bit set,
+  S2's key counts toward an escape with or without that bit. Otherwise only the exact byte counts. A
+  line that got ERROR is still the last one, but `A/` and a half-typed line change nothing.
 - In command mode, the far end's bytes wait for `ATO`. If it hangs up they're delivered anyway, and
   if this end hangs up they're dropped.
 - Closing a connection hangs up. A machine that stops reading keeps its call, and its bytes wait. It

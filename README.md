@@ -28,7 +28,8 @@ reconnects, sends `AT+KEY=` and that key to get the number and the stored settin
     NO CARRIER                        OK
 
 A machine needn't claim anything to call or be called. `ATI` shows its line's own number, 555-xxxx,
-which lasts as long as its connection.
+which lasts as long as its connection. A terminal may use any parity: if its last command line had a
+top bit set, its plus signs escape with or without one. A call carries all eight bits unchanged.
 
 ## Storing settings after a call
 A modem can't tell a command from a caller's words that its machine is repeating. So a line with a
@@ -98,10 +99,13 @@ remembered and have no effect. NOTES.md has the finer rules.
 **Escaping** (src/escape.stet, src/link.stet, src/modem.stet, src/talk.stet)
 - A modem that's online goes to command mode exactly when three escape keys, and nothing else, come
   between two silences that it's told of. It then says OK, and its call stays up.
-- It passes every other byte that it takes to the call, once and in order, and runs none as a command.
+- It passes every other byte that it takes to the call, unchanged, once and in order, and runs none
+  as a command.
 - It's told of a silence exactly when a wait for input times out, and only up to when that wait began.
   There's no such wait while a machine is 64 KB ahead (see NOTES.md).
 - After each CONNECT it listens for S2's key and S12's silence, counted from the machine's last byte.
+  The key also counts with its top bit set exactly when the line editor says that the last command
+  line had such a bit. That the editor is right about it is only tested.
 
 **Delivery** (the same files, and src/modem_calls.stet)
 - Sent bytes go only to the far end, which receives them once each and in order, even after the

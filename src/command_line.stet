@@ -10,7 +10,14 @@ pub type Entry = line(List<u8>) | repeated(List<u8>) | too_long
 
 type Stage = before_a | before_t | in_line | overflowed
 
-pub type CommandLine { stage: Stage = :before_a, typed: List<u8> = [], previous: List<u8> = [] }
+// A line has parity if any of its bytes, from its A through its return, has the top bit set.
+pub type CommandLine {
+  stage: Stage = :before_a,
+  typed: List<u8> = [],
+  typed_has_parity: Bool = false,
+  previous: List<u8> = [],
+  pub readonly had_parity: Bool = false,  // This is of the last line, even one that was too long.
+}
 
 pub fn CommandLine.new() -> CommandLine { CommandLine {} }
 
@@ -29,8 +36,12 @@ pub fn CommandLine.press(edit self, byte: u8, keys: EditingKeys) -> Entry? {
 
   key = without_parity(byte)
   is_enter = key == keys.enter or key == '\n'
+  if byte != key { @typed_has_parity = true }
   match (@stage, key) {
-    (:before_a | :before_t, 'A' | 'a') => @stage = :before_t
+    (:before_a | :before_t, 'A' | 'a') => {
+      @typed_has_parity = byte != key
+      @stage = :before_t
+    }
     (:before_t, 'T' | 't') => {
       @typed.clear()
       @stage = :in_line
@@ -54,6 +65,7 @@ pub fn CommandLine.press(edit self, byte: u8, keys: EditingKeys) -> Entry? {
 pub fn CommandLine.abandon(edit self) { @stage = :before_a }
 
 fn CommandLine.finish(edit self, take entry: Entry) -> Entry {
+  if entry is not :repeated(_) { @had_parity = @typed_has_parity }
   @stage = :before_a
   entry
 }

@@ -2,7 +2,7 @@
 // with ! for each escape.
 fn play(script: Str, key: u8 = '+') -> Text {
   var now = MonotonicTime.distant_past(), output = List<u8>()
-  var escape = Escape(key, 1s, now)
+  var escape = Escape(key, ignores_parity: false, 1s, now)
   for byte in script.bytes {
     if byte is not '_' | '.' {
       output.append(escape.hear([byte], now))

@@ -31,7 +31,7 @@ pub spec fn Link.escape(self) -> Escape? {
 }
 
 pub spec fn Link.held(self) -> [u8] {
-  if @mode is :online(escape) { escape.held() } else { [] }
+  if @mode is :online(escape) { escape.held } else { [] }
 }
 
 // All that the claim's function has handed to the exchange, and all that it has had from it.
@@ -91,7 +91,7 @@ pub fn Link.take_data(edit self, input: [u8], now: MonotonicTime) -> Size {
 pub fn Link.take_last_data(self, input: [u8]) {
   claim sent() == if @is_online() { @held() + input } else { [] }
 
-  if @mode is :online(escape) { Exchange.send(@line, concat([escape.held(), input])) }
+  if @mode is :online(escape) { Exchange.send(@line, concat([escape.held, input])) }
 }
 
 // Notes that the machine had sent nothing more by `time`, and returns true if it has just escaped.

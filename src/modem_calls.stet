@@ -147,10 +147,10 @@ fn Modem.new_escape(self) -> Escape {
   // It has S2's key and S12's silence, which counts from the machine's last byte.
   claim result.key == @settings.register(2)
     and result.guard * 50 == 1s * Int(@settings.register(12))
-  claim result.last_heard == @last_heard
+  claim result.last_heard == @last_heard and result.ignores_parity == @editor.had_parity
 
   guard = 20ms * Int(@settings.register(profile.guard_time))
-  Escape(@settings.register(profile.escape_key), guard, @last_heard)
+  Escape(@settings.register(profile.escape_key), @editor.had_parity, guard, @last_heard)
 }
 
 fn Modem.ring_count(self) -> u8 {
