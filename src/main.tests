@@ -1100,6 +1100,21 @@ test "a terminal that's far behind with its reading can still type, escape and h
   })
 }
 
+test "a terminal that escapes while it has no room gets OK once it reads, without typing again" {
+  with_server(() => {
+    (ann, board) = call_between_terminals()
+    text = long_text(80_000)
+    board.send(text)
+    _ = tasks.sleep(30s)
+
+    ann.send("+++")
+    heard = ann.receive_after(2s) + ann.receive_after(100ms)
+    expect heard.ends_with(ok)
+    data = heard.trim_suffix(ok)
+    expect text.starts_with(data) and 65_000 <= data.size < text.size
+  })
+}
+
 type Interruption = types(u8) | escapes_and_returns | reads(u8) | waits(u8)
 
 // The simulated network holds 64 KB for a machine, which takes 19.5 s at the top speed.
