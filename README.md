@@ -112,7 +112,8 @@ remembered and have no effect. NOTES.md has the finer rules.
   sender hangs up. It can't lose its carrier until it has received them all.
 - Its modem doesn't end the call by itself before then. It gives its machine each byte that it
   receives, with NO CARRIER after the last. Before it next waits for input, all of that is written,
-  unless the connection has broken. What there was no room for is kept in order, up to 4 KB.
+  unless the connection has broken. What there was no room for is kept in order, up to 4 KB,
+  and a wait for input or news then times out within 34 ms, so that it's offered again.
 - A write that fails doesn't stop an online machine's input from being read, given that `+CLAIM`
   never leaves one online, which is only tested.
 
@@ -140,7 +141,7 @@ Stet's listener and store, and say nothing about bytes that TCP loses.
 - When things happen: ringing, pacing, and waking to look for a silence.
 - That a machine's echo of a call's last bytes isn't run as a command, if it comes within a second.
 - That a key does unlock a line, and that a locked line's other commands still work.
-- That a machine which reads slowly is still heard, and is sent the rest once it has room.
+- That a machine which reads slowly is still heard, and in the end gets all the rest.
 - Which free line a hunt picks, and the limits on connections and claims.
 - That the listener hands over all of a machine's last bytes after a reset, and that numbers and
   settings survive crashes.

@@ -83,6 +83,14 @@ fn wait(edit connection: listener.Connection, modem: Modem) -> Event {
   claim if succeeds and result is :silence(until) { Clock.monotonic.calls.first()?.result == until }
   claim before listener.Connection.wait_for_input_or { Clock.monotonic returned _ }
 
+  // Output that's left never waits for the machine to type. It's due again in a thirtieth of a
+  // second.
+  claim before listener.Connection.wait_for_input_or(_, _, limit, _) {
+    modem.output == [] or limit <= 34ms
+  }
+
+  claim before listener.Connection.wait_for(_, _, limit, _) { modem.output == [] or limit <= 34ms }
+
   signal = exchange.signal_for(modem.line())
   now = Clock.monotonic()
   var timeout = max(modem.deadline() - now, 1ms)
