@@ -1,27 +1,7 @@
 # Notes
 
 ## Open questions about the spec
-- **Should a line with no key answer by itself?** Here it does. A call that connects just as a machine
-  sends `AT+KEY=` gets the key as data, and so does a caller who fakes NO CARRIER to a board that
-  signs in after every call. A key can't be changed once it's out.
-- **How far ahead of its call may a machine get?** Here it's 64 KB, which is 20 seconds at the top
-  speed. It then isn't read until the far end catches up, which one that's in command mode or isn't
-  reading may never do. Meanwhile rule 1 gives way to rule 2, so `+++` and `ATH` are data, and a
-  disconnection isn't noticed, so the line stays taken. If it disconnects when over 128 KB ahead, and
-  is then sent anything, its own system can drop the excess, which rule 4 then doesn't cover. A
-  higher limit only moves all this, and each of 5,000 machines could use that much memory.
-- **How is a machine recognized when it comes back?** The spec doesn't say. Every connection gets a
-  number for as long as it lasts. A machine that wants to keep a number and its settings claims one,
-  and gets a key to sign in with. Anyone may claim any free number, and nothing gives one back.
-- **Should a machine confirm its key before its number is kept?** Here it doesn't. The key is sent
-  before it's saved, but a connection that breaks just then can lose it, and then nobody can use
-  that number. The machine never saw OK, so rule 7 holds, and it can claim another.
-- **What makes a board's lines a group?** Here, all the machines that have signed in with one key.
-  So they share one stored profile, though each has its own active settings.
-- **Is a board with no line connected busy?** Here it isn't. The caller hears NO ANSWER.
-- **Does the agreed speed limit the bytes?** Here it does, at ten bits to a byte.
-- **Should silent connections be limited?** Here they aren't, since a board may wait days for a call.
-  Two Internet addresses, or one on a private network, can take nearly all 5,000 lines.
+None.
 
 ## Rules that must always hold
 1. Three plus signs with silence on both sides get me to command mode, whatever my parity, and my
@@ -34,8 +14,10 @@
 6. Both ends of a call use the same speed, and it's one that both allow.
 7. Once the modem has said OK, my claimed number and its stored settings are kept, and only my key
    gets them.
-8. Without my key, nothing that the far end sends, or gets my machine to repeat, changes my stored
-   settings or takes my line off its number.
+8. Without my key, nothing that the far end sends, or gets my machine to repeat, changes my claimed
+   number's stored settings or takes my line off that number.
+
+Rules 1 and 4 give way to the 64 KB limit, as the last of the rules below says.
 
 ## Other rules
 - A command line has up to 255 characters after its AT, and ends at S3 or a line feed. Case, spaces
@@ -46,22 +28,34 @@
   call.
 - S7 and S12 can't be 0. A dial string that's empty or has a semicolon gets ERROR, as do `A` and `D`
   during a call.
+- A machine that comes back is known only by its key. Anyone may claim any free number, nothing gives
+  one back, and a key can't be changed.
+- A board's lines are all the machines that have signed in with its key. They share one stored
+  profile, and each has its own active settings.
+- A line with no key may answer, even by itself. A call that connects just as it sends `AT+KEY=` gets
+  the key as data.
 - Without a claimed number, what `&W` stores lasts until the machine disconnects. A new number starts
   with what was last stored.
 - A claim's key is shown before it's saved, and only OK says that it was. After an ERROR or a lost
   connection, keep the key, since a slow disk may still save it, and try it before claiming again.
+- A key isn't confirmed. If a broken connection loses it, nobody can use that number, and the machine
+  can claim another.
 - For the lock in README.md, a call lasts until this end hangs up or is told NO CARRIER. A line that
   signs in or claims a number during a call is locked at once. Ringing and dialing don't lock a line.
 - A locked line's `&W` compares each switch and register, other than S1, with what's stored at that
   moment, which another line may have changed. A factory value that was set by hand is no change.
 - One address can claim 20 numbers a day, and there's room for 100,000. Up to 5,000 machines can be
-  connected, and one that's turned away gets NO DIALTONE. An idle one is never disconnected.
+  connected, and one that's turned away gets NO DIALTONE.
+- Silent connections aren't limited or disconnected, since a board may wait days for a call. So two
+  Internet addresses, or one on a private network, can take nearly all the lines.
 - A hunt rings the free line that was rung longest ago, and doesn't move on if that doesn't answer.
 - A line is taken while it's dialing, ringing, off the hook, in a call, or receiving the last of one.
 - A line rings every 6 seconds. If it dials then, it gets NO DIALTONE. If it's picked up by `H1` or
   disconnects, or has no speed in common with the caller, the caller gets NO CARRIER.
-- A caller gets NO ANSWER after S7, or at once if the number isn't in service. Below `X3`, that and
-  BUSY are NO CARRIER. A key in the first 125 ms of dialing is ignored.
+- A caller gets NO ANSWER after S7, or at once if the number isn't in service or its board has no
+  line connected. Below `X3`, that and BUSY are NO CARRIER. A key in the first 125 ms of dialing is
+  ignored.
+- The agreed speed limits a call's bytes, at ten bits to a byte.
 - The three plus signs of an escape aren't passed on. Each has to follow the last within the guard
   time, and up to three that follow a silence are delayed until it's known what they are. The
   silence before them may have begun before CONNECT.
@@ -76,3 +70,7 @@
   on a machine that's 64 KB ahead. An online machine's echoes and other data are discarded
   meanwhile, so that they aren't taken for commands.
 - A shutdown closes the connections, and drops what was still on its way, with no NO CARRIER for that.
+- A machine that's 64 KB ahead of its call isn't read until the far end catches up. Meanwhile it can't
+  escape, so `+++` and `ATH` are data, and its disconnection isn't noticed, so its line stays taken.
+  If it disconnects when over 128 KB ahead, and is then sent anything, its own system can drop the
+  excess.

@@ -53,6 +53,12 @@ settings, which `ATZ` restores. So set S2 to a key that the board never echoes.
 Have each line send `AT+KEY=` just once, before it sets S0, and not after every call. A caller who
 fakes NO CARRIER would be sent the key, and after a real one, a late echo would find the line unlocked.
 
+A machine that's 64 KB ahead of its call, which is 20 seconds at the top speed, can't escape until the
+far end catches up. Its `+++` and `ATH` are data, and a caller who's in command mode or isn't reading
+may never catch up. Disconnecting then can lose its bytes: if it's over 128 KB ahead and is sent
+anything afterwards, its own system can drop the excess. The old line stays taken until the far end
+catches up or hangs up, but a board that reconnects and gives its key gets a free line at once.
+
 On a slow serial port, set S37 to match, or results will wait behind a long backlog.
 
 ## Commands
@@ -102,7 +108,7 @@ remembered and have no effect. NOTES.md has the finer rules.
 - It passes every other byte that it takes to the call, unchanged, once and in order, and runs none
   as a command.
 - It's told of a silence exactly when a wait for input times out, and only up to when that wait began.
-  There's no such wait while a machine is 64 KB ahead (see NOTES.md).
+  There's no such wait while a machine is 64 KB ahead (see the advice to boards).
 - After each CONNECT it listens for S2's key and S12's silence, counted from the machine's last byte.
   The key also counts with its top bit set exactly when the line editor says that the last command
   line had such a bit. That the editor is right about it is only tested.

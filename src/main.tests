@@ -1181,6 +1181,23 @@ test "being held back isn't silence, so plus signs in a long upload stay data" {
   })
 }
 
+test "a board that's too far ahead to escape gets a free line by reconnecting" {
+  with_server(() => {
+    key = open_answering_board()
+    call_answering_board()
+    escape("ann")
+    expect send("board", long_text(80_000)) == ""
+    wait(2s)
+    expect write_bytes("board", "+++", 2s).bytes() == ""
+    close("board")
+
+    switch_on(["again", "bob"])
+    expect send("bob", "ATD2003\r") == busy
+    expect send("again", "AT+KEY={key}\r") == ok
+    expect send("bob", "ATD2003\r") == connect and receive("again") == ring + connect
+  })
+}
+
 // ## Locking
 
 // Sets up a board whose number is 2003, and returns its key.
