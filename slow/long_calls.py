@@ -57,8 +57,8 @@ async def typing_at_a_board_that_left_a_long_file(resets_at_once):
     assert heard == data + NO_CARRIER, f"got {len(heard) - len(NO_CARRIER)} of {len(data)} bytes"
 
 
-async def terminal_that_falls_behind():
-    """A serial bridge with small buffers takes nothing for two minutes, and its user then hangs up."""
+async def call_that_falls_behind():
+    """A serial bridge with small buffers takes nothing of a download for two minutes."""
     caller, board = await call(
         (socket.IPPROTO_TCP, socket.TCP_MAXSEG, 1460), (socket.SOL_SOCKET, socket.SO_RCVBUF, 4096)
     )
@@ -66,6 +66,11 @@ async def terminal_that_falls_behind():
     data = random.randbytes(430_000)
     board.send(data)
     await asyncio.sleep(120)
+    return caller, board, data
+
+
+async def terminal_that_hangs_up_while_behind():
+    caller, board, data = await call_that_falls_behind()
     for keys in [b"Stop", b"+++", b"ATH\r"]:
         caller.send(keys)
         await asyncio.sleep(1.5)
@@ -75,9 +80,21 @@ async def terminal_that_falls_behind():
     assert data.startswith(heard.removesuffix(OK + OK))
 
 
+async def terminal_that_escapes_while_behind():
+    """It types nothing after its plus signs, so only the server's own timer can send the OK."""
+    caller, _board, data = await call_that_falls_behind()
+    caller.send(b"+++")
+    await asyncio.sleep(2)
+    caller.writer.transport.resume_reading()
+    heard = await asyncio.wait_for(caller.reader.readuntil(OK), 60)
+    assert data.startswith(heard.removesuffix(OK))
+
+
 async def check(_server):
     long_files = map(typing_at_a_board_that_left_a_long_file, [False, False, True, True])
-    await asyncio.gather(*long_files, terminal_that_falls_behind())
+    await asyncio.gather(
+        *long_files, terminal_that_hangs_up_while_behind(), terminal_that_escapes_while_behind()
+    )
 
 
 if __name__ == "__main__":

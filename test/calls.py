@@ -10,6 +10,7 @@ import subprocess
 
 PORT = int(os.environ["PORT"])
 OK = b"\r\nOK\r\n"
+ERROR = b"\r\nERROR\r\n"
 BUSY = b"\r\nBUSY\r\n"
 CONNECT = b"\r\nCONNECT 33600\r\n"
 RING = b"\r\nRING\r\n"
@@ -129,7 +130,23 @@ async def flood_of_commands():
 
     await asyncio.gather(read_answers(), asyncio.wait_for(other.command(b""), 5))
     flooder.send(b"AT" + b"Z" * 10_000_000 + b"\r")
-    await flooder.expect(b"\r\nERROR\r\n")
+    await flooder.expect(ERROR)
+
+
+async def flood_on_a_locked_line():
+    """The longest line of &Ws is compared with the largest profile, and others are still served."""
+    caller, board = await call()
+    await asyncio.sleep(1.5)
+    board.send(b"+++")
+    await board.expect(OK)
+    for register in range(38, 256):
+        await board.command(b"S%d=255" % register)
+    await board.command(b"&W+CLAIM=2003")
+    await board.command(b"H" + b"&W" * 127)
+    board.send(b"A/" * 500 + b"ATS0=0&W\r")
+    other = await asyncio.wait_for(Machine.connect(), 5)
+    await asyncio.gather(board.expect(OK * 500 + ERROR), asyncio.wait_for(other.command(b""), 5))
+    await caller.expect(NO_CARRIER)
 
 
 async def flood_that_gets_no_replies():
@@ -157,6 +174,7 @@ async def check(server):
     await server_that_runs_late(server)
     await asyncio.gather(*(last_words_and_a_reset(0.2 + ms / 1000) for ms in range(100)))
     await flood_of_commands()
+    await flood_on_a_locked_line()
     await asyncio.gather(busy_evening(), more_than_the_backlog(), typing_at_a_board_that_has_gone())
     await flood_that_gets_no_replies()
 
