@@ -369,6 +369,9 @@ fn Modem.store_profile(edit self) -> Outcome {
     }
   }
 
+  // A call locks the line even against a key that's given earlier in the same command line.
+  claim if @has_had_call { Subscription.store_profile never called }
+
   // Many programs repeat their setup string, &W and all, after every call.
   if @is_locked() {
     return if @settings.has_same_settings(@stored_profile()) {
