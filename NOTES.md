@@ -16,13 +16,18 @@ None.
    gets them.
 8. Without my key, nothing that the far end sends, or gets my machine to repeat, changes my claimed
    number's stored settings or takes my line off that number.
+9. My call rings one line at a time. Each was free, and belonged to the number that I dialed, when it
+   began to ring, and none is tried twice.
+10. Once it's time for my call to move on, it does if there's a next line.
+11. Only my key changes my hunt setting, and after OK it's kept.
 
 Rules 1 and 4 give way to the 64 KB limit, as the last of the rules below says.
 
 ## Other rules
 - A command line has up to 255 characters after its AT, and ends at S3 or a line feed. Case, spaces
   and the parity bit don't matter, and whatever comes before the AT is ignored.
-- A line with a mistake in it gets ERROR, and none of it runs. `A`, `O` and `+CLAIM` have to come last.
+- A line with a mistake in it gets ERROR, and none of it runs. `A`, `O`, `+CLAIM` and `+LINES`
+  have to come last.
 - A command that's half typed when a call connects is forgotten.
 - An LF or a NUL, of any parity, that arrives together with a command's return isn't passed into the
   call.
@@ -48,10 +53,28 @@ Rules 1 and 4 give way to the 64 KB limit, as the last of the rules below says.
   connected, and one that's turned away gets NO DIALTONE.
 - Silent connections aren't limited or disconnected, since a board may wait days for a call. So two
   Internet addresses, or one on a private network, can take nearly all the lines.
-- A hunt rings the free line that was rung longest ago, and doesn't move on if that doesn't answer.
+- A call rings the number's free line that was rung longest ago, and ties go to the lowest own number.
+  Its *next line* is chosen in the same way, from those that it hasn't rung, including any that have
+  joined or come free since the dial. A new connection is a new line, even with an old one's number.
+- `+HUNT=n` is 0 to 9, and belongs to the claimed number, which starts with 0. `Z`, `&F` and `&W` leave
+  it alone. A call keeps the n that it was dialed under, and with 0, or to a 555 number, never moves.
+- A call that has rung one line for 6n seconds moves to the next line in place of another ring, even
+  if neither machine is reading. If there's none, it goes on ringing, and looks again every 6 seconds.
+- A line whose time ran out is told nothing. It's free, its S1 is 0, and a late `A` gets NO CARRIER.
+  The new line rings at once, counts its rings from 1, and agrees on the speed if it answers.
+- A ringing line that takes another number may still answer, but the call only moves among the dialed
+  number's lines.
+- The caller hears nothing of a move, and never gets BUSY once a line has rung. S7 runs from the dial,
+  and wins a tie with any move, so the caller gets NO ANSWER and no other line rings.
+- A line's misses are the calls that have stopped ringing it without connecting there, for any reason
+  and whatever number was dialed. They start at 0 with each connection, go with it to another number,
+  and go back to 0 with any connected call, dialed or answered.
+- A line with no claimed number gets ERROR for `+HUNT=n`, `+HUNT?` and `+LINES`, after the commands
+  before it have run. A locked line gets ERROR for `+HUNT=n`, unless n is the value already.
 - A line is taken while it's dialing, ringing, off the hook, in a call, or receiving the last of one.
 - A line rings every 6 seconds. If it dials then, it gets NO DIALTONE. If it's picked up by `H1` or
-  disconnects, or has no speed in common with the caller, the caller gets NO CARRIER.
+  disconnects, or answers with no speed in common, the call moves to its next line at once. If it has
+  none, or never moves, the caller gets NO CARRIER.
 - A caller gets NO ANSWER after S7, or at once if the number isn't in service or its board has no
   line connected. Below `X3`, that and BUSY are NO CARRIER. A key in the first 125 ms of dialing is
   ignored.
