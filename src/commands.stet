@@ -1,5 +1,5 @@
 // Parses what follows the AT on a command line.
-import ./numbers { Number }
+import ./numbers { HuntRings, Number }
 import ./profile { Switch }
 
 pub type Command =
@@ -13,6 +13,8 @@ pub type Command =
   | store
   | sign_in(key: Text)
   | claim_number(Number)
+  | set_hunt(HuntRings)
+  | show_hunt
   | dial(Number?)  // This is none if what was dialed can't be a number.
   | answer
   | go_online
@@ -111,6 +113,8 @@ fn Parser.extended_command(edit self) -> Command? {
     ("FCLASS", some("0")) => :nothing  // This asks for data calls, and there are no others.
     ("KEY", some(key)) => :sign_in(key)
     ("CLAIM", some(number)) => @last(:claim_number(try numbers.parse(number)))
+    ("HUNT", some(rings)) => :set_hunt(try HuntRings.of(try rings.parse_digits(10)))
+    ("HUNT?", none) => :show_hunt
     else => none
   }
 }

@@ -1,17 +1,18 @@
-// The numbers that have been claimed, each with its key and its stored profile. It's all on disk.
+// The numbers that have been claimed, each with its key, its stored profile and its hunt setting.
+// It's all on disk.
 import codec
 import sha256
 import server/rules
 import server/saved_state
 import server/store
-import ./numbers { Number }
+import ./numbers { HuntRings, Number }
 import ./profile { Profile }
 
 const max_listings = 100_000
 
 type KeyHash = [u8; 32]
 
-data Listing { key_hash: KeyHash, stored: Profile }
+data Listing { key_hash: KeyHash, stored: Profile, hunt: HuntRings = 0 }
 data ListingIndexes { key: store.Index<KeyHash> }
 
 ListingIndexes is store.Indexes<Number, Listing> {
@@ -59,7 +60,7 @@ pub fn claim_number(number: Number, key: Str, stored: Profile) -> Subscription? 
     added == number and listing.key_hash == sha256.sha256(key) and identical(listing.stored, stored)
   }
 
-  listing = Listing { key_hash: sha256.sha256(key), stored }
+  listing = Listing { key_hash: sha256.sha256(key), stored, hunt: 0 }
   database.change(rules.no_caller(), (state, _) => state.add(number, listing))
 }
 
@@ -120,14 +121,30 @@ fn State.store_profile(edit self, subscription: Subscription, stored: Profile) -
   @listings.update(subscription.number, listing => { listing.stored = stored })
 }
 
+// A number that nobody has claimed doesn't hunt.
+pub fn hunt_setting(number: Number) -> HuntRings { database.state().hunt_setting(number) }
+
+fn State.hunt_setting(self, number: Number) -> HuntRings { @listings.get(number)?.hunt else 0 }
+
+// Returns once the setting is on disk.
+pub fn Subscription.store_hunt(self, rings: HuntRings) {
+  was_found = database.change(rules.no_caller(), (state, _) => state.store_hunt(self, rings))
+  if not was_found { panic("a listing is never removed") }
+}
+
+fn State.store_hunt(edit self, subscription: Subscription, rings: HuntRings) -> Bool {
+  @listings.update(subscription.number, listing => { listing.hunt = rings })
+}
+
 // ## Secrecy
 
-// All that a machine can learn from the directory: whether a number is free, and what a key opens.
-data Answers { is_free: Bool, opened: (Number, Profile)? }
+// All that a machine can learn from the directory: whether a number is free, how its calls hunt,
+// and what a key opens.
+data Answers { is_free: Bool, hunt: HuntRings, opened: (Number, Profile)? }
 
 fn State.answers(self, number: Number, key: Str) -> Answers {
   opened = @sign_in(key).map(found => (found.number, @stored_profile(found)))
-  Answers { is_free: @is_free(number), opened }
+  Answers { is_free: @is_free(number), hunt: @hunt_setting(number), opened }
 }
 
 // A number's key and stored profile make no difference to a machine that tries some other key.
@@ -148,7 +165,7 @@ pub fn keeps_secrets(
   }
 
   before = state.answers(asked, key)
-  state.listings.put(hidden, Listing { key_hash: other_hash, stored: other_profile })
+  state.listings.put(hidden, Listing { ..listing, key_hash: other_hash, stored: other_profile })
   after = state.answers(asked, key)
   proof_only(identical(before, after))
 }

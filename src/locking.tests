@@ -1,6 +1,6 @@
 // Draws calls and command lines for one machine, and compares its replies, its number and every
-// number's stored settings with a plain model of the lock. The model calls none of the server's
-// code.
+// number's stored settings and hunt setting with a plain model of the lock. The model calls none of
+// the server's code.
 import sim
 import tasks
 import ./terminal { Terminal }
@@ -8,7 +8,7 @@ import ./terminal { Terminal }
 // A register and a switch, which begin with the factory's values.
 data Settings { s0: Int = 0, m: Int = 1 }
 
-data Board { number: Text, key: Text, stored: Settings }
+data Board { number: Text, key: Text, stored: Settings, hunt: Int = 0 }
 
 // A key is given by its board's position.
 type Command =
@@ -16,6 +16,7 @@ type Command =
   | set_m(Int)
   | load_factory
   | store
+  | set_hunt(Int)
   | reset
   | hang_up
   | sign_in(Size)
@@ -76,6 +77,11 @@ fn Day.run(edit self, command: Command, is_repeated: Bool, reply: Str) -> Bool {
     } else {
       @stored = @active
     }
+    :set_hunt(rings) => {
+      board = @board else return false
+      if @is_locked() { return rings == @boards[board].hunt }
+      @boards[board].hunt = rings
+    }
     :reset => {
       @end_call()
       @active = @stored_settings()
@@ -110,6 +116,7 @@ fn Day.text(self, command: Command) -> Text {
     :set_m(value) => "M{value}"
     :load_factory => "&FE0"
     :store => "&W"
+    :set_hunt(rings) => "+HUNT={rings};"
     :reset => "Z"
     :hang_up => "H"
     :sign_in(board) => "+KEY={@boards[board].key};"
@@ -119,12 +126,13 @@ fn Day.text(self, command: Command) -> Text {
 }
 
 fn Day.draw_command(self) -> Command {
-  match Sim.below(12) {
+  match Sim.below(14) {
     0..=1 => :set_s0(min(Sim.below(3), 1))
     2 => :set_m(Sim.below(2))
     3..=5 => :store
     6..=7 => :sign_in(@board else 0)
     8 => :sign_in(Sim.below(@boards.size))
+    9..=10 => :set_hunt(Sim.below(3))
     else => sim.one_of<Command>([:load_factory, :reset, :hang_up, :wrong_key])
   }
 }
@@ -217,7 +225,8 @@ pub fn play_day(step_count: Int) {
     }
 
     for board in day.boards {
-      expect shows(day.owner.ask("AT+KEY={board.key};&V\r"), board.stored)
+      reply = day.owner.ask("AT+KEY={board.key};+HUNT?;&V\r")
+      expect reply.starts_with("\r\nHUNT {board.hunt}\r\n") and shows(reply, board.stored)
     }
   }
 

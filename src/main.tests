@@ -3,7 +3,7 @@ import fake_net { Network }
 import sim
 import tasks
 import server/scenarios {
-  checkpoint, close, power_loss, send_sigterm, set_disk_fault, start, wait, write_bytes,
+  checkpoint, close, kill, power_loss, send_sigterm, set_disk_fault, start, wait, write_bytes,
 }
 import ./dialing
 import ./locking
@@ -1332,6 +1332,7 @@ type Echoed =
   | set_register(u8, u8)
   | load_factory
   | store
+  | set_hunt
   | reset
   | hang_up
   | callers_key
@@ -1347,7 +1348,7 @@ test "whatever a caller gets a board to send, and whenever, it keeps its setting
     var (ann, board) = (Terminal("S0=1&W"), Terminal("S0=1&W"))
     anns_key = key_in(ann.ask("AT+CLAIM=666\r")) else panic("no key")
     key = key_in(board.ask("AT+CLAIM=2003\r")) else panic("no key")
-    stored = board.ask("AT+KEY={key};&V&W\r")
+    stored = board.ask("AT+KEY={key};+HUNT?;&V&W\r")
     expect ann.ask("ATD2003\r") == connect
 
     for step in mischief {
@@ -1361,6 +1362,7 @@ test "whatever a caller gets a board to send, and whenever, it keeps its setting
         :echo(:set_register(register, value)) => board.send("ATS{register % 13}={value}\r")
         :echo(:load_factory) => board.send("AT&F\r")
         :echo(:store) => board.send("AT&W\r")
+        :echo(:set_hunt) => board.send("AT+HUNT=5\r")
         :echo(:reset) => board.send("ATZ\r")
         :echo(:hang_up) => board.send("ATH\r")
         :echo(:callers_key) => board.send("AT+KEY={anns_key}\r")
@@ -1376,7 +1378,100 @@ test "whatever a caller gets a board to send, and whenever, it keeps its setting
 
     // A number with no line connected would give NO ANSWER at once.
     expect Terminal("").ask("ATD2003\r") != no_answer
-    expect Terminal("").ask("AT+KEY={key};&V\r") == stored
+    expect Terminal("").ask("AT+KEY={key};+HUNT?;&V\r") == stored
+  })
+}
+
+// ## The hunt setting
+
+fn shows_hunt(rings: Int) -> Text { "\r\nHUNT {rings}\r\n{ok}" }
+
+// The lines of a board whose number is 2001, in order of their own numbers.
+unique type Board { a: Terminal, b: Terminal, c: Terminal, key: Text }
+
+// Its calls move on after one ring.
+fn open_hunting_board() -> Board {
+  sim.set_max_delay(0ms)  // These tests say when each thing happens.
+  a = Terminal("&W")
+  key = key_in(a.ask("AT+CLAIM=2001\r")) else panic("no key")
+  expect a.ask("AT+HUNT?\r") == shows_hunt(0) and a.ask("AT+HUNT=1\r") == ok
+  Board { a, b: Terminal("+KEY={key}"), c: Terminal("+KEY={key}"), key }
+}
+
+test "the hunt setting is its number's, and Z, &F and &W leave it alone" {
+  with_server(() => {
+    Board { a, b, c, key } = open_hunting_board()
+    expect b.ask("AT+HUNT=9\r") == ok and c.ask("AT+HUNT?\r") == shows_hunt(9)
+    expect a.ask("ATZ&FE0&W+HUNT?\r") == shows_hunt(9)
+    expect a.ask("AT+CLAIM=2002\r").ends_with(ok) and a.ask("AT+HUNT?\r") == shows_hunt(0)
+    expect a.ask("AT+HUNT=2;+KEY={key};+HUNT?\r") == shows_hunt(9)
+  })
+}
+
+test "a locked line can't change the hunt setting, and one that's changed outlasts a crash" {
+  with_server(() => {
+    Board { a, key, .. } = open_hunting_board()
+    var ann = Terminal("")
+    expect ann.ask("ATD2001\r") == "" and a.ask("ATA\r") == ring + connect
+    ann.disconnect()
+    expect a.ask("") == no_carrier
+    expect a.ask("AT+HUNT=1\r") == ok and a.ask("AT+HUNT=3\r") == error
+    expect a.ask("AT+HUNT?\r") == shows_hunt(1)
+    expect a.ask("AT+KEY={key};+HUNT=3\r") == ok and a.ask("AT&F&W\r") == ok
+
+    if each(true, false) { kill() } else { power_loss() }
+    start([])
+    expect Terminal("").ask("AT+KEY={key};+HUNT?\r") == shows_hunt(3)
+  })
+}
+
+test "a board's commands get ERROR without a claimed number, after those before them have run" {
+  with_server(() => {
+    ann = Terminal("")
+    expect ann.ask("ATS7=9{each("+HUNT?", "+HUNT=1", "+HUNT=0;S7=8")}\r") == error
+    expect ann.ask("ATS7?\r") == "\r\n009\r\n{ok}"
+  })
+}
+
+test "a mistake in a board's command stops its whole line" {
+  with_server(() => {
+    board = open_hunting_board()
+    expect board.a.ask("ATS7=9{each("+HUNT=10", "+HUNT=")}\r") == error
+    expect board.a.ask("ATS7?+HUNT?\r") == "\r\n050\r\n{shows_hunt(1)}"
+  })
+}
+
+test "whatever fails, the hunt setting is the old or the new, and the new after OK" {
+  with_server(() => {
+    switch_on(["ann"])
+    key = claim_number("ann", "411")
+    expect send("ann", "AT+HUNT=1\r") == ok
+    reply = simulate(() => send_until("ann", "AT+HUNT=2\r", ok))
+    power_loss()
+    start([])
+
+    shown = Terminal("").ask("AT+KEY={key};+HUNT?\r")
+    if shown != shows_hunt(2) { expect reply != ok and shown == shows_hunt(1) }
+  })
+}
+
+test "a hunt setting that can't be saved gets ERROR" {
+  with_server(() => {
+    board = open_hunting_board()
+    set_disk_fault(:full)
+    expect board.a.ask("AT+HUNT=2\r") == error and board.b.ask("AT+HUNT?\r") == shows_hunt(1)
+  })
+}
+
+test "if one line sets the hunt just as another stores its settings, both are kept" {
+  with_server(() => {
+    open_board(["one", "two"])
+    replies = simulate(
+      only: [],
+      () => tasks.all(() => send("one", "AT+HUNT=4\r"), () => send("two", "ATS7=9&W\r")),
+    )
+    expect replies == (ok, ok)
+    expect send("one", "ATZS7?+HUNT?\r") == "\r\n009\r\n{shows_hunt(4)}"
   })
 }
 
@@ -1404,6 +1499,7 @@ fn heard_by_eve(secret: Int) -> Text {
       "&V",
       "Z&V",
       "S95?",
+      "+HUNT?",
       "A",
       "O",
       "D{number_of("ann")}",

@@ -8,7 +8,7 @@ import ./directory { Subscription }
 import ./escape { Escape }
 import ./exchange { Exchange, Jack, Status }
 import ./link { received, sent, Link }
-import ./numbers { LineId, Number }
+import ./numbers { HuntRings, LineId, Number }
 import ./profile { Profile }
 import ./results { Result }
 import ./speeds { Speed }
@@ -271,6 +271,11 @@ fn Modem.run(edit self, command: Command, is_repeated: Bool) -> Outcome {
     :store => return @store_profile()
     :sign_in(key) => return @sign_in(key, is_repeated)
     :claim_number(number) => return @begin_claim(number)
+    :set_hunt(rings) => return @store_hunt(rings)
+    :show_hunt => {
+      subscription = @subscription else return :result(:error)
+      @show(["HUNT {directory.hunt_setting(subscription.number)}"])
+    }
     :dial(number) => return @dial(number)
     :answer => return :result(@answer())
     :go_online => return :result(@go_online())
@@ -388,6 +393,21 @@ fn Modem.store_profile(edit self) -> Outcome {
     }
   } else {
     @stored = @settings
+  }
+
+  :next_command
+}
+
+fn Modem.store_hunt(self, rings: HuntRings) -> Outcome {
+  subscription = @subscription else return :result(:error)
+  if @is_locked() {
+    is_unchanged = rings == directory.hunt_setting(subscription.number)
+    return if is_unchanged { :next_command } else { :result(:error) }
+  }
+
+  subscription.store_hunt(rings) catch e {
+    Log.line("can't store a hunt setting: {e}")
+    return :result(:error)
   }
 
   :next_command

@@ -20,6 +20,9 @@ pub fn destination(number: Number) -> Destination {
   :line(number[3..].parse_digits(10) else panic("a number has only digits"))
 }
 
+// How many rings one of a group's lines gets before its call moves on, or 0 if it never does.
+pub type HuntRings = Int where 0 <= it <= 9
+
 // Reads a number that may be punctuated, as in (212)555-1234.
 pub fn parse(text: Str) -> Number? {
   Number.of(try text.bytes.filter(byte => byte is not '(' | ')' | '-' | '.').into_text())
