@@ -15,6 +15,7 @@ pub type Command =
   | claim_number(Number)
   | set_hunt(HuntRings)
   | show_hunt
+  | show_lines
   | dial(Number?)  // This is none if what was dialed can't be a number.
   | answer
   | go_online
@@ -115,6 +116,7 @@ fn Parser.extended_command(edit self) -> Command? {
     ("CLAIM", some(number)) => @last(:claim_number(try numbers.parse(number)))
     ("HUNT", some(rings)) => :set_hunt(try HuntRings.of(try rings.parse_digits(10)))
     ("HUNT?", none) => :show_hunt
+    ("LINES", none) => @last(:show_lines)
     else => none
   }
 }

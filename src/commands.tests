@@ -6,6 +6,8 @@ expect parse("+key=abc;+CLAIM=867-5309") == [:sign_in("ABC"), :claim_number("867
 expect parse(each("+CLAIM=8675309;Z", "+CLAIM=12", "+CLAIM")) is none
 expect parse("+HUNT=0;+hunt = 09;+HUNT?;Z") == [:set_hunt(0), :set_hunt(9), :show_hunt, :reset]
 expect parse("+HUNT{each("", "=", "=10", "=256", "=-1", "=+1", "=?", "?=1", "=1Z", "?Z")}") is none
+expect parse("I+lines") == [:show_identity, :show_lines]
+expect parse(each("+LINES;I", "+LINESI", "+LINES?", "+LINES=")) is none
 expect parse(each("D8675309", "dt 867-5309", "DP*70,W(867) 5309,,")) == [:dial("8675309")]
 expect parse("H1H0HDT12") == [:pick_up, :hang_up, :hang_up, :dial(none)]
 expect parse(each("D", "DT8675309;", "H2", "AH", "OH", "S12=0", "S37=4")) is none

@@ -1,5 +1,5 @@
 // Draws commands for four machines, and compares all that each is told with a plain model of rules
-// 3, 5 and 6 in NOTES.md. The model calls none of the server's code.
+// 3, 5 and 6 in NOTES.md, and of +LINES. The model calls none of the server's code.
 import sim
 import tasks
 import ./terminal { Terminal }
@@ -20,6 +20,7 @@ unique type Machine {
   speeds: Speeds = Speeds {},
   line: Line = :free,
   last_rung: Int = 0,
+  misses: Int = 0,
   due: Text = "",             // what it has to be told next
   was_ringing: Bool = false,  // whether it was at the last check
 }
@@ -45,8 +46,12 @@ unique type Town { machines: List<Machine>, boards: List<Board>, ring_count: Int
 fn Town.tell(edit self, who: Size, result: Str) { @machines[who].due.add("\r\n{result}\r\n") }
 
 fn Town.end_call(edit self, who: Size) {
+  if @machines[who].line is :ringing(_) { @machines[who].misses += 1 }
   match @machines[who].line {
-    :calling(other) => @machines[other].line = :free
+    :calling(other) => {
+      @machines[other].line = :free
+      @machines[other].misses += 1
+    }
     :ringing(other) | :talking(other, _) => {
       @machines[other].line = :free
       @tell(other, "NO CARRIER")
@@ -85,6 +90,7 @@ fn Town.answer(edit self, who: Size) {
       for (end, other) in [(who, caller), (caller, who)] {
         @machines[end].line = :talking(other, bps)
         @machines[end].has_talked = true
+        @machines[end].misses = 0
         @tell(end, "CONNECT {bps}")
       }
 
@@ -94,6 +100,25 @@ fn Town.answer(edit self, who: Size) {
 
   @end_call(who)
   @tell(who, "NO CARRIER")
+}
+
+fn Town.list_lines(edit self, who: Size) {
+  board = @machines[who].board else return @tell(who, "ERROR")
+  var rows = List<Text>()
+  for machine in @machines {
+    state = match machine.line {
+      :free => "FREE"
+      :off_hook => "OFFHOOK"
+      :calling(_) => "DIALING"
+      :ringing(_) => "RINGING"
+      :talking(_, _) => "CALL"
+    }
+
+    if machine.board == board { rows.push("{machine.number} {state} {machine.misses}") }
+  }
+
+  @tell(who, rows.sorted().join("\r\n"))
+  @tell(who, "OK")
 }
 
 // ## Driving the server
@@ -125,7 +150,16 @@ fn Town.chat(edit self, one: Size, other: Size) {
   }
 }
 
-type Action = dial | answer | hang_up | reset | pick_up | sign_in | slow_down | reconnect
+type Action =
+  | dial
+  | answer
+  | hang_up
+  | reset
+  | pick_up
+  | sign_in
+  | slow_down
+  | reconnect
+  | list_lines
 
 fn Town.command(self, who: Size, line: Str) { @machines[who].terminal.send("AT{line}\r") }
 
@@ -181,6 +215,10 @@ fn Town.act(edit self, who: Size, action: Action) {
       @command(who, "S37=5N1")
       @machines[who].speeds = Speeds { fastest: 1_200 }
       @tell(who, "OK")
+    }
+    :list_lines => {
+      @command(who, "+LINES")
+      @list_lines(who)
     }
     :reconnect => {
       @end_call(who)

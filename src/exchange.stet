@@ -5,12 +5,13 @@ must not panic
 import tasks
 import ./numbers { Destination, LineId, Number }
 import ./speeds { Offer, Speed }
-import ./switchboard { Dialed, State, Switchboard }
+import ./switchboard { Dialed, Row, State, Switchboard }
 
 pub shared port Exchange = Office {
   plug_in,
   unplug,
   join_group,
+  list_lines,
   status,
   dial,
   answer,
@@ -46,6 +47,8 @@ fn Office.unplug(edit self, line: LineId) {
 }
 
 fn Office.join_group(edit self, line: LineId, number: Number) { @board.join_group(line, number) }
+
+fn Office.list_lines(self, number: Number) -> List<Row> { @board.list_lines(number) }
 
 // All that a modem waits for a change in.
 pub data Status {

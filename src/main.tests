@@ -1387,7 +1387,7 @@ test "whatever a caller gets a board to send, and whenever, it keeps its setting
 fn shows_hunt(rings: Int) -> Text { "\r\nHUNT {rings}\r\n{ok}" }
 
 // The lines of a board whose number is 2001, in order of their own numbers.
-unique type Board { a: Terminal, b: Terminal, c: Terminal, key: Text }
+unique type Board { a: Terminal, b: Terminal, c: Terminal, numbers: List<Text>, key: Text }
 
 // Its calls move on after one ring.
 fn open_hunting_board() -> Board {
@@ -1395,12 +1395,14 @@ fn open_hunting_board() -> Board {
   a = Terminal("&W")
   key = key_in(a.ask("AT+CLAIM=2001\r")) else panic("no key")
   expect a.ask("AT+HUNT?\r") == shows_hunt(0) and a.ask("AT+HUNT=1\r") == ok
-  Board { a, b: Terminal("+KEY={key}"), c: Terminal("+KEY={key}"), key }
+  (b, c) = (Terminal("+KEY={key}"), Terminal("+KEY={key}"))
+  numbers: List<Text> = [a.number(), b.number(), c.number()]
+  Board { a, b, c, numbers, key }
 }
 
 test "the hunt setting is its number's, and Z, &F and &W leave it alone" {
   with_server(() => {
-    Board { a, b, c, key } = open_hunting_board()
+    Board { a, b, c, key, .. } = open_hunting_board()
     expect b.ask("AT+HUNT=9\r") == ok and c.ask("AT+HUNT?\r") == shows_hunt(9)
     expect a.ask("ATZ&FE0&W+HUNT?\r") == shows_hunt(9)
     expect a.ask("AT+CLAIM=2002\r").ends_with(ok) and a.ask("AT+HUNT?\r") == shows_hunt(0)
@@ -1428,7 +1430,7 @@ test "a locked line can't change the hunt setting, and one that's changed outlas
 test "a board's commands get ERROR without a claimed number, after those before them have run" {
   with_server(() => {
     ann = Terminal("")
-    expect ann.ask("ATS7=9{each("+HUNT?", "+HUNT=1", "+HUNT=0;S7=8")}\r") == error
+    expect ann.ask("ATS7=9{each("+LINES", "+HUNT?", "+HUNT=1", "+HUNT=0;S7=8")}\r") == error
     expect ann.ask("ATS7?\r") == "\r\n009\r\n{ok}"
   })
 }
@@ -1436,7 +1438,7 @@ test "a board's commands get ERROR without a claimed number, after those before 
 test "a mistake in a board's command stops its whole line" {
   with_server(() => {
     board = open_hunting_board()
-    expect board.a.ask("ATS7=9{each("+HUNT=10", "+HUNT=")}\r") == error
+    expect board.a.ask("ATS7=9{each("+HUNT=10", "+HUNT=", "+LINES;I")}\r") == error
     expect board.a.ask("ATS7?+HUNT?\r") == "\r\n050\r\n{shows_hunt(1)}"
   })
 }
@@ -1475,6 +1477,53 @@ test "if one line sets the hunt just as another stores its settings, both are ke
   })
 }
 
+// ## Listing a board's lines
+
+const list_lines = "AT+LINES\r"
+
+// The reply to +LINES, given the rest of each line's row.
+fn rows(numbers: [Text], states: [Str]) -> Text {
+  "\r\n{List.filled_by(numbers.size, at => "{numbers[at]} {states[at]}\r\n").join("")}{ok}"
+}
+
+test "+LINES shows each state, to a locked line too, and a call's last bytes count as the call" {
+  with_server(() => {
+    Board { a, b, c, numbers, .. } = open_hunting_board()
+    expect c.ask("ATH1\r") == ok and a.ask("ATS37=3D{numbers[1]}\r") == ""
+    expect c.ask(list_lines) == rows(numbers, ["DIALING 0", "RINGING 0", "OFFHOOK 0"])
+    expect b.ask("ATA\r") == "{ring}\r\nCONNECT\r\n"
+    b.send(long_text(800))
+    _ = b.receive_after(1100ms)
+    b.send("+++")
+    expect b.receive_after(1100ms) == ok
+    expect b.ask(list_lines) == rows(numbers, ["CALL 0", "CALL 0", "OFFHOOK 0"])
+    expect b.ask("ATH+LINES\r") == rows(numbers, ["CALL 0", "FREE 0", "OFFHOOK 0"])
+    expect c.ask("ATV0H+LINES\r")
+      == "{numbers[0]} CALL 0\r\n{numbers[1]} FREE 0\r\n{numbers[2]} FREE 0\r\n0\r"
+  })
+}
+
+test "a call that stops ringing a line for any reason is a miss, until a call connects there" {
+  with_server(() => {
+    Board { a, b, c, numbers, .. } = open_hunting_board()
+    dial = "D{numbers[0]}\r"
+    var ann = Terminal("")
+    expect ann.ask("ATS7=1{dial}") == "" and ann.receive_after(1s) == no_answer
+    ann.send("ATS7=50{dial}")
+    expect ann.receive_after(1s) == "" and ann.ask(" ") == no_carrier
+    expect ann.ask("AT{dial}") == "" and a.ask("ATH1H0S37=6\r") == ring.repeat(3) + ok
+    expect ann.ask("ATS37=9N0{dial}") == no_carrier and a.ask("ATA\r") == ring + no_carrier
+    expect ann.ask("ATN1{dial}") == no_carrier
+    ann.disconnect()
+    expect b.ask("ATS0=1\r") == ok
+    expect c.ask(list_lines) == rows(numbers, ["FREE 5", "FREE 0", "FREE 0"])
+
+    if each(true, false) { _ = b.ask("AT{dial}") } else { _ = a.ask("ATD{numbers[1]}\r") }
+    _ = a.ask("ATA\r")
+    expect c.ask(list_lines) == rows(numbers, ["CALL 0", "CALL 0", "FREE 0"])
+  })
+}
+
 // ## Secrets
 
 // Returns all that eve is told, in a world where the board's key, its stored settings and the words
@@ -1500,6 +1549,7 @@ fn heard_by_eve(secret: Int) -> Text {
       "Z&V",
       "S95?",
       "+HUNT?",
+      "+LINES",
       "A",
       "O",
       "D{number_of("ann")}",

@@ -12,6 +12,7 @@ import ./numbers { HuntRings, LineId, Number }
 import ./profile { Profile }
 import ./results { Result }
 import ./speeds { Speed }
+import ./switchboard { Row, State }
 
 // This keeps one address from taking all the numbers.
 const claims = rate.Rate { name: "claims", n: 20, per: 24h }
@@ -276,6 +277,10 @@ fn Modem.run(edit self, command: Command, is_repeated: Bool) -> Outcome {
       subscription = @subscription else return :result(:error)
       @show(["HUNT {directory.hunt_setting(subscription.number)}"])
     }
+    :show_lines => {
+      subscription = @subscription else return :result(:error)
+      @show(Exchange.list_lines(subscription.number).map(row => describe(row)))
+    }
     :dial(number) => return @dial(number)
     :answer => return :result(@answer())
     :go_online => return :result(@go_online())
@@ -292,6 +297,18 @@ fn Modem.shown_settings(self) -> Profile {
   var shown = copy @settings
   shown.set_register(profile.ring_count, @ring_count())
   shown
+}
+
+fn describe(row: Row) -> Text {
+  "{numbers.of_line(row.line)} {state_name(row.state)} {row.misses}"
+}
+
+table state_name(state: State) -> Str {
+  :on_hook                     => "FREE"
+  :ringing(_)                  => "RINGING"
+  :calling(_)                  => "DIALING"
+  :off_hook                    => "OFFHOOK"
+  :talking(_, _) or :ending(_) => "CALL"
 }
 
 // ## Keeping a number and a profile

@@ -26,6 +26,7 @@ data Line {
   offer: Offer = Offer {},
   inbox: List<u8> = [],  // what the far end has sent, and this one has yet to receive
   last_rung: MonotonicTime = MonotonicTime.distant_past(),
+  misses: Int = 0,  // the calls that have stopped ringing it, since one last connected
 }
 
 pub type Switchboard { lines: Map<LineId, Line> = Map(), newest: LineId = 0 }
@@ -159,6 +160,14 @@ pub fn Switchboard.join_group(edit self, id: LineId, number: Number) {
   if edit @lines.get(id) is some(line) { line.group = number }
 }
 
+// What a board is shown of one of its lines.
+pub data Row { line: LineId, state: State, misses: Int }
+
+pub fn Switchboard.list_lines(self, number: Number) -> List<Row> {
+  ids = @lines.keys().filter(id => @lines[id].group == number)
+  ids.sorted().map(id => Row { line: id, state: @lines[id].state, misses: @lines[id].misses })
+}
+
 // ## Dialing
 
 // `:no_dial_tone` means that the caller's line is ringing or in a call already.
@@ -258,9 +267,20 @@ pub fn Switchboard.answer(edit self, id: LineId, offer: Offer) -> Speed? {
     return none
   }
 
-  @lines[caller].state = :talking(id, speed)
-  @lines[id].state = :talking(caller, speed)
+  @lines[caller].connect(id, speed)
+  @lines[id].connect(caller, speed)
   speed
+}
+
+fn Line.connect(edit self, to: LineId, speed: Speed) {
+  @state = :talking(to, speed)
+  @misses = 0
+}
+
+// Frees a line whose call has stopped ringing it without connecting.
+fn Line.miss_call(edit self) {
+  @state = :on_hook
+  @misses = @misses.saturating_add(1)  // No line lasts for 2^63 calls, but this mustn't panic.
 }
 
 // ## Carrying bytes
@@ -359,8 +379,11 @@ fn Switchboard.leave_call(edit self, id: LineId, next: State) {
 
   line = @lines.get(id) else return
   match line.state {
-    :calling(to) => @lines[to].state = :on_hook
-    :ringing(from) => @lines[from].state = :off_hook
+    :calling(to) => @lines[to].miss_call()
+    :ringing(from) => {
+      @lines[from].state = :off_hook
+      @lines[id].miss_call()
+    }
     :talking(to, speed) => @lines[to].state = :ending(speed)
     :on_hook | :off_hook | :ending(_) => {}
   }

@@ -45,3 +45,10 @@ test "a line doesn't ring itself, and a number with no lines isn't busy" {
     == :no_lines
   expect board.dial(1, board_number, Offer {}, second(1)) == :rings(2)
 }
+
+test "a board's lines are listed by their own numbers, whatever order they came in" {
+  var board = town()
+  board.join_group(7, "411")
+  board.unplug(1)
+  expect board.list_lines("411").map(row => row.line) == [2, 3, 7]
+}
