@@ -5,7 +5,7 @@ must not panic
 import tasks
 import ./numbers { Destination, LineId, Number }
 import ./speeds { Offer, Speed }
-import ./switchboard { Dialed, Row, State, Switchboard }
+import ./switchboard { ring_interval, Dialed, Patience, Row, State, Switchboard }
 
 pub shared port Exchange = Office {
   plug_in,
@@ -15,6 +15,8 @@ pub shared port Exchange = Office {
   status,
   dial,
   answer,
+  first_due,
+  move_if_due,
   room,
   send,
   receive,
@@ -73,8 +75,9 @@ fn Office.dial(
   destination: Destination,
   offer: Offer,
   now: MonotonicTime,
+  patience: Patience,
 ) -> Dialed {
-  dialed = @board.dial(line, destination, offer, now)
+  dialed = @board.dial(line, destination, offer, now, patience)
   @wake_far_end(line)
   dialed
 }
@@ -82,6 +85,18 @@ fn Office.dial(
 fn Office.answer(edit self, line: LineId, offer: Offer) -> Speed? {
   @wake_far_end(line)
   @board.answer(line, offer)
+}
+
+fn Office.first_due(self) -> (LineId, MonotonicTime)? { @board.first_due() }
+
+fn Office.move_if_due(edit self, caller: LineId, now: MonotonicTime) {
+  was_calling = @board.far_end(caller) else return
+  @board.move_if_due(caller, now)
+  if @board.far_end(caller) != was_calling {
+    signal_for(was_calling).wake_all()
+    signal_for(caller).wake_all()
+    @wake_far_end(caller)
+  }
 }
 
 fn Office.room(self, line: LineId) -> Size { @board.room(line) }
@@ -106,4 +121,20 @@ fn Office.hang_up(edit self, line: LineId) {
 fn Office.pick_up(edit self, line: LineId) {
   @wake_far_end(line)
   @board.pick_up(line)
+}
+
+// Moves each call on when it's due, until it's canceled. The modems can't be relied on for that,
+// since both of a call's may be waiting for their machines to read.
+pub fn run_hunts() {
+  loop {
+    // A new hunt isn't due for a ring at least, so there's no need to be woken for one.
+    now = Clock.monotonic()
+    var pause = ring_interval
+    if Exchange.first_due() is some((caller, due)) {
+      if due <= now { Exchange.move_if_due(caller, now) }
+      pause = min(max(due - now, 0s), pause)
+    }
+
+    if tasks.sleep(pause) is not :woke { return }
+  }
 }

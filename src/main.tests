@@ -1524,6 +1524,136 @@ test "a call that stops ringing a line for any reason is a miss, until a call co
   })
 }
 
+// ## Moving on
+
+// Times what the machines are told from the moment of a dial, in seconds.
+type Stopwatch { began: MonotonicTime }
+
+fn dial_and_time(caller: Terminal, line: Str) -> Stopwatch {
+  caller.send("AT{line}\r")
+  Stopwatch { began: Clock.monotonic() }
+}
+
+// Returns what each machine is told from now until just after that second, as in "6 RING, 12 RING".
+// Nothing may come more than a tenth of a second after a whole one.
+fn Stopwatch.until(self, second: Int, machines: [read Terminal]) -> List<Text> {
+  var logs = List.filled(machines.size, List<Text>())
+  while Clock.monotonic() - @began < 1s * second + 50ms {
+    for at, machine in machines {
+      for line in machine.receive_after(5ms).lines().filter(line => not line.is_empty()) {
+        ms = (Clock.monotonic() - @began).ms()
+        expect ms % 1000 < 100
+        logs[at].push("{ms / 1000} {line}")
+      }
+    }
+  }
+
+  logs.map(log => log.join(", "))
+}
+
+test "a call moves on from a line that doesn't answer, which is left free" {
+  with_server(() => {
+    Board { a, b, c, numbers, .. } = open_hunting_board()
+    ann = Terminal("")
+    expect b.ask("ATS0=1\r") == ok
+    expect dial_and_time(ann, "D2001").until(6, [ann, a, b, c])
+      == ["6 CONNECT 33600", "0 RING", "6 RING, 6 CONNECT 33600", ""]
+    expect a.ask("ATS1?\r") == "\r\n000\r\n{ok}" and a.ask("ATA\r") == no_carrier
+    expect ann.ask("Hello?") == "" and b.ask("Welcome!") == "Hello?"
+    expect ann.receive_after(100ms) == "Welcome!"
+    expect a.ask(list_lines) == rows(numbers, ["FREE 1", "CALL 0", "FREE 0"])
+  })
+}
+
+test "a call keeps the setting that it was dialed under, and stays on its last line until S7" {
+  with_server(() => {
+    Board { a, b, c, numbers, .. } = open_hunting_board()
+    ann = Terminal("")
+    expect b.ask("AT+HUNT=2\r") == ok and c.ask("AT+HUNT?\r") == shows_hunt(2)
+    watch = dial_and_time(ann, "S7=40D2001")
+    expect watch.until(3, [a]) == ["0 RING"] and b.ask("AT+HUNT=0\r") == ok
+    expect watch.until(50, [ann, a, b, c])
+      == ["40 NO ANSWER", "6 RING", "12 RING, 18 RING", "24 RING, 30 RING, 36 RING"]
+    expect a.ask(list_lines) == rows(numbers, ["FREE 1", "FREE 1", "FREE 1"])
+  })
+}
+
+test "a call with no next line looks again at each ring, and finds one that has come free" {
+  with_server(() => {
+    Board { a, b, c, numbers, .. } = open_hunting_board()
+    (ann, bob) = (Terminal(""), Terminal(""))
+    expect b.ask("ATH1\r") == ok and c.ask("ATH1\r") == ok
+    watch = dial_and_time(ann, "D2001")
+    expect watch.until(7, [a]) == ["0 RING, 6 RING"] and bob.ask("ATD2001\r") == busy
+    expect b.ask(list_lines) == rows(numbers, ["RINGING 0", "OFFHOOK 0", "OFFHOOK 0"])
+    expect watch.until(8, [a]) == [""] and c.ask("ATH0S0=1\r") == ok
+    expect watch.until(20, [ann, a, b, c])
+      == ["12 CONNECT 33600", "", "", "12 RING, 12 CONNECT 33600"]
+  })
+}
+
+test "a call to a line's own number doesn't move, and nor does one that's dialed under HUNT 0" {
+  with_server(() => {
+    Board { a, b, numbers, .. } = open_hunting_board()
+    ann = Terminal("")
+    expect b.ask("ATS0=1\r") == ok
+    number = each(numbers[0], "2001")
+    if number == "2001" { expect a.ask("AT+HUNT=0\r") == ok }
+    expect dial_and_time(ann, "S7=14D{number}").until(20, [ann, a, b])
+      == ["14 NO ANSWER", "0 RING, 6 RING, 12 RING", ""]
+  })
+}
+
+test "a ringing line that takes another number doesn't take the call there" {
+  with_server(() => {
+    Board { a, b, c, numbers, .. } = open_hunting_board()
+    (d, ann) = (Terminal("&W"), Terminal(""))
+    key = key_in(d.ask("AT+CLAIM=666\r")) else panic("no key")
+    expect d.ask("ATS0=1\r") == ok and b.ask("ATS0=1\r") == ok
+    watch = dial_and_time(ann, "D2001")
+    expect watch.until(2, [a]) == ["0 RING"] and a.ask("AT+KEY={key}\r") == ok
+    expect watch.until(6, [ann, a, b, d]) == ["6 CONNECT 33600", "", "6 RING, 6 CONNECT 33600", ""]
+    expect c.ask(list_lines) == rows(numbers[1..], ["CALL 0", "FREE 0"])
+    expect d.ask(list_lines) == rows([numbers[0], d.number()], ["FREE 1", "FREE 0"])
+  })
+}
+
+test "a move takes the place of a ring, and S7 wins a tie with it, whichever task runs first" {
+  with_server(() => {
+    Board { a, b, c, numbers, .. } = open_hunting_board()
+    ann = Terminal("")
+    expect a.ask("ATS0=2\r") == ok and b.ask("ATS0=2\r") == ok
+    simulate(only: [], () => {
+      ann.send("ATS7=12D2001\r")
+      expect ann.receive_after(20s) == no_answer
+    })
+
+    expect a.receive() == ring and b.receive() == ring and c.receive() == ""
+    expect a.ask(list_lines) == rows(numbers, ["FREE 1", "FREE 1", "FREE 0"])
+  })
+}
+
+// The simulated network holds two replies to this, so a modem has to wait to write the third.
+const long_question = "&V".repeat(120)
+
+test "a call moves on even if neither machine is reading" {
+  with_server(() => {
+    Board { a, b, c, numbers, .. } = open_hunting_board()
+    ann = Terminal("")
+    a.send("AT{long_question}\r".repeat(4))
+    ann.send("AT{long_question}\r".repeat(2))
+    _ = tasks.sleep(1s)
+    expect dial_and_time(ann, "S7=15{long_question}D2001").until(30, [b, c])
+      == ["6 RING", "12 RING"]
+    expect b.ask(list_lines) == rows(numbers, ["FREE 1", "FREE 1", "FREE 1"])
+
+    // A modem that hadn't been waiting would have said RING.
+    expect not (a.receive() + a.receive_after(1s)).contains("RING")
+    heard = ann.receive() + ann.receive_after(1s)
+    expect heard.size > 70_000 and heard.ends_with(no_answer)
+  })
+}
+
 // ## Secrets
 
 // Returns all that eve is told, in a world where the board's key, its stored settings and the words

@@ -12,7 +12,7 @@ import ./numbers { HuntRings, LineId, Number }
 import ./profile { Profile }
 import ./results { Result }
 import ./speeds { Speed }
-import ./switchboard { Row, State }
+import ./switchboard { ring_interval, Patience, Row, State }
 
 // This keeps one address from taking all the numbers.
 const claims = rate.Rate { name: "claims", n: 20, per: 24h }
@@ -307,7 +307,7 @@ table state_name(state: State) -> Str {
   :on_hook                     => "FREE"
   :ringing(_)                  => "RINGING"
   :calling(_)                  => "DIALING"
-  :off_hook                    => "OFFHOOK"
+  :off_hook or :unanswered     => "OFFHOOK"
   :talking(_, _) or :ending(_) => "CALL"
 }
 

@@ -1,8 +1,6 @@
 // A modem's side of a call.
 part of modem
 
-const ring_interval = 6s
-
 // For this long after a dial command, a key doesn't give up the call. It may be the line's end.
 const dial_grace = 125ms
 
@@ -65,6 +63,9 @@ fn Modem.follow_line(edit self, now: MonotonicTime) {
   claim if old @call is :connected(_) { identical(self, old self) }
   claim identical(@settings, old @settings)
 
+  // A move takes the place of a ring or an answer, even if this task runs before the exchange's.
+  if Exchange.status(@line()).state is :ringing(caller) { Exchange.move_if_due(caller, now) }
+
   status = Exchange.status(@line())
   match (@call, status.state) {
     (:idle, :ringing(_)) => @ring(1, now)
@@ -76,6 +77,7 @@ fn Modem.follow_line(edit self, now: MonotonicTime) {
     (:ringing(_, _), _) => @call = :idle
     (:dialing(_), :calling(_)) => if now >= @deadline() { @end_call(:no_answer) }
     (:dialing(_), :talking(_, speed) | :ending(speed)) => @report(@connect(speed))
+    (:dialing(_), :unanswered) => @end_call(:no_answer)
     (:dialing(_), _) => @end_call(:no_carrier)
     (:connected(_), _) => {}
   }
@@ -158,7 +160,7 @@ fn Modem.ring_count(self) -> u8 {
 }
 
 fn Modem.dial(edit self, number: Number?) -> Outcome {
-  claim before Exchange.dial(line, destination, offer, _) {
+  claim before Exchange.dial(line, destination, offer, _, _) {
     line == (old self).line()
       and offer == (old @settings).offer()
       and number is some(dialed)
@@ -178,7 +180,9 @@ fn Modem.dial(edit self, number: Number?) -> Outcome {
   if Exchange.status(@line()).state is :ringing(_) { return :result(:no_dial_tone) }
   now = Clock.monotonic()
   destination = numbers.destination(number else return @fail_to_dial(:no_answer))
-  match Exchange.dial(@line(), destination, @settings.offer(), now) {
+  rings = if destination is :group(claimed) { directory.hunt_setting(claimed) } else { 0 }
+  patience = Patience { rings, ends: now + @carrier_wait() }
+  match Exchange.dial(@line(), destination, @settings.offer(), now, patience) {
     :rings(_) => {
       @call = :dialing(now)
       :result_later

@@ -2,18 +2,21 @@
 // a panic would end the whole server, so it's proved not to.
 must not panic
 
-import ./numbers { line_count, Destination, LineId, Number }
+import ./numbers { line_count, Destination, HuntRings, LineId, Number }
 import ./speeds { Offer, Speed }
 
 // A modem stops reading from its machine while this many of its bytes are on their way.
 const max_backlog = 64 << 10
 
+pub const ring_interval = 6s
+
 // A line is free only when it's on the hook. It's `:ending` from when the far end hangs up until
-// its own modem has been told.
+// its own modem has been told, and `:unanswered` from when its hunt runs out of time until then.
 pub type State =
   | on_hook
   | off_hook
   | calling(to: LineId)
+  | unanswered
   | ringing(from: LineId)
   | talking(to: LineId, speed: Speed)
   | ending(speed: Speed)
@@ -29,11 +32,26 @@ data Line {
   misses: Int = 0,  // the calls that have stopped ringing it, since one last connected
 }
 
-pub type Switchboard { lines: Map<LineId, Line> = Map(), newest: LineId = 0 }
+// How many rings a call gives each line, and when its caller stops waiting.
+pub data Patience { rings: HuntRings = 0, ends: MonotonicTime = MonotonicTime.distant_future() }
+
+// A call that's ringing one of a group's lines, and may move on to the others.
+data Hunt {
+  number: Number,
+  patience: Patience,
+  tried: Set<LineId> = Set(),  // the lines that it has rung, including the one that's ringing
+  due: MonotonicTime,          // when it next looks for a line
+}
+
+pub type Switchboard {
+  lines: Map<LineId, Line> = Map(),
+  hunts: Map<LineId, Hunt> = Map(),  // by the caller's line
+  newest: LineId = 0,
+}
   // A call has two different ends, and each knows only the other. Both have the same speed.
   claim every id, line in @lines {
     match line.state {
-      :on_hook | :off_hook | :ending(_) => true
+      :on_hook | :off_hook | :unanswered | :ending(_) => true
       :calling(to) => to != id and @lines.get(to)?.state == :ringing(id)
       :ringing(from) => from != id and @lines.get(from)?.state == :calling(id)
       :talking(to, speed) => to != id and @lines.get(to)?.state == :talking(id, speed)
@@ -67,7 +85,7 @@ pub fn Switchboard.last_rung(self, id: LineId) -> MonotonicTime? { @lines.get(id
 pub fn Switchboard.far_end(self, id: LineId) -> LineId? {
   match @state(id) {
     :calling(other) | :ringing(other) | :talking(other, _) => other
-    :on_hook | :off_hook | :ending(_) => none
+    :on_hook | :off_hook | :unanswered | :ending(_) => none
   }
 }
 
@@ -108,7 +126,7 @@ spec fn Switchboard.has_left_call(self, before: Switchboard, id: LineId) -> Bool
     :calling(to) => @state(to) is :on_hook and @keeps_states(before, id, to)
     :ringing(from) => @state(from) is :off_hook and @keeps_states(before, id, from)
     :talking(to, speed) => @state(to) == :ending(speed) and @keeps_states(before, id, to)
-    :on_hook | :off_hook | :ending(_) => @keeps_states(before, id, none)
+    :on_hook | :off_hook | :unanswered | :ending(_) => @keeps_states(before, id, none)
   }
 }
 
@@ -146,6 +164,9 @@ pub fn Switchboard.unplug(edit self, id: LineId) {
   // No other line knows this one now, so removing it leaves every call whole.
   prove every other: LineId { @far_end(other) != id }
   @lines.swap_remove(id)
+
+  // The next machine to get this id has a line that no call has rung.
+  for _, edit hunt in @hunts { hunt.tried.swap_remove(id) }
 }
 
 pub fn Switchboard.join_group(edit self, id: LineId, number: Number) {
@@ -182,10 +203,10 @@ fn Line.answers_to(self, id: LineId, destination: Destination) -> Bool {
 
 // Picks the free line that was rung longest ago, so that a machine which has stopped answering
 // doesn't get every call.
-fn Switchboard.hunt(self, caller: LineId, destination: Destination) -> Dialed {
+fn Switchboard.hunt(self, caller: LineId, destination: Destination, tried: Set<LineId>) -> Dialed {
   lines = @lines.keys().filter(id => @lines[id].answers_to(id, destination))
   if lines.is_empty() { return :no_lines }
-  free = lines.filter(id => id != caller and @lines[id].state is :on_hook)
+  free = lines.filter(id => id != caller and @lines[id].state is :on_hook and not tried.has(id))
   :rings(free.min_by(id => (@lines[id].last_rung, id)) else return :busy)
 }
 
@@ -195,6 +216,7 @@ pub fn Switchboard.dial(
   destination: Destination,
   offer: Offer,
   now: MonotonicTime,
+  patience: Patience = Patience {},
 ) -> Dialed {
   spec before = old self
 
@@ -232,15 +254,29 @@ pub fn Switchboard.dial(
   claim @keeps_inboxes(before, none)
 
   if not @lines.has(caller) or @state(caller) is not :on_hook | :off_hook { return :no_dial_tone }
-  dialed = @hunt(caller, destination)
+  dialed = @hunt(caller, destination, Set())
   if dialed is :rings(callee) {
-    @lines[caller].state = :calling(callee)
     @lines[caller].offer = offer
-    @lines[callee].state = :ringing(caller)
-    @lines[callee].last_rung = now
+    if destination is :group(number) and patience.rings > 0 {
+      @hunts[caller] = Hunt { number, patience, due: now }
+    }
+
+    @ring(caller, callee, now)
   }
 
   dialed
+}
+
+// Has a call begin to ring a free line.
+fn Switchboard.ring(edit self, caller: LineId, callee: LineId, now: MonotonicTime) {
+  if @state(caller) is :calling(previous) { @lines[previous].miss_call() }
+  @lines[caller].state = :calling(callee)
+  @lines[callee].state = :ringing(caller)
+  @lines[callee].last_rung = now
+  if edit @hunts.get(caller) is some(hunt) {
+    hunt.tried.add(callee)
+    hunt.due = now + ring_interval * hunt.patience.rings
+  }
 }
 
 // Answers a line that's ringing, and returns the call's speed. If the two ends have no speed in
@@ -269,6 +305,7 @@ pub fn Switchboard.answer(edit self, id: LineId, offer: Offer) -> Speed? {
 
   @lines[caller].connect(id, speed)
   @lines[id].connect(caller, speed)
+  @hunts.swap_remove(caller)
   speed
 }
 
@@ -281,6 +318,31 @@ fn Line.connect(edit self, to: LineId, speed: Speed) {
 fn Line.miss_call(edit self) {
   @state = :on_hook
   @misses = @misses.saturating_add(1)  // No line lasts for 2^63 calls, but this mustn't panic.
+}
+
+// ## Moving on
+
+// The caller whose hunt is due first, and when that is.
+pub fn Switchboard.first_due(self) -> (LineId, MonotonicTime)? {
+  try @hunts.map((caller, hunt) => (caller, hunt.due)).min_by(it => it.1)
+}
+
+// Moves a call on, if it's time to.
+pub fn Switchboard.move_if_due(edit self, caller: LineId, now: MonotonicTime) {
+  hunt = @hunts.get(caller) else return
+  if now >= min(hunt.due, hunt.patience.ends) { @move_on(caller, now) }
+}
+
+// Moves a call that hunts to its next line, if it has one and its caller is still waiting.
+fn Switchboard.move_on(edit self, caller: LineId, now: MonotonicTime) {
+  hunt = @hunts.get(caller) else return
+  if now >= hunt.patience.ends {
+    @leave_call(caller, :unanswered)
+  } else if @hunt(caller, :group(hunt.number), hunt.tried) is :rings(next) {
+    @ring(caller, next, now)
+  } else {
+    @hunts[caller].due = now + ring_interval
+  }
 }
 
 // ## Carrying bytes
@@ -372,20 +434,24 @@ pub fn Switchboard.pick_up(edit self, id: LineId) {
 }
 
 fn Switchboard.leave_call(edit self, id: LineId, next: State) {
-  proved require next is :on_hook | :off_hook
+  proved require next is :on_hook | :off_hook | :unanswered
 
   claim if @lines.has(id) { @state(id) == next and @inbox(id).size == 0 }
   claim @has_left_call(old self, id) and @keeps_inboxes(old self, id)
 
   line = @lines.get(id) else return
   match line.state {
-    :calling(to) => @lines[to].miss_call()
+    :calling(to) => {
+      @lines[to].miss_call()
+      @hunts.swap_remove(id)
+    }
     :ringing(from) => {
       @lines[from].state = :off_hook
       @lines[id].miss_call()
+      @hunts.swap_remove(from)
     }
     :talking(to, speed) => @lines[to].state = :ending(speed)
-    :on_hook | :off_hook | :ending(_) => {}
+    :on_hook | :off_hook | :unanswered | :ending(_) => {}
   }
 
   @lines[id].state = next

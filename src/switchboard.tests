@@ -52,3 +52,20 @@ test "a board's lines are listed by their own numbers, whatever order they came 
   board.unplug(1)
   expect board.list_lines("411").map(row => row.line) == [2, 3, 7]
 }
+
+test "a call doesn't ring a line twice, but does ring a new one that has an old one's id" {
+  var board = town()
+  board.unplug(3)
+  expect board.dial(4, board_number, Offer {}, second(1), Patience { rings: 1 }) == :rings(1)
+  for at in [7, 13] {
+    board.move_if_due(4, second(at))
+    expect board.state(4) == :calling(2)
+  }
+
+  board.unplug(1)
+  for id in 8..=line_count { expect board.plug_in() == id % line_count }
+  expect board.plug_in() == 1
+  board.join_group(1, "411")
+  board.move_if_due(4, second(19))
+  expect board.state(4) == :calling(1)
+}
