@@ -38,14 +38,22 @@ fn Office.wake_far_end(self, line: LineId) {
   if @board.far_end(line) is some(other) { signal_for(other).wake_all() }
 }
 
+// Call this after a change that may have moved the far end's call to another line.
+fn Office.wake_both_ends(self, far_end: LineId?) {
+  line = far_end else return
+  signal_for(line).wake_all()
+  @wake_far_end(line)
+}
+
 // A machine's hold on its line. However its connection ends, dropping this frees the line.
 pub unique type Jack { pub readonly line: LineId } cleanup Exchange.unplug(line)
 
 fn Office.plug_in(edit self) -> Jack? { Jack { line: try @board.plug_in() } }
 
 fn Office.unplug(edit self, line: LineId) {
-  @wake_far_end(line)
-  @board.unplug(line)
+  far_end = @board.far_end(line)
+  @board.unplug(line, Clock.monotonic())
+  @wake_both_ends(far_end)
 }
 
 fn Office.join_group(edit self, line: LineId, number: Number) { @board.join_group(line, number) }
@@ -83,8 +91,10 @@ fn Office.dial(
 }
 
 fn Office.answer(edit self, line: LineId, offer: Offer) -> Speed? {
-  @wake_far_end(line)
-  @board.answer(line, offer)
+  far_end = @board.far_end(line)
+  speed = @board.answer(line, offer, Clock.monotonic())
+  @wake_both_ends(far_end)
+  speed
 }
 
 fn Office.first_due(self) -> (LineId, MonotonicTime)? { @board.first_due() }
@@ -94,8 +104,7 @@ fn Office.move_if_due(edit self, caller: LineId, now: MonotonicTime) {
   @board.move_if_due(caller, now)
   if @board.far_end(caller) != was_calling {
     signal_for(was_calling).wake_all()
-    signal_for(caller).wake_all()
-    @wake_far_end(caller)
+    @wake_both_ends(caller)
   }
 }
 
@@ -119,8 +128,9 @@ fn Office.hang_up(edit self, line: LineId) {
 }
 
 fn Office.pick_up(edit self, line: LineId) {
-  @wake_far_end(line)
-  @board.pick_up(line)
+  far_end = @board.far_end(line)
+  @board.pick_up(line, Clock.monotonic())
+  @wake_both_ends(far_end)
 }
 
 // Moves each call on when it's due, until it's canceled. The modems can't be relied on for that,

@@ -1633,6 +1633,66 @@ test "a move takes the place of a ring, and S7 wins a tie with it, whichever tas
   })
 }
 
+test "a call moves at once from a line that's too slow or disconnects, and tries none twice" {
+  with_server(() => {
+    var board = open_hunting_board()
+    ann = Terminal("")
+    is_last_line_free = each(true, false)
+    expect board.a.ask("ATS0=1S37=6\r") == ok and board.c.ask("ATS0=1\r") == ok
+    if not is_last_line_free { expect board.c.ask("ATH1\r") == ok }
+    watch = dial_and_time(ann, "S37=9N0D2001")
+    expect watch.until(2, [ann, board.a, board.b, board.c])
+      == ["", "0 RING, 0 NO CARRIER", "0 RING", ""]
+    board.b.disconnect()
+    expect watch.until(10, [ann, board.a, board.c])
+      == if is_last_line_free {
+        ["2 CONNECT 9600", "", "2 RING, 2 CONNECT 9600"]
+      } else {
+        ["2 NO CARRIER", "", ""]
+      }
+  })
+}
+
+test "a line that's picked up passes its call on, with a full time for the next, until a key" {
+  with_server(() => {
+    Board { a, b, c, numbers, .. } = open_hunting_board()
+    ann = Terminal("")
+    watch = dial_and_time(ann, "D2001")
+    expect watch.until(2, [a]) == ["0 RING"]
+    a.send("ATH1\r")
+    expect watch.until(9, [ann, a, b, c]) == ["", "2 OK", "2 RING", "8 RING"]
+    expect c.ask("ATS1?\r") == "\r\n001\r\n{ok}" and ann.ask(" ") == no_carrier
+    expect watch.until(20, [ann, a, b, c]) == ["", "", "", ""]
+    expect a.ask(list_lines) == rows(numbers, ["OFFHOOK 1", "FREE 1", "FREE 1"])
+  })
+}
+
+test "a ringing line that has taken another number can still answer" {
+  with_server(() => {
+    board = open_hunting_board()
+    ann = Terminal("")
+    expect ann.ask("ATD2001\r") == "" and board.a.ask("AT+CLAIM=666\r").ends_with(ok)
+    expect board.a.ask("ATA\r") == connect and ann.receive_after(20s) == connect
+    expect board.b.receive() == ""
+  })
+}
+
+test "when two calls leave their lines at once, just one gets the last free line" {
+  with_server(() => {
+    Board { a, b, c, numbers, .. } = open_hunting_board()
+    (ann, bob) = (Terminal(""), Terminal(""))
+    expect c.ask("ATS0=1\r") == ok and ann.ask("ATD2001\r") == "" and bob.ask("ATD2001\r") == ""
+    simulate(only: [], () => {
+      _ = tasks.all(() => a.send("ATH1\r"), () => b.send("ATH1\r"))
+      _ = tasks.sleep(1s)
+    })
+
+    expect [ann.receive(), bob.receive()].sorted() == [connect, no_carrier]
+    expect c.receive() == ring + connect
+    expect a.ask(list_lines) == ring + ok + rows(numbers, ["OFFHOOK 1", "OFFHOOK 1", "CALL 0"])
+  })
+}
+
 // The simulated network holds two replies to this, so a modem has to wait to write the third.
 const long_question = "&V".repeat(120)
 

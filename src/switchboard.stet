@@ -154,12 +154,12 @@ pub fn Switchboard.plug_in(edit self) -> LineId? {
   none
 }
 
-pub fn Switchboard.unplug(edit self, id: LineId) {
+pub fn Switchboard.unplug(edit self, id: LineId, now: MonotonicTime) {
   // The line is gone, so it can't be rung or make its number busy.
   claim not @lines.has(id) and @has_left_call(old self, id)
   claim @keeps_inboxes(old self, id) and @keeps_numbers(old self, id)
 
-  @leave_call(id, :off_hook)
+  @drop_out(id, :off_hook, now)
 
   // No other line knows this one now, so removing it leaves every call whole.
   prove every other: LineId { @far_end(other) != id }
@@ -280,8 +280,8 @@ fn Switchboard.ring(edit self, caller: LineId, callee: LineId, now: MonotonicTim
 }
 
 // Answers a line that's ringing, and returns the call's speed. If the two ends have no speed in
-// common, the call is over.
-pub fn Switchboard.answer(edit self, id: LineId, offer: Offer) -> Speed? {
+// common, the call moves on or is over.
+pub fn Switchboard.answer(edit self, id: LineId, offer: Offer, now: MonotonicTime) -> Speed? {
   spec before = old self
 
   claim if before.state(id) is :ringing(caller) {
@@ -299,7 +299,7 @@ pub fn Switchboard.answer(edit self, id: LineId, offer: Offer) -> Speed? {
 
   :ringing(caller) = @state(id) else return none
   speed = speeds.agree(@lines[caller].offer, offer) else {
-    @leave_call(id, :on_hook)
+    @drop_out(id, :on_hook, now)
     return none
   }
 
@@ -421,7 +421,7 @@ pub fn Switchboard.hang_up(edit self, id: LineId) {
 }
 
 // Takes a line off the hook without a carrier, which makes it busy and turns away any caller.
-pub fn Switchboard.pick_up(edit self, id: LineId) {
+pub fn Switchboard.pick_up(edit self, id: LineId, now: MonotonicTime) {
   claim if (old self).state(id) is :on_hook | :ringing(_) {
     @state(id) is :off_hook and @has_left_call(old self, id)
   } else {
@@ -430,7 +430,15 @@ pub fn Switchboard.pick_up(edit self, id: LineId) {
 
   claim @keeps_inboxes(old self, none)
 
-  if @state(id) is :on_hook | :ringing(_) { @leave_call(id, :off_hook) }
+  if @state(id) is :on_hook | :ringing(_) { @drop_out(id, :off_hook, now) }
+}
+
+// Takes a line out of its call. If that was ringing it, it moves on at once if it can.
+fn Switchboard.drop_out(edit self, id: LineId, next: State, now: MonotonicTime) {
+  proved require next is :on_hook | :off_hook
+
+  if @state(id) is :ringing(caller) { @move_on(caller, now) }
+  @leave_call(id, next)
 }
 
 fn Switchboard.leave_call(edit self, id: LineId, next: State) {
