@@ -6,6 +6,7 @@ import server/scenarios {
   checkpoint, close, kill, power_loss, send_sigterm, set_disk_fault, start, wait, write_bytes,
 }
 import ./dialing
+import ./hunting
 import ./locking
 import ./terminal { Terminal }
 import ./traffic
@@ -1766,6 +1767,10 @@ type StepCount = Int where 100 <= it <= 200
 
 test "four machines dial, answer, hang up and sign in as a plain model says" (steps: StepCount) {
   with_server(() => dialing.play_evening(steps))
+}
+
+test "calls ring, move on and are missed as a plain model says" (steps: StepCount) {
+  with_server(() => hunting.play_evening(steps))
 }
 
 test "a line is locked and unlocked as a plain model says" (steps: StepCount) {
