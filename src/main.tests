@@ -1593,6 +1593,18 @@ test "a call with no next line looks again at each ring, and finds one that has 
   })
 }
 
+test "a call looks again every six seconds whatever its setting, and finds a line that has joined" {
+  with_server(() => {
+    Board { a, b, c, key, .. } = open_hunting_board()
+    ann = Terminal("")
+    expect b.ask("ATH1+HUNT=2\r") == ok and c.ask("ATH1\r") == ok
+    watch = dial_and_time(ann, "D2001")
+    expect watch.until(13, [a]) == ["0 RING, 6 RING, 12 RING"]
+    d = Terminal("+KEY={key}")
+    expect watch.until(24, [ann, a, d]) == ["", "", "18 RING, 24 RING"]
+  })
+}
+
 test "a call to a line's own number doesn't move, and nor does one that's dialed under HUNT 0" {
   with_server(() => {
     Board { a, b, numbers, .. } = open_hunting_board()
