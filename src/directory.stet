@@ -57,7 +57,10 @@ fn State.is_free(self, number: Number) -> Bool {
 pub fn claim_number(number: Number, key: Str, stored: Profile) -> Subscription? {
   claim if succeeds { saved_state.Database.change returned _ }
   claim before State.add(_, added, listing) {
-    added == number and listing.key_hash == sha256.sha256(key) and identical(listing.stored, stored)
+    added == number
+      and listing.key_hash == sha256.sha256(key)
+      and identical(listing.stored, stored)
+      and listing.hunt == 0
   }
 
   listing = Listing { key_hash: sha256.sha256(key), stored, hunt: 0 }
@@ -117,6 +120,7 @@ fn State.store_profile(edit self, subscription: Subscription, stored: Profile) -
   // A subscription changes its own number's profile, and no other's.
   claim @listings.differs_only_at(old @listings, subscription.number)
   claim if succeeds and result { @listings.row(subscription.number)?.stored == stored }
+  claim @listings.row(subscription.number)?.hunt == (old @listings).row(subscription.number)?.hunt
 
   @listings.update(subscription.number, listing => { listing.stored = stored })
 }
@@ -124,15 +128,30 @@ fn State.store_profile(edit self, subscription: Subscription, stored: Profile) -
 // A number that nobody has claimed doesn't hunt.
 pub fn hunt_setting(number: Number) -> HuntRings { database.state().hunt_setting(number) }
 
-fn State.hunt_setting(self, number: Number) -> HuntRings { @listings.get(number)?.hunt else 0 }
+fn State.hunt_setting(self, number: Number) -> HuntRings {
+  claim result == (@listings.row(number)?.hunt else 0)
+
+  @listings.get(number)?.hunt else 0
+}
 
 // Returns once the setting is on disk.
 pub fn Subscription.store_hunt(self, rings: HuntRings) {
+  claim if succeeds { saved_state.Database.change returned _ }
+  claim before State.store_hunt(_, owner, to_store) {
+    owner.number == @number and to_store == rings
+  }
+
   was_found = database.change(rules.no_caller(), (state, _) => state.store_hunt(self, rings))
   if not was_found { panic("a listing is never removed") }
 }
 
 fn State.store_hunt(edit self, subscription: Subscription, rings: HuntRings) -> Bool {
+  // A subscription changes its own number's hunt setting, and nothing else.
+  claim @listings.differs_only_at(old @listings, subscription.number)
+  claim if succeeds and result { @listings.row(subscription.number)?.hunt == rings }
+  claim @listings.row(subscription.number)?.stored
+    == (old @listings).row(subscription.number)?.stored
+
   @listings.update(subscription.number, listing => { listing.hunt = rings })
 }
 

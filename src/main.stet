@@ -20,6 +20,7 @@ claim never uses Modem.drop_output except [talk.send_output, talk.flush_output]
 
 // Only a modem changes what's saved, so nothing gets around its lock.
 claim never uses directory.Subscription.store_profile except [Modem.take_input]
+claim never uses directory.Subscription.store_hunt except [Modem.take_input]
 claim never uses directory.claim_number except [Modem.finish_claim]
 
 data Options is cli.Cli {

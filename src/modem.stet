@@ -80,6 +80,9 @@ pub unique type Modem {
     before Subscription.store_profile { (old self).may_change_listing() }
   }
   claim every pub method {
+    before Subscription.store_hunt { (old self).may_change_listing() }
+  }
+  claim every pub method {
     before directory.claim_number { (old self).may_change_listing() }
   }
   claim every pub method {
@@ -416,6 +419,23 @@ fn Modem.store_profile(edit self) -> Outcome {
 }
 
 fn Modem.store_hunt(self, rings: HuntRings) -> Outcome {
+  // The line goes on to say OK only once its own number's setting has been saved, or if it's locked
+  // and that's the setting already.
+  claim if result != :result(:error) {
+    @subscription is some(own)
+      and if @has_had_call {
+        any directory.hunt_setting(asked) returned current {
+          asked == own.number and current == rings
+        }
+      } else {
+        any Subscription.store_hunt(saver, saved) returned _ {
+          saver.number == own.number and saved == rings
+        }
+      }
+  }
+
+  claim if @has_had_call { Subscription.store_hunt never called }
+
   subscription = @subscription else return :result(:error)
   if @is_locked() {
     is_unchanged = rings == directory.hunt_setting(subscription.number)

@@ -167,6 +167,16 @@ fn Modem.dial(edit self, number: Number?) -> Outcome {
       and destination == numbers.destination(dialed)
   }
 
+  // The call has the dialed number's hunt setting, and S7 seconds from now.
+  claim before Exchange.dial(_, destination, _, at, patience) {
+    patience.ends == at + 1s * Int((old @settings).register(7))
+      and if destination is :group(claimed) {
+        any directory.hunt_setting(asked) returned setting {
+          asked == claimed and patience.rings == setting
+        }
+      }
+  }
+
   claim (result is :result(:busy)) == Exchange.dial returned :busy
 
   // A dial that doesn't go through frees the line, unless it was in use already.

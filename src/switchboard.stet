@@ -35,12 +35,16 @@ data Line {
 // How many rings a call gives each line, and when its caller stops waiting.
 pub data Patience { rings: HuntRings = 0, ends: MonotonicTime = MonotonicTime.distant_future() }
 
+fn Patience.due(self, first_ring: MonotonicTime) -> MonotonicTime {
+  first_ring + ring_interval * @rings
+}
+
 // A call that's ringing one of a group's lines, and may move on to the others.
 data Hunt {
   number: Number,
   patience: Patience,
-  tried: Set<LineId> = Set(),  // the lines that it has rung, including the one that's ringing
-  due: MonotonicTime,          // when it next looks for a line
+  tried: Set<LineId>,  // the lines that it has rung, including the one that's ringing
+  due: MonotonicTime,  // when it next looks for a line
 }
 
 pub type Switchboard {
@@ -61,6 +65,27 @@ pub type Switchboard {
   claim every _, line in @lines {
     line.inbox.is_empty() or line.state is :talking(_, _) | :ending(_)
   }
+  // A hunt ends with its ringing, and counts the line that's ringing as tried.
+  claim every caller, hunt in @hunts { @state(caller) is :calling(to) and hunt.tried.has(to) }
+  // **Hunting.** Until then it keeps its number and its settings, and forgets no line it has rung.
+  claim every method { @keeps_hunts(old self) }
+  // After the dial, a call only begins to ring a free line of that number, which it hasn't tried.
+  claim every method except [dial, ring] {
+    every id: LineId {
+      if @state(id) is :ringing(caller) {
+        (old self).state(id) == :ringing(caller) or (old self).may_move_to(caller, id)
+      }
+    }
+  }
+  // Each line knows its misses, and when a call last began to ring it.
+  claim every method { @counts_misses(old self) }
+  claim every method {
+    every id, line in @lines {
+      if (old @lines).get(id) is some(was) and was.last_rung != line.last_rung {
+        line.state is :ringing(_) and was.state is :on_hook
+      }
+    }
+  }
   // Only these change which lines a number has.
   claim every method except [plug_in, unplug, join_group] { @keeps_numbers(old self, none) }
   // Only these take or free a line, and each says exactly which.
@@ -72,6 +97,10 @@ pub type Switchboard {
     lose_carrier,
     hang_up,
     pick_up,
+    ring,
+    move_if_due,
+    move_on,
+    drop_out,
     leave_call,
   ] { @keeps_states(old self, none, none) }
 
@@ -130,6 +159,120 @@ spec fn Switchboard.has_left_call(self, before: Switchboard, id: LineId) -> Bool
   }
 }
 
+spec fn Switchboard.keeps_hunts(self, before: Switchboard) -> Bool {
+  every caller: LineId {
+    if before.state(caller) is :calling(_) and @state(caller) is :calling(_) {
+      @hunts.get(caller)?.number == before.hunts.get(caller)?.number
+        and @hunts.get(caller)?.patience == before.hunts.get(caller)?.patience
+        and every id: LineId {
+          if before.has_tried(caller, id) and @lines.has(id) { @has_tried(caller, id) }
+        }
+    }
+  }
+}
+
+spec fn Switchboard.has_tried(self, caller: LineId, id: LineId) -> Bool {
+  @hunts.get(caller) is some(hunt) and hunt.tried.has(id)
+}
+
+spec fn Switchboard.may_move_to(self, caller: LineId, id: LineId) -> Bool {
+  @hunts.get(caller) is some(hunt)
+    and @is_in(id, :group(hunt.number))
+    and @state(id) is :on_hook
+    and not hunt.tried.has(id)
+}
+
+spec fn Switchboard.has_next_line(self, caller: LineId) -> Bool {
+  any id, _ in @lines { @may_move_to(caller, id) }
+}
+
+// Whether one line was rung longer ago than another, with a tie going to the lower number.
+spec fn Switchboard.comes_before(self, id: LineId, other: LineId) -> Bool {
+  @lines.get(id) is some(first)
+    and @lines.get(other) is some(second)
+    and (first.last_rung < second.last_rung or (first.last_rung == second.last_rung and id < other))
+}
+
+// Whether a call is now ringing what was its next line, which has 6n seconds. No line has changed
+// but those two and the one that it left.
+spec fn Switchboard.has_moved(
+  self,
+  before: Switchboard,
+  caller: LineId,
+  now: MonotonicTime,
+) -> Bool {
+  @state(caller) is :calling(next)
+    and before.may_move_to(caller, next)
+    and @last_rung(next) == now
+    and @is_timing(caller, now)
+    and every id: LineId {
+      not (before.may_move_to(caller, id) and before.comes_before(id, next))
+        and (id == caller
+          or id == next
+          or before.state(caller) == :calling(id)
+          or @state(id) == before.state(id))
+    }
+}
+
+spec fn Switchboard.is_timing(self, caller: LineId, since: MonotonicTime) -> Bool {
+  @hunts.get(caller) is some(hunt) and hunt.due == since + 6s * hunt.patience.rings
+}
+
+// Whether a call that hunts has done as it should when it's time to move.
+spec fn Switchboard.has_tried_to_move(
+  self,
+  before: Switchboard,
+  caller: LineId,
+  now: MonotonicTime,
+) -> Bool {
+  before.hunts.get(caller) is some(hunt)
+    and before.state(caller) is :calling(left)
+    and if now >= hunt.patience.ends {
+      @state(caller) is :unanswered and @has_left_call(before, caller)
+    } else if before.has_next_line(caller) {
+      @has_moved(before, caller, now) and @state(left) is :on_hook
+    } else {
+      @keeps_states(before, none, none) and @hunts.get(caller)?.due == now + 6s
+    }
+}
+
+// Like `has_left_call`, but a hunt that was ringing this line moves on if it can.
+spec fn Switchboard.has_dropped_out(
+  self,
+  before: Switchboard,
+  id: LineId,
+  now: MonotonicTime,
+) -> Bool {
+  if before.state(id) is :ringing(caller) and before.hunts.get(caller) is some(hunt) {
+    if now >= hunt.patience.ends {
+      @state(caller) is :unanswered and @keeps_states(before, id, caller)
+    } else if before.has_next_line(caller) {
+      @has_moved(before, caller, now)
+    } else {
+      @has_left_call(before, id)
+    }
+  } else {
+    @has_left_call(before, id)
+  }
+}
+
+// A line starts with no misses. It gets one when a call stops ringing it without connecting, and
+// has none again once any call connects.
+spec fn Switchboard.counts_misses(self, before: Switchboard) -> Bool {
+  every id, line in @lines {
+    line.misses == match before.lines.get(id) {
+      none => 0
+      some(was) => if line.state is :talking(_, _) and was.state != line.state {
+        0
+      } else if was.state is :ringing(_) and was.state != line.state {
+        min(was.misses + 1, Int.max_value())
+      } else {
+        was.misses
+      }
+    }
+  }
+}
+
 // ## Lines
 
 // Returns a new line, or none if they're all in use. Ids are given out in rotation, so that a call
@@ -156,7 +299,7 @@ pub fn Switchboard.plug_in(edit self) -> LineId? {
 
 pub fn Switchboard.unplug(edit self, id: LineId, now: MonotonicTime) {
   // The line is gone, so it can't be rung or make its number busy.
-  claim not @lines.has(id) and @has_left_call(old self, id)
+  claim not @lines.has(id) and @has_dropped_out(old self, id, now)
   claim @keeps_inboxes(old self, id) and @keeps_numbers(old self, id)
 
   @drop_out(id, :off_hook, now)
@@ -185,6 +328,19 @@ pub fn Switchboard.join_group(edit self, id: LineId, number: Number) {
 pub data Row { line: LineId, state: State, misses: Int }
 
 pub fn Switchboard.list_lines(self, number: Number) -> List<Row> {
+  // It shows all of this number's lines as they are, and no other's.
+  claim every row in result {
+    @is_in(row.line, :group(number))
+      and row.state == @state(row.line)
+      and row.misses == @lines[row.line].misses
+  }
+
+  claim every id, _ in @lines {
+    if @is_in(id, :group(number)) {
+      any row in result { row.line == id }
+    }
+  }
+
   ids = @lines.keys().filter(id => @lines[id].group == number)
   ids.sorted().map(id => Row { line: id, state: @lines[id].state, misses: @lines[id].misses })
 }
@@ -204,6 +360,18 @@ fn Line.answers_to(self, id: LineId, destination: Destination) -> Bool {
 // Picks the free line that was rung longest ago, so that a machine which has stopped answering
 // doesn't get every call.
 fn Switchboard.hunt(self, caller: LineId, destination: Destination, tried: Set<LineId>) -> Dialed {
+  claim result is not :no_dial_tone
+  claim (result is :no_lines) == every id, _ in @lines { not @is_in(id, destination) }
+  claim if result is :rings(id) {
+    @is_in(id, destination) and id != caller and @state(id) is :on_hook and not tried.has(id)
+  }
+
+  claim every id: LineId {
+    if @is_in(id, destination) and id != caller and @state(id) is :on_hook and not tried.has(id) {
+      result is :rings(picked) and not @comes_before(id, picked)
+    }
+  }
+
   lines = @lines.keys().filter(id => @lines[id].answers_to(id, destination))
   if lines.is_empty() { return :no_lines }
   free = lines.filter(id => id != caller and @lines[id].state is :on_hook and not tried.has(id))
@@ -248,6 +416,28 @@ pub fn Switchboard.dial(
     other == caller or result == :rings(other) or @lines.get(other) == before.lines.get(other)
   }
 
+  // It's the free one that was rung longest ago.
+  claim if result is :rings(picked) {
+    @last_rung(picked) == now and every id: LineId {
+      if before.is_in(id, destination) and id != caller and before.state(id) is :on_hook {
+        not before.comes_before(id, picked)
+      }
+    }
+  }
+
+  // It hunts only among a group's lines, and only if their setting isn't 0.
+  claim if result is :rings(_) {
+    if destination is :group(number) and patience.rings > 0 {
+      @hunts.get(caller) is some(hunt)
+        and hunt.number == number
+        and hunt.patience == patience
+        and @is_timing(caller, now)
+        and every id: LineId { hunt.tried.has(id) == (result == :rings(id)) }
+    } else {
+      not @hunts.has(caller)
+    }
+  }
+
   // A call that's turned away takes no line, not even the caller's.
   claim if result is not :rings(_) { identical(self, before) }
 
@@ -257,11 +447,10 @@ pub fn Switchboard.dial(
   dialed = @hunt(caller, destination, Set())
   if dialed is :rings(callee) {
     @lines[caller].offer = offer
-    if destination is :group(number) and patience.rings > 0 {
-      @hunts[caller] = Hunt { number, patience, due: now }
-    }
-
     @ring(caller, callee, now)
+    if destination is :group(number) and patience.rings > 0 {
+      @hunts[caller] = Hunt { number, patience, tried: Set.of([callee]), due: patience.due(now) }
+    }
   }
 
   dialed
@@ -269,14 +458,24 @@ pub fn Switchboard.dial(
 
 // Has a call begin to ring a free line.
 fn Switchboard.ring(edit self, caller: LineId, callee: LineId, now: MonotonicTime) {
+  proved require @lines.has(caller) and @state(caller) is :on_hook | :off_hook | :calling(_)
+  proved require callee != caller and @state(callee) is :on_hook
+  proved require if @hunts.has(caller) { @has_tried(caller, callee) }
+
+  claim @state(caller) == :calling(callee) and @last_rung(callee) == now
+  claim @keeps_inboxes(old self, none) and identical(@hunts, old @hunts)
+  claim every id: LineId {
+    if (old self).state(caller) == :calling(id) {
+      @state(id) is :on_hook
+    } else {
+      id == caller or id == callee or @state(id) == (old self).state(id)
+    }
+  }
+
   if @state(caller) is :calling(previous) { @lines[previous].miss_call() }
   @lines[caller].state = :calling(callee)
   @lines[callee].state = :ringing(caller)
   @lines[callee].last_rung = now
-  if edit @hunts.get(caller) is some(hunt) {
-    hunt.tried.add(callee)
-    hunt.due = now + ring_interval * hunt.patience.rings
-  }
 }
 
 // Answers a line that's ringing, and returns the call's speed. If the two ends have no speed in
@@ -285,12 +484,10 @@ pub fn Switchboard.answer(edit self, id: LineId, offer: Offer, now: MonotonicTim
   spec before = old self
 
   claim if before.state(id) is :ringing(caller) {
-    result == speeds.agree(before.lines[caller].offer, offer)
-      and @keeps_states(before, id, caller)
-      and match result {
-        some(speed) => @state(id) == :talking(caller, speed)
-        none => @state(id) is :on_hook and @state(caller) is :off_hook
-      }
+    result == speeds.agree(before.lines[caller].offer, offer) and match result {
+      some(speed) => @state(id) == :talking(caller, speed) and @keeps_states(before, id, caller)
+      none => @state(id) is :on_hook and @has_dropped_out(before, id, now)
+    }
   } else {
     result is none and identical(self, before)
   }
@@ -324,21 +521,43 @@ fn Line.miss_call(edit self) {
 
 // The caller whose hunt is due first, and when that is.
 pub fn Switchboard.first_due(self) -> (LineId, MonotonicTime)? {
+  claim every _, hunt in @hunts { result is some((_, due)) and due <= hunt.due }
+  claim if result is some((caller, due)) { @hunts.get(caller)?.due == due }
+
   try @hunts.map((caller, hunt) => (caller, hunt.due)).min_by(it => it.1)
 }
 
 // Moves a call on, if it's time to.
 pub fn Switchboard.move_if_due(edit self, caller: LineId, now: MonotonicTime) {
+  // **Moving on.** Once it's time, a call moves if it has a next line, and until then it doesn't.
+  claim if (old @hunts).get(caller) is some(was) and (now >= was.due or now >= was.patience.ends) {
+    @has_tried_to_move(old self, caller, now)
+  } else {
+    identical(self, old self)
+  }
+
+  claim @keeps_inboxes(old self, none)
+
   hunt = @hunts.get(caller) else return
   if now >= min(hunt.due, hunt.patience.ends) { @move_on(caller, now) }
 }
 
 // Moves a call that hunts to its next line, if it has one and its caller is still waiting.
 fn Switchboard.move_on(edit self, caller: LineId, now: MonotonicTime) {
+  claim if (old @hunts).has(caller) {
+    @has_tried_to_move(old self, caller, now)
+  } else {
+    identical(self, old self)
+  }
+
+  claim @keeps_inboxes(old self, none)
+
   hunt = @hunts.get(caller) else return
   if now >= hunt.patience.ends {
     @leave_call(caller, :unanswered)
   } else if @hunt(caller, :group(hunt.number), hunt.tried) is :rings(next) {
+    @hunts[caller].due = hunt.patience.due(now)
+    @hunts[caller].tried.add(next)
     @ring(caller, next, now)
   } else {
     @hunts[caller].due = now + ring_interval
@@ -420,10 +639,10 @@ pub fn Switchboard.hang_up(edit self, id: LineId) {
   if @state(id) is not :ringing(_) { @leave_call(id, :on_hook) }
 }
 
-// Takes a line off the hook without a carrier, which makes it busy and turns away any caller.
+// Takes a line off the hook without a carrier, which makes it busy and ends any ringing.
 pub fn Switchboard.pick_up(edit self, id: LineId, now: MonotonicTime) {
   claim if (old self).state(id) is :on_hook | :ringing(_) {
-    @state(id) is :off_hook and @has_left_call(old self, id)
+    @state(id) is :off_hook and @has_dropped_out(old self, id, now)
   } else {
     identical(self, old self)
   }
@@ -437,6 +656,9 @@ pub fn Switchboard.pick_up(edit self, id: LineId, now: MonotonicTime) {
 fn Switchboard.drop_out(edit self, id: LineId, next: State, now: MonotonicTime) {
   proved require next is :on_hook | :off_hook
 
+  claim if @lines.has(id) { @state(id) == next and @inbox(id).size == 0 }
+  claim @has_dropped_out(old self, id, now) and @keeps_inboxes(old self, id)
+
   if @state(id) is :ringing(caller) { @move_on(caller, now) }
   @leave_call(id, next)
 }
@@ -446,6 +668,8 @@ fn Switchboard.leave_call(edit self, id: LineId, next: State) {
 
   claim if @lines.has(id) { @state(id) == next and @inbox(id).size == 0 }
   claim @has_left_call(old self, id) and @keeps_inboxes(old self, id)
+  claim if (old self).state(id) is not :calling(_) | :ringing(_) { identical(@hunts, old @hunts) }
+  claim every other: LineId { @last_rung(other) == (old self).last_rung(other) }
 
   line = @lines.get(id) else return
   match line.state {
