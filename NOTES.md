@@ -56,8 +56,9 @@ Rules 1 and 4 give way to the 64 KB limit, as the last of the rules below says.
 - A call rings the number's free line that was rung longest ago, and ties go to the lowest own number.
   Its *next line* is chosen in the same way, from those that it hasn't rung, including any that have
   joined or come free since the dial. A new connection is a new line, even with an old one's number.
-- `+HUNT=n` is 0 to 9, and belongs to the claimed number, which starts with 0. `Z`, `&F` and `&W` leave
-  it alone. A call keeps the n that it was dialed under, and with 0, or to a 555 number, never moves.
+- `+HUNT=n` is 0 to 9, with or without leading zeros, and belongs to the claimed number, which starts
+  with 0. `Z`, `&F` and `&W` leave it alone. A call keeps the n that it was dialed under, and with 0,
+  or to a 555 number, never moves.
 - A call that has rung one line for 6n seconds moves to the next line in place of another ring, even
   if neither machine is reading. If there's none, it goes on ringing, and looks again every 6 seconds.
 - A line whose time ran out is told nothing. It's free, its S1 is 0, and a late `A` gets NO CARRIER.

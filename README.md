@@ -31,12 +31,43 @@ A machine needn't claim anything to call or be called. `ATI` shows its line's ow
 which lasts as long as its connection. A terminal may use any parity: if its last command line had a
 top bit set, its plus signs escape with or without one. A call carries all eight bits unchanged.
 
+## A board with several lines
+A call rings the board's free line that was rung longest ago. With `+HUNT=n`, it moves on to the next
+one when a line has had n rings, which takes 6n seconds, and at once if the line disconnects, is picked
+up by `H1` or has no speed in common with the caller. It tries no line twice, and the caller hears
+nothing of a move. A number starts with `+HUNT=0`, under which its calls stay on their first line.
+
+    Line 1                  Line 2                  A caller
+    AT+CLAIM=2001
+    KEY 4Q2W…
+    OK
+    AT+HUNT=1               AT+KEY=4Q2W…;S0=1
+    OK                      OK                      ATD2001
+    RING
+    (6 seconds pass)        RING
+                            CONNECT 33600           CONNECT 33600
+    AT+LINES
+    5550001 FREE 1
+    5550002 CALL 0
+    OK
+
+**Make n at least as large as every line's S0.** The move takes the place of ring n + 1, so a line
+with a larger S0 only answers when the call has nowhere else to go. With `S0=2`, use `+HUNT=2` or more.
+Software that sends `ATA` itself has 6n seconds from the first RING. Keep n small too, since each line
+that fails takes 6n seconds of the caller's S7, which is usually 50.
+
+`+LINES` shows each line's own number, whether it's FREE, RINGING, DIALING, OFFHOOK or in a CALL, and
+its *misses*. Those are the calls that have stopped ringing it since it was last in a connected call,
+so a line whose count keeps growing is the one that fails. To watch from a terminal that takes no
+calls, send `ATH1+KEY=` and the key.
+
 ## Storing settings after a call
 A modem can't tell a command from a caller's words that its machine is repeating. So a line with a
 claimed number is *locked* if it has been in a connected call, dialed or answered, at any moment since
 it last gave that number's key or claimed it. On a locked line:
 - `&W` stores nothing. It gets ERROR, unless the active settings already equal the stored ones, so a
   setup string that's repeated after every call still gets OK.
+- `+HUNT=n` gets ERROR, unless n is the value already. `+HUNT?` and `+LINES` still work.
 - `+CLAIM`, and `+KEY=` with any other key, get ERROR. No key is shown, no claim is used up, and the
   line keeps its number.
 - The commands before the refused one have run, and those after it don't.
@@ -73,6 +104,8 @@ On a slow serial port, set S37 to match, or results will wait behind a long back
 | `I` | Shows the line's number, and the claimed one |
 | `+CLAIM=`*number* | Claims a free number of 3 to 15 digits, other than 555-xxxx, and shows its key |
 | `+KEY=`*key* | Makes this a line of that key's number, loads its stored settings, and unlocks it |
+| `+HUNT=`*n*, `+HUNT?` | Saves or shows the claimed number's rings for each line, from 1 to 9, or 0 for no moves |
+| `+LINES` | Lists the claimed number's lines. It has to come last |
 | `A/` | Repeats the last line, with no AT |
 
 | Register | Meaning | At first |
@@ -89,11 +122,24 @@ remembered and have no effect. NOTES.md has the finer rules.
 ## What's proved
 **Busy and hunting** (src/switchboard.stet, src/modem_calls.stet)
 - A modem reports BUSY only if the switchboard does, which is only if the number has lines and all
-  are taken. Dialing rings a free line of that number and disturbs no other.
+  are taken. Dialing rings that number's free line that was rung longest ago, and disturbs no other.
 - Hanging up and losing the carrier free a line, unless it's ringing, and unplugging removes it. A
   modem hangs up after `H`, after `Z`, and after a dial that gets BUSY or NO ANSWER at once.
   Sending, receiving and signing in take and free no line.
 - A line that joins a number's group leaves any other, and a new line is in none.
+
+**Moving on** (the same files)
+- A call rings one line at a time. Each was free and one of the dialed number's when it began to ring,
+  and none is rung twice.
+- A call keeps the hunt setting and the S7 that it was dialed under. With 0, or to a 555 number, it
+  never moves.
+- When the switchboard is asked to move a call that has had its 6n seconds, the call goes to its next
+  line. If there's none it stays, and is due again in 6 seconds. That it's asked in time is only tested.
+- It also moves when its line is unplugged, is picked up or answers with no speed in common, and ends
+  if there's no next line then. Once S7 has run out, it rings no new line.
+- The switchboard lists all of a number's lines and no others, each with its state and its misses.
+  Those go up by one just when a call stops ringing the line without connecting, and go to 0 just when
+  a call connects. The rows' order and wording are only tested.
 
 **Calls** (src/switchboard.stet, src/speeds.stet, src/profile.stet)
 - A call has two ends, which know only each other. A modem sends, receives and hangs up only on its
@@ -127,14 +173,17 @@ remembered and have no effect. NOTES.md has the finer rules.
 - No change to the saved data removes a claimed number or changes its key. That's also checked on
   every save.
 - A key opens a number exactly when its hash is that number's, and a line joins a group only by its
-  key or by claiming it. Storing a profile changes no other number's.
-- The steps that save a claim or a profile report success only after the store has. A locked line's
-  `&W` saves nothing, and succeeds only if each switch and register but S1 has its stored value.
+  key or by claiming it. Storing a profile or a hunt setting changes no other number's, and neither
+  changes the other. A new number's hunt setting is 0.
+- The steps that save a claim, a profile or a hunt setting report success only after the store has. A
+  locked line's `&W` saves nothing, and succeeds only if each switch and register but S1 has its
+  stored value. Its `+HUNT=n` saves nothing, and succeeds only if n is the value already.
 - A line with a claimed number is locked during a call, and stays so until it signs in to that number
   on a command line that `A/` didn't repeat. Until then it stores nothing, claims nothing and keeps
   its number.
 - A number's key and stored profile make no difference to what the directory tells a machine that
-  has some other key. It can tell that the number is taken, and timing isn't covered.
+  has some other key. It can tell that the number is taken and how its calls hunt, and timing isn't
+  covered.
 
 ### Where the proofs stop
 Each proof is about one step of one part. A modem's are about what it asks of the exchange and does
@@ -144,17 +193,20 @@ Stet's listener and store, and say nothing about bytes that TCP loses.
 
 ## What's only tested
 - Reading AT commands and numbers, which step each command runs, and the words and digits of results.
-- When things happen: ringing, pacing, and waking to look for a silence.
+- When things happen: ringing, moving on, pacing, and waking to look for a silence.
 - That a machine's echo of a call's last bytes isn't run as a command, if it comes within a second.
 - That a key does unlock a line, and that a locked line's other commands still work.
 - That a machine which reads slowly is still heard, and in the end gets all the rest.
-- Which free line a hunt picks, and the limits on connections and claims.
+- What the machines are told when a call moves, and that it moves even if neither is reading.
+- The limits on connections and claims, and that data from before `+HUNT` still opens.
 - That the listener hands over all of a machine's last bytes after a reset, and that numbers and
   settings survive crashes.
 - That no reply to a stranger depends on a key, a stored profile or another's call.
 
-src/main.tests runs the server on a simulated network, clock and disk. Three of its tests compare it
+src/main.tests runs the server on a simulated network, clock and disk. Four of its tests compare it
 with plain models: src/traffic.tests draws timed traffic and hang-ups from both ends of a call,
-src/dialing.tests draws commands for four machines, and src/locking.tests draws one machine's calls,
-keys and settings. test/calls.py runs the built server with real sockets, 450 machines at once and
-floods. slow/long_calls.py, which is run by hand, does so for calls that take minutes.
+src/dialing.tests draws commands for four machines, src/hunting.tests draws timed calls to boards
+whose lines come and go, and src/locking.tests draws one machine's calls, keys and settings.
+test/calls.py runs the built server with real sockets, 450 machines at once and floods, and
+test/boards.py with a board of 4,999 lines. slow/long_calls.py, which is run by hand, does so for calls
+that take minutes.
