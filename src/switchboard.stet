@@ -69,6 +69,10 @@ pub type Switchboard {
   claim every caller, hunt in @hunts { @state(caller) is :calling(to) and hunt.tried.has(to) }
   // **Hunting.** Until then it keeps its number and its settings, and forgets no line it has rung.
   claim every method { @keeps_hunts(old self) }
+  // Only these change when a call is due, and each changes just one call's time.
+  claim every method except [dial, unplug, answer, pick_up, move_if_due, move_on, drop_out] {
+    @keeps_times(old self, none)
+  }
   // After the dial, a call only begins to ring a free line of that number, which it hasn't tried.
   claim every method except [dial, ring] {
     every id: LineId {
@@ -168,6 +172,12 @@ spec fn Switchboard.keeps_hunts(self, before: Switchboard) -> Bool {
           if before.has_tried(caller, id) and @lines.has(id) { @has_tried(caller, id) }
         }
     }
+  }
+}
+
+spec fn Switchboard.keeps_times(self, before: Switchboard, apart_from: LineId?) -> Bool {
+  every caller, hunt in @hunts {
+    caller == apart_from or before.hunts.get(caller)?.due == hunt.due
   }
 }
 
@@ -300,6 +310,7 @@ pub fn Switchboard.plug_in(edit self) -> LineId? {
 pub fn Switchboard.unplug(edit self, id: LineId, now: MonotonicTime) {
   // The line is gone, so it can't be rung or make its number busy.
   claim not @lines.has(id) and @has_dropped_out(old self, id, now)
+  claim @keeps_times(old self, (old self).far_end(id))
   claim @keeps_inboxes(old self, id) and @keeps_numbers(old self, id)
 
   @drop_out(id, :off_hook, now)
@@ -441,7 +452,7 @@ pub fn Switchboard.dial(
   // A call that's turned away takes no line, not even the caller's.
   claim if result is not :rings(_) { identical(self, before) }
 
-  claim @keeps_inboxes(before, none)
+  claim @keeps_inboxes(before, none) and @keeps_times(before, caller)
 
   if not @lines.has(caller) or @state(caller) is not :on_hook | :off_hook { return :no_dial_tone }
   dialed = @hunt(caller, destination, Set())
@@ -492,7 +503,7 @@ pub fn Switchboard.answer(edit self, id: LineId, offer: Offer, now: MonotonicTim
     result is none and identical(self, before)
   }
 
-  claim @keeps_inboxes(before, none)
+  claim @keeps_inboxes(before, none) and @keeps_times(before, before.far_end(id))
 
   :ringing(caller) = @state(id) else return none
   speed = speeds.agree(@lines[caller].offer, offer) else {
@@ -536,7 +547,7 @@ pub fn Switchboard.move_if_due(edit self, caller: LineId, now: MonotonicTime) {
     identical(self, old self)
   }
 
-  claim @keeps_inboxes(old self, none)
+  claim @keeps_inboxes(old self, none) and @keeps_times(old self, caller)
 
   hunt = @hunts.get(caller) else return
   if now >= min(hunt.due, hunt.patience.ends) { @move_on(caller, now) }
@@ -550,7 +561,7 @@ fn Switchboard.move_on(edit self, caller: LineId, now: MonotonicTime) {
     identical(self, old self)
   }
 
-  claim @keeps_inboxes(old self, none)
+  claim @keeps_inboxes(old self, none) and @keeps_times(old self, caller)
 
   hunt = @hunts.get(caller) else return
   if now >= hunt.patience.ends {
@@ -647,7 +658,7 @@ pub fn Switchboard.pick_up(edit self, id: LineId, now: MonotonicTime) {
     identical(self, old self)
   }
 
-  claim @keeps_inboxes(old self, none)
+  claim @keeps_inboxes(old self, none) and @keeps_times(old self, (old self).far_end(id))
 
   if @state(id) is :on_hook | :ringing(_) { @drop_out(id, :off_hook, now) }
 }
@@ -658,6 +669,7 @@ fn Switchboard.drop_out(edit self, id: LineId, next: State, now: MonotonicTime) 
 
   claim if @lines.has(id) { @state(id) == next and @inbox(id).size == 0 }
   claim @has_dropped_out(old self, id, now) and @keeps_inboxes(old self, id)
+  claim @keeps_times(old self, (old self).far_end(id))
 
   if @state(id) is :ringing(caller) { @move_on(caller, now) }
   @leave_call(id, next)
