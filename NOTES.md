@@ -1,7 +1,12 @@
 # Notes
 
 ## Open questions about the spec
-None.
+- When my own S30 runs out while the far end's bytes are waiting for me, should they be dropped, as
+  they are by `ATH`? For now I get them first, since SPEC.md puts the bytes sent before a hang-up
+  ahead of NO CARRIER. So my line is only free once I've taken them.
+- Should S30 spare a call in which a machine is 64 KB ahead of a far end that's taking nothing? For
+  now it doesn't, since a caller who walks away from a long listing could keep the line for good. So
+  what that machine had yet to get into the call is lost.
 
 ## Rules that must always hold
 1. Three plus signs with silence on both sides get me to command mode, whatever my parity, and my
@@ -20,6 +25,8 @@ None.
    began to ring, and none is tried twice.
 10. Once it's time for my call to move on, it does if there's a next line.
 11. Only my key changes my hunt setting, and after OK it's kept.
+12. A call that stays quiet for as long as my S30 says is hung up.
+13. My S30 never ends a call sooner than that, and 0 never ends one.
 
 Rules 1 and 4 give way to the 64 KB limit, as the last of the rules below says.
 
@@ -87,14 +94,25 @@ Rules 1 and 4 give way to the 64 KB limit, as the last of the rules below says.
   S2's key counts toward an escape with or without that bit. Otherwise only the exact byte counts. A
   line that got ERROR is still the last one, but `A/` and a half-typed line change nothing.
 - In command mode, the far end's bytes wait for `ATO`. If it hangs up they're delivered anyway, and
-  if this end hangs up they're dropped.
+  if this end hangs up by a command they're dropped.
+- A call's quiet time starts again whenever either machine sends a byte of data into it, or is given
+  one. It runs in command mode too, and commands and their results aren't data.
+- A modem reads S30 at each CONNECT, including the one after `O`, and only its own time starts then.
+  The first end to run out ends the call, even if neither machine is reading. S30 does nothing outside
+  a call, or once the far end has hung up.
+- When S30 ends a call, each machine gets the bytes that were waiting for it and then NO CARRIER, as
+  if the other had hung up. Its line is taken until then.
+- A plus sign that's sent online starts the quiet time again, even if it turns out to be part of an
+  escape, so that S30 can't cut one short.
+- A byte counts as given when the modem takes it out of the call for its machine. The server can't see
+  a machine read what its connection already holds, so that doesn't start the time again.
 - Closing a connection hangs up. A machine that stops reading keeps its call, and its bytes wait. It
   can still type, escape and hang up, until it has left a further 3 KB of replies unread.
-- NO CARRIER comes no sooner than a second after the call's last byte, or after the far end hangs up
-  on a machine that's 64 KB ahead. An online machine's echoes and other data are discarded
+- NO CARRIER comes no sooner than a second after the call's last byte, or after the far end or S30 hangs
+  up on a machine that's 64 KB ahead. An online machine's echoes and other data are discarded
   meanwhile, so that they aren't taken for commands.
 - A shutdown closes the connections, and drops what was still on its way, with no NO CARRIER for that.
 - A machine that's 64 KB ahead of its call isn't read until the far end catches up. Meanwhile it can't
   escape, so `+++` and `ATH` are data, and its disconnection isn't noticed, so its line stays taken.
   If it disconnects when over 128 KB ahead, and is then sent anything, its own system can drop the
-  excess.
+  excess. What hasn't been read doesn't start the quiet time again, and is lost if S30 ends the call.
