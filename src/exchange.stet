@@ -5,7 +5,7 @@ must not panic
 import tasks
 import ./numbers { Destination, LineId, Number }
 import ./speeds { Offer, Speed }
-import ./switchboard { ring_interval, Dialed, Patience, Row, State, Switchboard }
+import ./switchboard { quiet_unit, ring_interval, Dialed, Patience, Row, State, Switchboard }
 
 pub shared port Exchange = Office {
   plug_in,
@@ -20,6 +20,9 @@ pub shared port Exchange = Office {
   room,
   send,
   receive,
+  start_quiet_time,
+  first_quiet_deadline,
+  end_quiet_calls,
   lose_carrier,
   hang_up,
   pick_up,
@@ -112,12 +115,25 @@ fn Office.room(self, line: LineId) -> Size { @board.room(line) }
 
 fn Office.send(edit self, line: LineId, bytes: [u8]) {
   @wake_far_end(line)
-  @board.send(line, bytes)
+  @board.send(line, bytes, Clock.monotonic())
 }
 
 fn Office.receive(edit self, line: LineId, max_size: Size) -> List<u8> {
   @wake_far_end(line)
-  @board.receive(line, max_size)
+  @board.receive(line, max_size, Clock.monotonic())
+}
+
+fn Office.start_quiet_time(edit self, line: LineId, limit: u8) {
+  @board.start_quiet_time(line, limit, Clock.monotonic())
+}
+
+fn Office.first_quiet_deadline(self) -> MonotonicTime? { @board.first_quiet_deadline() }
+
+fn Office.end_quiet_calls(edit self, time: MonotonicTime) {
+  for line in @board.quiet_lines(time) {
+    @wake_both_ends(line)
+    @board.end_if_quiet(line, time)
+  }
 }
 
 fn Office.lose_carrier(edit self, line: LineId) -> Bool { @board.lose_carrier(line) }
@@ -133,9 +149,12 @@ fn Office.pick_up(edit self, line: LineId) {
   @wake_both_ends(far_end)
 }
 
-// Moves each call on when it's due, until it's canceled. The modems can't be relied on for that,
-// since both of a call's may be waiting for their machines to read.
-pub fn run_hunts() {
+// Keeps the calls' time, until it's canceled. The modems can't be relied on for that, since both of
+// a call's may be waiting for their machines to read.
+pub fn run_timers() { _ = tasks.all(() => run_hunts(), () => run_quiet_timers()) }
+
+// Moves each call on when it's due.
+fn run_hunts() {
   loop {
     // A new hunt isn't due for a ring at least, so there's no need to be woken for one.
     now = Clock.monotonic()
@@ -146,5 +165,26 @@ pub fn run_hunts() {
     }
 
     if tasks.sleep(pause) is not :woke { return }
+  }
+}
+
+// A server that's running late may see that S30 has run out before it sees the data that came
+// first. So the modems get this long to catch up.
+const catch_up_time = 20ms
+
+// Hangs up each call when its S30 runs out.
+fn run_quiet_timers() {
+  loop {
+    // A time that starts later has a whole unit to run, so there's no need to be woken for one.
+    now = Clock.monotonic()
+    var pause = quiet_unit
+    if Exchange.first_quiet_deadline() is some(deadline) {
+      pause = min(max(deadline - now, 0s), pause)
+    }
+
+    if tasks.sleep(pause) is not :woke { return }
+    woke_at = Clock.monotonic()
+    if tasks.sleep(catch_up_time) is not :woke { return }
+    Exchange.end_quiet_calls(woke_at)
   }
 }

@@ -81,6 +81,7 @@ pub fn Link.take_data(edit self, input: [u8], now: MonotonicTime) -> Size {
 
   bytes = input.first_items(Exchange.room(@line))
   if edit @mode is :online(escape) and not bytes.is_empty() {
+    // This starts the quiet time again even if the keys are held, so S30 can't cut an escape short.
     Exchange.send(@line, escape.hear(bytes, now))
   }
 
@@ -115,7 +116,7 @@ pub fn Link.pause(edit self, time: MonotonicTime) -> Bool {
 
 // ## To the machine
 
-// In command mode the far end's bytes wait for ATO, unless it has hung up.
+// In command mode the far end's bytes wait for ATO, unless it or S30 has hung up.
 fn Link.can_deliver(self, status: Status) -> Bool {
   status.has_bytes and (@is_online() or status.state is :ending(_))
 }
@@ -149,7 +150,7 @@ pub fn Link.deliver(
   if is_behind { [] } else { Exchange.receive(@line, @speed.burst_size()) }
 }
 
-// Returns true if the far end has hung up, and all its bytes have been delivered.
+// Returns true if the far end or S30 has hung up, and all the far end's bytes have been delivered.
 pub fn Link.lose_carrier(self, now: MonotonicTime) -> Bool {
   claim result == Exchange.lose_carrier(@line) returned true
   claim if now >= @earliest_end { Exchange.lose_carrier(@line) called }

@@ -37,7 +37,7 @@ fn serve(address: net.Address) {
       port => Console.line("listening on {address.line_with_port(port)}"),
       connection => talk.handle_connection(edit connection),
       talk.send_goodbye,
-      background: () => exchange.run_hunts(),
+      background: () => exchange.run_timers(),
     )
     if not has_listened { tasks.quit(1) }
   }

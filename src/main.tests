@@ -1727,6 +1727,155 @@ test "a call moves on even if neither machine is reading" {
   })
 }
 
+// ## Quiet calls
+
+// A one-line board whose number is 2001 and whose S30 is 1, and a caller.
+unique type Pair { board: Terminal, ann: Terminal, number: Text, key: Text }
+
+fn open_timed_board() -> Pair {
+  sim.set_max_delay(0ms)  // These tests say when each thing happens.
+  board = Terminal("")
+  key = key_in(board.ask("AT+CLAIM=2001\r")) else panic("no key")
+  expect board.ask("ATE0S0=1S30=1\r") == ok
+  number = board.number()
+  Pair { board, ann: Terminal(""), number, key }
+}
+
+// The stopwatch starts as the call connects.
+fn connect_and_time(ann: Terminal, board: Terminal, setup: Str = "") -> Stopwatch {
+  watch = dial_and_time(ann, "{setup}D2001")
+  connected = ann.receive_after(1ms)
+  expect connected.contains("CONNECT") and board.receive() == ring + connected
+  watch
+}
+
+// Sends text at that second.
+fn Stopwatch.send_at(self, second: Int, machine: Terminal, text: Str) {
+  _ = tasks.sleep(@began + 1s * second - Clock.monotonic())
+  machine.send(text)
+}
+
+test "a call that stays quiet for S30 is hung up, and its line is free for the next" {
+  with_server(() => {
+    Pair { board, ann, number, .. } = open_timed_board()
+    bob = Terminal("")
+    watch = connect_and_time(ann, board)
+    expect watch.until(9, [board, ann]) == ["", ""] and bob.ask("ATD2001\r") == busy
+    expect watch.until(11, [board, ann]) == ["10 NO CARRIER", "10 NO CARRIER"]
+    expect board.ask(list_lines) == rows([number], ["FREE 0"])
+    watch.send_at(12, ann, "ATD2001\r")
+    expect watch.until(30, [board, ann])
+      == ["12 RING, 12 CONNECT 33600, 22 NO CARRIER", "12 CONNECT 33600, 22 NO CARRIER"]
+  })
+}
+
+test "a byte from either end starts the quiet time again" {
+  with_server(() => {
+    Pair { board, ann, .. } = open_timed_board()
+    watch = connect_and_time(ann, board)
+    watch.send_at(7, ann, "x")
+    expect watch.until(13, [board, ann]) == ["7 x", ""]
+    watch.send_at(14, board, "y")
+    expect watch.until(30, [board, ann]) == ["24 NO CARRIER", "14 y, 24 NO CARRIER"]
+  })
+}
+
+test "a long listing at a slow speed keeps the call up while it's arriving" {
+  with_server(() => {
+    Pair { board, ann, .. } = open_timed_board()
+    watch = connect_and_time(ann, board, "S37=3")
+    text = long_text(600)
+    board.send(text)
+    heard = ann.receive_after(19_900ms)
+    expect heard.size < 600 and heard + ann.receive_after(100ms) == text
+    expect ann.receive_after(9_900ms) == "" and board.receive() == ""
+    expect ann.receive_after(100ms) == no_carrier and board.receive() == no_carrier
+    expect watch.until(45, [board, ann]) == ["", ""]
+  })
+}
+
+test "the first S30 to run out ends the call, and each machine is told as its Q and V choose" {
+  (form, reply, goodbye) = each(("V0", "0\r", "3\r"), ("Q1", "", ""))
+  (boards, anns, due) = each((3, 2, 20s), (2, 3, 20s), (2, 2, 20s), (0, 255, 2_550s))
+  with_server(() => {
+    Pair { board, ann, .. } = open_timed_board()
+    expect board.ask("ATS30={boards}{form}\r") == reply
+    expect ann.ask("ATS30={anns}D2001\r") == connect
+    _ = board.receive()
+    expect ann.receive_after(due - 50ms) == "" and board.receive() == ""
+    expect ann.receive_after(100ms) == no_carrier and board.receive() == goodbye
+  })
+}
+
+test "with S30 at 0, a quiet call stays up" {
+  with_server(() => {
+    Pair { board, ann, .. } = open_timed_board()
+    expect board.ask("ATS30=0\r") == ok
+    _ = connect_and_time(ann, board)
+    _ = tasks.sleep(each(60s, 1h))
+    expect ann.ask("x") == "" and board.ask("y") == "x" and ann.receive() == "y"
+  })
+}
+
+test "S30 is read again at the CONNECT after O, and a change makes no difference until then" {
+  (command, board_is_told, ann_is_told) = each(
+    ("ATS30=2O\r", "5 CONNECT 33600, 25 NO CARRIER", "25 NO CARRIER"),
+    ("ATS30=0\r", "5 OK, 12 NO CARRIER", "12 NO CARRIER"),
+    ("ATS30=0O\r", "5 CONNECT 33600", ""),
+  )
+  with_server(() => {
+    Pair { board, ann, .. } = open_timed_board()
+    watch = connect_and_time(ann, board)
+    watch.send_at(2, board, "+++")
+    expect watch.until(4, [board, ann]) == ["3 OK", ""]
+    watch.send_at(5, board, command)
+    expect watch.until(40, [board, ann]) == [board_is_told, ann_is_told]
+  })
+}
+
+test "the quiet time runs in command mode, whatever commands are sent" {
+  with_server(() => {
+    Pair { board, ann, .. } = open_timed_board()
+    identity = ann.ask("ATI\r")
+    watch = connect_and_time(ann, board)
+    watch.send_at(2, ann, "+++")
+    expect watch.until(4, [board, ann]) == ["", "3 OK"]
+    for second in [5, 7, 9] {
+      watch.send_at(second, ann, "ATI\r")
+      expect ann.ask("") == identity
+    }
+
+    expect watch.until(14, [board, ann]) == ["12 NO CARRIER", "12 NO CARRIER"]
+    expect ann.ask("ATO\r") == no_carrier
+  })
+}
+
+test "S30 does nothing to a line that's dialing, ringing, free or off the hook" {
+  with_server(() => {
+    Pair { board, ann, number, .. } = open_timed_board()
+    expect board.ask("ATS0=0\r") == ok
+    expect dial_and_time(ann, "S30=1S7=20D2001").until(20, [board, ann])
+      == ["0 RING, 6 RING, 12 RING, 18 RING", "20 NO ANSWER"]
+    expect board.ask("ATH1\r") == ok and board.receive_after(15s) == "" and ann.receive() == ""
+    expect board.ask(list_lines) == rows([number], ["OFFHOOK 1"])
+  })
+}
+
+test "a stored S30 takes effect after a crash" {
+  with_server(() => {
+    Pair { board: before, key, .. } = open_timed_board()
+    expect before.ask("ATS30=256\r") == error and before.ask("ATS30=2&W\r") == ok
+    kill()
+    start([])
+
+    board = Terminal("")
+    expect board.ask("AT+KEY={key};S30?\r") == "\r\n002\r\n{ok}"
+    ann = Terminal("")
+    expect connect_and_time(ann, board).until(30, [board, ann])
+      == ["20 NO CARRIER", "20 NO CARRIER"]
+  })
+}
+
 // ## Secrets
 
 // Returns all that eve is told, in a world where the board's key, its stored settings and the words

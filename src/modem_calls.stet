@@ -127,6 +127,7 @@ fn Modem.connect(edit self, speed: Speed) -> Result {
   @call = :connected(Link(@line(), speed, @new_escape(), Clock.monotonic()))
   @has_had_call = true
   @editor.abandon()
+  @start_quiet_time()
   :connect(speed)
 }
 
@@ -142,7 +143,13 @@ fn Modem.go_online(edit self) -> Result {
   escape = @new_escape()
   :connected(link) = edit @call else return :no_carrier
   link.go_online(escape)
-  :connect(link.speed)
+  speed = link.speed
+  @start_quiet_time()
+  :connect(speed)
+}
+
+fn Modem.start_quiet_time(self) {
+  Exchange.start_quiet_time(@line(), @settings.register(profile.quiet_limit))
 }
 
 fn Modem.new_escape(self) -> Escape {

@@ -40,6 +40,7 @@ pub const line_feed: u8 = 4
 pub const backspace_key: u8 = 5
 pub const carrier_wait: u8 = 7  // in seconds
 pub const guard_time: u8 = 12   // in fiftieths of a second
+pub const quiet_limit: u8 = 30  // in tens of seconds
 const line_speed: u8 = 37
 
 table factory_value(register: u8) -> u8 {

@@ -10,8 +10,12 @@ const max_backlog = 64 << 10
 
 pub const ring_interval = 6s
 
-// A line is free only when it's on the hook. It's `:ending` from when the far end hangs up until
-// its own modem has been told, and `:unanswered` from when its hunt runs out of time until then.
+// What S30 counts in.
+pub const quiet_unit = 10s
+
+// A line is free only when it's on the hook. It's `:ending` from when the far end or S30 hangs up
+// until its own modem has been told, and `:unanswered` from when its hunt runs out of time until
+// then.
 pub type State =
   | on_hook
   | off_hook
@@ -30,6 +34,8 @@ data Line {
   inbox: List<u8> = [],  // what the far end has sent, and this one has yet to receive
   last_rung: MonotonicTime = MonotonicTime.distant_past(),
   misses: Int = 0,  // the calls that have stopped ringing it, since one last connected
+  quiet_limit: u8 = 0,  // S30 at this call's last CONNECT, or 0 until its modem has said one
+  quiet_since: MonotonicTime = MonotonicTime.distant_past(),  // then, or the call's last data since
 }
 
 // How many rings a call gives each line, and when its caller stops waiting.
@@ -106,6 +112,7 @@ pub type Switchboard {
     move_on,
     drop_out,
     leave_call,
+    end_if_quiet,
   ] { @keeps_states(old self, none, none) }
 
 pub fn Switchboard.new() -> Switchboard { Switchboard {} }
@@ -520,6 +527,7 @@ pub fn Switchboard.answer(edit self, id: LineId, offer: Offer, now: MonotonicTim
 fn Line.connect(edit self, to: LineId, speed: Speed) {
   @state = :talking(to, speed)
   @misses = 0
+  @quiet_limit = 0
 }
 
 // Frees a line whose call has stopped ringing it without connecting.
@@ -595,7 +603,8 @@ pub fn Switchboard.has_bytes(self, id: LineId) -> Bool {
 }
 
 // This takes all the bytes, even if there isn't room. If the far end has hung up, they go nowhere.
-pub fn Switchboard.send(edit self, id: LineId, bytes: [u8]) {
+// The call stops being quiet even if there are none, as when a modem holds back escape keys.
+pub fn Switchboard.send(edit self, id: LineId, bytes: [u8], now: MonotonicTime) {
   // The bytes join the end of the far end's inbox, and nobody else's.
   claim if (old self).state(id) is :talking(to, _) {
     @inbox(to) == (old self).inbox(to) + bytes and @keeps_inboxes(old self, to)
@@ -604,9 +613,10 @@ pub fn Switchboard.send(edit self, id: LineId, bytes: [u8]) {
   }
 
   if @state(id) is :talking(to, _) { @lines[to].inbox.extend(bytes) }
+  @note_data(id, now)
 }
 
-pub fn Switchboard.receive(edit self, id: LineId, max_size: Size) -> List<u8> {
+pub fn Switchboard.receive(edit self, id: LineId, max_size: Size, now: MonotonicTime) -> List<u8> {
   // Bytes leave an inbox once each, oldest first.
   claim (old self).inbox(id) == result + @inbox(id) and @keeps_inboxes(old self, id)
   claim result.size == min(max_size, (old self).inbox(id).size)
@@ -614,12 +624,57 @@ pub fn Switchboard.receive(edit self, id: LineId, max_size: Size) -> List<u8> {
   edit line = @lines.get(id) else return []
   bytes = copy line.inbox.first_items(max_size)
   line.inbox.remove_range(0, bytes.size)
+  if not bytes.is_empty() { @note_data(id, now) }
   bytes
+}
+
+// ## Timing a quiet call
+
+// Starts this end's quiet time, as its modem says CONNECT.
+pub fn Switchboard.start_quiet_time(edit self, id: LineId, limit: u8, now: MonotonicTime) {
+  edit line = @lines.get(id) else return
+  line.quiet_limit = limit
+  line.quiet_since = now
+}
+
+// Starts the quiet time again at both ends of this line's call.
+fn Switchboard.note_data(edit self, id: LineId, now: MonotonicTime) {
+  :talking(to, _) = @state(id) else return
+  @lines[id].quiet_since = now
+  @lines[to].quiet_since = now
+}
+
+// When its S30 will run out, if its call stays quiet.
+fn Line.quiet_deadline(self) -> MonotonicTime? {
+  if @state is not :talking(_, _) or @quiet_limit == 0 { return none }
+  @quiet_since + quiet_unit * Int(@quiet_limit)
+}
+
+fn Line.has_run_out(self, time: MonotonicTime) -> Bool {
+  @quiet_deadline() is some(deadline) and deadline <= time
+}
+
+pub fn Switchboard.first_quiet_deadline(self) -> MonotonicTime? {
+  try @lines.filter_map((_, line) => line.quiet_deadline()).min()
+}
+
+// The lines whose S30 had run out by `time`.
+pub fn Switchboard.quiet_lines(self, time: MonotonicTime) -> List<LineId> {
+  @lines.keys().filter(id => @lines[id].has_run_out(time))
+}
+
+// Hangs up this line's call if its S30 had run out by `time`. Both ends are told NO CARRIER, so
+// each first receives what it was sent, as if the other had hung up.
+pub fn Switchboard.end_if_quiet(edit self, id: LineId, time: MonotonicTime) {
+  :talking(to, speed) = @state(id) else return
+  if not @lines[id].has_run_out(time) { return }
+  @lines[id].state = :ending(speed)
+  @lines[to].state = :ending(speed)
 }
 
 // ## Ending a call
 
-// Returns true, and frees the line, if it's time to tell its machine that the far end has hung up.
+// Returns true, and frees the line, if it's time to tell its machine that its call is over.
 pub fn Switchboard.lose_carrier(edit self, id: LineId) -> Bool {
   // **Hanging up.** That's only once the line has received all that was sent to it.
   claim result == ((old self).state(id) is :ending(_) and (old self).inbox(id).size == 0)
