@@ -1744,7 +1744,7 @@ fn open_timed_board() -> Pair {
 // The stopwatch starts as the call connects.
 fn connect_and_time(ann: Terminal, board: Terminal, setup: Str = "") -> Stopwatch {
   watch = dial_and_time(ann, "{setup}D2001")
-  connected = ann.receive_after(1ms)
+  connected = ann.receive_after(5ms)
   expect connected.contains("CONNECT") and board.receive() == ring + connected
   watch
 }
@@ -1873,6 +1873,120 @@ test "a stored S30 takes effect after a crash" {
     ann = Terminal("")
     expect connect_and_time(ann, board).until(30, [board, ann])
       == ["20 NO CARRIER", "20 NO CARRIER"]
+  })
+}
+
+test "bytes that are waiting when S30 runs out come before NO CARRIER, whichever end's it is" {
+  with_server(() => {
+    Pair { board, ann, .. } = open_timed_board()
+    watch = connect_and_time(ann, board)
+    (sender, escaper) = each((0, 1), (1, 0))
+    ends: [read Terminal; 2] = [board, ann]
+    watch.send_at(2, ends[escaper], "+++")
+    expect watch.until(4, [ends[escaper]]) == ["3 OK"]
+    watch.send_at(5, ends[sender], "Hello?")
+    expect watch.until(20, [ends[sender], ends[escaper]])
+      == ["15 NO CARRIER", "15 Hello?, 16 NO CARRIER"]
+  })
+}
+
+test "a terminal that stops reading loses its call to S30, but none of its bytes" {
+  with_server(() => {
+    var Pair { board, ann, .. } = open_timed_board()
+    (boards, anns) = each((1, 0), (0, 1), (1, 1))
+    expect board.ask("ATS30={boards}\r") == ok
+    _ = connect_and_time(ann, board, "S30={anns}")
+    text = long_text(80_000)
+    board.send(text)
+
+    // The simulated network holds 20 seconds of that.
+    if each(true, false) {
+      expect board.receive_after(29s) == "" and board.receive_after(2s) == no_carrier
+    } else {
+      board.finish_sending()
+    }
+
+    heard = ann.receive_after(1m) + ann.receive_after(10s)
+    expect heard == text + no_carrier
+  })
+}
+
+test "neither end's S30 cuts short an escape, or loses plus signs that are being held" {
+  (keys, told, far_end_is_told) = each(
+    ("+++", "14 OK, 19 NO CARRIER", "19 NO CARRIER"),
+    ("++", "24 NO CARRIER", "14 ++, 24 NO CARRIER"),
+  )
+  with_server(() => {
+    Pair { board, ann, .. } = open_timed_board()
+    expect board.ask("ATS12=250\r") == ok
+    watch = connect_and_time(ann, board, "S12=250")
+    (typist, far_end) = each((0, 1), (1, 0))
+    ends: [read Terminal; 2] = [board, ann]
+    watch.send_at(9, ends[typist], keys)
+    expect watch.until(30, [ends[typist], ends[far_end]]) == [told, far_end_is_told]
+  })
+}
+
+test "a board that's held back by a caller who has walked away is freed, and runs none of its data" {
+  with_server(() => {
+    Pair { board, ann, number, .. } = open_timed_board()
+    watch = connect_and_time(ann, board)
+    watch.send_at(2, ann, "+++")
+    expect watch.until(4, [ann]) == ["3 OK"]
+    watch.send_at(5, board, "ATI\r".repeat(25_000))
+    expect watch.until(20, [board]) == ["16 NO CARRIER"]
+    expect board.ask(list_lines) == rows([number], ["FREE 0"])
+    expect ann.receive_after(20s) + ann.receive_after(2s) == "ATI\r".repeat(16_384) + no_carrier
+  })
+}
+
+test "S30 hangs up even if its modem is waiting for its machine to read" {
+  with_server(() => {
+    Pair { board, ann, number, .. } = open_timed_board()
+    watch = connect_and_time(ann, board)
+    watch.send_at(2, board, "+++")
+    watch.send_at(4, board, "AT{long_question}\r".repeat(4))
+    expect watch.until(20, [ann]) == ["12 NO CARRIER"]
+
+    // A modem that hadn't been waiting would have freed its line.
+    expect ann.ask("ATD2001\r") == busy
+    expect (board.receive() + board.receive_after(1s)).contains(no_carrier)
+    expect board.ask(list_lines) == rows([number], ["FREE 0"])
+  })
+}
+
+test "the last call's S30 doesn't end one that a waiting modem has yet to say CONNECT to" {
+  with_server(() => {
+    Pair { board, ann, .. } = open_timed_board()
+    expect connect_and_time(ann, board, "S30=1").until(10, [board, ann])
+      == ["10 NO CARRIER", "10 NO CARRIER"]
+    expect board.ask("ATS30=0\r") == ok
+    ann.send("AT{long_question}\r".repeat(2))
+    _ = tasks.sleep(1s)
+    expect dial_and_time(ann, "{long_question}D2001").until(30, [board])
+      == ["0 RING, 0 CONNECT 33600"]
+    expect (ann.receive() + ann.receive_after(10ms)).ends_with(connect)
+    expect ann.receive_after(9_900ms) == "" and ann.receive_after(200ms) == no_carrier
+  })
+}
+
+test "if both machines send just as S30 runs out, the two ends agree on what happened" {
+  with_server(() => {
+    Pair { board, ann, .. } = open_timed_board()
+    watch = connect_and_time(ann, board, "S30=1")
+    ms = each(9_999, 10_000, 10_019, 10_020, 10_021, 10_022, 10_030)
+    _ = tasks.sleep(watch.began + 1ms * ms - Clock.monotonic())
+    simulate(only: [], () => {
+      _ = tasks.all(() => ann.send("x"), () => board.send("y"))
+      _ = tasks.sleep(2s)
+    })
+
+    heard = (ann.receive(), board.receive())
+    if heard == (no_carrier, no_carrier) {
+      expect ms >= 10_000
+    } else {
+      expect heard == ("y", "x") and ms < 10_030
+    }
   })
 }
 
