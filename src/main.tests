@@ -8,6 +8,7 @@ import server/scenarios {
 import ./dialing
 import ./hunting
 import ./locking
+import ./quiet
 import ./terminal { Terminal }
 import ./traffic
 
@@ -1833,6 +1834,17 @@ test "S30 is read again at the CONNECT after O, and a change makes no difference
   })
 }
 
+test "O starts only its own end's time" {
+  with_server(() => {
+    Pair { board, ann, .. } = open_timed_board()
+    watch = connect_and_time(ann, board, "S30=1")
+    watch.send_at(2, ann, "+++")
+    expect watch.until(4, [board, ann]) == ["", "3 OK"]
+    watch.send_at(9, ann, "ATO\r")
+    expect watch.until(20, [board, ann]) == ["12 NO CARRIER", "9 CONNECT 33600, 12 NO CARRIER"]
+  })
+}
+
 test "the quiet time runs in command mode, whatever commands are sent" {
   with_server(() => {
     Pair { board, ann, .. } = open_timed_board()
@@ -2050,6 +2062,13 @@ test "calls ring, move on and are missed as a plain model says" (steps: StepCoun
 
 test "a line is locked and unlocked as a plain model says" (steps: StepCount) {
   with_server(() => locking.play_day(steps / 2))
+}
+
+type CallCount = Int where 2 <= it <= 4
+
+test "quiet calls are hung up when a plain model says, and no sooner" (calls: CallCount) {
+  sim.set_max_delay(0ms)  // The model says in which tick a call ends.
+  with_server(() => quiet.play_calls(calls))
 }
 
 table Rate | setting: Int | bps: Int {
