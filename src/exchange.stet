@@ -130,7 +130,29 @@ fn Office.start_quiet_time(edit self, line: LineId, limit: u8) {
 fn Office.first_quiet_deadline(self) -> MonotonicTime? { @board.first_quiet_deadline() }
 
 fn Office.end_quiet_calls(edit self, time: MonotonicTime) {
-  for line in @board.quiet_lines(time) {
+  spec before = old @board
+
+  // **Quiet calls.** A line's call is hung up exactly when either end's S30 has run out.
+  claim every id: LineId {
+    if before.state(id) is :talking(to, speed)
+        and (before.is_too_quiet(id, time) or before.is_too_quiet(to, time)) {
+      @board.state(id) == :ending(speed)
+    } else {
+      @board.state(id) == before.state(id)
+    }
+  }
+
+  quiet = @board.quiet_lines(time)
+  for at, line in quiet {
+    invariant every id: LineId {
+      if before.state(id) is :talking(to, speed) and (quiet[..at].has(id) or quiet[..at].has(to)) {
+        @board.state(id) == :ending(speed)
+      } else {
+        @board.state(id) == before.state(id)
+          and @board.is_too_quiet(id, time) == before.is_too_quiet(id, time)
+      }
+    }
+
     @wake_both_ends(line)
     @board.end_if_quiet(line, time)
   }
@@ -174,6 +196,11 @@ const catch_up_time = 20ms
 
 // Hangs up each call when its S30 runs out.
 fn run_quiet_timers() {
+  // No call is judged by a time that has yet to come.
+  claim before Exchange.end_quiet_calls(time) {
+    last Clock.monotonic() returned now and time == now
+  }
+
   loop {
     // A time that starts later has a whole unit to run, so there's no need to be woken for one.
     now = Clock.monotonic()

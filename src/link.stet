@@ -79,9 +79,12 @@ pub fn Link.take_data(edit self, input: [u8], now: MonotonicTime) -> Size {
     identical(self, old self)
   }
 
+  // Any byte that's taken starts the quiet time again, even a key that's held. So S30 can't cut an
+  // escape short.
+  claim Exchange.send called == (result > 0)
+
   bytes = input.first_items(Exchange.room(@line))
   if edit @mode is :online(escape) and not bytes.is_empty() {
-    // This starts the quiet time again even if the keys are held, so S30 can't cut an escape short.
     Exchange.send(@line, escape.hear(bytes, now))
   }
 
@@ -104,6 +107,9 @@ pub fn Link.pause(edit self, time: MonotonicTime) -> Bool {
   claim if @escape() is some(escape) {
     (old self).escape() is some(before) and escape.has_paused(before, time)
   }
+
+  // A silence only starts the quiet time again if it shows that held keys were data.
+  claim before Exchange.send(_, bytes) { bytes != [] }
 
   :online(escape) = edit @mode else return false
   match escape.pause(time) {

@@ -18,6 +18,10 @@ claim never uses Exchange.receive except [Modem.advance]
 claim never uses Exchange.lose_carrier except [Modem.advance]
 claim never uses Modem.drop_output except [talk.send_output, talk.flush_output]
 
+// S30 is read only at a CONNECT, and only its timer acts on it.
+claim never uses Exchange.start_quiet_time except [Modem.connect, Modem.go_online]
+claim never uses Exchange.end_quiet_calls except [exchange.run_timers]
+
 // Only a modem changes what's saved, so nothing gets around its lock.
 claim never uses directory.Subscription.store_profile except [Modem.take_input]
 claim never uses directory.Subscription.store_hunt except [Modem.take_input]

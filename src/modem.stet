@@ -38,7 +38,7 @@ pub unique type Modem {
   seen: Status = Status {},  // the line, as `advance` last left it
   pub readonly output: List<u8> = [],
 }
-  // A modem sends, receives, hangs up and picks up only on its own line.
+  // A modem sends, receives, hangs up, picks up and sets S30 only on its own line.
   claim if @call is :connected(link) { link.line == @jack.line }
   claim every method { @jack.line == old @jack.line }
   claim every pub method {
@@ -52,6 +52,9 @@ pub unique type Modem {
   }
   claim every pub method {
     before Exchange.pick_up(line) { line == old @jack.line }
+  }
+  claim every pub method {
+    before Exchange.start_quiet_time(line, _) { line == old @jack.line }
   }
   // **Busy.** The machine hears it only from the switchboard.
   claim every pub method {

@@ -124,6 +124,9 @@ fn Modem.connect(edit self, speed: Speed) -> Result {
     @escape() is some(escape) and identical(escape, fresh)
   }
 
+  claim Exchange.start_quiet_time(@line(), @settings.register(30)) called
+  claim Exchange.start_quiet_time.calls.size == 1
+
   @call = :connected(Link(@line(), speed, @new_escape(), Clock.monotonic()))
   @has_had_call = true
   @editor.abandon()
@@ -139,6 +142,10 @@ fn Modem.go_online(edit self) -> Result {
         @escape() is some(escape) and identical(escape, fresh)
       }
   }
+
+  // S30 is read again, and this end's quiet time starts again, just when it says CONNECT.
+  claim (result is :connect(_)) == Exchange.start_quiet_time(@line(), @settings.register(30)) called
+  claim Exchange.start_quiet_time.calls.size <= 1
 
   escape = @new_escape()
   :connected(link) = edit @call else return :no_carrier

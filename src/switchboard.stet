@@ -96,6 +96,10 @@ pub type Switchboard {
       }
     }
   }
+  // **Quiet calls.** Only these change a call's S30 or its quiet time, and each says exactly how.
+  claim every method except [answer, start_quiet_time, send, receive, note_data] {
+    @keeps_quiet_times(old self, none, none)
+  }
   // Only these change which lines a number has.
   claim every method except [plug_in, unplug, join_group] { @keeps_numbers(old self, none) }
   // Only these take or free a line, and each says exactly which.
@@ -287,6 +291,50 @@ spec fn Switchboard.counts_misses(self, before: Switchboard) -> Bool {
         was.misses
       }
     }
+  }
+}
+
+// Whether a line is in a call that by `time` has been quiet for as long as its S30 says.
+pub spec fn Switchboard.is_too_quiet(self, id: LineId, time: MonotonicTime) -> Bool {
+  @lines.get(id) is some(line)
+    and line.state is :talking(_, _)
+    and line.quiet_limit > 0
+    and time - line.quiet_since >= 10s * Int(line.quiet_limit)
+}
+
+// Whether each other line that's in a call was in it before, with the same S30 and quiet time.
+spec fn Switchboard.keeps_quiet_times(
+  self,
+  before: Switchboard,
+  end: LineId?,
+  far_end: LineId?,
+) -> Bool {
+  every id, line in @lines {
+    if line.state is :talking(_, _) and id != end and id != far_end {
+      before.lines.get(id) is some(was)
+        and was.state == line.state
+        and was.quiet_limit == line.quiet_limit
+        and was.quiet_since == line.quiet_since
+    }
+  }
+}
+
+// Whether the quiet time has started again at both ends of this line's call, and at no others.
+spec fn Switchboard.has_noted_data(
+  self,
+  before: Switchboard,
+  id: LineId,
+  now: MonotonicTime,
+) -> Bool {
+  every end, line in @lines {
+    before.lines.get(end) is some(was)
+      and line.quiet_limit == was.quiet_limit
+      and line.quiet_since
+        == if line.state is :talking(to, _) and (end == id or to == id) {
+          now
+        } else {
+          was.quiet_since
+        }
   }
 }
 
@@ -510,6 +558,15 @@ pub fn Switchboard.answer(edit self, id: LineId, offer: Offer, now: MonotonicTim
     result is none and identical(self, before)
   }
 
+  // No S30 from an earlier call counts in this one.
+  claim if result is not none and before.state(id) is :ringing(caller) {
+    @lines[id].quiet_limit == 0
+      and @lines[caller].quiet_limit == 0
+      and @keeps_quiet_times(before, id, caller)
+  } else {
+    @keeps_quiet_times(before, none, none)
+  }
+
   claim @keeps_inboxes(before, none) and @keeps_times(before, before.far_end(id))
 
   :ringing(caller) = @state(id) else return none
@@ -612,6 +669,8 @@ pub fn Switchboard.send(edit self, id: LineId, bytes: [u8], now: MonotonicTime) 
     @keeps_inboxes(old self, none)
   }
 
+  claim @has_noted_data(old self, id, now)
+
   if @state(id) is :talking(to, _) { @lines[to].inbox.extend(bytes) }
   @note_data(id, now)
 }
@@ -620,6 +679,11 @@ pub fn Switchboard.receive(edit self, id: LineId, max_size: Size, now: Monotonic
   // Bytes leave an inbox once each, oldest first.
   claim (old self).inbox(id) == result + @inbox(id) and @keeps_inboxes(old self, id)
   claim result.size == min(max_size, (old self).inbox(id).size)
+  claim if result == [] {
+    @keeps_quiet_times(old self, none, none)
+  } else {
+    @has_noted_data(old self, id, now)
+  }
 
   edit line = @lines.get(id) else return []
   bytes = copy line.inbox.first_items(max_size)
@@ -632,6 +696,9 @@ pub fn Switchboard.receive(edit self, id: LineId, max_size: Size, now: Monotonic
 
 // Starts this end's quiet time, as its modem says CONNECT.
 pub fn Switchboard.start_quiet_time(edit self, id: LineId, limit: u8, now: MonotonicTime) {
+  claim if @lines.get(id) is some(line) { line.quiet_limit == limit and line.quiet_since == now }
+  claim @keeps_quiet_times(old self, id, none) and @keeps_inboxes(old self, none)
+
   edit line = @lines.get(id) else return
   line.quiet_limit = limit
   line.quiet_since = now
@@ -639,33 +706,58 @@ pub fn Switchboard.start_quiet_time(edit self, id: LineId, limit: u8, now: Monot
 
 // Starts the quiet time again at both ends of this line's call.
 fn Switchboard.note_data(edit self, id: LineId, now: MonotonicTime) {
+  claim @has_noted_data(old self, id, now) and @keeps_inboxes(old self, none)
+
   :talking(to, _) = @state(id) else return
   @lines[id].quiet_since = now
   @lines[to].quiet_since = now
 }
 
-// When its S30 will run out, if its call stays quiet.
-fn Line.quiet_deadline(self) -> MonotonicTime? {
+// How long its S30 lets its call stay quiet, if it has a call and a limit.
+fn Line.max_quiet(self) -> Duration? {
   if @state is not :talking(_, _) or @quiet_limit == 0 { return none }
-  @quiet_since + quiet_unit * Int(@quiet_limit)
+  quiet_unit * Int(@quiet_limit)
 }
 
+fn Line.quiet_deadline(self) -> MonotonicTime? { @quiet_since + (try @max_quiet()) }
+
 fn Line.has_run_out(self, time: MonotonicTime) -> Bool {
-  @quiet_deadline() is some(deadline) and deadline <= time
+  @max_quiet() is some(limit) and time - @quiet_since >= limit
 }
 
 pub fn Switchboard.first_quiet_deadline(self) -> MonotonicTime? {
+  // No S30 runs out before it.
+  claim every id: LineId {
+    every time: MonotonicTime {
+      if @is_too_quiet(id, time) { result is some(deadline) and deadline <= time }
+    }
+  }
+
   try @lines.filter_map((_, line) => line.quiet_deadline()).min()
 }
 
 // The lines whose S30 had run out by `time`.
 pub fn Switchboard.quiet_lines(self, time: MonotonicTime) -> List<LineId> {
+  claim every id: LineId { result.has(id) == @is_too_quiet(id, time) }
+
   @lines.keys().filter(id => @lines[id].has_run_out(time))
 }
 
 // Hangs up this line's call if its S30 had run out by `time`. Both ends are told NO CARRIER, so
 // each first receives what it was sent, as if the other had hung up.
 pub fn Switchboard.end_if_quiet(edit self, id: LineId, time: MonotonicTime) {
+  // **Quiet calls.** One that has been quiet for that long is hung up, and no other.
+  claim if (old self).is_too_quiet(id, time) {
+    (old self).state(id) is :talking(_, speed)
+      and @state(id) == :ending(speed)
+      and @has_left_call(old self, id)
+  } else {
+    identical(self, old self)
+  }
+
+  // Neither end loses what it was sent.
+  claim @keeps_inboxes(old self, none)
+
   :talking(to, speed) = @state(id) else return
   if not @lines[id].has_run_out(time) { return }
   @lines[id].state = :ending(speed)
