@@ -84,13 +84,20 @@ settings, which `ATZ` restores. So set S2 to a key that the board never echoes.
 Have each line send `AT+KEY=` just once, before it sets S0, and not after every call. A caller who
 fakes NO CARRIER would be sent the key, and after a real one, a late echo would find the line unlocked.
 
+Set S30, so that a caller who walks away doesn't keep a line. `ATS30=30&W` hangs up after five quiet
+minutes, which leaves time to read a long page. A byte of data in either direction starts that time
+again, so a board that keeps redrawing a clock is never quiet. Commands don't, and a change to S30 only
+counts from the next CONNECT. Both machines get any bytes that were waiting, and then NO CARRIER.
+
 A machine that's 64 KB ahead of its call, which is 20 seconds at the top speed, can't escape until the
 far end catches up. Its `+++` and `ATH` are data, and a caller who's in command mode or isn't reading
 may never catch up. Disconnecting then can lose its bytes: if it's over 128 KB ahead and is sent
 anything afterwards, its own system can drop the excess. The old line stays taken until the far end
-catches up or hangs up, but a board that reconnects and gives its key gets a free line at once.
+catches up or hangs up, but a board that reconnects and gives its key gets a free line at once. S30
+also ends such a call if the far end takes nothing, and then only the first 64 KB is delivered.
 
-On a slow serial port, set S37 to match, or results will wait behind a long backlog.
+On a slow serial port, set S37 to match, or results will wait behind a long backlog. S30 can't see a
+machine work through that backlog, and may take the call for a quiet one.
 
 ## Commands
 | Command | What it does |
@@ -114,6 +121,7 @@ On a slow serial port, set S37 to match, or results will wait behind a long back
 | S2, S12 | The escape key, or over 127 for none; its silence, in fiftieths of a second | 43, 50 |
 | S3, S4, S5 | Return, line feed and backspace | 13, 10, 8 |
 | S7 | Seconds to wait for an answer | 50 |
+| S30 | How long a call may stay quiet before it's hung up, in tens of seconds, or 0 for no limit | 0 |
 | S37 | The top speed: 3 is 300, 5 is 1200, 6 is 2400, 8 is 4800, 9 is 9600, 11 is 14400, 13 is 19200, 17 is 28800, and 19 or 0 is 33600. `N0` refuses a slower one | 0 |
 
 The other registers, and the usual init-string switches such as `M0`, `&C1` and `&K3`, are
@@ -148,6 +156,15 @@ remembered and have no effect. NOTES.md has the finer rules.
   only if they have none in common.
 - A half-typed command is forgotten when a call connects.
 
+**Quiet calls** (src/switchboard.stet, src/exchange.stet, src/modem_calls.stet, src/link.stet)
+- When the exchange looks for quiet calls, it hangs up each one that has been quiet for as long as
+  either end's S30 says, and no other. It ends none for an S30 of 0, changes no line that isn't in a
+  call, and drops no bytes that the call holds. That it looks in time is only tested.
+- A modem gives the switchboard its S30 when it connects and when `O` goes back to a call, and at no
+  other time. That starts its own quiet time, and no S30 from an earlier call counts.
+- Both ends' time starts again when a modem takes a byte online, passes on keys that it had held, or
+  receives a byte for its machine. Commands other than `O` don't start it, and nor do other calls.
+
 **Escaping** (src/escape.stet, src/link.stet, src/modem.stet, src/talk.stet)
 - A modem that's online goes to command mode exactly when three escape keys, and nothing else, come
   between two silences that it's told of. It then says OK, and its call stays up.
@@ -162,10 +179,10 @@ remembered and have no effect. NOTES.md has the finer rules.
 **Delivery** (the same files, and src/modem_calls.stet)
 - Sent bytes go only to the far end, which receives them once each and in order, even after the
   sender hangs up. It can't lose its carrier until it has received them all.
-- Its modem doesn't end the call by itself before then. It gives its machine each byte that it
-  receives, with NO CARRIER after the last. Before it next waits for input, all of that is written,
-  unless the connection has broken. What there was no room for is kept in order, up to 4 KB,
-  and a wait for input or news then times out within 34 ms, so that it's offered again.
+- Its modem doesn't leave the call by itself before then, even if S30 has hung up. It gives its machine
+  each byte that it receives, with NO CARRIER after the last. Before it next waits for input, all of
+  that is written, unless the connection has broken. What there was no room for is kept in order, up to
+  4 KB, and a wait for input or news then times out within 34 ms, so that it's offered again.
 - A write that fails doesn't stop an online machine's input from being read, given that `+CLAIM`
   never leaves one online, which is only tested.
 
@@ -187,26 +204,29 @@ remembered and have no effect. NOTES.md has the finer rules.
 
 ### Where the proofs stop
 Each proof is about one step of one part. A modem's are about what it asks of the exchange and does
-with the answers. That src/exchange.stet passes those on to the switchboard and wakes the far end,
-and that a modem and the switchboard agree through a whole call, is only tested. The proofs trust
-Stet's listener and store, and say nothing about bytes that TCP loses.
+with the answers. That src/exchange.stet passes those on to the switchboard, with the right time, and
+wakes the far end, and that a modem and the switchboard agree through a whole call, is only tested. The
+proofs trust Stet's listener and store, and say nothing about bytes that TCP loses.
 
 ## What's only tested
 - Reading AT commands and numbers, which step each command runs, and the words and digits of results.
-- When things happen: ringing, moving on, pacing, and waking to look for a silence.
+- When things happen: ringing, moving on, pacing, hanging up a quiet call, and waking to look for a silence.
 - That a machine's echo of a call's last bytes isn't run as a command, if it comes within a second.
 - That a key does unlock a line, and that a locked line's other commands still work.
 - That a machine which reads slowly is still heard, and in the end gets all the rest.
 - What the machines are told when a call moves, and that it moves even if neither is reading.
+- That S30 hangs up even if a machine isn't reading, cuts no escape short, and spares a call whose data
+  came while the server was running late.
 - The limits on connections and claims, and that data from before `+HUNT` still opens.
 - That the listener hands over all of a machine's last bytes after a reset, and that numbers and
   settings survive crashes.
 - That no reply to a stranger depends on a key, a stored profile or another's call.
 
-src/main.tests runs the server on a simulated network, clock and disk. Four of its tests compare it
+src/main.tests runs the server on a simulated network, clock and disk. Five of its tests compare it
 with plain models: src/traffic.tests draws timed traffic and hang-ups from both ends of a call,
 src/dialing.tests draws commands for four machines, src/hunting.tests draws timed calls to boards
-whose lines come and go, and src/locking.tests draws one machine's calls, keys and settings.
-test/calls.py runs the built server with real sockets, 450 machines at once and floods, and
-test/boards.py with a board of 4,999 lines. slow/long_calls.py, which is run by hand, does so for calls
+whose lines come and go, src/locking.tests draws one machine's calls, keys and settings, and
+src/quiet.tests draws calls with long pauses under S30. test/calls.py runs the built server with real
+sockets, 450 machines at once and floods, test/boards.py with a board of 4,999 lines, and test/quiet.py
+with 2,500 calls that go quiet together. slow/long_calls.py, which is run by hand, does so for calls
 that take minutes.
