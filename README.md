@@ -163,7 +163,7 @@ remembered and have no effect. NOTES.md has the finer rules.
 - A modem gives the switchboard its S30 when it connects and when `O` goes back to a call, and at no
   other time. That starts its own quiet time, and no S30 from an earlier call counts.
 - Both ends' time starts again when a modem takes a byte online, passes on keys that it had held, or
-  receives a byte for its machine. Commands other than `O` don't start it, and nor do other calls.
+  receives a byte for its machine. In a call, no command but `O` starts it, and nor do other calls.
 
 **Escaping** (src/escape.stet, src/link.stet, src/modem.stet, src/talk.stet)
 - A modem that's online goes to command mode exactly when three escape keys, and nothing else, come
@@ -210,7 +210,8 @@ proofs trust Stet's listener and store, and say nothing about bytes that TCP los
 
 ## What's only tested
 - Reading AT commands and numbers, which step each command runs, and the words and digits of results.
-- When things happen: ringing, moving on, pacing, hanging up a quiet call, and waking to look for a silence.
+- When things happen: ringing, moving on, pacing, hanging up a quiet call, and waking to look for a
+  silence.
 - That a machine's echo of a call's last bytes isn't run as a command, if it comes within a second.
 - That a key does unlock a line, and that a locked line's other commands still work.
 - That a machine which reads slowly is still heard, and in the end gets all the rest.
