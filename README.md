@@ -128,13 +128,15 @@ The other registers, and the usual init-string switches such as `M0`, `&C1` and 
 remembered and have no effect. NOTES.md has the finer rules.
 
 ## What's proved
+Each connection has a *modem*. They all share one *switchboard*, which holds the lines and the calls.
+
 **Busy and hunting** (src/switchboard.stet, src/modem_calls.stet)
 - A modem reports BUSY only if the switchboard does, which is only if the number has lines and all
   are taken. Dialing rings that number's free line that was rung longest ago, and disturbs no other.
 - Hanging up and losing the carrier free a line, unless it's ringing, and unplugging removes it. A
   modem hangs up after `H`, after `Z`, and after a dial that gets BUSY or NO ANSWER at once.
   Sending, receiving and signing in take and free no line.
-- A line that joins a number's group leaves any other, and a new line is in none.
+- A line that takes a claimed number gets no new calls for its last one. A new line has none.
 
 **Moving on** (the same files)
 - A call rings one line at a time. Each was free and one of the dialed number's when it began to ring,
@@ -151,62 +153,72 @@ remembered and have no effect. NOTES.md has the finer rules.
 
 **Calls** (src/switchboard.stet, src/speeds.stet, src/profile.stet)
 - A call has two ends, which know only each other. A modem sends, receives and hangs up only on its
-  own line. No bytes are left for the next call, and the switchboard can't panic.
+  own line, and the switchboard can't panic.
+- The switchboard keeps none of a call's bytes for the next call. But bytes that are still on their way
+  to the server when a call ends can reach the next caller (bug 1 in REVIEWS.md).
 - Both ends have the same speed. It's the fastest that S37 and `N` allow at both, and there's none
   only if they have none in common.
 - A half-typed command is forgotten when a call connects.
 
 **Quiet calls** (src/switchboard.stet, src/exchange.stet, src/modem_calls.stet, src/link.stet)
-- When the exchange looks for quiet calls, it hangs up each one that has been quiet for as long as
+- When the server looks for quiet calls, it hangs up each one that has been quiet for as long as
   either end's S30 says, and no other. It ends none for an S30 of 0, changes no line that isn't in a
-  call, and drops no bytes that the call holds. That it looks in time is only tested.
+  call, and drops no bytes that are waiting in the call. That it looks in time is only tested.
 - A modem gives the switchboard its S30 when it connects and when `O` goes back to a call, and at no
   other time. That starts its own quiet time, and no S30 from an earlier call counts.
-- Both ends' time starts again when a modem takes a byte online, passes on keys that it had held, or
-  receives a byte for its machine. In a call, no command but `O` starts it, and nor do other calls.
+- Both ends' time starts again when a modem reads a byte of data, passes on plus signs that it had
+  delayed, or takes a byte out of the call for its machine. No command but `O` starts it again, and
+  nor do other calls.
 
 **Escaping** (src/escape.stet, src/link.stet, src/modem.stet, src/talk.stet)
 - A modem that's online goes to command mode exactly when three escape keys, and nothing else, come
-  between two silences that it's told of. It then says OK, and its call stays up.
-- It passes every other byte that it takes to the call, unchanged, once and in order, and runs none
-  as a command.
-- It's told of a silence exactly when a wait for input times out, and only up to when that wait began.
-  There's no such wait while a machine is 64 KB ahead (see the advice to boards).
+  between two silences that it has noticed. It then says OK, and its call stays up.
+- It passes every other byte that it reads online to the call, unchanged, once and in order, and runs
+  none as a command.
+- It notices a silence only by waiting for input and getting none. That it notices every silence isn't
+  proved, and `+++` is data when it misses one. It can miss one that's barely as long as S12, or that
+  ends right at CONNECT or while the server is running late (bug 2 in REVIEWS.md). It notices none
+  while its machine is 64 KB ahead (see the advice to boards).
 - After each CONNECT it listens for S2's key and S12's silence, counted from the machine's last byte.
-  The key also counts with its top bit set exactly when the line editor says that the last command
-  line had such a bit. That the editor is right about it is only tested.
+  The key also counts with its top bit set exactly when the last command line was found to have such
+  a bit. Finding that bit is only tested.
 
 **Delivery** (the same files, and src/modem_calls.stet)
 - Sent bytes go only to the far end, which receives them once each and in order, even after the
   sender hangs up. It can't lose its carrier until it has received them all.
 - Its modem doesn't leave the call by itself before then, even if S30 has hung up. It gives its machine
-  each byte that it receives, with NO CARRIER after the last. Before it next waits for input, all of
-  that is written, unless the connection has broken. What there was no room for is kept in order, up to
-  4 KB, and a wait for input or news then times out within 34 ms, so that it's offered again.
-- A write that fails doesn't stop an online machine's input from being read, given that `+CLAIM`
-  never leaves one online, which is only tested.
+  each byte that it receives, with NO CARRIER after the last.
+- If a machine has no room for its bytes, its modem keeps up to 4 KB in order and offers them again,
+  without waiting for the machine to type. It drops them only if the connection has broken.
+- An online machine's bytes are still read after a write to it has failed. That relies on `+CLAIM`
+  never leaving a machine online, which is only tested.
 
 **Numbers and keys** (src/directory.stet, src/modem.stet)
 - No change to the saved data removes a claimed number or changes its key. That's also checked on
   every save.
-- A key opens a number exactly when its hash is that number's, and a line joins a group only by its
-  key or by claiming it. Storing a profile or a hunt setting changes no other number's, and neither
-  changes the other. A new number's hunt setting is 0.
-- The steps that save a claim, a profile or a hunt setting report success only after the store has. A
-  locked line's `&W` saves nothing, and succeeds only if each switch and register but S1 has its
+- A key opens a number exactly when its hash is the one saved for that number. A line gets a number
+  only by claiming it or giving its key.
+- `&W` and `+HUNT=n` change nothing of another number's, and neither changes what the other saves. A
+  new number's hunt setting is 0.
+- Saving a claimed number, its settings or its hunt setting succeeds only once that's on disk. That the
+  machine's OK always waits for this is only tested.
+- A locked line's `&W` saves nothing, and succeeds only if each switch and register but S1 has its
   stored value. Its `+HUNT=n` saves nothing, and succeeds only if n is the value already.
 - A line with a claimed number is locked during a call, and stays so until it signs in to that number
   on a command line that `A/` didn't repeat. Until then it stores nothing, claims nothing and keeps
   its number.
-- A number's key and stored profile make no difference to what the directory tells a machine that
-  has some other key. It can tell that the number is taken and how its calls hunt, and timing isn't
-  covered.
+- Looking up a number, or some other key, reveals nothing of that number's key or stored settings,
+  timing aside. It does show that the number is taken, and how its calls hunt. This doesn't protect a
+  key that a board sends just as a call connects, which goes to the caller as data.
 
 ### Where the proofs stop
-Each proof is about one step of one part. A modem's are about what it asks of the exchange and does
-with the answers. That src/exchange.stet passes those on to the switchboard, with the right time, and
-wakes the far end, and that a modem and the switchboard agree through a whole call, is only tested. The
-proofs trust Stet's listener and store, and say nothing about bytes that TCP loses.
+Each proof is about one step of a modem or of the switchboard. That the two agree through a whole call
+is only tested. So is src/exchange.stet's job of passing a modem's requests on, with the right time, and
+waking the far end. The proofs trust Stet's listener and store.
+
+A byte counts as sent only once the server has read it. So the proofs say nothing about bytes that TCP
+loses, or about those beyond the first 64 KB that a machine is ahead. Those can be lost if it disconnects
+or S30 ends the call, and the far end then gets an ordinary NO CARRIER (see the advice to boards).
 
 ## What's only tested
 - Reading AT commands and numbers, which step each command runs, and the words and digits of results.
