@@ -1,13 +1,5 @@
 # Notes
 
-## Open questions about the spec
-- When my own S30 runs out while the far end's bytes are waiting for me, should they be dropped, as
-  they are by `ATH`? For now I get them first, since SPEC.md puts the bytes sent before a hang-up
-  ahead of NO CARRIER. So my line is only free once I've taken them.
-- Should S30 spare a call in which a machine is 64 KB ahead of a far end that's taking nothing? For
-  now it doesn't, since a caller who walks away from a long listing could keep the line for good. So
-  what that machine had yet to get into the call is lost.
-
 ## Rules that must always hold
 1. Three plus signs with silence on both sides get me to command mode, whatever my parity, and my
    call stays up.
@@ -101,7 +93,8 @@ Rules 1 and 4 give way to the 64 KB limit, as the last of the rules below says.
   The first end to run out ends the call, even if neither machine is reading. S30 does nothing outside
   a call, or once the far end has hung up.
 - When S30 ends a call, each machine gets the bytes that were waiting for it and then NO CARRIER, as
-  if the other had hung up. Its line is taken until then.
+  if the other had hung up. That's so whichever end's S30 it was, and its line is taken until then.
+- S30 doesn't spare a call in which a machine is 64 KB ahead of a far end that's taking nothing.
 - A plus sign that's sent online starts the quiet time again, even if it turns out to be part of an
   escape, so that S30 can't cut one short.
 - A byte counts as given when the modem takes it out of the call for its machine. The server can't see
