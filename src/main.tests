@@ -1327,6 +1327,19 @@ test "a line with no claimed number isn't locked, and nor is one that claims aft
   })
 }
 
+test "a locked line can't be given a new return or backspace, which would garble what's stored" {
+  with_server(() => {
+    key = open_answering_board()
+    call_answering_board()
+    escape("board")
+    expect send("board", "ATS5=48\r") == error and send("board", "ATS7=9S3=38S8=5\r") == error
+    expect send("board", "ATS7?S3?S8?\r") == "\r\n009\r\n\r\n013\r\n\r\n002\r\n{ok}"
+    expect send("board", "ATS3=13S5=8\r") == ok and send("board", "ATH\r") == ok
+    expect send("board", "AT+KEY={key};S30=30&W\r") == ok and send("board", "ATS5=127\r") == ok
+    expect stored_value(key, 0) == "001" and stored_value(key, 30) == "030"
+  })
+}
+
 // All that a caller might get a board to send, for which it doesn't need the board's key.
 type Echoed =
   | pluses
