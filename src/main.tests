@@ -1397,6 +1397,30 @@ test "whatever a caller gets a board to send, and whenever, it keeps its setting
   })
 }
 
+// It has a character for each part of a command, so that most values of S3 or S5 would change it.
+const owners_commands = "S30=30S7=45M0&W"
+
+type OwnersAt = Int where 0 <= it < owners_commands.size
+type LowRegister = Int where 0 <= it <= 12
+
+test "whatever a caller has got a board to set, its owner's next line stores just what it says" (
+  echoed: [(LowRegister, OwnersAt); 3],
+) {
+  with_server(() => {
+    var (ann, board) = (Terminal(""), Terminal("S0=1&W"))
+    key = key_in(board.ask("AT+CLAIM=2003\r")) else panic("no key")
+    wanted = Terminal("S0=1{owners_commands}").ask("AT&V\r")
+    expect ann.ask("ATD2003\r") == connect
+    ann.disconnect()
+    expect board.ask("") == ring + connect + no_carrier
+
+    // A line feed ends a line whatever S3 is.
+    for (register, at) in echoed { _ = board.ask("ATS{register}={owners_commands[at]}\n") }
+    expect board.ask("AT+KEY={key};{owners_commands}\r").ends_with(ok)
+    expect Terminal("").ask("AT+KEY={key};&V\r") == wanted
+  })
+}
+
 // ## The hunt setting
 
 fn shows_hunt(rings: Int) -> Text { "\r\nHUNT {rings}\r\n{ok}" }

@@ -263,6 +263,11 @@ fn Modem.run(edit self, command: Command, is_repeated: Bool) -> Outcome {
   claim if command is :hang_up | :reset { Exchange.hang_up(@line()) called }
   claim (result is :result(:busy)) == Exchange.dial returned :busy
 
+  // The far end can't choose the keys with which a locked line's next command will be read.
+  claim if (old self).is_locked() {
+    is_owners_choice(3, @settings, old @settings) and is_owners_choice(5, @settings, old @settings)
+  }
+
   match command {
     :set(switch, value) => @settings.set(switch, value)
     // allow(slow-guard): the loop is over the nine speeds.
@@ -333,6 +338,15 @@ spec fn has_subscribed(number: Number) -> Bool {
 // Whether the claim's function has read a line that A/ didn't repeat, and signed in to this number.
 spec fn has_typed_key(number: Number) -> Bool {
   CommandLine.press returned some(:line(_)) and has_signed_in(number)
+}
+
+// Whether a register is as it was before, as it left the factory, or as the claim's function found
+// it stored.
+spec fn is_owners_choice(register: u8, settings: Profile, before: Profile) -> Bool {
+  value = settings.register(register)
+  value == before.register(register)
+    or value == profile.factory().register(register)
+    or any Subscription.stored_profile returned stored { value == stored.register(register) }
 }
 
 // The number of a line that's locked, with no claim from before then still to be saved.
