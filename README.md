@@ -70,6 +70,8 @@ it last gave that number's key or claimed it. On a locked line:
 - `+HUNT=n` gets ERROR, unless n is the value already. `+HUNT?` and `+LINES` still work.
 - `+CLAIM`, and `+KEY=` with any other key, get ERROR. No key is shown, no claim is used up, and the
   line keeps its number.
+- Setting S3 or S5 gets ERROR, unless the value is that register's active or stored one. Otherwise a
+  caller could change how your next command is read.
 - The commands before the refused one have run, and those after it don't.
 
 To store settings, hang up and give the key again. That loads the stored settings, so put the changes

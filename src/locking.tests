@@ -5,14 +5,15 @@ import sim
 import tasks
 import ./terminal { Terminal }
 
-// A register and a switch, which begin with the factory's values.
-data Settings { s0: Int = 0, m: Int = 1 }
+// Two registers and a switch, which begin with the factory's values.
+data Settings { s0: Int = 0, s5: Int = 8, m: Int = 1 }
 
 data Board { number: Text, key: Text, stored: Settings, hunt: Int = 0 }
 
 // A key is given by its board's position.
 type Command =
   | set_s0(Int)
+  | set_s5(Int)
   | set_m(Int)
   | load_factory
   | store
@@ -69,6 +70,10 @@ fn Day.run(edit self, command: Command, is_repeated: Bool, reply: Str) -> Bool {
   @now += 1
   match command {
     :set_s0(value) => @active.s0 = value
+    :set_s5(value) => {
+      if @is_locked() and value != @active.s5 and value != @stored_settings().s5 { return false }
+      @active.s5 = value
+    }
     :set_m(value) => @active.m = value
     :load_factory => @active = Settings {}
     :store if @is_locked() => return @active == @stored_settings()
@@ -113,6 +118,7 @@ fn Day.free_number(self) -> Text { "{100 + @boards.size}" }
 fn Day.text(self, command: Command) -> Text {
   match command {
     :set_s0(value) => "S0={value}"
+    :set_s5(value) => "S5={value}"
     :set_m(value) => "M{value}"
     :load_factory => "&FE0"
     :store => "&W"
@@ -126,13 +132,14 @@ fn Day.text(self, command: Command) -> Text {
 }
 
 fn Day.draw_command(self) -> Command {
-  match Sim.below(14) {
+  match Sim.below(16) {
     0..=1 => :set_s0(min(Sim.below(3), 1))
     2 => :set_m(Sim.below(2))
     3..=5 => :store
     6..=7 => :sign_in(@board else 0)
     8 => :sign_in(Sim.below(@boards.size))
     9..=10 => :set_hunt(Sim.below(3))
+    11..=12 => :set_s5(7 + Sim.below(3))
     else => sim.one_of<Command>([:load_factory, :reset, :hang_up, :wrong_key])
   }
 }
@@ -190,13 +197,14 @@ fn Day.lose_carrier(edit self) {
 
 fn Day.store_on_another_line(edit self) {
   board = Sim.below(@boards.size)
-  stored = Settings { s0: Sim.below(2), m: Sim.below(2) }
-  expect @owner.ask("AT+KEY={@boards[board].key};S0={stored.s0}M{stored.m}&W\r") == ok
+  stored = Settings { s0: Sim.below(2), s5: 7 + Sim.below(3), m: Sim.below(2) }
+  commands = "S0={stored.s0}S5={stored.s5}M{stored.m}&W"
+  expect @owner.ask("AT+KEY={@boards[board].key};{commands}\r") == ok
   @boards[board].stored = stored
 }
 
 fn shows(reply: Str, settings: Settings) -> Bool {
-  reply.contains("S00:00{settings.s0}") and reply.contains(" M{settings.m} ")
+  ["S00:00{settings.s0}", "S05:00{settings.s5}", " M{settings.m} "].all(it => reply.contains(it))
 }
 
 fn Day.check_machine(edit self) {

@@ -1340,6 +1340,17 @@ test "a locked line can't be given a new return or backspace, which would garble
   })
 }
 
+test "a locked line may go back to its stored return and backspace, as after &F in a setup string" {
+  with_server(() => {
+    key = open_answering_board()
+    expect send("board", "ATS3=33S5=127&WS3=13\r") == ok
+    have_a_call()
+    expect send("board", "AT&FE0S0=1S3=33S5=127&WS3?\r") == "!\n033!\n!\nOK!\n"
+    expect send("board", "ATS3=13!") == "!\nERROR!\n"
+    expect send("board", "AT+KEY={key};S3=13!") == ok
+  })
+}
+
 // All that a caller might get a board to send, for which it doesn't need the board's key.
 type Echoed =
   | pluses

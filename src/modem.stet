@@ -270,8 +270,7 @@ fn Modem.run(edit self, command: Command, is_repeated: Bool) -> Outcome {
 
   match command {
     :set(switch, value) => @settings.set(switch, value)
-    // allow(slow-guard): the loop is over the nine speeds.
-    :set_register(register, value) => @settings.set_register(register, value)
+    :set_register(register, value) => return @set_register(register, value)
     :show_register(register) => @show([@shown_settings().register(register).zero_pad(3)])
     :show_identity => @show(@identity())
     :show_profile => @show(@shown_settings().describe())
@@ -372,6 +371,19 @@ fn Modem.is_locked(self) -> Bool { @subscription is not none and @has_had_call }
 
 // A call that's still up locks the line again at once.
 fn Modem.unlock(edit self) { @has_had_call = @call is :connected(_) }
+
+// The line that gives the key is read with the active S3 and S5, so the lock covers those too.
+fn Modem.set_register(edit self, register: u8, value: u8) -> Outcome {
+  if @is_locked()
+      and (register == profile.enter_key or register == profile.backspace_key)
+      and value != @settings.register(register)
+      and value != @stored_profile().register(register) {
+    return :result(:error)
+  }
+
+  @settings.set_register(register, value)
+  :next_command
+}
 
 fn Modem.sign_in(edit self, key: Str, is_repeated: Bool) -> Outcome {
   subscription = directory.sign_in(key) else return :result(:error)
