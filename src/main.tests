@@ -932,6 +932,50 @@ test "plus signs without silence on both sides are data" {
   })
 }
 
+test "+++ between sleeps of a second escapes, and is data if either is 0.97 seconds" {
+  (before, after) = each((1s, 1s), (970ms, 1s), (1s, 970ms))
+  sim.set_max_delay(0ms)
+  with_server(() => {
+    (ann, board) = call_between_terminals()
+    for (text, pause) in [("x", before), ("+++", after), ("ATH\r", 2s)] {
+      ann.send(text)
+      _ = tasks.sleep(pause)
+    }
+
+    expect (ann.receive(), board.receive())
+      == if before == after { (ok + ok, "x{no_carrier}") } else { ("", "x+++ATH\r") }
+  })
+}
+
+test "a board that has been silent can escape as soon as it reads CONNECT" {
+  sim.set_max_delay(0ms)
+  with_server(() => {
+    (ann, board) = (Terminal(""), Terminal("S0=1"))
+    dial = "ATD{board.number()}\r"
+    _ = tasks.sleep(2s)
+    ann.send(dial)
+    expect board.receive_until(connect) == ring + connect
+    board.send("+++")
+    expect board.receive_after(2s) == ok and ann.receive() == connect
+    expect board.ask("ATO\r") == connect
+  })
+}
+
+// Stops the server for this long, as a heavy load would, and returns at once.
+fn pause_server(time: Duration) { scenarios.main_host().pause(time) }
+
+test "plus signs stay data if the server ran too late to tell whether a silence parted them" {
+  with_server(() => {
+    (ann, board) = call_between_terminals()
+    _ = tasks.sleep(2s)
+    expect ann.ask("+") == ""
+    pause_server(2s)
+    _ = tasks.sleep(1500ms)
+    ann.send("++")
+    expect ann.receive_after(3s) == "" and board.receive() == "+++"
+  })
+}
+
 test "plus signs that were held arrive after a silence, or before the sender's NO CARRIER" {
   with_server(() => {
     call_board()

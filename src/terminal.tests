@@ -49,6 +49,19 @@ pub fn Terminal.receive_after(self, pause: Duration, max_size: Size = 1 << 30) -
   @receive(max_size)
 }
 
+// Returns the moment that what has arrived ends with `ending`, or else after a minute.
+pub fn Terminal.receive_until(self, ending: Str) -> Text {
+  connection = @connection else return ""
+  var bytes = List<u8>()
+  tasks.limit_waits(1m, () => {
+    while not bytes.ends_with(ending) {
+      if Net.read(connection, edit bytes, 64 << 10) is not :ok(_) { break }
+    }
+  })
+
+  bytes.utf8_lossy()
+}
+
 pub fn Terminal.ask(self, bytes: [u8]) -> Text {
   @send(bytes)
   @receive_after(20ms)

@@ -170,7 +170,21 @@ async def server_that_runs_late(server):
     await board.expect(b"+++x")
 
 
+async def escape_right_at_connect():
+    """A simulated machine can't reply as quickly as this one."""
+    caller, board = await Machine.connect(), await Machine.connect()
+    number = (await board.command(b"I")).split()[1]
+    await asyncio.sleep(2)
+    caller.send(b"ATD" + number + b"\r")
+    await board.expect(RING + CONNECT)
+    board.send(b"+++")
+    await asyncio.wait_for(board.expect(OK), 10)
+    await board.command(b"H")
+    await caller.expect(CONNECT + NO_CARRIER)
+
+
 async def check(server):
+    await escape_right_at_connect()
     await server_that_runs_late(server)
     await asyncio.gather(*(last_words_and_a_reset(0.2 + ms / 1000) for ms in range(100)))
     await flood_of_commands()
