@@ -976,6 +976,47 @@ test "plus signs stay data if the server ran too late to tell whether a silence 
   })
 }
 
+// How much longer a pause is than S12 says, in milliseconds. A silence begins at -10, and the
+// simulated network can make a difference of a millisecond or two.
+table Margin | ms: Int {
+  far_short  | -80
+  short      | -13
+  enough     | -6
+  exact      | 0
+  long       | 500
+}
+
+type GuardTime = Int where 5 <= it <= 255
+type StallMs = Int where 1 <= it <= 6_000
+
+test "a silence is measured to the nearest fiftieth, and a late server never makes one up" (
+  s12: GuardTime,
+  margins: [Margin; 3],
+  stalls: [StallMs?; 3],
+  is_on_time: Bool,
+) {
+  sim.set_max_delay(0ms)
+  with_server(() => {
+    (ann, board) = (Terminal("S12={s12}"), Terminal("S0=1"))
+    expect ann.ask("ATD{board.number()}\r") == connect and board.receive() == ring + connect
+    for at, text in ["x", "+", "++"] {
+      ann.send(text)
+      _ = tasks.sleep(5ms)
+      if not is_on_time and stalls[at] is some(ms) { pause_server(1ms * ms) }
+      _ = tasks.sleep(20ms * s12 + 1ms * margins[at].ms - 5ms)
+    }
+
+    ann.send("y")
+    is_escape = margins.map(margin => margin.ms >= -10) == [true, false, true]
+    heard = (ann.receive_after(20s), board.receive())
+    if heard == (ok, "x") {
+      expect is_escape
+    } else {
+      expect heard == ("", "x+++y") and not (is_escape and is_on_time)
+    }
+  })
+}
+
 test "plus signs that were held arrive after a silence, or before the sender's NO CARRIER" {
   with_server(() => {
     call_board()
