@@ -88,7 +88,8 @@ Rules 1 and 4 give way to the 64 KB limit, as the last of the rules below says.
 - The agreed speed limits a call's bytes, at ten bits to a byte.
 - The three plus signs of an escape aren't passed on. Each has to follow the last within the guard
   time, and up to three that follow a silence are delayed until it's known what they are. The
-  silence before them may have begun before CONNECT.
+  silence before them may have begun before CONNECT. Keys that the server reads together count as sent
+  together.
 - If any byte of a machine's last command line, from its A through its return, had the top bit set,
   S2's key counts toward an escape with or without that bit. Otherwise only the exact byte counts. A
   line that got ERROR is still the last one, but `A/` and a half-typed line change nothing.

@@ -31,6 +31,11 @@ A machine needn't claim anything to call or be called. `ATI` shows its line's ow
 which lasts as long as its connection. A terminal may use any parity: if its last command line had a
 top bit set, its plus signs escape with or without one. A call carries all eight bits unchanged.
 
+The silences around `+++` are measured to the nearest fiftieth of a second, so with `S12=50` each needs
+at least 0.99 seconds. They're timed as the bytes reach the server, so over an uneven network leave a
+margin, such as 1.2 seconds. If the server runs too late to tell whether there was a silence, the plus
+signs stay data.
+
 ## A board with several lines
 A call rings the board's free line that was rung longest ago. With `+HUNT=n`, it moves on to the next
 one when a line has had n rings, which takes 6n seconds, and at once if the line disconnects, is picked
@@ -177,11 +182,11 @@ Each connection has a *modem*. They all share one *switchboard*, which holds the
   between two silences that it has noticed. It then says OK, and its call stays up.
 - It passes every other byte that it reads online to the call, unchanged, once and in order, and runs
   none as a command.
-- It notices a silence only by waiting for input and getting none. That it notices every silence isn't
-  proved, and `+++` is data when it misses one. It can miss one that's barely as long as S12, or that
-  ends right at CONNECT or while the server is running late (bug 2 in REVIEWS.md). It notices none
-  while its machine is 64 KB ahead (see the advice to boards).
-- After each CONNECT it listens for S2's key and S12's silence, counted from the machine's last byte.
+- It notices a silence only by finding that no input is waiting. That it looks in time is only tested,
+  and `+++` is data when the server runs too late for that. It notices none while its machine is 64 KB
+  ahead (see the advice to boards).
+- After each CONNECT it listens for S2's key and S12's silence, less a hundredth of a second, counted
+  from the machine's last byte.
   The key also counts with its top bit set exactly when the last command line was found to have such
   a bit. Finding that bit is only tested.
 

@@ -12,7 +12,8 @@ pub type Escape {
   is_armed: Bool = false,            // whether nothing but the held keys has come since a silence
   pub readonly held: List<u8> = [],  // These are as they were sent, since they may be data.
 
-  // For the claims: whether there has been a silence yet, and all that has been heard since.
+  // For the claims: whether there has been a silence yet, with no doubt of a later one, and all
+  // that has been heard since.
   was_silent: ProofOnly<Bool> = proof_only(false),
   since_silence: ProofOnly<List<u8>> = proof_only([]),
 }
@@ -37,7 +38,7 @@ spec fn Escape.has_only_heard_keys(self) -> Bool {
 // Whether it's `before`, once that has heard these bytes at this time.
 pub spec fn Escape.has_heard(self, before: Escape, bytes: [u8], now: MonotonicTime) -> Bool {
   @since_silence == before.since_silence + bytes
-    and @was_silent == before.was_silent
+    and @was_silent == (before.was_silent and not before.is_in_doubt(now))
     and @last_heard == now
     and @key == before.key
     and @ignores_parity == before.ignores_parity
@@ -70,6 +71,11 @@ fn Escape.is_key(self, byte: u8) -> Bool {
   @key <= 127 and @key == if @ignores_parity { without_parity(byte) } else { byte }
 }
 
+// Whether bytes that are only heard now may have come after a silence that ended the held keys.
+fn Escape.is_in_doubt(self, now: MonotonicTime) -> Bool {
+  not @held.is_empty() and now - @last_heard >= @guard
+}
+
 // When a silence will be long enough to matter.
 pub fn Escape.deadline(self) -> MonotonicTime {
   if @is_armed and @held.is_empty() { MonotonicTime.distant_future() } else { @last_heard + @guard }
@@ -82,6 +88,11 @@ pub fn Escape.hear(edit self, bytes: [u8], now: MonotonicTime) -> List<u8> {
   // No byte is lost, added or moved.
   claim result + @held == old @held + bytes
   claim @has_heard(old self, bytes, now)
+
+  if @is_in_doubt(now) {
+    @is_armed = false
+    @was_silent = proof_only(false)
+  }
 
   may_escape = @is_armed and @held.size + bytes.size <= 3 and bytes.all(byte => @is_key(byte))
   @last_heard = now

@@ -1670,13 +1670,14 @@ fn dial_and_time(caller: Terminal, line: Str) -> Stopwatch {
 }
 
 // Returns what each machine is told from now until just after that second, as in "6 RING, 12 RING".
-// Nothing may come more than a tenth of a second after a whole one.
+// Nothing may come more than a tenth of a second after a whole one. What a silence brings is due a
+// hundredth sooner, since that's rounded to a fiftieth.
 fn Stopwatch.until(self, second: Int, machines: [read Terminal]) -> List<Text> {
   var logs = List.filled(machines.size, List<Text>())
   while Clock.monotonic() - @began < 1s * second + 50ms {
     for at, machine in machines {
       for line in machine.receive_after(5ms).lines().filter(line => not line.is_empty()) {
-        ms = (Clock.monotonic() - @began).ms()
+        ms = (Clock.monotonic() - @began).ms() + if line == "OK" or line == "++" { 10 } else { 0 }
         expect ms % 1000 < 100
         logs[at].push("{ms / 1000} {line}")
       }

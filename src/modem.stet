@@ -381,6 +381,7 @@ fn Modem.set_register(edit self, register: u8, value: u8) -> Outcome {
     return :result(:error)
   }
 
+  // allow(slow-guard): the loop is over the nine speeds.
   @settings.set_register(register, value)
   :next_command
 }

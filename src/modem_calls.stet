@@ -160,12 +160,13 @@ fn Modem.start_quiet_time(self) {
 }
 
 fn Modem.new_escape(self) -> Escape {
-  // It has S2's key and S12's silence, which counts from the machine's last byte.
+  // It has S2's key and S12's silence, to the nearest fiftieth of a second, which counts from the
+  // machine's last byte.
   claim result.key == @settings.register(2)
-    and result.guard * 50 == 1s * Int(@settings.register(12))
+    and result.guard * 100 == 1s * (2 * Int(@settings.register(12)) - 1)
   claim result.last_heard == @last_heard and result.ignores_parity == @editor.had_parity
 
-  guard = 20ms * Int(@settings.register(profile.guard_time))
+  guard = 20ms * Int(@settings.register(profile.guard_time)) - 10ms
   Escape(@settings.register(profile.escape_key), @editor.had_parity, guard, @last_heard)
 }
 

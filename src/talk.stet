@@ -32,10 +32,17 @@ pub fn handle_connection(edit connection: listener.Connection) {
 }
 
 fn run(edit connection: listener.Connection, edit modem: Modem) {
-  // **Silence.** The modem is told of each one that a wait finds, and of no other.
-  claim before Modem.note_silence(_, time) { last wait returned :silence(until) and time == until }
-  claim after wait returned :silence(until) { Modem.note_silence(time: until) called }
-  claim after wait returned :input { pass_input called }
+  // **Silence.** The modem is told of each one that's found, unless it's held back, and of no
+  // other.
+  claim before Modem.note_silence(_, time) {
+    last find_silence returned some(until) and time == until
+  }
+
+  claim after find_silence returned some(until) {
+    Modem.note_silence(time: until) called or Modem.is_held_back returned true
+  }
+
+  claim after wait returned true { pass_input called }
 
   // **Hanging up.** A machine that's online is read to its end, whatever becomes of its output.
   // +CLAIM ends its line and so never leaves a machine online, but the parser isn't proved.
@@ -60,29 +67,37 @@ fn run(edit connection: listener.Connection, edit modem: Modem) {
     invariant modem.output.size <= 4_096 and not modem.has_unsaved_claim()
 
     connection.mark_idle()
-    event = wait(edit connection, modem)
-    modem.advance()
-    match event {
-      :input => pass_input(edit connection, edit modem)
-      :silence(until) => modem.note_silence(until)
-      :other => {}
+    if wait(edit connection, modem) {
+      modem.advance()
+      pass_input(edit connection, edit modem)
     }
 
+    // A call that connects here learns of the silence before its machine can read CONNECT.
+    silence = find_silence(connection)
+    modem.advance()
+    if silence is some(until) and not modem.is_held_back() { modem.note_silence(until) }
     send_output(edit connection, edit modem)
+
+    // With more input buffered, the next wait returns at once, and a flood would keep the core.
+    _ = tasks.yield_now()
   }
 }
 
-type Event = input | silence(until: MonotonicTime) | other
+// Returns a time by which the machine had sent nothing that's still to be taken. The clock alone
+// can't show that, since a server that's running late sees a timeout before the input that beat it.
+fn find_silence(connection: listener.Connection) -> MonotonicTime? {
+  // No input was waiting, in the buffer or in the system, after that time had been read.
+  claim (result is not none) == (connection.buffered() == [] and Net.peek returned :quiet)
+  claim if result is some(until) { Clock.monotonic.calls.first()?.result == until }
+  claim before Net.peek { Clock.monotonic returned _ }
 
-fn wait(edit connection: listener.Connection, modem: Modem) -> Event {
-  // A silence is a wait for input that timed out, and its time was read before that wait began.
-  claim if succeeds {
-    (result is :silence(_)) == listener.Connection.wait_for_input_or returned :timed_out
-  }
+  now = Clock.monotonic()
+  if not connection.buffered().is_empty() { return none }
+  if Net.peek(connection.socket) is :quiet { now } else { none }
+}
 
-  claim if succeeds and result is :silence(until) { Clock.monotonic.calls.first()?.result == until }
-  claim before listener.Connection.wait_for_input_or { Clock.monotonic returned _ }
-
+// Returns true if there's input for the modem to take.
+fn wait(edit connection: listener.Connection, modem: Modem) -> Bool {
   // Output that's left never waits for the machine to type. It's due again in a thirtieth of a
   // second.
   claim before listener.Connection.wait_for_input_or(_, _, limit, _) {
@@ -92,8 +107,7 @@ fn wait(edit connection: listener.Connection, modem: Modem) -> Event {
   claim before listener.Connection.wait_for(_, _, limit, _) { modem.output == [] or limit <= 34ms }
 
   signal = exchange.signal_for(modem.line())
-  now = Clock.monotonic()
-  var timeout = max(modem.deadline() - now, 1ms)
+  var timeout = max(modem.deadline() - Clock.monotonic(), 1ms)
 
   // Nothing says when a machine has made room for the output that's left, so that's tried again.
   if not modem.output.is_empty() { timeout = min(timeout, burst_interval) }
@@ -103,16 +117,10 @@ fn wait(edit connection: listener.Connection, modem: Modem) -> Event {
 
     // If the machine has closed its connection, its last bytes still have to wait their turn.
     _ = connection.wait_for(signal, min(timeout, 500ms), () => modem.has_news())
-    return :other
+    return false
   }
 
-  match connection.wait_for_input_or(signal, timeout, () => modem.has_news()) {
-    :input => :input
-    // A server that's running late may see a timeout before it sees the input that came first. So
-    // a wait only shows that there was none when it began, and a second, short one does the rest.
-    :timed_out => :silence(now)
-    :condition_met => :other
-  }
+  connection.wait_for_input_or(signal, timeout, () => modem.has_news()) is :input
 }
 
 fn pass_input(edit connection: listener.Connection, edit modem: Modem) {
@@ -134,10 +142,6 @@ fn pass_input(edit connection: listener.Connection, edit modem: Modem) {
   }
 
   send_output(edit connection, edit modem)
-
-  // With more input buffered, the next wait returns at once, and a flood would keep the core.
-  _ = tasks.yield_now()
-  modem.advance()
 }
 
 fn send_output(edit connection: listener.Connection, edit modem: Modem) {
