@@ -806,6 +806,31 @@ test "a caller's last line, which the board echoes, doesn't change the board's s
   })
 }
 
+test "a board's prompt echo of a call's last bytes isn't run, though the server reads it late" {
+  sim.set_max_delay(0ms)
+  with_server(() => {
+    var (ann, bob, board) = (Terminal(""), Terminal(""), Terminal("S0=1"))
+    dial = "ATD{board.number()}\r"
+    expect ann.ask(dial) == connect and board.receive() == ring + connect
+    ann.send("ATH1\r")
+    ann.finish_sending()
+    expect board.receive_after(9ms) == "ATH1\r"
+    pause_server(1200ms)
+    _ = tasks.sleep(40ms)
+    board.send("ATH1\r")
+    expect board.receive_after(3s) == no_carrier and bob.ask(dial) == connect
+  })
+}
+
+test "a machine that never stops sending still gets NO CARRIER" {
+  with_server(() => {
+    var (ann, board) = call_between_terminals()
+    ann.send("ATH1\r")
+    ann.finish_sending()
+    expect List.filled_by(90, _ => board.ask("y")).join("") == "ATH1\r{no_carrier}"
+  })
+}
+
 type EchoTicks = Int where 1 <= it <= 90  // of 10 ms
 
 test "a board's replies to a call's bytes are never run as commands, whenever the caller goes" (
