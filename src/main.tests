@@ -82,6 +82,9 @@ fn escape(machine: Str) {
   expect send_until(machine, "+++", ok) == ok
 }
 
+// Stops the server for this long, as a heavy load would, and returns at once.
+fn pause_server(time: Duration) { scenarios.main_host().pause(time) }
+
 // Text in which no stretch repeats, so that a lost or moved piece shows.
 fn long_text(size: Size) -> Text { List.filled_by(size / 8, i => "{i.zero_pad(7)} ").join("") }
 
@@ -847,10 +850,17 @@ test "a board's replies to a call's bytes are never run as commands, whenever th
     text = "ATI\r".repeat(lines % 20)
     ann.send(text)
 
-    var heard = List<Text>()
-    for tick in 0..500 {
+    // The server may stall between the call's last byte and its echo.
+    (stall_after, stall_ticks) = (Sim.below(delay), each(0, 1, 2) * (100 + Sim.below(50)))
+    var heard = List<Text>(), last_byte_tick = 0
+    for tick in 0..500 + stall_ticks {
       if tick == hang_up_tick { ann.finish_sending() }
       heard.push(board.receive_after(9ms))
+      if heard[tick].trim_suffix(no_carrier) != "" { last_byte_tick = tick }
+      if stall_ticks > 0 and tick == last_byte_tick + stall_after and heard.join("") == text {
+        pause_server(10ms * stall_ticks)
+      }
+
       if tick >= delay { board.send(heard[tick - delay].trim_suffix(no_carrier)) }
     }
 
@@ -985,9 +995,6 @@ test "a board that has been silent can escape as soon as it reads CONNECT" {
     expect board.ask("ATO\r") == connect
   })
 }
-
-// Stops the server for this long, as a heavy load would, and returns at once.
-fn pause_server(time: Duration) { scenarios.main_host().pause(time) }
 
 test "plus signs stay data if the server ran too late to tell whether a silence parted them" {
   with_server(() => {

@@ -46,7 +46,7 @@ async def open_call(board_setup=b""):
     return caller, board, dial
 
 
-async def prompt_echo(delay_server):
+async def prompt_echo(delay_server, copies=1):
     """A caller's last bytes are echoed at once, but the server doesn't read that for over a second."""
     caller, board, dial = await open_call()
     caller.send(b"ATH1\r")
@@ -55,7 +55,7 @@ async def prompt_echo(delay_server):
     await asyncio.sleep(0.01)
     delay = asyncio.create_task(delay_server())
     await asyncio.sleep(0.04)
-    board.send(b"ATH1\r")
+    board.send(b"ATH1\r" * copies)
     await asyncio.gather(delay, board.expect(NO_CARRIER))
 
     next_caller = await Machine.connect()
@@ -87,6 +87,7 @@ async def board_that_never_stops():
 async def check(server):
     crowd = await Crowd.connect()
     await prompt_echo(lambda: pause(server, 1.2))
+    await prompt_echo(lambda: pause(server, 1.2), copies=20_000)  # This takes several reads.
     await prompt_echo(lambda: crowd.burst(3))
     await board_that_never_stops()
 
