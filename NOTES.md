@@ -26,6 +26,8 @@
 11. Only my key changes my hunt setting, and after OK it's kept.
 12. A call that stays quiet for as long as my S30 says is hung up.
 13. My S30 never ends a call sooner than that, and 0 never ends one.
+14. However busy the server is, my online machine's prompt echo of a call's last bytes isn't run as a
+    command.
 
 Rules 1 and 4 give way to the 64 KB limit, as the last of the rules below says.
 
@@ -111,7 +113,9 @@ Rules 1 and 4 give way to the 64 KB limit, as the last of the rules below says.
   can still type, escape and hang up, until it has left a further 3 KB of replies unread.
 - NO CARRIER comes no sooner than a second after the call's last byte, or after the far end or S30 hangs
   up on a machine that's 64 KB ahead. An online machine's echoes and other data are discarded
-  meanwhile, so that they aren't taken for commands.
+  meanwhile, however late the server reads them, so that they aren't taken for commands.
+- The server takes it that at most 64 MB of a machine's input can be waiting. So one that sends faster
+  than it's read, and never stops, gets its NO CARRIER after at most twice that much more.
 - A shutdown closes the connections, and drops what was still on its way, with no NO CARRIER for that.
 - A machine that's 64 KB ahead of its call isn't read until the far end catches up. Meanwhile it can't
   escape, so `+++` and `ATH` are data, and its disconnection isn't noticed, so its line stays taken.

@@ -157,9 +157,16 @@ pub fn Link.deliver(
 }
 
 // Returns true if the far end or S30 has hung up, and all the far end's bytes have been delivered.
-pub fn Link.lose_carrier(self, now: MonotonicTime) -> Bool {
+// An online machine's input has to have been taken up to the end of the discard time.
+pub fn Link.lose_carrier(self, now: MonotonicTime, taken_until: MonotonicTime) -> Bool {
   claim result == Exchange.lose_carrier(@line) returned true
-  claim if now >= @earliest_end { Exchange.lose_carrier(@line) called }
+  claim if now >= @earliest_end and (taken_until >= @earliest_end or not @is_online()) {
+    Exchange.lose_carrier(@line) called
+  }
 
-  now >= @earliest_end and Exchange.lose_carrier(@line)
+  // **Echoes.** None is still waiting, to be taken for a command.
+  claim if result and @is_online() { taken_until >= @earliest_end }
+
+  time = if @is_online() { taken_until } else { now }
+  time >= @earliest_end and Exchange.lose_carrier(@line)
 }

@@ -10,6 +10,7 @@ import ./exchange { Exchange, Jack, Status }
 import ./link { received, sent, Link }
 import ./numbers { HuntRings, LineId, Number }
 import ./profile { Profile }
+import ./progress { Progress }
 import ./results { Result }
 import ./speeds { Speed }
 import ./switchboard { ring_interval, Patience, Row, State }
@@ -21,6 +22,9 @@ const claims = rate.Rate { name: "claims", n: 20, per: 24h }
 // replies, so that a machine that's behind with its reading can still escape and hang up.
 const behind_size = 1 << 10
 const max_kept_output = 4 << 10
+
+// This is more input than the systems at both ends of a connection can hold.
+const max_waiting = 64 << 20
 
 data Claim { number: Number, key: Text }
 
@@ -34,6 +38,7 @@ pub unique type Modem {
   stored: Profile = profile.factory(),  // what AT&W stored, until there's a subscription
   editor: CommandLine = CommandLine(),
   last_heard: MonotonicTime = MonotonicTime.distant_past(),  // when input last came, in any mode
+  progress: Progress = Progress(max_waiting),
   call: Call = :idle,
   seen: Status = Status {},  // the line, as `advance` last left it
   pub readonly output: List<u8> = [],
@@ -164,18 +169,21 @@ pub fn Modem.take_input(edit self, input: [u8]) -> Size {
   claim any Clock.monotonic() returned now { @last_heard == now }
 
   @last_heard = Clock.monotonic()
-  if edit @call is :connected(link) and link.is_online() {
-    return link.take_data(input, @last_heard)
+  taken = if edit @call is :connected(link) and link.is_online() {
+    link.take_data(input, @last_heard)
+  } else if @call is :dialing(since) {
+    @press_key_while_dialing(since)
+    1
+  } else {
+    @take_command(input)
   }
 
-  match @call {
-    :idle | :ringing(_, _) | :connected(_) => @take_command(input)
-    :dialing(since) => {
-      @press_key_while_dialing(since)
-      1
-    }
-  }
+  @progress.count(taken, @last_heard)
+  taken
 }
+
+// Notes that none of the machine's input was waiting at `time`.
+pub fn Modem.catch_up(edit self, time: MonotonicTime) { @progress.catch_up(time) }
 
 // Notes that the machine had sent nothing more by `time`.
 pub fn Modem.note_silence(edit self, time: MonotonicTime) {

@@ -93,7 +93,7 @@ fn Modem.deliver(edit self, now: MonotonicTime) {
   is_behind = @output.size >= behind_size
   if edit @call is :connected(link) {
     @output.append(link.deliver(now, was_held_back, is_behind))
-    if link.lose_carrier(now) { @end_call(:no_carrier) }
+    if link.lose_carrier(now, @progress.until) { @end_call(:no_carrier) }
   }
 }
 

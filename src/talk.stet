@@ -42,6 +42,8 @@ fn run(edit connection: listener.Connection, edit modem: Modem) {
     Modem.note_silence(time: until) called or Modem.is_held_back returned true
   }
 
+  claim before Modem.catch_up(_, time) { last find_silence returned some(until) and time == until }
+  claim after find_silence returned some(until) { Modem.catch_up(time: until) called }
   claim after wait returned true { pass_input called }
 
   // **Hanging up.** A machine that's online is read to its end, whatever becomes of its output.
@@ -74,6 +76,7 @@ fn run(edit connection: listener.Connection, edit modem: Modem) {
 
     // A call that connects here learns of the silence before its machine can read CONNECT.
     silence = find_silence(connection)
+    if silence is some(until) { modem.catch_up(until) }
     modem.advance()
     if silence is some(until) and not modem.is_held_back() { modem.note_silence(until) }
     send_output(edit connection, edit modem)
