@@ -1918,7 +1918,7 @@ fn connect_and_time(ann: Terminal, board: Terminal, setup: Str = "") -> Stopwatc
 
 // Sends text at that second.
 fn Stopwatch.send_at(self, second: Int, machine: Terminal, text: Str) {
-  _ = tasks.sleep(@began + 1s * second - Clock.monotonic())
+  @sleep_until(1s * second)
   machine.send(text)
 }
 
@@ -2165,6 +2165,98 @@ test "if both machines send just as S30 runs out, the two ends agree on what hap
     } else {
       expect heard == ("y", "x") and ms < 10_030
     }
+  })
+}
+
+// ## Between calls
+
+// A one-line board with S0=1 whose number is 2001, the caller that it's talking to, and a stranger.
+unique type Party { board: Terminal, ann: Terminal, eve: Terminal, key: Text }
+
+fn open_party() -> Party {
+  sim.set_max_delay(0ms)  // These tests say when each thing happens.
+  (board, ann, eve) = (Terminal(""), Terminal(""), Terminal(""))
+  key = key_in(board.ask("AT+CLAIM=2001\r")) else panic("no key")
+  expect board.ask("ATS0=1&W\r") == ok
+  _ = connect_and_time(ann, board)
+  Party { board, ann, eve, key }
+}
+
+// The stopwatch starts as the board reads NO CARRIER.
+fn Party.lose_caller(edit self) -> Stopwatch {
+  @ann.disconnect()
+  expect @board.receive_until(no_carrier) == no_carrier
+  Stopwatch { began: Clock.monotonic() }
+}
+
+// The board escapes, and the stopwatch starts as it sends this line.
+fn Party.hang_up(self, line: Str) -> Stopwatch {
+  _ = tasks.sleep(1s)
+  @board.send("+++")
+  expect @board.receive_until(ok) == ok
+  dial_and_time(@board, line)
+}
+
+fn Stopwatch.sleep_until(self, time: Duration) {
+  _ = tasks.sleep(@began + time - Clock.monotonic())
+}
+
+test "what a board is still sending as a call ends doesn't reach a stranger who's redialing" {
+  with_server(() => {
+    var party = open_party()
+    watch = party.lose_caller()
+    for step in 0..=90 {
+      watch.sleep_until(10ms * step)
+      if step % 2 == 0 { party.board.send("mail\r") }
+      if step == 5 { party.eve.send("ATD2001\r") }
+      if step == 6 { expect party.board.receive() == ring }
+    }
+
+    expect party.eve.receive_after(90ms) == "" and party.board.receive() == ""
+    expect party.eve.receive_after(15ms) == connect and party.board.receive() == connect
+    watch.sleep_until(1500ms)
+    party.board.send("hello")
+    expect party.eve.receive_after(2s) == "hello"
+  })
+}
+
+test "a call connects at once if it comes after that second, or if the board answers or dials" {
+  with_server(() => {
+    var party = open_party()
+    number = party.eve.number()
+    watch = party.lose_caller()
+    match each(0..3) {
+      0 => {
+        watch.sleep_until(1200ms)
+        expect party.eve.ask("ATD2001\r") == connect and party.board.receive() == ring + connect
+      }
+      1 => {
+        watch.sleep_until(50ms)
+        expect party.eve.ask("ATD2001\r") == ""
+        watch.sleep_until(200ms)
+        expect party.board.ask("ATA\r") == ring + connect and party.eve.receive() == connect
+      }
+      else => {
+        expect party.eve.ask("ATS0=1\r") == ok and party.board.ask("ATD{number}\r") == connect
+      }
+    }
+  })
+}
+
+test "a key that's sent just after ATH doesn't reach a stranger, and S0 goes by the new settings" {
+  with_server(() => {
+    party = open_party()
+    (line, told, eve_is_told) = each(
+      ("+KEY={party.key};S37=6&W", "1 CONNECT 2400", "1 CONNECT 2400"),
+      ("S0=0", "6 RING", ""),
+      ("S0=2", "6 RING, 6 CONNECT 33600", "6 CONNECT 33600"),
+    )
+    watch = party.hang_up("H")
+    watch.sleep_until(50ms)
+    party.eve.send("ATD2001\r")
+    watch.sleep_until(100ms)
+    expect party.board.ask("AT{line}\r") == ok + ring + ok
+    expect watch.until(7, [party.board, party.eve]) == [told, eve_is_told]
   })
 }
 
