@@ -2178,7 +2178,7 @@ fn open_party() -> Party {
   (board, ann, eve) = (Terminal(""), Terminal(""), Terminal(""))
   key = key_in(board.ask("AT+CLAIM=2001\r")) else panic("no key")
   expect board.ask("ATS0=1&W\r") == ok
-  _ = connect_and_time(ann, board)
+  _ = connect_and_time(ann, board, "S30=1")
   Party { board, ann, eve, key }
 }
 
@@ -2257,6 +2257,40 @@ test "a key that's sent just after ATH doesn't reach a stranger, and S0 goes by 
     watch.sleep_until(100ms)
     expect party.board.ask("AT{line}\r") == ok + ring + ok
     expect watch.until(7, [party.board, party.eve]) == [told, eve_is_told]
+  })
+}
+
+type Ending = caller_leaves | hangs_up | resets | times_out
+
+test "nothing that's sent within a second of a call's end reaches the next caller, however late" {
+  ending = each(Ending.all)
+  with_server(() => {
+    var party = open_party()
+    for _ in 0..12 {
+      watch = match ending {
+        :caller_leaves => party.lose_caller()
+        :hangs_up => party.hang_up("H")
+        :resets => party.hang_up("Z")
+        :times_out => {
+          expect party.board.receive_until(no_carrier) == no_carrier
+          Stopwatch { began: Clock.monotonic() }
+        }
+      }
+
+      // Times are in ticks of 10 ms.
+      (dials_at, stalls_at) = (1 + Sim.below(150), 1 + Sim.below(100))
+      stall = sim.one_of([0, Sim.below(200)])
+      for tick in 0..=max(max(100, dials_at), stalls_at + stall) {
+        watch.sleep_until(10ms * tick)
+        if tick == stalls_at and stall > 0 { pause_server(10ms * stall) }
+        if tick == dials_at { party.eve.send("ATS30=1D2001\r") }
+        if tick < 99 and Sim.below(4) == 0 { party.board.send(sim.one_of(["mail\r", "ATI\r"])) }
+      }
+
+      expect party.eve.receive_after(50ms) == connect
+      expect party.board.receive().ends_with(connect)
+      party.ann = replace(edit party.eve, Terminal(""))
+    }
   })
 }
 
