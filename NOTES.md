@@ -28,6 +28,8 @@
 13. My S30 never ends a call sooner than that, and 0 never ends one.
 14. However busy the server is, my online machine's prompt echo of a call's last bytes isn't run as a
     command.
+15. What my machine sends within a second after a call ends reaches no other caller, unless it has
+    answered or dialed by a command.
 
 Rules 1 and 4 give way to the 64 KB limit, as the last of the rules below says.
 
@@ -84,6 +86,9 @@ Rules 1 and 4 give way to the 64 KB limit, as the last of the rules below says.
 - A line rings every 6 seconds. If it dials then, it gets NO DIALTONE. If it's picked up by `H1` or
   disconnects, or answers with no speed in common, the call moves to its next line at once. If it has
   none, or never moves, the caller gets NO CARRIER.
+- An answer that S0 put off after a call comes when that second is up, if the same call is still ringing
+  there and S0 still calls for it. What the machine sent until then is first taken as commands, however
+  late the server reads it. The second can't wait for a machine to read its backlog.
 - A caller gets NO ANSWER after S7, or at once if the number isn't in service or its board has no
   line connected. Below `X3`, that and BUSY are NO CARRIER. A key in the first 125 ms of dialing is
   ignored.
@@ -115,7 +120,8 @@ Rules 1 and 4 give way to the 64 KB limit, as the last of the rules below says.
   up on a machine that's 64 KB ahead. An online machine's echoes and other data are discarded
   meanwhile, however late the server reads them, so that they aren't taken for commands.
 - The server takes it that at most 64 MB of a machine's input can be waiting. So one that sends faster
-  than it's read, and never stops, gets its NO CARRIER after at most twice that much more.
+  than it's read, and never stops, gets its NO CARRIER, or S0's answer, after at most twice that
+  much more.
 - A shutdown closes the connections, and drops what was still on its way, with no NO CARRIER for that.
 - A machine that's 64 KB ahead of its call isn't read until the far end catches up. Meanwhile it can't
   escape, so `+++` and `ATH` are data, and its disconnection isn't noticed, so its line stays taken.

@@ -79,14 +79,20 @@ it last gave that number's key or claimed it. On a locked line:
   caller could change how your next command is read.
 - The commands before the refused one have run, and those after it don't.
 
-To store settings, hang up and give the key again. That loads the stored settings, so put the changes
-after it, as in `AT+KEY=4Q2W…;S37=6&W`. Only the key unlocks a line, and not one that `A/` repeats.
+To store settings, send `ATH0H1` and give the key again. That loads the stored settings, so put the
+changes after it, as in `AT+KEY=4Q2W…;S37=6&W`, and then send `ATH` to take calls. Only the key unlocks a line, and not one that `A/` repeats.
 A line with no claimed number is never locked.
 
 ## Advice to boards
 A caller can fool a board whose software echoes, or looks for NO CARRIER. As on a real modem, an echo
 can still run any command that the lock doesn't refuse: it can hang up, dial, or change the active
 settings, which `ATZ` restores. So set S2 to a key that the board never echoes.
+
+S0 answers nothing for one second after a call ends on that line, counted from its NO CARRIER or its own
+hang-up, so that what the board is still sending doesn't reach the next caller. Meanwhile the line is
+free, rings and takes commands, and `A` and `D` don't wait. **That second is all that you get**: whatever
+reaches the server later can go to the next caller. So send `ATH0H1` before you type a key, which hangs up
+and keeps the line busy until `ATH`.
 
 Have each line send `AT+KEY=` just once, before it sets S0, and not after every call. A caller who
 fakes NO CARRIER would be sent the key, and after a real one, a late echo would find the line unlocked.
@@ -161,8 +167,9 @@ Each connection has a *modem*. They all share one *switchboard*, which holds the
 **Calls** (src/switchboard.stet, src/speeds.stet, src/profile.stet)
 - A call has two ends, which know only each other. A modem sends, receives and hangs up only on its
   own line, and the switchboard can't panic.
-- The switchboard keeps none of a call's bytes for the next call. But bytes that are still on their way
-  to the server when a call ends can reach the next caller (bug 1 in REVIEWS.md).
+- The switchboard keeps none of a call's bytes for the next call.
+- After a call, S0 answers only once the modem has found that it has taken its machine's input up to a
+  second later. That it then does answer is only tested.
 - Both ends have the same speed. It's the fastest that S37 and `N` allow at both, and there's none
   only if they have none in common.
 - A half-typed command is forgotten when a call connects.

@@ -22,6 +22,7 @@ data Call {
   rung: List<Text> = [],
   rings: Int = 0,
   next_ring: Int = 0,
+  is_answer_due: Bool = false,  // whether S0 would have answered, but for the line's last call
 }
 
 type Line = free | off_hook | calling(Size) | ringing(Size) | talking(Size)
@@ -35,6 +36,7 @@ unique type Machine {
   board: Text? = none,
   has_talked: Bool = false,
   s0: Int = 0,
+  answers_from: Int = 0,  // a second after its last call
   pace: Pace = :usual,
   line: Line = :free,
   call: Call? = none,  // while it's calling
@@ -84,9 +86,11 @@ fn Town.begin_ringing(edit self, caller: Size, callee: Size) {
 
 fn Town.ring(edit self, caller: Size, callee: Size) {
   call = @call(caller)
-  @machines[caller].call = Call { ..call, rings: call.rings + 1, next_ring: @now + ring_time }
+  rings = call.rings + 1
+  is_answer_due = 0 < @machines[callee].s0 <= rings
+  @machines[caller].call = Call { ..call, rings, next_ring: @now + ring_time, is_answer_due }
   @tell(callee, "RING")
-  if 0 < @machines[callee].s0 <= @call(caller).rings { @answer(callee) }
+  if is_answer_due and @now >= @machines[callee].answers_from { @answer(callee) }
 }
 
 // The line that's ringing has disconnected, been picked up or found no speed.
@@ -145,6 +149,8 @@ fn Town.pass_time(edit self, until: Int) {
         } else {
           @ring(caller, callee)
         }
+      } else if call.is_answer_due and @now == @machines[callee].answers_from {
+        if 0 < @machines[callee].s0 <= call.rings { @answer(callee) }
       }
     }
   }
@@ -207,7 +213,10 @@ fn Town.disconnect(edit self, who: Size) {
   match @machines[who].line {
     :calling(_) => @stop_ringing(who)
     :ringing(caller) => @move_at_once(caller)
-    :talking(other) => @end_dial(other, "NO CARRIER")
+    :talking(other) => {
+      @end_dial(other, "NO CARRIER")
+      @machines[other].answers_from = @now + 1_000
+    }
     :free | :off_hook => {}
   }
 

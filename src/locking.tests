@@ -167,6 +167,7 @@ fn Day.send_new_line(edit self) {
 
 // The machine dials, or answers by itself or by ATA. It then escapes.
 fn Day.begin_call(edit self) {
+  _ = tasks.sleep(1s)  // S0 waits for this long after the last call.
   if Sim.below(4) == 0 {
     expect @machine.ask("ATD{@far_end.number()}\r") == connect
     expect @far_end.receive() == ring + connect

@@ -756,7 +756,7 @@ test "a line stays busy until it has received the last call's bytes" {
     close("ann")
     expect send("bob", dial_board) == busy
     expect send_until("board", "", no_carrier) == long_text(160) + no_carrier
-    expect send("bob", dial_board) == connect and receive("bob") == ""
+    expect send_until("bob", dial_board, connect) == connect and receive("bob") == ""
   })
 }
 
@@ -935,16 +935,17 @@ test "the silence before +++ counts, though the call connected during it" {
 
 test "what a machine sent in its last call ends a silence, so +++ just after it is data" {
   with_server(() => {
-    var (ann, bob, board) = (Terminal(""), Terminal(""), Terminal("S0=1"))
+    var (ann, bob, board) = (Terminal(""), Terminal(""), Terminal("S0=1S12=100"))
     dial = "ATD{board.number()}\r"
     expect ann.ask(dial) == connect and board.receive() == ring + connect
-    wait(2s)
+    wait(3s)
     board.send("x")
     ann.finish_sending()
     expect board.ask("") == no_carrier
-    expect bob.ask(dial) == connect
+    bob.send(dial)
+    expect bob.receive_until(connect) == connect
     board.send("+++")
-    expect bob.receive_after(2s) == "+++"
+    expect bob.receive_after(3s) == "+++"
   })
 }
 
@@ -1188,7 +1189,7 @@ test "bytes that a machine hung up on don't turn up in its next call" {
     escape("board")
     _ = send("ann", "secret")
     expect send("board", "ATH\r") == ok and receive("ann") == no_carrier
-    expect send("bob", dial_board) == connect and receive("board") == ring + connect
+    expect send_until("bob", dial_board, connect) == connect and receive("board") == ring + connect
   })
 }
 
@@ -1425,6 +1426,7 @@ test "a key doesn't unlock a line if A/ repeats it, or if it's given during a ca
     have_a_call()
     expect send("board", "A/") == ok and send("board", "ATS7=9&W\r") == error
 
+    wait(1s)
     call_answering_board()
     escape("board")
     expect send("board", "AT+KEY={key}\r") == ok and send("board", "ATH\r") == ok
@@ -2240,6 +2242,17 @@ test "a call connects at once if it comes after that second, or if the board ans
         expect party.eve.ask("ATS0=1\r") == ok and party.board.ask("ATD{number}\r") == connect
       }
     }
+  })
+}
+
+test "a line that sends ATH0H1 can take its time over its key, since no call can ring it" {
+  with_server(() => {
+    party = open_party()
+    _ = party.hang_up("H0H1")
+    expect party.board.receive_after(2s) == ok and party.eve.ask("ATD2001\r") == busy
+    expect party.board.ask("AT+KEY={party.key};S37=6&W\r") == ok
+    expect party.eve.ask("ATD2001\r") == busy and party.board.ask("ATH\r") == ok
+    expect party.eve.ask("ATD2001\r") == "\r\nCONNECT 2400\r\n"
   })
 }
 

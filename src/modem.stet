@@ -40,6 +40,7 @@ pub unique type Modem {
   last_heard: MonotonicTime = MonotonicTime.distant_past(),  // when input last came, in any mode
   progress: Progress = Progress(max_waiting),
   call: Call = :idle,
+  answers_from: MonotonicTime = MonotonicTime.distant_past(),  // when S0 may, after the last call
   seen: Status = Status {},  // the line, as `advance` last left it
   pub readonly output: List<u8> = [],
 }
@@ -77,6 +78,18 @@ pub unique type Modem {
   // A line joins a group only by a subscription to its number.
   claim every pub method {
     before Exchange.join_group(line, number) { line == old @jack.line and has_subscribed(number) }
+  }
+  // **Between calls.** However a call ends, S0 waits until a second's more input has been taken.
+  claim every method {
+    if old @call is :connected(_) and @call is not :connected(_) {
+      any Clock.monotonic() returned now { @answers_from == now + 1s }
+    }
+  }
+  claim every method {
+    old @call is :connected(_) or Modem.connect called or @answers_from == old @answers_from
+  }
+  claim every pub method except [take_input] {
+    before Modem.answer(answering) { answering.progress.until >= answering.answers_from }
   }
   // **The lock.** A call sets it, and it stays until the line's own key is typed.
   claim if @call is :connected(_) { @has_had_call }

@@ -4,9 +4,13 @@ part of modem
 // For this long after a dial command, a key doesn't give up the call. It may be the line's end.
 const dial_grace = 125ms
 
+// For this long after a call, S0 doesn't answer. The machine may still be sending for that call, or
+// typing its key.
+const answer_delay = 1s
+
 type Call =
   | idle
-  | ringing(count: u8, next_ring: MonotonicTime)
+  | ringing(count: u8, next_ring: MonotonicTime, is_answer_due: Bool)
   | dialing(since: MonotonicTime)
   | connected(Link)
 
@@ -17,7 +21,11 @@ pub fn Modem.has_news(self) -> Bool { Exchange.status(@line()) != @seen }
 pub fn Modem.deadline(self) -> MonotonicTime {
   match @call {
     :idle => MonotonicTime.distant_future()
-    :ringing(_, next_ring) => next_ring
+    :ringing(_, next_ring, is_answer_due) => if is_answer_due {
+      min(next_ring, @answers_from)
+    } else {
+      next_ring
+    }
     :dialing(since) => since + @carrier_wait()
     :connected(link) => link.deadline(@seen)
   }
@@ -70,11 +78,12 @@ fn Modem.follow_line(edit self, now: MonotonicTime) {
   match (@call, status.state) {
     (:idle, :ringing(_)) => @ring(1, now)
     (:idle, _) => {}
-    (:ringing(_, _), :ringing(_)) if status.last_rung != @seen.last_rung => @ring(1, now)
-    (:ringing(count, next_ring), :ringing(_)) => {
-      if now >= next_ring { @ring(count.saturating_add(1), now) }  // S1 stops at 255.
+    (:ringing(_, _, _), :ringing(_)) if status.last_rung != @seen.last_rung => @ring(1, now)
+    (:ringing(count, next_ring, _), :ringing(_)) if now >= next_ring => {
+      @ring(count.saturating_add(1), now)  // S1 stops at 255.
     }
-    (:ringing(_, _), _) => @call = :idle
+    (:ringing(_, _, _), :ringing(_)) => @answer_if_due()
+    (:ringing(_, _, _), _) => @call = :idle
     (:dialing(_), :calling(_)) => if now >= @deadline() { @end_call(:no_answer) }
     (:dialing(_), :talking(_, speed) | :ending(speed)) => @report(@connect(speed))
     (:dialing(_), :unanswered) => @end_call(:no_answer)
@@ -98,9 +107,20 @@ fn Modem.deliver(edit self, now: MonotonicTime) {
 }
 
 fn Modem.ring(edit self, count: u8, now: MonotonicTime) {
-  @call = :ringing(count, now + ring_interval)
+  @call = :ringing(count, now + ring_interval, @answers_on(count))
   @report(:ring)
-  if 0 < @settings.register(profile.rings_to_answer) <= count { @report(@answer()) }
+  @answer_if_due()
+}
+
+fn Modem.answers_on(self, count: u8) -> Bool {
+  0 < @settings.register(profile.rings_to_answer) <= count
+}
+
+fn Modem.answer_if_due(edit self) {
+  if @call is :ringing(count, next_ring, true) and @progress.until >= @answers_from {
+    @call = :ringing(count, next_ring, false)
+    if @answers_on(count) { @report(@answer()) }
+  }
 }
 
 fn Modem.answer(edit self) -> Result {
@@ -171,7 +191,7 @@ fn Modem.new_escape(self) -> Escape {
 }
 
 fn Modem.ring_count(self) -> u8 {
-  if @call is :ringing(count, _) { count } else { 0 }
+  if @call is :ringing(count, _, _) { count } else { 0 }
 }
 
 fn Modem.dial(edit self, number: Number?) -> Outcome {
@@ -229,6 +249,7 @@ fn Modem.press_key_while_dialing(edit self, since: MonotonicTime) {
 }
 
 fn Modem.hang_up(edit self) {
+  if @call is :connected(_) { @answers_from = Clock.monotonic() + answer_delay }
   Exchange.hang_up(@line())
   if Exchange.status(@line()).state is :on_hook { @call = :idle }
 }

@@ -137,5 +137,6 @@ pub fn play_calls(count: Int) {
     call.wait(400)
     if not call.is_ending() { return }
     call.expect_hang_up()
+    _ = tasks.sleep(1s)  // S0 waits for this long after a call.
   }
 }

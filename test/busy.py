@@ -64,6 +64,22 @@ async def prompt_echo(delay_server, copies=1):
     await board.expect(RING + CONNECT)
 
 
+async def mail_after_the_call(server):
+    """A board goes on sending after NO CARRIER, and the server reads that only when S0 is due."""
+    caller, board, dial = await open_call()
+    stranger = await Machine.connect()
+    caller.writer.close()
+    await board.expect(NO_CARRIER)
+    stranger.send(dial)
+    await board.expect(RING)
+    delay = asyncio.create_task(pause(server, 1.5))
+    await asyncio.sleep(0.1)
+    board.send(b"mail\r" * 20_000)
+    await asyncio.gather(delay, board.expect(CONNECT))
+    board.send(b"hello, stranger")
+    await stranger.expect(CONNECT + b"hello, stranger")
+
+
 async def board_that_never_stops():
     """It sends as fast as it can, so the server may never find that nothing is waiting."""
     caller, board, _ = await open_call()
@@ -89,6 +105,7 @@ async def check(server):
     await prompt_echo(lambda: pause(server, 1.2))
     await prompt_echo(lambda: pause(server, 1.2), copies=20_000)  # This takes several reads.
     await prompt_echo(lambda: crowd.burst(3))
+    await mail_after_the_call(server)
     await board_that_never_stops()
 
 
