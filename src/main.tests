@@ -659,6 +659,28 @@ test "an LF with a parity bit is kept out of the call too" {
   })
 }
 
+test "a dial's or an ATO's line feed is kept out of the call if it comes within 125 ms" {
+  (gap, trailing, heard) = each(
+    (4ms, "\n", "hi"),
+    (4ms, "\0", "hi"),
+    (100ms, "\n", "hi"),
+    (200ms, "\n", "\nhi"),
+    (4ms, "\n\n", "\nhi"),
+  )
+  sim.set_max_delay(0ms)
+  with_server(() => {
+    (ann, board) = (Terminal(""), Terminal("S0=1"))
+    for (command, told) in [("ATD{board.number()}\r", ring + connect), ("ATO\r", "")] {
+      ann.send(command)
+      _ = tasks.sleep(gap)
+      expect ann.ask(trailing) == connect and ann.ask("hi") == ""
+      expect board.receive_after(1s) == told + heard
+      ann.send("+++")
+      expect ann.receive_until(ok) == ok
+    }
+  })
+}
+
 test "a machine that stops reading keeps its call until it disconnects, and its caller is told" {
   with_server(() => {
     call_board()
