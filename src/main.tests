@@ -675,9 +675,56 @@ test "a dial's or an ATO's line feed is kept out of the call if it comes within 
       _ = tasks.sleep(gap)
       expect ann.ask(trailing) == connect and ann.ask("hi") == ""
       expect board.receive_after(1s) == told + heard
-      ann.send("+++")
-      expect ann.receive_until(ok) == ok
+      expect escapes(ann)
     }
+  })
+}
+
+type WayIn = dials | answers | returns | is_called
+
+test "however a call begins, it loses just the line feed that promptly follows a return" {
+  (way, byte) = (each(WayIn.all), each<u8>('\n', 0, 0x8a, 0x80, '\r', 'x'))
+  sim.set_max_delay(0ms)
+  with_server(() => {
+    for _ in 0..8 {
+      (ann, bob) = (Terminal("S0={if way is :answers { 0 } else { 1 }}"), Terminal("S0=1"))
+      (dial_ann, dial_bob) = ("ATD{ann.number()}\r", "ATD{bob.number()}\r")
+      if way is :answers | :returns { _ = bob.ask(dial_ann) }
+      if way is :returns {
+        expect ann.receive_after(1s) == ring + connect and escapes(ann)
+      }
+
+      ann.send(match way {
+        :dials => dial_bob
+        :answers => "ATA\r"
+        :returns => "ATO\r"
+        :is_called => "AT\r"
+      })
+
+      if way is :is_called { bob.send(dial_ann) }
+      expect ann.receive_until(connect).ends_with(connect)
+
+      // A server that stalls can't tell that a line feed was late, but mustn't miss a prompt one.
+      is_prompt = Sim.below(2) == 0
+      if is_prompt and Sim.below(2) == 0 { pause_server(1ms * (1 + Sim.below(500))) }
+      _ = tasks.sleep(1ms * if is_prompt { Sim.below(120) } else { 130 + Sim.below(200) })
+      ann.send([byte, '\n'])
+      _ = tasks.sleep(1s)
+      is_kept_out = is_prompt and byte & 0x7f is '\n' | 0
+      expect bob.receive_bytes().cut_bytes(connect).1
+        == if is_kept_out { "\n".bytes } else { [byte, '\n'][..] }
+    }
+  })
+}
+
+test "a server that reads a dial's line feed late doesn't take it for a key that gives up" {
+  with_server(() => {
+    (ann, board) = (Terminal(""), Terminal(""))
+    expect ann.ask("ATD{board.number()}\r") == ""
+    pause_server(1s)
+    ann.send("\n")
+    expect ann.receive_after(2s) == "" and board.ask("ATA\r") == ring + connect
+    expect ann.ask("hi") == connect and board.receive_after(100ms) == "hi"
   })
 }
 
@@ -697,6 +744,12 @@ fn call_between_terminals() -> (Terminal, Terminal) {
   (ann, board) = (Terminal(""), Terminal("S0=1"))
   expect ann.ask("ATD{board.number()}\r") == connect and board.receive() == ring + connect
   (ann, board)
+}
+
+// Sends +++, which has to follow a silence, and waits for the reply.
+fn escapes(machine: Terminal) -> Bool {
+  machine.send("+++")
+  machine.receive_until(ok) == ok
 }
 
 // A real system takes bytes for a slow program in steps, with no sign of life between them.
@@ -2216,8 +2269,7 @@ fn Party.lose_caller(edit self) -> Stopwatch {
 // The board escapes, and the stopwatch starts as it sends this line.
 fn Party.hang_up(self, line: Str) -> Stopwatch {
   _ = tasks.sleep(1s)
-  @board.send("+++")
-  expect @board.receive_until(ok) == ok
+  expect escapes(@board)
   dial_and_time(@board, line)
 }
 
