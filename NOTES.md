@@ -39,8 +39,9 @@ Rules 1 and 4 give way to the 64 KB limit, as the last of the rules below says.
 - A line with a mistake in it gets ERROR, and none of it runs. `A`, `O`, `+CLAIM` and `+LINES`
   have to come last.
 - A command that's half typed when a call connects is forgotten.
-- An LF or a NUL, of any parity, that arrives together with a command's return isn't passed into the
-  call.
+- If the server runs too late to tell whether an LF or a NUL came within 125 ms of a command's return, it
+  takes it that it did. Such a byte ends a silence, but doesn't start the quiet time again. The slash of
+  `A/` counts as a return, and a line feed that ends a line doesn't.
 - S7 and S12 can't be 0. A dial string that's empty or has a semicolon gets ERROR, as do `A` and `D`
   during a call.
 - A machine that comes back is known only by its key. Anyone may claim any free number, nothing gives

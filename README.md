@@ -31,6 +31,9 @@ A machine needn't claim anything to call or be called. `ATI` shows its line's ow
 which lasts as long as its connection. A terminal may use any parity: if its last command line had a
 top bit set, its plus signs escape with or without one. A call carries all eight bits unchanged.
 
+The exception is the end of a command. If the next byte after its return is an LF or a NUL, of any parity,
+and comes within 125 ms, it isn't passed into the call. One that comes later is data.
+
 The silences around `+++` are measured to the nearest fiftieth of a second, so with `S12=50` each needs
 at least 0.99 seconds. They're timed as the bytes reach the server, so over an uneven network leave a
 margin, such as 1.2 seconds. If the server runs too late to tell whether there was a silence, the plus
@@ -188,7 +191,8 @@ Each connection has a *modem*. They all share one *switchboard*, which holds the
 - A modem that's online goes to command mode exactly when three escape keys, and nothing else, come
   between two silences that it has noticed. It then says OK, and its call stays up.
 - It passes every other byte that it reads online to the call, unchanged, once and in order, and runs
-  none as a command.
+  none as a command. It leaves out only one LF or NUL, while it's waiting for the end of a command's line.
+  That it waits for 125 ms is only tested.
 - It notices a silence only by finding that no input is waiting. That it looks in time is only tested,
   and `+++` is data when the server runs too late for that. It notices none while its machine is 64 KB
   ahead (see the advice to boards).

@@ -689,7 +689,8 @@ test "however a call begins, it loses just the line feed that promptly follows a
     for _ in 0..8 {
       (ann, bob) = (Terminal("S0={if way is :answers { 0 } else { 1 }}"), Terminal("S0=1"))
       (dial_ann, dial_bob) = ("ATD{ann.number()}\r", "ATD{bob.number()}\r")
-      if way is :answers | :returns { _ = bob.ask(dial_ann) }
+      if way is :answers | :returns { bob.send(dial_ann) }
+      if way is :answers { expect ann.receive_until(ring) == ring }
       if way is :returns {
         expect ann.receive_after(1s) == ring + connect and escapes(ann)
       }

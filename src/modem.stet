@@ -26,6 +26,9 @@ const max_kept_output = 4 << 10
 // This is more input than the systems at both ends of a connection can hold.
 const max_waiting = 64 << 20
 
+// Many programs end a command with CR LF or CR NUL. The second byte has this long to come.
+const line_end_time = 125ms
+
 data Claim { number: Number, key: Text }
 
 pub unique type Modem {
@@ -38,6 +41,7 @@ pub unique type Modem {
   stored: Profile = profile.factory(),  // what AT&W stored, until there's a subscription
   editor: CommandLine = CommandLine(),
   last_heard: MonotonicTime = MonotonicTime.distant_past(),  // when input last came, in any mode
+  is_after_return: Bool = false,  // whether that ended with a command's return
   progress: Progress = Progress(max_waiting),
   call: Call = :idle,
   answers_from: MonotonicTime = MonotonicTime.distant_past(),  // when S0 may, after the last call
@@ -111,6 +115,8 @@ pub unique type Modem {
       (old self).locked_to() == number or (old self).may_change_listing()
     }
   }
+  // A machine that has sent nothing since its return has no escape keys held.
+  claim if @is_after_return { @held() == [] }
   // Only these can change a call, or what its detector has heard.
   claim every pub method except [take_input, note_silence, advance] { identical(@call, old @call) }
   // Only input ends a silence.
@@ -157,9 +163,15 @@ fn Modem.show(edit self, lines: [Text]) { @output.append(results.format_lines(li
 
 // Takes some of the machine's bytes, and returns how many.
 pub fn Modem.take_input(edit self, input: [u8]) -> Size {
+  spec ends_line = (old self).awaits_line_end() and input != [] and input[0] is 0 | 10 | 128 | 138
+
   // Online, every byte that's taken is heard by the detector, and is then sent or still held. None
-  // is run as a command. At other times, nothing is sent.
-  claim if (old self).escape() is some(before) {
+  // is run as a command. At other times, nothing is sent, and nor is the end of a command's line.
+  claim if ends_line {
+    result == 1 and not @awaits_line_end() and @is_online() == old @is_online()
+  }
+
+  claim if (old self).escape() is some(before) and not ends_line {
     sent() + @held() == (old self).held() + input[..result]
       and Modem.take_command never called
       and @output == old @output
@@ -174,15 +186,21 @@ pub fn Modem.take_input(edit self, input: [u8]) -> Size {
   }
 
   // It takes all that the call has room for.
-  claim if (old self).escape() is not none {
+  claim if (old self).escape() is not none and not ends_line {
     any Exchange.room(_) returned room { result == min(input.size, room) }
   }
 
   // Any input ends a silence, as far as the next call is concerned.
   claim any Clock.monotonic() returned now { @last_heard == now }
 
+  is_line_end = @awaits_line_end() and input.first() is some(byte) and may_follow_return(byte)
+  @is_after_return = false
   @last_heard = Clock.monotonic()
-  taken = if edit @call is :connected(link) and link.is_online() {
+  taken = if is_line_end {
+    escape = @new_escape()  // It isn't data, but it does end a silence.
+    if edit @call is :connected(link) { link.go_online(escape) }
+    1
+  } else if edit @call is :connected(link) and link.is_online() {
     link.take_data(input, @last_heard)
   } else if @call is :dialing(since) {
     @press_key_while_dialing(since)
@@ -193,6 +211,16 @@ pub fn Modem.take_input(edit self, input: [u8]) -> Size {
 
   @progress.count(taken, @last_heard)
   taken
+}
+
+fn may_follow_return(byte: u8) -> Bool { without_parity(byte) is '\n' | 0 }
+
+// Whether an LF or a NUL that comes next is the end of the last command, and so is neither data nor
+// a key that gives up dialing.
+fn Modem.awaits_line_end(self) -> Bool {
+  @is_after_return
+    and @progress.until - @last_heard < line_end_time
+    and (@is_online() or @call is :dialing(_))
 }
 
 // Notes that none of the machine's input was waiting at `time`.
@@ -248,9 +276,10 @@ fn Modem.take_command(edit self, input: [u8]) -> Size {
       :too_long => @report(:error)
     }
 
-    // Many programs end a command with CR LF, and that LF isn't part of a call.
-    next = input.get(at + 1).map(it => without_parity(it))
-    return if next is some('\n' | 0) and without_parity(byte) != '\n' { at + 2 } else { at + 1 }
+    if without_parity(byte) == '\n' { return at + 1 }
+    next = input.get(at + 1)
+    @is_after_return = next is none
+    return if next is some(it) and may_follow_return(it) { at + 2 } else { at + 1 }
   }
 
   input.size

@@ -17,8 +17,16 @@ type Call =
 // Whether something has changed on the line since the last `advance`.
 pub fn Modem.has_news(self) -> Bool { Exchange.status(@line()) != @seen }
 
-// When `advance` next has something to do, if there's no news before then.
+// When the modem next has something to do, if there's no news before then.
 pub fn Modem.deadline(self) -> MonotonicTime {
+  if @awaits_line_end() {
+    min(@call_deadline(), @last_heard + line_end_time)
+  } else {
+    @call_deadline()
+  }
+}
+
+fn Modem.call_deadline(self) -> MonotonicTime {
   match @call {
     :idle => MonotonicTime.distant_future()
     :ringing(_, next_ring, is_answer_due) => if is_answer_due {
@@ -84,7 +92,7 @@ fn Modem.follow_line(edit self, now: MonotonicTime) {
     }
     (:ringing(_, _, _), :ringing(_)) => @answer_if_due()
     (:ringing(_, _, _), _) => @call = :idle
-    (:dialing(_), :calling(_)) => if now >= @deadline() { @end_call(:no_answer) }
+    (:dialing(_), :calling(_)) => if now >= @call_deadline() { @end_call(:no_answer) }
     (:dialing(_), :talking(_, speed) | :ending(speed)) => @report(@connect(speed))
     (:dialing(_), :unanswered) => @end_call(:no_answer)
     (:dialing(_), _) => @end_call(:no_carrier)
