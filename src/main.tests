@@ -2246,6 +2246,18 @@ test "if both machines send just as S30 runs out, the two ends agree on what hap
   })
 }
 
+test "a byte that came in time keeps the call up, though the server was paused until after S30" {
+  with_server(() => {
+    Pair { board, ann, .. } = open_timed_board()
+    watch = connect_and_time(ann, board)
+    watch.sleep_until(9s)
+    pause_server(2s)
+    watch.sleep_until(9200ms)
+    ann.send("x")
+    expect watch.until(30, [board, ann]) == ["11 x, 21 NO CARRIER", "21 NO CARRIER"]
+  })
+}
+
 // ## Between calls
 
 // A one-line board with S0=1 whose number is 2001, the caller that it's talking to, and a stranger.

@@ -5,6 +5,7 @@ import contextlib
 import resource
 import signal
 import sys
+import time
 
 sys.dont_write_bytecode = True
 from calls import CONNECT, NO_CARRIER, OK, RING, Machine, run
@@ -100,8 +101,27 @@ async def board_that_never_stops():
     board.writer.transport.abort()
 
 
+async def byte_just_in_time(delay_server):
+    """Ten callers each send a byte before S30 runs out, but the server reads none until after."""
+    calls = [await open_call(b"S30=1") for _ in range(10)]
+    await asyncio.sleep(8.8)
+    delay = asyncio.create_task(delay_server())
+    await asyncio.sleep(0.2)
+    sent = time.monotonic()
+    for caller, _, _ in calls:
+        caller.send(b"x")
+
+    async def listen(caller, board, _dial):
+        await board.expect(b"x")
+        await asyncio.gather(caller.expect(NO_CARRIER), board.expect(NO_CARRIER))
+        assert time.monotonic() - sent >= 10
+
+    await asyncio.gather(delay, *(listen(*call) for call in calls))
+
+
 async def check(server):
     crowd = await Crowd.connect()
+    await byte_just_in_time(lambda: crowd.burst(1))
     await prompt_echo(lambda: pause(server, 1.2))
     await prompt_echo(lambda: pause(server, 1.2), copies=20_000)  # This takes several reads.
     await prompt_echo(lambda: crowd.burst(3))
