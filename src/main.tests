@@ -2258,6 +2258,42 @@ test "a byte that came in time keeps the call up, though the server was paused u
   })
 }
 
+// What's at the server when it wakes, and would have kept the call from being quiet.
+type Waiting = data | held_keys | data_behind_commands | listing | listing_that_now_has_room
+
+type StallSeconds = Int where 10 <= it <= 30
+
+test "whatever data is waiting after a stall, S30 leaves its call up" (seconds: StallSeconds) {
+  (waiting, (sender, receiver)) = (each(Waiting.all), each((0, 1), (1, 0)))
+  with_server(() => {
+    Pair { board, ann, .. } = open_timed_board()
+    _ = connect_and_time(ann, board)
+    ends: [read Terminal; 2] = [board, ann]
+    (from, to) = (ends[sender], ends[receiver])
+    _ = tasks.sleep(1s)
+    text = match waiting {
+      :data | :data_behind_commands => "x"
+      :held_keys => "++"
+      :listing => long_text(8_000)
+      :listing_that_now_has_room => long_text(70_000)
+    }
+
+    match waiting {
+      :data => {}
+      :data_behind_commands => expect escapes(from)
+      :held_keys | :listing | :listing_that_now_has_room => from.send(text)
+    }
+
+    _ = tasks.sleep(if waiting is :listing_that_now_has_room { 22s } else { 100ms })
+    pause_server(1s * seconds)
+    if waiting is :data_behind_commands { from.send("{"AT\r".repeat(1_000)}ATO\r") }
+    if waiting is :data | :data_behind_commands { from.send(text) }
+    expect to.receive() + to.receive_after(1s * seconds + 9s) == text
+    expect not from.receive().contains(no_carrier)
+    expect to.receive_after(5s) == no_carrier
+  })
+}
+
 // ## Between calls
 
 // A one-line board with S0=1 whose number is 2001, the caller that it's talking to, and a stranger.

@@ -2,6 +2,7 @@
 """Tries the built server while it's paused, or kept busy by other machines."""
 import asyncio
 import contextlib
+import random
 import resource
 import signal
 import sys
@@ -37,10 +38,34 @@ async def pause(server, seconds):
     server.send_signal(signal.SIGCONT)
 
 
-async def open_call(board_setup=b""):
+@contextlib.asynccontextmanager
+async def flooding(machine, data):
+    """The machine sends this over and over, as fast as it can, and is disconnected afterwards."""
+
+    async def flood():
+        while True:
+            machine.send(data * (1 << 20))
+            await machine.writer.drain()
+            await asyncio.sleep(0)
+
+    task = asyncio.create_task(flood())
+    yield
+    task.cancel()
+    machine.writer.transport.abort()
+
+
+async def escape(machine):
+    """Its S12 has to be 10."""
+    await asyncio.sleep(1)
+    machine.send(b"+++")
+    await machine.expect(OK)
+
+
+async def open_call(board_setup=b"", setup=b""):
     """Returns a caller, its board, and the command that dials that."""
     caller, board = await Machine.connect(), await Machine.connect()
-    dial = b"ATD" + (await board.command(board_setup + b"I")).split()[1] + b"\r"
+    await caller.command(setup)
+    dial = b"ATD" + (await board.command(setup + board_setup + b"I")).split()[1] + b"\r"
     caller.send(dial)
     await caller.expect(CONNECT)
     await board.expect(RING + CONNECT)
@@ -84,44 +109,50 @@ async def mail_after_the_call(server):
 async def board_that_never_stops():
     """It sends as fast as it can, so the server may never find that nothing is waiting."""
     caller, board, _ = await open_call()
-
-    async def flood():
-        while True:
-            board.send(b"y" * (1 << 20))
-            await board.writer.drain()
-            await asyncio.sleep(0)
-
-    flooding = asyncio.create_task(flood())
-    await caller.expect(b"y")
-    caller.writer.close()
-    await asyncio.wait_for(board.expect(NO_CARRIER), 20)
-    flooding.cancel()
-    with contextlib.suppress(asyncio.CancelledError):
-        await flooding
-    board.writer.transport.abort()
+    async with flooding(board, b"y"):
+        await caller.expect(b"y")
+        caller.writer.close()
+        await asyncio.wait_for(board.expect(NO_CARRIER), 20)
 
 
-async def byte_just_in_time(delay_server):
-    """Ten callers each send a byte before S30 runs out, but the server reads none until after."""
-    calls = [await open_call(b"S30=1") for _ in range(10)]
-    await asyncio.sleep(8.8)
-    delay = asyncio.create_task(delay_server())
-    await asyncio.sleep(0.2)
+async def data_just_in_time(crowd):
+    """Machines send data before S30 runs out, in each way that they can, but it's read afterwards."""
+    ways = [(False, b"x", b"x"), (False, b"++", b"++"), (True, b"AT\r" * 1000 + b"ATO\rx", b"x")]
+    began, calls = time.monotonic(), []
+    for escapes, data, heard in ways * 10:
+        ends = (await open_call(b"S30=1", b"S12=10"))[:2]
+        calls.append((*random.sample(ends, 2), escapes, data, heard))
+    await asyncio.gather(*(escape(sender) for sender, _, escapes, _, _ in calls if escapes))
+
+    await asyncio.sleep(began + 8.5 - time.monotonic())
+    burst = asyncio.create_task(crowd.burst(3))
+    await asyncio.sleep(0)
+    time.sleep(0.2)  # Reading the crowd's replies could make this script late too.
     sent = time.monotonic()
-    for caller, _, _ in calls:
-        caller.send(b"x")
+    for sender, _, _, data, _ in calls:
+        sender.send(data)
 
-    async def listen(caller, board, _dial):
-        await board.expect(b"x")
-        await asyncio.gather(caller.expect(NO_CARRIER), board.expect(NO_CARRIER))
+    async def listen(sender, far_end, _escapes, _data, heard):
+        assert await far_end.reader.readuntil(NO_CARRIER) == heard + NO_CARRIER
         assert time.monotonic() - sent >= 10
+        await sender.reader.readuntil(NO_CARRIER)
 
-    await asyncio.gather(delay, *(listen(*call) for call in calls))
+    await asyncio.gather(burst, *(listen(*call) for call in calls))
+
+
+async def commands_that_never_stop():
+    """They aren't data, so S30 hangs up though the server never gets to the end of them."""
+    caller, board, _ = await open_call(b"S30=1", b"S12=10")
+    await escape(caller)
+    caller.send(b"ATQ1" + b"M0" * 120 + b"\r")
+    async with flooding(caller, b"A/"):
+        await asyncio.wait_for(board.expect(NO_CARRIER), 40)
 
 
 async def check(server):
     crowd = await Crowd.connect()
-    await byte_just_in_time(lambda: crowd.burst(1))
+    await data_just_in_time(crowd)
+    await commands_that_never_stop()
     await prompt_echo(lambda: pause(server, 1.2))
     await prompt_echo(lambda: pause(server, 1.2), copies=20_000)  # This takes several reads.
     await prompt_echo(lambda: crowd.burst(3))
