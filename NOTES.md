@@ -25,7 +25,7 @@
 10. Once it's time for my call to move on, it does if there's a next line.
 11. Only my key changes my hunt setting, and after OK it's kept.
 12. A call that stays quiet for as long as my S30 says is hung up.
-13. My S30 never ends a call sooner than that, and 0 never ends one.
+13. However busy the server is, my S30 never ends a call sooner than that, and 0 never ends one.
 14. However busy the server is, my online machine's prompt echo of a call's last bytes isn't run as a
     command.
 15. What my machine sends within a second after a call ends reaches no other caller, unless it has
@@ -108,6 +108,10 @@ Rules 1 and 4 give way to the 64 KB limit, as the last of the rules below says.
 - A modem reads S30 at each CONNECT, including the one after `O`, and only its own time starts then.
   The first end to run out ends the call, even if neither machine is reading. S30 does nothing outside
   a call, or once the far end has hung up.
+- Data that's waiting at the server when S30 would end its call counts as having come in time, so a busy
+  server may hang up late. Once it has found that there was none, later data may not save the call. Nor
+  does S30 wait for data behind 64 KB of commands, or for a machine whose unread replies keep it from
+  being heard.
 - When S30 ends a call, each machine gets the bytes that were waiting for it and then NO CARRIER, as
   if the other had hung up. That's so whichever end's S30 it was, and its line is taken until then.
 - S30 doesn't spare a call in which a machine is 64 KB ahead of a far end that's taking nothing.

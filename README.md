@@ -103,7 +103,8 @@ fakes NO CARRIER would be sent the key, and after a real one, a late echo would 
 Set S30, so that a caller who walks away doesn't keep a line. `ATS30=30&W` hangs up after five quiet
 minutes, which leaves time to read a long page. A byte of data in either direction starts that time
 again, so a board that keeps redrawing a clock is never quiet. Commands don't, and a change to S30 only
-counts from the next CONNECT. Both machines get any bytes that were waiting, and then NO CARRIER.
+counts from the next CONNECT. Both machines get any bytes that were waiting, and then NO CARRIER. A
+busy server may hang up late, since it first looks for data that came in time.
 
 A machine that's 64 KB ahead of its call, which is 20 seconds at the top speed, can't escape until the
 far end catches up. Its `+++` and `ATH` are data, and a caller who's in command mode or isn't reading
@@ -179,8 +180,9 @@ Each connection has a *modem*. They all share one *switchboard*, which holds the
 
 **Quiet calls** (src/switchboard.stet, src/exchange.stet, src/modem_calls.stet, src/link.stet)
 - When the server looks for quiet calls, it hangs up each one that has been quiet for as long as
-  either end's S30 says, and no other. It ends none for an S30 of 0, changes no line that isn't in a
-  call, and drops no bytes that are waiting in the call. That it looks in time is only tested.
+  either end's S30 says, by a time that both modems say they've caught up to, and no other. It ends none
+  for an S30 of 0, changes no line that isn't in a call, and drops no bytes that are waiting in the call.
+  That it looks in time, and that a modem which says it has caught up has no data waiting, are only tested.
 - A modem gives the switchboard its S30 when it connects and when `O` goes back to a call, and at no
   other time. That starts its own quiet time, and no S30 from an earlier call counts.
 - Both ends' time starts again when a modem reads a byte of data, passes on plus signs that it had

@@ -22,6 +22,8 @@ pub shared port Exchange = Office {
   receive,
   start_quiet_time,
   first_quiet_deadline,
+  ask_quiet_calls,
+  note_caught_up,
   end_quiet_calls,
   lose_carrier,
   hang_up,
@@ -68,7 +70,8 @@ pub data Status {
   state: State = :on_hook,
   has_bytes: Bool = false,
   has_room: Bool = true,
-  last_rung: MonotonicTime? = none,  // This tells a call from the one just before it.
+  last_rung: MonotonicTime? = none,   // This tells a call from the one just before it.
+  last_asked: MonotonicTime? = none,  // This changes when S30 is waiting for the modem to catch up.
 }
 
 fn Office.status(self, line: LineId) -> Status {
@@ -77,6 +80,7 @@ fn Office.status(self, line: LineId) -> Status {
     has_bytes: @board.has_bytes(line),
     has_room: @room(line) > 0,
     last_rung: @board.last_rung(line),
+    last_asked: @board.last_asked(line),
   }
 }
 
@@ -129,13 +133,27 @@ fn Office.start_quiet_time(edit self, line: LineId, limit: u8) {
 
 fn Office.first_quiet_deadline(self) -> MonotonicTime? { @board.first_quiet_deadline() }
 
+// Has both modems of each call whose S30 has run out say how far they've got.
+fn Office.ask_quiet_calls(edit self, now: MonotonicTime) {
+  for line in @board.quiet_lines(now) {
+    @board.ask_to_catch_up(line, now)
+    if @board.far_end(line) is some(other) { @board.ask_to_catch_up(other, now) }
+    @wake_both_ends(line)
+  }
+}
+
+fn Office.note_caught_up(edit self, line: LineId, time: MonotonicTime) {
+  @board.note_caught_up(line, time)
+}
+
 fn Office.end_quiet_calls(edit self, time: MonotonicTime) {
   spec before = old @board
 
-  // **Quiet calls.** A line's call is hung up exactly when either end's S30 has run out.
+  // **Quiet calls.** A line's call is hung up exactly when either end's S30 has run out, and both
+  // modems have caught up to then.
   claim every id: LineId {
     if before.state(id) is :talking(to, speed)
-        and (before.is_too_quiet(id, time) or before.is_too_quiet(to, time)) {
+        and (before.is_known_quiet(id, time) or before.is_known_quiet(to, time)) {
       @board.state(id) == :ending(speed)
     } else {
       @board.state(id) == before.state(id)
@@ -145,11 +163,13 @@ fn Office.end_quiet_calls(edit self, time: MonotonicTime) {
   quiet = @board.quiet_lines(time)
   for at, line in quiet {
     invariant every id: LineId {
-      if before.state(id) is :talking(to, speed) and (quiet[..at].has(id) or quiet[..at].has(to)) {
+      if before.state(id) is :talking(to, speed)
+          and ((quiet[..at].has(id) and before.is_known_quiet(id, time))
+            or (quiet[..at].has(to) and before.is_known_quiet(to, time))) {
         @board.state(id) == :ending(speed)
       } else {
         @board.state(id) == before.state(id)
-          and @board.is_too_quiet(id, time) == before.is_too_quiet(id, time)
+          and @board.is_known_quiet(id, time) == before.is_known_quiet(id, time)
       }
     }
 
@@ -191,7 +211,7 @@ fn run_hunts() {
 }
 
 // A server that's running late may see that S30 has run out before it sees the data that came
-// first. So the modems get this long to catch up.
+// first. So the modems are asked to catch up, and asked again this often until they have.
 const catch_up_time = 20ms
 
 // Hangs up each call when its S30 runs out.
@@ -211,6 +231,7 @@ fn run_quiet_timers() {
 
     if tasks.sleep(pause) is not :woke { return }
     woke_at = Clock.monotonic()
+    Exchange.ask_quiet_calls(woke_at)
     if tasks.sleep(catch_up_time) is not :woke { return }
     Exchange.end_quiet_calls(woke_at)
   }

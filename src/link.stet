@@ -123,7 +123,7 @@ pub fn Link.pause(edit self, time: MonotonicTime) -> Bool {
 // ## To the machine
 
 // In command mode the far end's bytes wait for ATO, unless it or S30 has hung up.
-fn Link.can_deliver(self, status: Status) -> Bool {
+pub fn Link.can_deliver(self, status: Status) -> Bool {
   status.has_bytes and (@is_online() or status.state is :ending(_))
 }
 

@@ -26,6 +26,9 @@ const max_kept_output = 4 << 10
 // This is more input than the systems at both ends of a connection can hold.
 const max_waiting = 64 << 20
 
+// S30 waits for this much of a machine's commands to be run, in case there's data behind them.
+const max_waiting_commands = 64 << 10
+
 // Many programs end a command with CR LF or CR NUL. The second byte has this long to come.
 const line_end_time = 125ms
 
@@ -43,6 +46,7 @@ pub unique type Modem {
   last_heard: MonotonicTime = MonotonicTime.distant_past(),  // when input last came, in any mode
   is_after_return: Bool = false,  // whether that ended with a command's return
   progress: Progress = Progress(max_waiting),
+  quiet_progress: Progress = Progress(max_waiting_commands),
   call: Call = :idle,
   answers_from: MonotonicTime = MonotonicTime.distant_past(),  // when S0 may, after the last call
   seen: Status = Status {},  // the line, as `advance` last left it
@@ -155,6 +159,8 @@ pub fn Modem.can_keep_output(self) -> Bool {
   @call is not :idle and @output.size <= max_kept_output
 }
 
+fn Modem.is_behind(self) -> Bool { @output.size >= behind_size }
+
 fn Modem.report(edit self, result: Result) { @output.append(results.format(result, @settings)) }
 
 fn Modem.show(edit self, lines: [Text]) { @output.append(results.format_lines(lines, @settings)) }
@@ -210,6 +216,7 @@ pub fn Modem.take_input(edit self, input: [u8]) -> Size {
   }
 
   @progress.count(taken, @last_heard)
+  @quiet_progress.count(taken, @last_heard)
   taken
 }
 
@@ -224,7 +231,10 @@ fn Modem.awaits_line_end(self) -> Bool {
 }
 
 // Notes that none of the machine's input was waiting at `time`.
-pub fn Modem.catch_up(edit self, time: MonotonicTime) { @progress.catch_up(time) }
+pub fn Modem.catch_up(edit self, time: MonotonicTime) {
+  @progress.catch_up(time)
+  @quiet_progress.catch_up(time)
+}
 
 // Notes that the machine had sent nothing more by `time`.
 pub fn Modem.note_silence(edit self, time: MonotonicTime) {

@@ -107,7 +107,7 @@ fn Modem.deliver(edit self, now: MonotonicTime) {
   }
 
   was_held_back = @is_held_back()
-  is_behind = @output.size >= behind_size
+  is_behind = @is_behind()
   if edit @call is :connected(link) {
     @output.append(link.deliver(now, was_held_back, is_behind))
     if link.lose_carrier(now, @progress.until) { @end_call(:no_carrier) }
@@ -185,6 +185,27 @@ fn Modem.go_online(edit self) -> Result {
 
 fn Modem.start_quiet_time(self) {
   Exchange.start_quiet_time(@line(), @settings.register(profile.quiet_limit))
+}
+
+// Tells the exchange up to when this end has no data waiting, so that S30 can judge its call.
+pub fn Modem.report_progress(self) {
+  :connected(link) = @call else return Exchange.note_caught_up(@line(), @quiet_progress.until)
+  status = Exchange.status(@line())
+  time = if link.can_deliver(status) and not @is_behind() {
+    MonotonicTime.distant_past()  // Its next burst will start the quiet time again.
+  } else if link.is_online() and not status.has_room {
+    Clock.monotonic()  // What's beyond the first 64 KB doesn't count.
+  } else {
+    @quiet_progress.until
+  }
+
+  Exchange.note_caught_up(@line(), time)
+}
+
+// Lets S30 go ahead without this modem until its next report, since it's about to wait for a
+// machine that may never read.
+pub fn Modem.stop_listening(self) {
+  Exchange.note_caught_up(@line(), MonotonicTime.distant_future())
 }
 
 fn Modem.new_escape(self) -> Escape {

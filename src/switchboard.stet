@@ -36,6 +36,8 @@ data Line {
   misses: Int = 0,  // the calls that have stopped ringing it, since one last connected
   quiet_limit: u8 = 0,  // S30 at this call's last CONNECT, or 0 until its modem has said one
   quiet_since: MonotonicTime = MonotonicTime.distant_past(),  // then, or the call's last data since
+  caught_up: MonotonicTime = MonotonicTime.distant_past(),  // as far as its modem has got
+  last_asked: MonotonicTime = MonotonicTime.distant_past(),  // when that was last asked for
 }
 
 // How many rings a call gives each line, and when its caller stops waiting.
@@ -300,6 +302,14 @@ pub spec fn Switchboard.is_too_quiet(self, id: LineId, time: MonotonicTime) -> B
     and line.state is :talking(_, _)
     and line.quiet_limit > 0
     and time - line.quiet_since >= 10s * Int(line.quiet_limit)
+}
+
+// Whether it has, by a time that the modems at both ends have caught up to.
+pub spec fn Switchboard.is_known_quiet(self, id: LineId, time: MonotonicTime) -> Bool {
+  @is_too_quiet(id, time)
+    and @state(id) is :talking(to, _)
+    and @is_too_quiet(id, @caught_up(id))
+    and @is_too_quiet(id, @caught_up(to))
 }
 
 // Whether each other line that's in a call was in it before, with the same S30 and quiet time.
@@ -743,11 +753,36 @@ pub fn Switchboard.quiet_lines(self, time: MonotonicTime) -> List<LineId> {
   @lines.keys().filter(id => @lines[id].has_run_out(time))
 }
 
-// Hangs up this line's call if its S30 had run out by `time`. Both ends are told NO CARRIER, so
-// each first receives what it was sent, as if the other had hung up.
+// Notes that this line's modem has no data left to move from before `time`.
+pub fn Switchboard.note_caught_up(edit self, id: LineId, time: MonotonicTime) {
+  claim every other: LineId {
+    @caught_up(other)
+      == if other == id and @lines.has(id) { time } else { (old self).caught_up(other) }
+  }
+
+  claim @keeps_inboxes(old self, none)
+
+  if edit @lines.get(id) is some(line) { line.caught_up = time }
+}
+
+pub fn Switchboard.caught_up(self, id: LineId) -> MonotonicTime {
+  @lines.get(id)?.caught_up else MonotonicTime.distant_past()
+}
+
+pub fn Switchboard.ask_to_catch_up(edit self, id: LineId, now: MonotonicTime) {
+  claim @keeps_inboxes(old self, none)
+
+  if edit @lines.get(id) is some(line) { line.last_asked = now }
+}
+
+pub fn Switchboard.last_asked(self, id: LineId) -> MonotonicTime? { @lines.get(id)?.last_asked }
+
+// Hangs up this line's call if its S30 had run out by `time`, and both modems have caught up to
+// that. Both ends are told NO CARRIER, so each first receives what it was sent, as if the other had
+// hung up.
 pub fn Switchboard.end_if_quiet(edit self, id: LineId, time: MonotonicTime) {
   // **Quiet calls.** One that has been quiet for that long is hung up, and no other.
-  claim if (old self).is_too_quiet(id, time) {
+  claim if (old self).is_known_quiet(id, time) {
     (old self).state(id) is :talking(_, speed)
       and @state(id) == :ending(speed)
       and @has_left_call(old self, id)
@@ -759,7 +794,7 @@ pub fn Switchboard.end_if_quiet(edit self, id: LineId, time: MonotonicTime) {
   claim @keeps_inboxes(old self, none)
 
   :talking(to, speed) = @state(id) else return
-  if not @lines[id].has_run_out(time) { return }
+  if not @lines[id].has_run_out(min(time, min(@caught_up(id), @caught_up(to)))) { return }
   @lines[id].state = :ending(speed)
   @lines[to].state = :ending(speed)
 }

@@ -80,6 +80,7 @@ fn run(edit connection: listener.Connection, edit modem: Modem) {
     modem.advance()
     if silence is some(until) and not modem.is_held_back() { modem.note_silence(until) }
     send_output(edit connection, edit modem)
+    modem.report_progress()
 
     // With more input buffered, the next wait returns at once, and a flood would keep the core.
     _ = tasks.yield_now()
@@ -184,6 +185,7 @@ fn flush_output(edit connection: listener.Connection, edit modem: Modem) {
   claim before listener.Connection.send(_, bytes) { bytes == (old modem).output }
   claim if succeeds { modem.output == [] and listener.Connection.flush returned _ }
 
+  if not modem.output.is_empty() { modem.stop_listening() }
   connection.send(modem.output)
   connection.flush()
   modem.drop_output(modem.output.size)
