@@ -18,6 +18,10 @@ claim never uses Exchange.receive except [Modem.advance]
 claim never uses Exchange.lose_carrier except [Modem.advance]
 claim never uses Modem.drop_output except [talk.send_output, talk.flush_output]
 
+// A modem is told of a silence only as it's found.
+claim never uses Modem.note_silence except [talk.finish_turn]
+claim never uses Modem.catch_up except [talk.finish_turn]
+
 // S30 is read only at a CONNECT, and only its timer acts on it.
 claim never uses Exchange.start_quiet_time except [Modem.connect, Modem.go_online]
 claim never uses Exchange.end_quiet_calls except [exchange.run_timers]

@@ -680,6 +680,17 @@ test "a dial's or an ATO's line feed is kept out of the call if it comes within 
   })
 }
 
+test "a line feed that's kept out of the call still ends a silence" {
+  sim.set_max_delay(0ms)
+  with_server(() => {
+    (ann, board) = (Terminal("S12=3"), Terminal("S0=1"))
+    ann.send("ATD{board.number()}\r")
+    expect ann.receive_after(100ms) == connect
+    ann.send("\n+++")
+    expect ann.receive_after(1s) == "" and board.receive() == "{ring}{connect}+++"
+  })
+}
+
 type WayIn = dials | answers | returns | is_called
 
 test "however a call begins, it loses just the line feed that promptly follows a return" {

@@ -46,7 +46,7 @@ pub unique type Modem {
   last_heard: MonotonicTime = MonotonicTime.distant_past(),  // when input last came, in any mode
   is_after_return: Bool = false,  // whether that ended with a command's return
   progress: Progress = Progress(max_waiting),
-  quiet_progress: Progress = Progress(max_waiting_commands),
+  quiet_progress: Progress = Progress(max_waiting_commands),  // the same, as S30 counts it
   call: Call = :idle,
   answers_from: MonotonicTime = MonotonicTime.distant_past(),  // when S0 may, after the last call
   seen: Status = Status {},  // the line, as `advance` last left it
@@ -88,14 +88,7 @@ pub unique type Modem {
     before Exchange.join_group(line, number) { line == old @jack.line and has_subscribed(number) }
   }
   // **Between calls.** However a call ends, S0 waits until a second's more input has been taken.
-  claim every method {
-    if old @call is :connected(_) and @call is not :connected(_) {
-      any Clock.monotonic() returned now { @answers_from == now + 1s }
-    }
-  }
-  claim every method {
-    old @call is :connected(_) or Modem.connect called or @answers_from == old @answers_from
-  }
+  claim every method { @puts_off_answer(old self) }
   claim every pub method except [take_input] {
     before Modem.answer(answering) { answering.progress.until >= answering.answers_from }
   }
@@ -171,12 +164,20 @@ fn Modem.show(edit self, lines: [Text]) { @output.append(results.format_lines(li
 pub fn Modem.take_input(edit self, input: [u8]) -> Size {
   spec ends_line = (old self).awaits_line_end() and input != [] and input[0] is 0 | 10 | 128 | 138
 
-  // Online, every byte that's taken is heard by the detector, and is then sent or still held. None
-  // is run as a command. At other times, nothing is sent, and nor is the end of a command's line.
+  // The end of a command's line is one byte, which does nothing but start the detector again.
   claim if ends_line {
-    result == 1 and not @awaits_line_end() and @is_online() == old @is_online()
+    result == 1
+      and not @awaits_line_end()
+      and Modem.take_command never called
+      and @output == old @output
+      and @is_online() == old @is_online()
+      and if @escape() is some(escape) {
+        any Modem.new_escape(_) returned fresh { identical(escape, fresh) }
+      }
   }
 
+  // Online, every other byte that's taken is heard by the detector, and is then sent or still held.
+  // None is run as a command. At other times, nothing is sent.
   claim if (old self).escape() is some(before) and not ends_line {
     sent() + @held() == (old self).held() + input[..result]
       and Modem.take_command never called
@@ -273,12 +274,16 @@ pub fn Modem.take_last_input(self, input: [u8]) {
 
 // This stops after one command line, so that a flood of them can't pile up output.
 fn Modem.take_command(edit self, input: [u8]) -> Size {
+  proved require not @is_online()
+
   keys = EditingKeys {
     enter: @settings.register(profile.enter_key),
     backspace: @settings.register(profile.backspace_key),
   }
 
   for at, byte in input {
+    invariant identical(@call, old @call) and @answers_from == old @answers_from
+
     if @settings.is_on(:echo) { @output.push(byte) }
     match @editor.press(byte, keys) else continue {
       :line(line) => @run_line(line, is_repeated: false)
@@ -302,12 +307,16 @@ type Outcome = next_command | result(Result) | result_later
 
 fn Modem.run_line(edit self, line: [u8], is_repeated: Bool) {
   claim before Modem.report(_, said) { said is not :busy or Exchange.dial returned :busy }
+  claim if (old self).held() == [] { @held() == [] }
 
   parsed = commands.parse(line) else return @report(:error)
   for command in parsed {
     invariant if (old self).locked_to() is some(number) {
       @locked_to() == number or (not is_repeated and has_signed_in(number))
     }
+
+    invariant @puts_off_answer(old self)
+    invariant if (old self).held() == [] { @held() == [] }
 
     match @run(command, is_repeated) {
       :next_command => {}
@@ -322,6 +331,7 @@ fn Modem.run_line(edit self, line: [u8], is_repeated: Bool) {
 fn Modem.run(edit self, command: Command, is_repeated: Bool) -> Outcome {
   claim if command is :hang_up | :reset { Exchange.hang_up(@line()) called }
   claim (result is :result(:busy)) == Exchange.dial returned :busy
+  claim if (old self).held() == [] { @held() == [] }
 
   // The far end can't choose the keys with which a locked line's next command will be read.
   claim if (old self).is_locked() {

@@ -115,6 +115,8 @@ fn Modem.deliver(edit self, now: MonotonicTime) {
 }
 
 fn Modem.ring(edit self, count: u8, now: MonotonicTime) {
+  proved require @call is not :connected(_)
+
   @call = :ringing(count, now + ring_interval, @answers_on(count))
   @report(:ring)
   @answer_if_due()
@@ -275,6 +277,14 @@ fn Modem.fail_to_dial(edit self, result: Result) -> Outcome {
 
 fn Modem.press_key_while_dialing(edit self, since: MonotonicTime) {
   if Clock.monotonic() - since >= dial_grace { @end_call(:no_carrier) }
+}
+
+// Whether, since it was `before`, S0 has been put off for a second if a call has ended, and has
+// been left alone if there hasn't been one.
+spec fn Modem.puts_off_answer(self, before: Modem) -> Bool {
+  (any Clock.monotonic() returned now { @answers_from == now + 1s })
+    or (@answers_from == before.answers_from
+      and (before.call is not :connected(_) or @call is :connected(_)))
 }
 
 fn Modem.hang_up(edit self) {

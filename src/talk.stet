@@ -32,18 +32,8 @@ pub fn handle_connection(edit connection: listener.Connection) {
 }
 
 fn run(edit connection: listener.Connection, edit modem: Modem) {
-  // **Silence.** The modem is told of each one that's found, unless it's held back, and of no
-  // other.
-  claim before Modem.note_silence(_, time) {
-    last find_silence returned some(until) and time == until
-  }
-
-  claim after find_silence returned some(until) {
-    Modem.note_silence(time: until) called or Modem.is_held_back returned true
-  }
-
-  claim before Modem.catch_up(_, time) { last find_silence returned some(until) and time == until }
-  claim after find_silence returned some(until) { Modem.catch_up(time: until) called }
+  // **Silence.** One is looked for after each wait.
+  claim after wait returned _ { finish_turn called or pass_input failed _ }
   claim after wait returned true { pass_input called }
 
   // **Hanging up.** A machine that's online is read to its end, whatever becomes of its output.
@@ -74,17 +64,35 @@ fn run(edit connection: listener.Connection, edit modem: Modem) {
       pass_input(edit connection, edit modem)
     }
 
-    // A call that connects here learns of the silence before its machine can read CONNECT.
-    silence = find_silence(connection)
-    if silence is some(until) { modem.catch_up(until) }
-    modem.advance()
-    if silence is some(until) and not modem.is_held_back() { modem.note_silence(until) }
+    finish_turn(connection, edit modem)
     send_output(edit connection, edit modem)
     modem.report_progress()
 
     // With more input buffered, the next wait returns at once, and a flood would keep the core.
     _ = tasks.yield_now()
   }
+}
+
+// Has the modem act on the line, the clock and any silence.
+fn finish_turn(connection: listener.Connection, edit modem: Modem) {
+  // It's told of the silence that's found, unless it's held back, and of no other.
+  claim find_silence.calls.size == 1
+  claim before Modem.catch_up(_, time) { last find_silence returned some(until) and time == until }
+  claim before Modem.note_silence(_, time) {
+    last find_silence returned some(until) and time == until
+  }
+
+  claim after find_silence returned some(until) {
+    Modem.catch_up(time: until) called
+      and (Modem.note_silence(time: until) called or last Modem.is_held_back returned true)
+  }
+
+  silence = find_silence(connection)
+  if silence is some(until) { modem.catch_up(until) }
+  modem.advance()
+
+  // A call that has just connected learns of the silence before its machine can read CONNECT.
+  if silence is some(until) and not modem.is_held_back() { modem.note_silence(until) }
 }
 
 // Returns a time by which the machine had sent nothing that's still to be taken. The clock alone
