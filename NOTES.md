@@ -31,7 +31,8 @@
 15. What my machine sends within a second after a call ends reaches no other caller, unless it has
     answered or dialed by a command.
 
-Rules 1 and 4 give way to the 64 KB limit, as the last of the rules below says.
+Rules 1 and 4 give way to the 64 KB limit, as the last of the rules below says. Rule 1 also gives way when
+the server runs too late to tell whether there was a silence.
 
 ## Other rules
 - A command line has up to 255 characters after its AT, and ends at S3 or a line feed. Case, spaces
@@ -89,7 +90,7 @@ Rules 1 and 4 give way to the 64 KB limit, as the last of the rules below says.
   none, or never moves, the caller gets NO CARRIER.
 - An answer that S0 put off after a call comes when that second is up, if the same call is still ringing
   there and S0 still calls for it. What the machine sent until then is first taken as commands, however
-  late the server reads it. The second can't wait for a machine to read its backlog.
+  late the server reads it. The second runs even if the machine has yet to read its NO CARRIER.
 - A caller gets NO ANSWER after S7, or at once if the number isn't in service or its board has no
   line connected. Below `X3`, that and BUSY are NO CARRIER. A key in the first 125 ms of dialing is
   ignored.

@@ -31,8 +31,8 @@ A machine needn't claim anything to call or be called. `ATI` shows its line's ow
 which lasts as long as its connection. A terminal may use any parity: if its last command line had a
 top bit set, its plus signs escape with or without one. A call carries all eight bits unchanged.
 
-The exception is the end of a command. If the next byte after its return is an LF or a NUL, of any parity,
-and comes within 125 ms, it isn't passed into the call. One that comes later is data.
+If the next byte after a command's return is an LF or a NUL, of any parity, and comes within 125 ms, it
+isn't passed into the call. One that comes later is data.
 
 The silences around `+++` are measured to the nearest fiftieth of a second, so with `S12=50` each needs
 at least 0.99 seconds. They're timed as the bytes reach the server, so over an uneven network leave a
@@ -83,8 +83,8 @@ it last gave that number's key or claimed it. On a locked line:
 - The commands before the refused one have run, and those after it don't.
 
 To store settings, send `ATH0H1` and give the key again. That loads the stored settings, so put the
-changes after it, as in `AT+KEY=4Q2W…;S37=6&W`, and then send `ATH` to take calls. Only the key unlocks a line, and not one that `A/` repeats.
-A line with no claimed number is never locked.
+changes after it, as in `AT+KEY=4Q2W…;S37=6&W`, and then send `ATH` to take calls. Only the key
+unlocks a line, and not one that `A/` repeats. A line with no claimed number is never locked.
 
 ## Advice to boards
 A caller can fool a board whose software echoes, or looks for NO CARRIER. As on a real modem, an echo
@@ -93,9 +93,9 @@ settings, which `ATZ` restores. So set S2 to a key that the board never echoes.
 
 S0 answers nothing for one second after a call ends on that line, counted from its NO CARRIER or its own
 hang-up, so that what the board is still sending doesn't reach the next caller. Meanwhile the line is
-free, rings and takes commands, and `A` and `D` don't wait. **That second is all that you get**: whatever
-reaches the server later can go to the next caller. So send `ATH0H1` before you type a key, which hangs up
-and keeps the line busy until `ATH`.
+free, rings and takes commands, and `A` and `D` don't wait. **Whatever reaches the server after that
+second can go to the next caller.** So before you type a key, send `ATH0H1`, which hangs up and keeps the
+line busy until `ATH`.
 
 Have each line send `AT+KEY=` just once, before it sets S0, and not after every call. A caller who
 fakes NO CARRIER would be sent the key, and after a real one, a late echo would find the line unlocked.
@@ -173,7 +173,7 @@ Each connection has a *modem*. They all share one *switchboard*, which holds the
   own line, and the switchboard can't panic.
 - The switchboard keeps none of a call's bytes for the next call.
 - After a call, S0 answers only once the modem has found that it has taken its machine's input up to a
-  second later. That it then does answer is only tested.
+  second later. That this finding is right, and that S0 then does answer, are only tested.
 - Both ends have the same speed. It's the fastest that S37 and `N` allow at both, and there's none
   only if they have none in common.
 - A half-typed command is forgotten when a call connects.
@@ -182,7 +182,8 @@ Each connection has a *modem*. They all share one *switchboard*, which holds the
 - When the server looks for quiet calls, it hangs up each one that has been quiet for as long as
   either end's S30 says, by a time that both modems say they've caught up to, and no other. It ends none
   for an S30 of 0, changes no line that isn't in a call, and drops no bytes that are waiting in the call.
-  That it looks in time, and that a modem which says it has caught up has no data waiting, are only tested.
+  That it looks in time, and that a modem which says it has caught up has no data waiting, are only
+  tested.
 - A modem gives the switchboard its S30 when it connects and when `O` goes back to a call, and at no
   other time. That starts its own quiet time, and no S30 from an earlier call counts.
 - Both ends' time starts again when a modem reads a byte of data, passes on plus signs that it had
@@ -191,7 +192,8 @@ Each connection has a *modem*. They all share one *switchboard*, which holds the
 
 **Escaping** (src/escape.stet, src/link.stet, src/modem.stet, src/talk.stet)
 - A modem that's online goes to command mode exactly when three escape keys, and nothing else, come
-  between two silences that it has noticed. It then says OK, and its call stays up.
+  between two silences that it has noticed, and it read each key too soon after the last for there to
+  have been another. It then says OK, and its call stays up.
 - It passes every other byte that it reads online to the call, unchanged, once and in order, and runs
   none as a command. It leaves out only one LF or NUL, while it's waiting for the end of a command's line.
   That it waits for 125 ms is only tested.
@@ -199,9 +201,8 @@ Each connection has a *modem*. They all share one *switchboard*, which holds the
   and `+++` is data when the server runs too late for that. It notices none while its machine is 64 KB
   ahead (see the advice to boards).
 - After each CONNECT it listens for S2's key and S12's silence, less a hundredth of a second, counted
-  from the machine's last byte.
-  The key also counts with its top bit set exactly when the last command line was found to have such
-  a bit. Finding that bit is only tested.
+  from the machine's last byte. The key also counts with its top bit set exactly when the last command
+  line was found to have such a bit. Finding that bit is only tested.
 
 **Delivery** (the same files, and src/modem_calls.stet)
 - Sent bytes go only to the far end, which receives them once each and in order, even after the
@@ -224,6 +225,7 @@ Each connection has a *modem*. They all share one *switchboard*, which holds the
   machine's OK always waits for this is only tested.
 - A locked line's `&W` saves nothing, and succeeds only if each switch and register but S1 has its
   stored value. Its `+HUNT=n` saves nothing, and succeeds only if n is the value already.
+- No command on a locked line gives S3 or S5 a value other than its active, stored or factory one.
 - A line with a claimed number is locked during a call, and stays so until it signs in to that number
   on a command line that `A/` didn't repeat. Until then it stores nothing, claims nothing and keeps
   its number.
@@ -244,12 +246,13 @@ or S30 ends the call, and the far end then gets an ordinary NO CARRIER (see the 
 - Reading AT commands and numbers, which step each command runs, and the words and digits of results.
 - When things happen: ringing, moving on, pacing, hanging up a quiet call, and waking to look for a
   silence.
-- That a machine's echo of a call's last bytes isn't run as a command, if it comes within a second.
+- That a machine's echo of a call's last bytes isn't run as a command, if it comes within a second,
+  however late the server reads it. And that a machine which never stops sending still gets NO CARRIER.
 - That a key does unlock a line, and that a locked line's other commands still work.
 - That a machine which reads slowly is still heard, and in the end gets all the rest.
 - What the machines are told when a call moves, and that it moves even if neither is reading.
 - That S30 hangs up even if a machine isn't reading, cuts no escape short, and spares a call whose data
-  came while the server was running late.
+  came while the server was busy or paused.
 - The limits on connections and claims, and that data from before `+HUNT` still opens.
 - That the listener hands over all of a machine's last bytes after a reset, and that numbers and
   settings survive crashes.
@@ -260,6 +263,6 @@ with plain models: src/traffic.tests draws timed traffic and hang-ups from both 
 src/dialing.tests draws commands for four machines, src/hunting.tests draws timed calls to boards
 whose lines come and go, src/locking.tests draws one machine's calls, keys and settings, and
 src/quiet.tests draws calls with long pauses under S30. test/calls.py runs the built server with real
-sockets, 450 machines at once and floods, test/boards.py with a board of 4,999 lines, and test/quiet.py
-with 2,500 calls that go quiet together. slow/long_calls.py, which is run by hand, does so for calls
-that take minutes.
+sockets, 450 machines at once and floods, test/boards.py with a board of 4,999 lines, test/quiet.py
+with 2,500 calls that go quiet together, and test/busy.py while it's paused or 1,000 machines keep it
+busy. slow/long_calls.py, which is run by hand, does so for calls that take minutes.

@@ -1,4 +1,7 @@
 # Reviews
+Each review describes the program as it was then. Bugs 1, 2, 4, 5 and 6 have since been fixed, and so has
+the gap about a dial's LF. As the owner decided, a late server can still miss a silence, as in 2(c), and S7
+is unchanged. Bug 3 is open.
 
 ## 2027-01-09, at 0131e85
 Every result here is from the built server, over real sockets.
