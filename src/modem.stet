@@ -276,6 +276,10 @@ pub fn Modem.take_last_input(self, input: [u8]) {
 fn Modem.take_command(edit self, input: [u8]) -> Size {
   proved require not @is_online()
 
+  claim if (old self).locked_to() is some(number) {
+    @locked_to() == number or has_typed_key(number)
+  }
+
   keys = EditingKeys {
     enter: @settings.register(profile.enter_key),
     backspace: @settings.register(profile.backspace_key),
