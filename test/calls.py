@@ -37,7 +37,8 @@ class Machine:
         self.writer.close()
 
     async def command(self, line):
-        self.send(b"AT" + line + b"\r")
+        """With its own LF, the line can't take one from random data that follows it."""
+        self.send(b"AT" + line + b"\r\n")
         return await self.reader.readuntil(OK)
 
     async def expect(self, wanted):
@@ -72,7 +73,7 @@ async def busy_evening(line_count=200, caller_count=250):
         await line.command(b"H")
 
     async def dial(caller):
-        caller.send(b"ATDT867-5309\r")
+        caller.send(b"ATDT867-5309\r\n")
         result = await caller.reader.readline() + await caller.reader.readline()
         if result == CONNECT:
             data = random.randbytes(size)
