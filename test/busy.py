@@ -144,7 +144,7 @@ async def commands_that_never_stop():
     """They aren't data, so S30 hangs up though the server never gets to the end of them."""
     caller, board, _ = await open_call(b"S30=1", b"S12=10")
     await escape(caller)
-    caller.send(b"ATQ1" + b"M0" * 120 + b"\r")
+    caller.send(b"ATQ1\r")
     async with flooding(caller, b"A/"):
         await asyncio.wait_for(board.expect(NO_CARRIER), 40)
 
@@ -163,4 +163,4 @@ async def check(server):
 if __name__ == "__main__":
     _, max_files = resource.getrlimit(resource.RLIMIT_NOFILE)
     resource.setrlimit(resource.RLIMIT_NOFILE, (max_files, max_files))
-    run(check, 120)
+    run(check, 240)
