@@ -1,12 +1,5 @@
 # Notes
 
-## Open questions about the spec
-- Should the lock also keep `&F` from bringing back the factory's S3 and S5? For now it doesn't, so that
-  a setup string that begins with `&F` still works after a call. So an echo can put back those values,
-  or the stored ones, under an owner who types with others, though it can't choose any of its own.
-- Should S3 and S5 be protected on a line that has had a call before it has any number? For now they
-  aren't, since such a line is never locked. README.md advises giving the key before setting S0.
-
 ## Rules that must always hold
 1. Three plus signs with silence on both sides get me to command mode, whatever my parity, and my
    call stays up.
@@ -19,7 +12,12 @@
 7. Once the modem has said OK, my claimed number and its stored settings are kept, and only my key
    gets them.
 8. Without my key, nothing that the far end sends, or gets my machine to repeat, changes my claimed
-   number's stored settings, or what I store later, or takes my line off that number.
+   number's stored settings, or what I store later, or takes my line off that number. This has two
+   limits:
+   - `&F` and `Z` still bring back the factory's or the stored S3 and S5, so that a setup string works
+     after a call. An echo can put those back under an owner who types with others, though it can't
+     choose values of its own.
+   - A line that has a call before it has any number isn't locked, so its S3 and S5 aren't protected.
 9. My call rings one line at a time. Each was free, and belonged to the number that I dialed, when it
    began to ring, and none is tried twice.
 10. Once it's time for my call to move on, it does if there's a next line.
