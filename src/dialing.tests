@@ -2,7 +2,7 @@
 // 3, 5 and 6 in NOTES.md, and of +LINES. The model calls none of the server's code.
 import sim
 import tasks
-import ./terminal { Terminal }
+import ./helpers/terminal { ring, Terminal }
 
 // The slowest and the fastest speed that a modem's settings allow.
 data Speeds { slowest: Int = 300, fastest: Int = 33_600 }
@@ -30,13 +30,12 @@ const setup = "S12=1S7=255"
 
 fn plug_in() -> Machine {
   terminal = Terminal("{setup}&W")
-  number = terminal.number()
+  number = terminal.number
   Machine { terminal, number }
 }
 
-fn open_board(number: Str, settings: Str, stored: Speeds) -> Board {
-  reply = Terminal("{setup}{settings}&W").ask("AT+CLAIM={number}\r")
-  Board { number, key: reply.words().get(1) else panic("no key"), stored }
+fn Board.new(number: Str, settings: Str, stored: Speeds) -> Board {
+  Board { number, key: Terminal("{setup}{settings}&W").claim_number(number), stored }
 }
 
 unique type Town { machines: List<Machine>, boards: List<Board>, ring_count: Int = 0 }
@@ -128,7 +127,7 @@ fn Town.check(edit self) {
   _ = tasks.sleep(150ms)
   for edit machine in @machines {
     told = machine.terminal.receive()
-    expect machine.due == if machine.was_ringing { told.replace("\r\nRING\r\n", "") } else { told }
+    expect machine.due == if machine.was_ringing { told.replace(ring, "") } else { told }
     machine.due.clear()
     machine.was_ringing = machine.line is :ringing(_)
   }
@@ -230,8 +229,8 @@ fn Town.act(edit self, who: Size, action: Action) {
 
 pub fn play_evening(step_count: Int) {
   boards: List<Board> = [
-    open_board("411", "S37=6", Speeds { fastest: 2_400 }),
-    open_board("611", "S37=9N0", Speeds { slowest: 9_600, fastest: 9_600 }),
+    Board("411", "S37=6", Speeds { fastest: 2_400 }),
+    Board("611", "S37=9N0", Speeds { slowest: 9_600, fastest: 9_600 }),
   ]
 
   var town = Town { machines: List.filled_by(4, _ => plug_in()), boards }

@@ -3,7 +3,7 @@
 // code.
 import sim
 import tasks
-import ./terminal { Terminal }
+import ./helpers/terminal { ok, Terminal }
 
 // Times are in milliseconds. A step is a little over a second, so that nothing which one step
 // starts comes due along with anything that another starts, or in the first quarter of a step, when
@@ -12,7 +12,7 @@ const step_time = 1_020
 const ring_time = 6_000
 
 // `owner` stays off the hook, to change the setting and to list the lines.
-unique type Board { number: Text, key: Text, owner: Terminal, owner_number: Text, hunt: Int = 0 }
+unique type Board { number: Text, key: Text, owner: Terminal, hunt: Int = 0 }
 
 // `rung` has the own numbers of the lines that it has rung, and `rings` counts those of the last.
 data Call {
@@ -157,7 +157,7 @@ fn Town.pass_time(edit self, until: Int) {
 }
 
 fn Town.rows(self, board: Board) -> Text {
-  var rows: List<Text> = ["{board.owner_number} OFFHOOK 0"]
+  var rows: List<Text> = ["{board.owner.number} OFFHOOK 0"]
   for machine in @machines {
     state = match machine.line {
       :free => "FREE"
@@ -175,20 +175,19 @@ fn Town.rows(self, board: Board) -> Text {
 
 // ## Driving the server
 
-fn open_board(number: Str) -> Board {
-  owner = Terminal("H1&W")
-  key = owner.ask("AT+CLAIM={number}\r").words().get(1) else panic("no key")
+fn Board.new(number: Str) -> Board {
+  owner = Terminal("H1")
+  key = owner.claim_number(number)
   hunt = 1 + Sim.below(2)
-  expect owner.ask("AT+HUNT={hunt}\r") == "\r\nOK\r\n"
-  owner_number = owner.number()
-  Board { number, key, owner, owner_number, hunt }
+  expect owner.ask("AT+HUNT={hunt}\r") == ok
+  Board { number, key, owner, hunt }
 }
 
 // Most machines are the first board's lines.
 fn plug_in(boards: [Board]) -> Machine {
   at = sim.one_of([0, 0, 0, 1])
   terminal = Terminal("+KEY={boards[at].key}")
-  number = terminal.number()
+  number = terminal.number
   Machine { terminal, number, board: boards[at].number }
 }
 
@@ -233,7 +232,7 @@ fn Town.act(edit self, who: Size, action: Action) {
     :set_hunt => {
       edit board = @boards[Sim.below(@boards.size)]
       board.hunt = sim.one_of([0, 1, 1, 2, 3])
-      expect board.owner.ask("AT+HUNT={board.hunt}\r") == "\r\nOK\r\n"
+      expect board.owner.ask("AT+HUNT={board.hunt}\r") == ok
     }
     :disconnect => @disconnect(who)
     _ if line is :talking(_) => @disconnect(who)
@@ -286,7 +285,7 @@ fn Town.act(edit self, who: Size, action: Action) {
 
 pub fn play_evening(step_count: Int) {
   sim.set_max_delay(0ms)
-  boards: List<Board> = [open_board("411"), open_board("611")]
+  boards: List<Board> = [Board("411"), Board("611")]
   machines = List.filled_by(7, _ => plug_in(boards))
   var town = Town { machines, boards }
   began = Clock.monotonic()
@@ -304,7 +303,7 @@ pub fn play_evening(step_count: Int) {
     }
 
     for board in town.boards {
-      expect board.owner.ask("AT+LINES\r") == "\r\n{town.rows(board)}\r\n\r\nOK\r\n"
+      expect board.owner.ask("AT+LINES\r") == "\r\n{town.rows(board)}\r\n{ok}"
     }
   }
 }

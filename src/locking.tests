@@ -3,7 +3,7 @@
 // the server's code.
 import sim
 import tasks
-import ./terminal { Terminal }
+import ./helpers/terminal { connect, error, key_in, no_carrier, ok, ring, Terminal }
 
 // Two registers and a switch, which begin with the factory's values.
 data Settings { s0: Int = 0, s5: Int = 8, m: Int = 1 }
@@ -27,7 +27,6 @@ type Command =
 // A machine that's in a call is left in command mode between steps.
 unique type Day {
   machine: Terminal,
-  line_number: Text,
   far_end: Terminal,
   owner: Terminal,  // This has every key, and is never in a call.
   boards: List<Board>,
@@ -42,12 +41,6 @@ unique type Day {
   last_call_ended: Int = -1,
   key_given: Map<Size, Int> = Map(),
 }
-
-const ok = "\r\nOK\r\n"
-const error = "\r\nERROR\r\n"
-const connect = "\r\nCONNECT 33600\r\n"
-const ring = "\r\nRING\r\n"
-const no_carrier = "\r\nNO CARRIER\r\n"
 
 // ## The model
 
@@ -101,7 +94,7 @@ fn Day.run(edit self, command: Command, is_repeated: Bool, reply: Str) -> Bool {
     :wrong_key => return false
     :claim_number => {
       if @is_locked() { return false }
-      key = reply.words().get(1) else ""
+      key = key_in(reply) else ""
       @boards.push(Board { number: @free_number(), key, stored: @stored_settings() })
       @board = @boards.size - 1
       @key_given[@boards.size - 1] = @now
@@ -169,11 +162,11 @@ fn Day.send_new_line(edit self) {
 fn Day.begin_call(edit self) {
   _ = tasks.sleep(1s)  // S0 waits for this long after the last call.
   if Sim.below(4) == 0 {
-    expect @machine.ask("ATD{@far_end.number()}\r") == connect
+    expect @machine.ask("ATD{@far_end.number}\r") == connect
     expect @far_end.receive() == ring + connect
     @last_line = none
   } else {
-    @far_end.send("ATD{@line_number}\r")
+    @far_end.send("ATD{@machine.number}\r")
     if @active.s0 == 0 {
       expect @machine.ask("") == ring and @machine.ask("ATA\r") == connect
       @last_line = none
@@ -216,14 +209,13 @@ fn Day.check_machine(edit self) {
 }
 
 pub fn play_day(step_count: Int) {
-  (machine, owner) = (Terminal("&W"), Terminal("&W"))
+  (machine, owner) = (Terminal(), Terminal())
   boards = ["100", "101"].map(number => {
-    key = owner.ask("AT+CLAIM={number}\r").words().get(1) else panic("no key")
+    key = owner.claim_number(number)
     Board { number, key, stored: Settings {} }
   })
 
-  line_number = machine.number()
-  var day = Day { machine, line_number, far_end: Terminal("S0=1"), owner, boards }
+  var day = Day { machine, far_end: Terminal("S0=1"), owner, boards }
   for _ in 0..step_count {
     match Sim.below(12) {
       0..=3 => if day.is_in_call { day.lose_carrier() } else { day.begin_call() }

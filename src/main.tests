@@ -9,7 +9,9 @@ import ./dialing
 import ./hunting
 import ./locking
 import ./quiet
-import ./terminal { Terminal }
+import ./helpers/terminal {
+  busy, connect, error, key_in, no_answer, no_carrier, ok, ring, Terminal,
+}
 import ./traffic
 
 with scenarios
@@ -35,20 +37,10 @@ fn number_of(machine: Str) -> Text {
     else panic("no number")
 }
 
-const ok = "\r\nOK\r\n"
-const error = "\r\nERROR\r\n"
-const connect = "\r\nCONNECT 33600\r\n"
-const ring = "\r\nRING\r\n"
-const busy = "\r\nBUSY\r\n"
-const no_answer = "\r\nNO ANSWER\r\n"
-const no_carrier = "\r\nNO CARRIER\r\n"
-
 // Connects machines, with their echo turned off.
 fn switch_on(machines: [Str]) {
   for machine in machines { expect send(machine, "ATE0&W\r") == "ATE0&W\r{ok}" }
 }
-
-fn key_in(reply: Str) -> Text? { try reply.words().first_where(word => word.size == 26) }
 
 // Returns the number's key.
 fn claim_number(machine: Str, number: Str) -> Text {
@@ -213,16 +205,16 @@ test "one address can claim only twenty numbers in a day" {
 test "the limit on claims is for each address, outlasts a connection, and takes a day to recover" {
   with_server(() => {
     fake_net.at("198.51.100.1")
-    for number in 100..120 { expect Terminal("").ask("AT+CLAIM={number}\r").ends_with(ok) }
+    for number in 100..120 { expect Terminal().ask("AT+CLAIM={number}\r").ends_with(ok) }
     wait(1h)
-    expect Terminal("").ask("AT+CLAIM=120\r") == error
+    expect Terminal().ask("AT+CLAIM=120\r") == error
 
     fake_net.at("203.0.113.1")
-    expect Terminal("").ask("AT+CLAIM=120\r").ends_with(ok)
+    expect Terminal().ask("AT+CLAIM=120\r").ends_with(ok)
 
     wait(23h)
     fake_net.at("198.51.100.1")
-    for number in 200..220 { expect Terminal("").ask("AT+CLAIM={number}\r").ends_with(ok) }
+    for number in 200..220 { expect Terminal().ask("AT+CLAIM={number}\r").ends_with(ok) }
   })
 }
 
@@ -345,8 +337,8 @@ test "a line rings every six seconds, until the caller has waited for S7" {
 test "a call that comes just as the last one is given up has a first ring of its own" {
   sim.set_max_delay(0ms)
   with_server(() => {
-    (ann, bob, board) = (Terminal(""), Terminal(""), Terminal(""))
-    dial = "ATD{board.number()}\r"
+    (ann, bob, board) = (Terminal(), Terminal(), Terminal())
+    dial = "ATD{board.number}\r"
     ann.send(dial)
     expect board.receive_after(1s) == ring
     ann.send(" ")
@@ -366,8 +358,8 @@ test "every call rings at once and then every six seconds, whatever came before"
 ) {
   sim.set_max_delay(0ms)
   with_server(() => {
-    (callers, board) = ([Terminal(""), Terminal("")], Terminal("S0=4"))
-    dial = "ATD{board.number()}\r"
+    (callers, board) = ([Terminal(), Terminal()], Terminal("S0=4"))
+    dial = "ATD{board.number}\r"
     for attempt in attempts {
       at = if attempt.is_anns { 0 } else { 1 }
       if attempt.gap_ms > 0 { _ = tasks.sleep(1ms * attempt.gap_ms) }
@@ -400,9 +392,9 @@ test "AT&V and S? agree on every register, whatever was set and whether or not i
   is_ringing: Bool,
 ) {
   with_server(() => {
-    (ann, bob) = (Terminal(""), Terminal(""))
+    (ann, bob) = (Terminal(), Terminal())
     if is_ringing {
-      expect ann.ask("ATD{bob.number()}\r") == "" and bob.receive() == ring
+      expect ann.ask("ATD{bob.number}\r") == "" and bob.receive() == ring
     }
 
     for (register, value) in settings { _ = bob.ask("ATS{register}={value}S3=13S4=10S5=8\r") }
@@ -476,8 +468,8 @@ test "when four callers dial three lines at once, just one hears busy" {
 test "a key gives up dialing only after 125 ms" {
   sim.set_max_delay(0ms)
   with_server(() => {
-    (ann, bob) = (Terminal(""), Terminal(""))
-    ann.send("ATD{bob.number()}\r")
+    (ann, bob) = (Terminal(), Terminal())
+    ann.send("ATD{bob.number}\r")
     _ = tasks.sleep(115ms)
     expect ann.ask("\n") == ""
     expect ann.ask("\n") == no_carrier
@@ -669,8 +661,8 @@ test "a dial's or an ATO's line feed is kept out of the call if it comes within 
   )
   sim.set_max_delay(0ms)
   with_server(() => {
-    (ann, board) = (Terminal(""), Terminal("S0=1"))
-    for (command, told) in [("ATD{board.number()}\r", ring + connect), ("ATO\r", "")] {
+    (ann, board) = (Terminal(), Terminal("S0=1"))
+    for (command, told) in [("ATD{board.number}\r", ring + connect), ("ATO\r", "")] {
       ann.send(command)
       _ = tasks.sleep(gap)
       expect ann.ask(trailing) == connect and ann.ask("hi") == ""
@@ -684,7 +676,7 @@ test "a line feed that's kept out of the call still ends a silence" {
   sim.set_max_delay(0ms)
   with_server(() => {
     (ann, board) = (Terminal("S12=3"), Terminal("S0=1"))
-    ann.send("ATD{board.number()}\r")
+    ann.send("ATD{board.number}\r")
     expect ann.receive_after(100ms) == connect
     ann.send("\n+++")
     expect ann.receive_after(1s) == "" and board.receive() == "{ring}{connect}+++"
@@ -699,7 +691,7 @@ test "however a call begins, it loses just the line feed that promptly follows a
   with_server(() => {
     for _ in 0..8 {
       (ann, bob) = (Terminal("S0={if way is :answers { 0 } else { 1 }}"), Terminal("S0=1"))
-      (dial_ann, dial_bob) = ("ATD{ann.number()}\r", "ATD{bob.number()}\r")
+      (dial_ann, dial_bob) = ("ATD{ann.number}\r", "ATD{bob.number}\r")
       if way is :answers | :returns { bob.send(dial_ann) }
       if way is :answers { expect ann.receive_until(ring) == ring }
       if way is :returns {
@@ -713,7 +705,11 @@ test "however a call begins, it loses just the line feed that promptly follows a
         :is_called => "AT\r"
       })
 
-      if way is :is_called { bob.send(dial_ann) }
+      if way is :is_called {
+        expect ann.receive_until(ok) == ok  // Otherwise the call could overtake the command.
+        bob.send(dial_ann)
+      }
+
       expect ann.receive_until(connect).ends_with(connect)
 
       // A server that stalls can't tell that a line feed was late, but mustn't miss a prompt one.
@@ -731,8 +727,8 @@ test "however a call begins, it loses just the line feed that promptly follows a
 
 test "a server that reads a dial's line feed late doesn't take it for a key that gives up" {
   with_server(() => {
-    (ann, board) = (Terminal(""), Terminal(""))
-    expect ann.ask("ATD{board.number()}\r") == ""
+    (ann, board) = (Terminal(), Terminal())
+    expect ann.ask("ATD{board.number}\r") == ""
     pause_server(1s)
     ann.send("\n")
     expect ann.receive_after(2s) == "" and board.ask("ATA\r") == ring + connect
@@ -753,8 +749,8 @@ test "a machine that stops reading keeps its call until it disconnects, and its 
 
 // Returns a caller and the board that it has called, at the top speed.
 fn call_between_terminals() -> (Terminal, Terminal) {
-  (ann, board) = (Terminal(""), Terminal("S0=1"))
-  expect ann.ask("ATD{board.number()}\r") == connect and board.receive() == ring + connect
+  (ann, board) = (Terminal(), Terminal("S0=1"))
+  expect ann.ask("ATD{board.number}\r") == connect and board.receive() == ring + connect
   (ann, board)
 }
 
@@ -899,8 +895,8 @@ test "a caller's last line, which the board echoes, doesn't change the board's s
 test "a board's prompt echo of a call's last bytes isn't run, though the server reads it late" {
   sim.set_max_delay(0ms)
   with_server(() => {
-    var (ann, bob, board) = (Terminal(""), Terminal(""), Terminal("S0=1"))
-    dial = "ATD{board.number()}\r"
+    var (ann, bob, board) = (Terminal(), Terminal(), Terminal("S0=1"))
+    dial = "ATD{board.number}\r"
     expect ann.ask(dial) == connect and board.receive() == ring + connect
     ann.send("ATH1\r")
     ann.finish_sending()
@@ -932,7 +928,7 @@ test "a board's replies to a call's bytes are never run as commands, whenever th
   sim.set_max_delay(0ms)
   with_server(() => {
     var (ann, board) = (Terminal("S37={rate.setting}"), Terminal("S0=1"))
-    expect ann.ask("ATD{board.number()}\r").contains("CONNECT")
+    expect ann.ask("ATD{board.number}\r").contains("CONNECT")
     _ = board.receive()
     text = "ATI\r".repeat(lines % 20)
     ann.send(text)
@@ -964,8 +960,8 @@ test "when both ends upload and one goes, the other gets it all, and runs none o
 ) {
   with_server(() => {
     var leaver = Terminal("S0=1")
-    stayer = Terminal("")
-    expect stayer.ask("ATD{leaver.number()}\r") == connect
+    stayer = Terminal()
+    expect stayer.ask("ATD{leaver.number}\r") == connect
     text = long_text(sizes[0])
     leaver.send(text)
     stayer.send("ATI\r".repeat(sizes[1] / 4))
@@ -1022,8 +1018,8 @@ test "the silence before +++ counts, though the call connected during it" {
 
 test "what a machine sent in its last call ends a silence, so +++ just after it is data" {
   with_server(() => {
-    var (ann, bob, board) = (Terminal(""), Terminal(""), Terminal("S0=1S12=100"))
-    dial = "ATD{board.number()}\r"
+    var (ann, bob, board) = (Terminal(), Terminal(), Terminal("S0=1S12=100"))
+    dial = "ATD{board.number}\r"
     expect ann.ask(dial) == connect and board.receive() == ring + connect
     wait(3s)
     board.send("x")
@@ -1073,8 +1069,8 @@ test "+++ between sleeps of a second escapes, and is data if either is 0.97 seco
 test "a board that has been silent can escape as soon as it reads CONNECT" {
   sim.set_max_delay(0ms)
   with_server(() => {
-    (ann, board) = (Terminal(""), Terminal("S0=1"))
-    dial = "ATD{board.number()}\r"
+    (ann, board) = (Terminal(), Terminal("S0=1"))
+    dial = "ATD{board.number}\r"
     _ = tasks.sleep(2s)
     ann.send(dial)
     expect board.receive_until(connect) == ring + connect
@@ -1118,7 +1114,7 @@ test "a silence is measured to the nearest fiftieth, and a late server never mak
   sim.set_max_delay(0ms)
   with_server(() => {
     (ann, board) = (Terminal("S12={s12}"), Terminal("S0=1"))
-    expect ann.ask("ATD{board.number()}\r") == connect and board.receive() == ring + connect
+    expect ann.ask("ATD{board.number}\r") == connect and board.receive() == ring + connect
     for at, text in ["x", "+", "++"] {
       ann.send(text)
       _ = tasks.sleep(5ms)
@@ -1226,8 +1222,8 @@ test "the last command line alone says whether the escape key may have its top b
   top_bits: [Bool; 3],
 ) {
   with_server(() => {
-    (ann, board) = (Terminal(""), Terminal("S0=1S2={escape_key}"))
-    dial = "ATD{board.number()}\r"
+    (ann, board) = (Terminal(), Terminal("S0=1S2={escape_key}"))
+    dial = "ATD{board.number}\r"
     var has_parity = false
     for (typing, marked) in typings {
       _ = board.ask(mark_one("{typing.before}{typing.middle}{typing.after}", marked))
@@ -1421,7 +1417,7 @@ fn call_answering_board() {
 
 // What a register shows on a new connection that signs in.
 fn stored_value(key: Str, register: Int) -> Text {
-  reply = Terminal("").ask("AT+KEY={key};S{register}?\r")
+  reply = Terminal().ask("AT+KEY={key};S{register}?\r")
   expect reply.ends_with(ok)
   reply.trim_suffix(ok).trim()
 }
@@ -1578,8 +1574,8 @@ test "whatever a caller gets a board to send, and whenever, it keeps its setting
 ) {
   with_server(() => {
     var (ann, board) = (Terminal("S0=1&W"), Terminal("S0=1&W"))
-    anns_key = key_in(ann.ask("AT+CLAIM=666\r")) else panic("no key")
-    key = key_in(board.ask("AT+CLAIM=2003\r")) else panic("no key")
+    anns_key = ann.claim_number("666")
+    key = board.claim_number("2003")
     stored = board.ask("AT+KEY={key};+HUNT?;&V&W\r")
     expect ann.ask("ATD2003\r") == connect
 
@@ -1609,8 +1605,8 @@ test "whatever a caller gets a board to send, and whenever, it keeps its setting
     }
 
     // A number with no line connected would give NO ANSWER at once.
-    expect Terminal("").ask("ATD2003\r") != no_answer
-    expect Terminal("").ask("AT+KEY={key};+HUNT?;&V\r") == stored
+    expect Terminal().ask("ATD2003\r") != no_answer
+    expect Terminal().ask("AT+KEY={key};+HUNT?;&V\r") == stored
   })
 }
 
@@ -1624,8 +1620,8 @@ test "whatever a caller has got a board to set, its owner's next line stores jus
   echoed: [(LowRegister, OwnersAt); 3],
 ) {
   with_server(() => {
-    var (ann, board) = (Terminal(""), Terminal("S0=1&W"))
-    key = key_in(board.ask("AT+CLAIM=2003\r")) else panic("no key")
+    var (ann, board) = (Terminal(), Terminal("S0=1&W"))
+    key = board.claim_number("2003")
     wanted = Terminal("S0=1{owners_commands}").ask("AT&V\r")
     expect ann.ask("ATD2003\r") == connect
     ann.disconnect()
@@ -1634,7 +1630,7 @@ test "whatever a caller has got a board to set, its owner's next line stores jus
     // A line feed ends a line whatever S3 is.
     for (register, at) in echoed { _ = board.ask("ATS{register}={owners_commands[at]}\n") }
     expect board.ask("AT+KEY={key};{owners_commands}\r").ends_with(ok)
-    expect Terminal("").ask("AT+KEY={key};&V\r") == wanted
+    expect Terminal().ask("AT+KEY={key};&V\r") == wanted
   })
 }
 
@@ -1648,11 +1644,11 @@ unique type Board { a: Terminal, b: Terminal, c: Terminal, numbers: List<Text>, 
 // Its calls move on after one ring.
 fn open_hunting_board() -> Board {
   sim.set_max_delay(0ms)  // These tests say when each thing happens.
-  a = Terminal("&W")
-  key = key_in(a.ask("AT+CLAIM=2001\r")) else panic("no key")
+  a = Terminal()
+  key = a.claim_number("2001")
   expect a.ask("AT+HUNT?\r") == shows_hunt(0) and a.ask("AT+HUNT=1\r") == ok
   (b, c) = (Terminal("+KEY={key}"), Terminal("+KEY={key}"))
-  numbers: List<Text> = [a.number(), b.number(), c.number()]
+  numbers: List<Text> = [a.number, b.number, c.number]
   Board { a, b, c, numbers, key }
 }
 
@@ -1669,7 +1665,7 @@ test "the hunt setting is its number's, and Z, &F and &W leave it alone" {
 test "a locked line can't change the hunt setting, and one that's changed outlasts a crash" {
   with_server(() => {
     Board { a, key, .. } = open_hunting_board()
-    var ann = Terminal("")
+    var ann = Terminal()
     expect ann.ask("ATD2001\r") == "" and a.ask("ATA\r") == ring + connect
     ann.disconnect()
     expect a.ask("") == no_carrier
@@ -1679,13 +1675,13 @@ test "a locked line can't change the hunt setting, and one that's changed outlas
 
     if each(true, false) { kill() } else { power_loss() }
     start([])
-    expect Terminal("").ask("AT+KEY={key};+HUNT?\r") == shows_hunt(3)
+    expect Terminal().ask("AT+KEY={key};+HUNT?\r") == shows_hunt(3)
   })
 }
 
 test "a board's commands get ERROR without a claimed number, after those before them have run" {
   with_server(() => {
-    ann = Terminal("")
+    ann = Terminal()
     expect ann.ask("ATS7=9{each("+LINES", "+HUNT?", "+HUNT=1", "+HUNT=0;S7=8")}\r") == error
     expect ann.ask("ATS7?\r") == "\r\n009\r\n{ok}"
   })
@@ -1708,7 +1704,7 @@ test "whatever fails, the hunt setting is the old or the new, and the new after 
     power_loss()
     start([])
 
-    shown = Terminal("").ask("AT+KEY={key};+HUNT?\r")
+    shown = Terminal().ask("AT+KEY={key};+HUNT?\r")
     if shown != shows_hunt(2) { expect reply != ok and shown == shows_hunt(1) }
   })
 }
@@ -1763,7 +1759,7 @@ test "a call that stops ringing a line for any reason is a miss, until a call co
   with_server(() => {
     Board { a, b, c, numbers, .. } = open_hunting_board()
     dial = "D{numbers[0]}\r"
-    var ann = Terminal("")
+    var ann = Terminal()
     expect ann.ask("ATS7=1{dial}") == "" and ann.receive_after(1s) == no_answer
     ann.send("ATS7=50{dial}")
     expect ann.receive_after(1s) == "" and ann.ask(" ") == no_carrier
@@ -1811,7 +1807,7 @@ fn Stopwatch.until(self, second: Int, machines: [read Terminal]) -> List<Text> {
 test "a call moves on from a line that doesn't answer, which is left free" {
   with_server(() => {
     Board { a, b, c, numbers, .. } = open_hunting_board()
-    ann = Terminal("")
+    ann = Terminal()
     expect b.ask("ATS0=1\r") == ok
     expect dial_and_time(ann, "D2001").until(6, [ann, a, b, c])
       == ["6 CONNECT 33600", "0 RING", "6 RING, 6 CONNECT 33600", ""]
@@ -1825,7 +1821,7 @@ test "a call moves on from a line that doesn't answer, which is left free" {
 test "a call keeps the setting that it was dialed under, and stays on its last line until S7" {
   with_server(() => {
     Board { a, b, c, numbers, .. } = open_hunting_board()
-    ann = Terminal("")
+    ann = Terminal()
     expect b.ask("AT+HUNT=2\r") == ok and c.ask("AT+HUNT?\r") == shows_hunt(2)
     watch = dial_and_time(ann, "S7=40D2001")
     expect watch.until(3, [a]) == ["0 RING"] and b.ask("AT+HUNT=0\r") == ok
@@ -1838,7 +1834,7 @@ test "a call keeps the setting that it was dialed under, and stays on its last l
 test "a call with no next line looks again at each ring, and finds one that has come free" {
   with_server(() => {
     Board { a, b, c, numbers, .. } = open_hunting_board()
-    (ann, bob) = (Terminal(""), Terminal(""))
+    (ann, bob) = (Terminal(), Terminal())
     expect b.ask("ATH1\r") == ok and c.ask("ATH1\r") == ok
     watch = dial_and_time(ann, "D2001")
     expect watch.until(7, [a]) == ["0 RING, 6 RING"] and bob.ask("ATD2001\r") == busy
@@ -1852,7 +1848,7 @@ test "a call with no next line looks again at each ring, and finds one that has 
 test "a call looks again every six seconds whatever its setting, and finds a line that has joined" {
   with_server(() => {
     Board { a, b, c, key, .. } = open_hunting_board()
-    ann = Terminal("")
+    ann = Terminal()
     expect b.ask("ATH1+HUNT=2\r") == ok and c.ask("ATH1\r") == ok
     watch = dial_and_time(ann, "D2001")
     expect watch.until(13, [a]) == ["0 RING, 6 RING, 12 RING"]
@@ -1864,7 +1860,7 @@ test "a call looks again every six seconds whatever its setting, and finds a lin
 test "a call to a line's own number doesn't move, and nor does one that's dialed under HUNT 0" {
   with_server(() => {
     Board { a, b, numbers, .. } = open_hunting_board()
-    ann = Terminal("")
+    ann = Terminal()
     expect b.ask("ATS0=1\r") == ok
     number = each(numbers[0], "2001")
     if number == "2001" { expect a.ask("AT+HUNT=0\r") == ok }
@@ -1876,21 +1872,21 @@ test "a call to a line's own number doesn't move, and nor does one that's dialed
 test "a ringing line that takes another number doesn't take the call there" {
   with_server(() => {
     Board { a, b, c, numbers, .. } = open_hunting_board()
-    (d, ann) = (Terminal("&W"), Terminal(""))
-    key = key_in(d.ask("AT+CLAIM=666\r")) else panic("no key")
+    (d, ann) = (Terminal(), Terminal())
+    key = d.claim_number("666")
     expect d.ask("ATS0=1\r") == ok and b.ask("ATS0=1\r") == ok
     watch = dial_and_time(ann, "D2001")
     expect watch.until(2, [a]) == ["0 RING"] and a.ask("AT+KEY={key}\r") == ok
     expect watch.until(6, [ann, a, b, d]) == ["6 CONNECT 33600", "", "6 RING, 6 CONNECT 33600", ""]
     expect c.ask(list_lines) == rows(numbers[1..], ["CALL 0", "FREE 0"])
-    expect d.ask(list_lines) == rows([numbers[0], d.number()], ["FREE 1", "FREE 0"])
+    expect d.ask(list_lines) == rows([numbers[0], d.number], ["FREE 1", "FREE 0"])
   })
 }
 
 test "a move takes the place of a ring, and S7 wins a tie with it, whichever task runs first" {
   with_server(() => {
     Board { a, b, c, numbers, .. } = open_hunting_board()
-    ann = Terminal("")
+    ann = Terminal()
     expect a.ask("ATS0=2\r") == ok and b.ask("ATS0=2\r") == ok
     simulate(only: [], () => {
       ann.send("ATS7=12D2001\r")
@@ -1905,7 +1901,7 @@ test "a move takes the place of a ring, and S7 wins a tie with it, whichever tas
 test "a call moves at once from a line that's too slow or disconnects, and tries none twice" {
   with_server(() => {
     var board = open_hunting_board()
-    ann = Terminal("")
+    ann = Terminal()
     is_last_line_free = each(true, false)
     expect board.a.ask("ATS0=1S37=6\r") == ok and board.c.ask("ATS0=1\r") == ok
     if not is_last_line_free { expect board.c.ask("ATH1\r") == ok }
@@ -1925,7 +1921,7 @@ test "a call moves at once from a line that's too slow or disconnects, and tries
 test "a line that's picked up passes its call on, with a full time for the next, until a key" {
   with_server(() => {
     Board { a, b, c, numbers, .. } = open_hunting_board()
-    ann = Terminal("")
+    ann = Terminal()
     watch = dial_and_time(ann, "D2001")
     expect watch.until(2, [a]) == ["0 RING"]
     a.send("ATH1\r")
@@ -1939,7 +1935,7 @@ test "a line that's picked up passes its call on, with a full time for the next,
 test "a ringing line that has taken another number can still answer" {
   with_server(() => {
     board = open_hunting_board()
-    ann = Terminal("")
+    ann = Terminal()
     expect ann.ask("ATD2001\r") == "" and board.a.ask("AT+CLAIM=666\r").ends_with(ok)
     expect board.a.ask("ATA\r") == connect and ann.receive_after(20s) == connect
     expect board.b.receive() == ""
@@ -1949,7 +1945,7 @@ test "a ringing line that has taken another number can still answer" {
 test "when two calls leave their lines at once, just one gets the last free line" {
   with_server(() => {
     Board { a, b, c, numbers, .. } = open_hunting_board()
-    (ann, bob) = (Terminal(""), Terminal(""))
+    (ann, bob) = (Terminal(), Terminal())
     expect c.ask("ATS0=1\r") == ok and ann.ask("ATD2001\r") == "" and bob.ask("ATD2001\r") == ""
     simulate(only: [], () => {
       _ = tasks.all(() => a.send("ATH1\r"), () => b.send("ATH1\r"))
@@ -1968,7 +1964,7 @@ const long_question = "&V".repeat(120)
 test "a call moves on even if neither machine is reading" {
   with_server(() => {
     Board { a, b, c, numbers, .. } = open_hunting_board()
-    ann = Terminal("")
+    ann = Terminal()
     a.send("AT{long_question}\r".repeat(4))
     ann.send("AT{long_question}\r".repeat(2))
     _ = tasks.sleep(1s)
@@ -1990,11 +1986,11 @@ unique type Pair { board: Terminal, ann: Terminal, number: Text, key: Text }
 
 fn open_timed_board() -> Pair {
   sim.set_max_delay(0ms)  // These tests say when each thing happens.
-  board = Terminal("")
-  key = key_in(board.ask("AT+CLAIM=2001\r")) else panic("no key")
+  board = Terminal()
+  key = board.claim_number("2001")
   expect board.ask("ATE0S0=1S30=1\r") == ok
-  number = board.number()
-  Pair { board, ann: Terminal(""), number, key }
+  number = board.number
+  Pair { board, ann: Terminal(), number, key }
 }
 
 // The stopwatch starts as the call connects.
@@ -2014,7 +2010,7 @@ fn Stopwatch.send_at(self, second: Int, machine: Terminal, text: Str) {
 test "a call that stays quiet for S30 is hung up, and its line is free for the next" {
   with_server(() => {
     Pair { board, ann, number, .. } = open_timed_board()
-    bob = Terminal("")
+    bob = Terminal()
     watch = connect_and_time(ann, board)
     expect watch.until(9, [board, ann]) == ["", ""] and bob.ask("ATD2001\r") == busy
     expect watch.until(11, [board, ann]) == ["10 NO CARRIER", "10 NO CARRIER"]
@@ -2135,9 +2131,9 @@ test "a stored S30 takes effect after a crash" {
     kill()
     start([])
 
-    board = Terminal("")
+    board = Terminal()
     expect board.ask("AT+KEY={key};S30?\r") == "\r\n002\r\n{ok}"
-    ann = Terminal("")
+    ann = Terminal()
     expect connect_and_time(ann, board).until(30, [board, ann])
       == ["20 NO CARRIER", "20 NO CARRIER"]
   })
@@ -2312,8 +2308,8 @@ unique type Party { board: Terminal, ann: Terminal, eve: Terminal, key: Text }
 
 fn open_party() -> Party {
   sim.set_max_delay(0ms)  // These tests say when each thing happens.
-  (board, ann, eve) = (Terminal(""), Terminal(""), Terminal(""))
-  key = key_in(board.ask("AT+CLAIM=2001\r")) else panic("no key")
+  (board, ann, eve) = (Terminal(), Terminal(), Terminal())
+  key = board.claim_number("2001")
   expect board.ask("ATS0=1&W\r") == ok
   _ = connect_and_time(ann, board, "S30=1")
   Party { board, ann, eve, key }
@@ -2359,7 +2355,7 @@ test "what a board is still sending as a call ends doesn't reach a stranger who'
 test "a call connects at once if it comes after that second, or if the board answers or dials" {
   with_server(() => {
     var party = open_party()
-    number = party.eve.number()
+    number = party.eve.number
     watch = party.lose_caller()
     match each(0..3) {
       0 => {
@@ -2436,7 +2432,7 @@ test "nothing that's sent within a second of a call's end reaches the next calle
 
       expect party.eve.receive_after(50ms) == connect
       expect party.board.receive().ends_with(connect)
-      party.ann = replace(edit party.eve, Terminal(""))
+      party.ann = replace(edit party.eve, Terminal())
     }
   })
 }

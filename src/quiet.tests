@@ -2,15 +2,13 @@
 // NOTES.md. The model calls none of the server's code, and goes by what the machines see.
 import sim
 import tasks
-import ./terminal { Terminal }
+import ./helpers/terminal { no_carrier, ok, ring, Terminal }
 
 // The model learns that a byte has arrived up to a tick late.
 const tick = 100ms
 
 // The calls are at 300 bps, and their data is in lower case, which no result is.
-const ok = "\r\nOK\r\n"
-const connect = "\r\nCONNECT\r\n"
-const no_carrier = "\r\nNO CARRIER\r\n"
+const connect_at_300 = "\r\nCONNECT\r\n"
 
 unique type End {
   terminal: Terminal,
@@ -31,7 +29,7 @@ fn End.connect(edit self) {
   @is_online = true
   @limit = if @s30 == 0 { forever } else { 10s * @s30 }
   @quiet_since = Clock.monotonic()
-  @results_due.add(connect)
+  @results_due.add(connect_at_300)
 }
 
 // Checks what has arrived, and returns whether there was any data.
@@ -122,8 +120,8 @@ pub fn play_calls(count: Int) {
   for _ in 0..count {
     for edit end in call.ends { end.set_s30() }
     caller = Sim.below(2)
-    call.ends[caller].terminal.send("ATD{call.ends[1 - caller].terminal.number()}\r")
-    call.ends[1 - caller].results_due.add("\r\nRING\r\n")
+    call.ends[caller].terminal.send("ATD{call.ends[1 - caller].terminal.number}\r")
+    call.ends[1 - caller].results_due.add(ring)
     for edit end in call.ends {
       end.data_due = ""
       end.connect()

@@ -2,7 +2,7 @@
 // model of rules 1, 2 and 4 in NOTES.md. The model calls none of the server's code.
 import sim
 import tasks
-import ./terminal { Terminal }
+import ./helpers/terminal { no_carrier, ok, ring, Terminal }
 
 // The machines act between ticks. A tick is longer than the gap between two bursts, and each guard
 // time is half a tick from a whole number of them, so that a pause is plainly a silence or not.
@@ -142,7 +142,7 @@ fn End.start(self, far: End) -> Start {
 // Checks all that arrived in a tick.
 fn End.listen(edit self, start: Start, far_data: [u8], bps: Int) {
   arrived = @terminal.receive_bytes()
-  (in_call, afterwards) = arrived.cut_bytes("\r\nNO CARRIER\r\n")
+  (in_call, afterwards) = arrived.cut_bytes(no_carrier)
   (data, results) = sort_out(in_call)
   results_due = replace(edit @results_due, [])
   if start.mode is :over and results_due.is_empty() { expect arrived == "" }
@@ -205,9 +205,9 @@ fn connect_call(setting: Int, bps: Int) -> Call {
     guard: 180ms,
   }
 
-  dial = caller.command("D{board.terminal.number()}")
+  dial = caller.command("D{board.terminal.number}")
   attention = board.command("")
-  expect board.terminal.ask(attention) == "\r\nOK\r\n"
+  expect board.terminal.ask(attention) == ok
 
   // The last 5 ms of the last tick come below, and the board's last command took 21 ms.
   if answers_itself {
@@ -222,7 +222,7 @@ fn connect_call(setting: Int, bps: Int) -> Call {
 
   connected = "\r\n{connect_result(bps)}\r\n"
   expect caller.terminal.receive_after(3ms) == connected
-  expect board.terminal.receive() == "\r\nRING\r\n{connected}"
+  expect board.terminal.receive() == ring + connected
 
   var call = Call { ends: [caller, board], bps }
   for _ in 0..=ticks {

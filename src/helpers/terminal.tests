@@ -3,17 +3,34 @@
 import net
 import tasks
 
-pub unique type Terminal { connection: net.Conn?, has_finished: Bool = false }
+pub const ok = "\r\nOK\r\n"
+pub const error = "\r\nERROR\r\n"
+pub const connect = "\r\nCONNECT 33600\r\n"
+pub const ring = "\r\nRING\r\n"
+pub const busy = "\r\nBUSY\r\n"
+pub const no_answer = "\r\nNO ANSWER\r\n"
+pub const no_carrier = "\r\nNO CARRIER\r\n"
 
+pub unique type Terminal {
+  connection: net.Conn?,
+  has_finished: Bool = false,
+  pub readonly number: Text = "",  // its line's own number, unless it was only connected
+}
+
+// Connects, and sends nothing.
 pub fn Terminal.connect() -> Terminal {
   connection = net.connect("127.0.0.1", 8090) catch e { panic("can't connect: {e}") }
   Terminal { connection }
 }
 
-// Connects, and runs these commands with the echo turned off.
-pub fn Terminal.new(setup: Str) -> Terminal {
-  terminal = Terminal.connect()
-  expect terminal.ask("ATE0{setup}\r") == "ATE0{setup}\r\r\nOK\r\n"
+// Connects, stores E0 so that nothing is echoed even after Z, and runs these commands. The scene's
+// own checks that the server is up use some lines, so it has to ask for its number.
+pub fn Terminal.new(setup: Str = "") -> Terminal {
+  var terminal = Terminal.connect()
+  line = "ATE0&WI{setup}\r"
+  reply = terminal.ask(line)
+  terminal.number = reply.words().get(2) else panic("no number")
+  expect reply == "{line}\r\nLINE {terminal.number}\r\n{ok}"
   terminal
 }
 
@@ -67,7 +84,15 @@ pub fn Terminal.ask(self, bytes: [u8]) -> Text {
   @receive_after(20ms)
 }
 
-pub fn Terminal.number(self) -> Text { @ask("ATI\r").words().get(1) else panic("no number") }
+pub fn key_in(reply: Str) -> Text? { try reply.words().first_where(word => word.size == 26) }
+
+// Returns the number's key.
+pub fn Terminal.claim_number(self, number: Str) -> Text {
+  reply = @ask("AT+CLAIM={number}\r")
+  key = key_in(reply) else panic("no key")
+  expect reply == "\r\nKEY {key}\r\n{ok}"
+  key
+}
 
 // Disconnects with no reset. Whatever arrives afterwards is read and thrown away.
 pub fn Terminal.finish_sending(edit self) {
