@@ -2,7 +2,8 @@
 // 3, 5 and 6 in NOTES.md, and of +LINES. The model calls none of the server's code.
 import sim
 import tasks
-import ./helpers/terminal { ring, Terminal }
+import ./helpers/terminal { Terminal }
+import ./helpers/texts { ring }
 
 // The slowest and the fastest speed that a modem's settings allow.
 data Speeds { slowest: Int = 300, fastest: Int = 33_600 }

@@ -3,7 +3,8 @@
 // code.
 import sim
 import tasks
-import ./helpers/terminal { ok, Terminal }
+import ./helpers/terminal { Terminal }
+import ./helpers/texts { ok }
 
 // Times are in milliseconds. A step is a little over a second, so that nothing which one step
 // starts comes due along with anything that another starts, or in the first quarter of a step, when

@@ -3,7 +3,8 @@
 // the server's code.
 import sim
 import tasks
-import ./helpers/terminal { connect, error, key_in, no_carrier, ok, ring, Terminal }
+import ./helpers/terminal { key_in, Terminal }
+import ./helpers/texts { connect, error, no_carrier, ok, ring }
 
 // Two registers and a switch, which begin with the factory's values.
 data Settings { s0: Int = 0, s5: Int = 8, m: Int = 1 }

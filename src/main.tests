@@ -9,16 +9,12 @@ import ./dialing
 import ./hunting
 import ./locking
 import ./quiet
-import ./helpers/terminal {
-  busy, connect, error, key_in, no_answer, no_carrier, ok, ring, Terminal,
-}
+import ./helpers/server { pause_server, with_server }
+import ./helpers/terminal { key_in, Terminal }
+import ./helpers/texts { busy, connect, error, long_text, no_answer, no_carrier, ok, ring }
 import ./traffic
 
 with scenarios
-
-fn with_server(scenario: fn()) {
-  scenarios.run(main, settings: ["--listen", "127.0.0.1:8090"], scenario)
-}
 
 // Sends text, and returns the reply. If there's none, this takes a fifth of a second.
 fn send(machine: Str, text: Str) -> Text { write_bytes(machine, text, 200ms).bytes().utf8_lossy() }
@@ -74,12 +70,6 @@ fn escape(machine: Str) {
   expect send_until(machine, "+++", ok) == ok
 }
 
-// Stops the server for this long, as a heavy load would, and returns at once.
-fn pause_server(time: Duration) { scenarios.main_host().pause(time) }
-
-// Text in which no stretch repeats, so that a lost or moved piece shows.
-fn long_text(size: Size) -> Text { List.filled_by(size / 8, i => "{i.zero_pad(7)} ").join("") }
-
 // ## Commands
 
 test "5,000 machines can be connected, and the next gets NO DIALTONE until one leaves" {
@@ -91,52 +81,6 @@ test "5,000 machines can be connected, and the next gets NO DIALTONE until one l
     machines[0].disconnect()
     wait(1s)
     expect Terminal.connect().ask("AT\r") == "AT\r{ok}"
-  })
-}
-
-test "each machine has a modem with its own number" {
-  with_server(() => {
-    expect send("ann", "AT\r") == "AT\r\r\nOK\r\n"
-    number = number_of("ann")
-    expect number.size == 7 and number != number_of("bob")
-    expect send("ann", "ATI\r") == "ATI\r\r\nLINE {number}\r\n\r\nOK\r\n"
-    expect send("ann", "AT?!\r") == "AT?!\r\r\nERROR\r\n"
-  })
-}
-
-test "settings change how a modem replies, and only that modem" {
-  with_server(() => {
-    expect send("ann", "ATE0\r") == "ATE0\r\r\nOK\r\n"
-    expect send("ann", "ATS7=30S7?\r") == "\r\n030\r\n\r\nOK\r\n"
-    expect send("ann", "ATV0\rATS7?\rATE9\r") == "0\r030\r\n0\r4\r"
-    expect send("ann", "ATQ1\rATS7?\r") == "030\r\n"
-    expect send("ann", "ATQ0V1S3=33S4=63\rAT!") == "!?OK!?!?OK!?"
-    expect send("bob", "ATS7?\r") == "ATS7?\r\r\n050\r\n\r\nOK\r\n"
-  })
-}
-
-test "a line with a mistake changes nothing" {
-  with_server(() => {
-    expect send("ann", "ATE0X9\r") == "ATE0X9\r\r\nERROR\r\n"
-    expect send("ann", "AT\r") == "AT\r\r\nOK\r\n"
-  })
-}
-
-test "a line that's too long gets ERROR, and S5 is the backspace" {
-  with_server(() => {
-    switch_on(["ann"])
-    expect send("ann", "ATE1{"M".repeat(254)}\r") == error
-    expect send("ann", "ATS5=35\rATS7=12#S7?\r") == "{ok}\r\n001\r\n{ok}"
-  })
-}
-
-test "ATZ brings back what AT&W stored, and AT&F the factory's settings" {
-  with_server(() => {
-    _ = send("ann", "ATE0M0S95=47&W\rATM2S95=1\r")
-    stored = send("ann", "ATZ&V\r")
-    expect stored.starts_with("\r\nE0 Q0 V1 N1 X4 ") and stored.contains(" M0 ")
-    expect stored.contains("S95:047") and stored.lines().all(line => line.size < 40)
-    expect send("ann", "AT&F&V\r").starts_with("\r\nE1 Q0 V1 N1 X4 ")
   })
 }
 
@@ -375,35 +319,6 @@ test "every call rings at once and then every six seconds, whatever came before"
       expect board.receive_after(1s * attempt.seconds + 500ms) == ring.repeat(rings)
       expect board.ask("ATS1?\r") == "\r\n00{rings}\r\n{ok}"
       callers[at].send(" ")
-    }
-  })
-}
-
-test "AT&V shows the rings so far in S1" {
-  with_server(() => {
-    switch_on(["ann", "bob"])
-    _ = send("ann", "ATD{number_of("bob")}\r")
-    expect send("bob", "AT&V\r").contains("S01:001")
-  })
-}
-
-test "AT&V and S? agree on every register, whatever was set and whether or not it's ringing" (
-  settings: [(u8, u8); 4],
-  is_ringing: Bool,
-) {
-  with_server(() => {
-    (ann, bob) = (Terminal(), Terminal())
-    if is_ringing {
-      expect ann.ask("ATD{bob.number}\r") == "" and bob.receive() == ring
-    }
-
-    for (register, value) in settings { _ = bob.ask("ATS{register}={value}S3=13S4=10S5=8\r") }
-
-    shown = bob.ask("AT&V\r").words().filter(word => word.has(':'))
-    expect shown.size >= 14
-    for word in shown {
-      (register, value) = word.cut(':')
-      expect bob.ask("AT{register}?\r") == "\r\n{value else ""}\r\n{ok}"
     }
   })
 }

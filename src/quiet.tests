@@ -2,7 +2,8 @@
 // NOTES.md. The model calls none of the server's code, and goes by what the machines see.
 import sim
 import tasks
-import ./helpers/terminal { no_carrier, ok, ring, Terminal }
+import ./helpers/terminal { Terminal }
+import ./helpers/texts { no_carrier, ok, ring }
 
 // The model learns that a byte has arrived up to a tick late.
 const tick = 100ms

@@ -2,7 +2,8 @@
 // model of rules 1, 2 and 4 in NOTES.md. The model calls none of the server's code.
 import sim
 import tasks
-import ./helpers/terminal { no_carrier, ok, ring, Terminal }
+import ./helpers/terminal { Terminal }
+import ./helpers/texts { no_carrier, ok, ring }
 
 // The machines act between ticks. A tick is longer than the gap between two bursts, and each guard
 // time is half a tick from a whole number of them, so that a pause is plainly a silence or not.

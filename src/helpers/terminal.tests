@@ -1,20 +1,13 @@
-// A machine's own connection to a scene's server. A scene's named connections take 50 ms or more
-// for each step, which is too coarse to time a silence or to make two machines act at once.
+// A machine that's connected to a scene's server, and the steps that most tests begin with.
 import net
 import tasks
-
-pub const ok = "\r\nOK\r\n"
-pub const error = "\r\nERROR\r\n"
-pub const connect = "\r\nCONNECT 33600\r\n"
-pub const ring = "\r\nRING\r\n"
-pub const busy = "\r\nBUSY\r\n"
-pub const no_answer = "\r\nNO ANSWER\r\n"
-pub const no_carrier = "\r\nNO CARRIER\r\n"
+import ./texts { ok, ring }
 
 pub unique type Terminal {
   connection: net.Conn?,
   has_finished: Bool = false,
   pub readonly number: Text = "",  // its line's own number, unless it was only connected
+  pub readonly key: Text = "",     // the key to 2001, if `open_board` made it
 }
 
 // Connects, and sends nothing.
@@ -79,10 +72,27 @@ pub fn Terminal.receive_until(self, ending: Str) -> Text {
   bytes.utf8_lossy()
 }
 
-pub fn Terminal.ask(self, bytes: [u8]) -> Text {
+// A modem replies at once. To see data arrive, or that nothing does, listen for longer.
+pub fn Terminal.ask(self, bytes: [u8], listening: Duration = 20ms) -> Text {
   @send(bytes)
-  @receive_after(20ms)
+  @receive_after(listening)
 }
+
+// Waits up to a minute for the reply to end with `ending`, and a little longer for anything more.
+pub fn Terminal.ask_until(self, bytes: [u8], ending: Str) -> Text {
+  @send(bytes)
+  @receive_until(ending) + @receive_after(100ms)
+}
+
+// Disconnects with no reset. Whatever arrives afterwards is read and thrown away.
+pub fn Terminal.finish_sending(edit self) {
+  if @connection is some(connection) { _ = Net.shutdown(connection) }
+  @has_finished = true
+}
+
+pub fn Terminal.disconnect(edit self) { @connection = none }
+
+// ## Boards and calls
 
 pub fn key_in(reply: Str) -> Text? { try reply.words().first_where(word => word.size == 26) }
 
@@ -94,10 +104,26 @@ pub fn Terminal.claim_number(self, number: Str) -> Text {
   key
 }
 
-// Disconnects with no reset. Whatever arrives afterwards is read and thrown away.
-pub fn Terminal.finish_sending(edit self) {
-  if @connection is some(connection) { _ = Net.shutdown(connection) }
-  @has_finished = true
+// Returns a machine that has claimed 2001, and has then run these commands.
+pub fn open_board(setup: Str = "") -> Terminal {
+  var board = Terminal()
+  board.key = board.claim_number("2001")
+  expect board.ask("AT{setup}\r") == ok
+  board
 }
 
-pub fn Terminal.disconnect(edit self) { @connection = none }
+// Returns a new machine that has signed in with this board's key, and has then run these commands.
+pub fn Terminal.add_line(self, setup: Str = "") -> Terminal { Terminal("+KEY={@key};{setup}") }
+
+// Runs these commands and dials 2001, which this board has to answer at once.
+pub fn Terminal.call(self, board: Terminal, setup: Str = "") {
+  connected = @ask("AT{setup}D2001\r")
+  expect connected.contains("CONNECT") and board.receive() == ring + connected
+}
+
+// Stays silent for a second, and then escapes to command mode.
+pub fn Terminal.escape(self) {
+  _ = tasks.sleep(1s)
+  @send("+++")
+  expect @receive_until(ok) == ok
+}

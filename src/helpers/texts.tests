@@ -1,0 +1,14 @@
+// What the machines in a scene send, and what they're told.
+
+pub const ok = "\r\nOK\r\n"
+pub const error = "\r\nERROR\r\n"
+pub const connect = "\r\nCONNECT 33600\r\n"
+pub const ring = "\r\nRING\r\n"
+pub const busy = "\r\nBUSY\r\n"
+pub const no_answer = "\r\nNO ANSWER\r\n"
+pub const no_carrier = "\r\nNO CARRIER\r\n"
+
+pub const dial_board = "ATD2001\r"
+
+// Text in which no stretch repeats, so that a lost or moved piece shows.
+pub fn long_text(size: Size) -> Text { List.filled_by(size / 8, i => "{i.zero_pad(7)} ").join("") }
