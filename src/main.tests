@@ -1,5 +1,4 @@
 // These tests run the real main on a simulated network and clock. Each name is one machine.
-import fake_net { Network }
 import sim
 import tasks
 import server/scenarios {
@@ -11,7 +10,9 @@ import ./locking
 import ./quiet
 import ./helpers/server { pause_server, with_server }
 import ./helpers/terminal { key_in, Terminal }
-import ./helpers/texts { busy, connect, error, long_text, no_answer, no_carrier, ok, ring }
+import ./helpers/texts {
+  busy, connect, error, long_text, no_answer, no_carrier, ok, ring, shows_hunt,
+}
 import ./traffic
 
 with scenarios
@@ -94,171 +95,6 @@ test "an idle modem stays connected, and a shutdown doesn't wait for it" {
     send_sigterm()
     expect since.exit_codes() == [0]
     expect checkpoint().at - since.at < 1000
-  })
-}
-
-// ## Keeping a number
-
-test "a claimed number and its stored settings survive a power failure" {
-  with_server(() => {
-    switch_on(["before"])
-    key = claim_number("before", "867-5309")
-    expect send("before", "ATS7=9&WS7=8\r") == ok
-
-    power_loss()
-    start([])
-    switch_on(["after"])
-    expect send("after", "AT+KEY={key.lower_ascii()}\r") == ok
-    expect send("after", "ATI\r").contains("NUMBER 8675309")
-    expect send("after", "ATS7?S7=1ZS7?\r") == "\r\n009\r\n\r\n009\r\n{ok}"
-    expect scenarios.count_files_containing(key) == 0
-  })
-}
-
-test "only its key gets a number, or changes its stored settings" {
-  with_server(() => {
-    switch_on(["ann", "eve"])
-    _ = claim_number("ann", "8675309")
-    expect send("eve", "AT+CLAIM=8675309\r") == error
-    expect send("eve", "AT+CLAIM={number_of("ann")}\r") == error
-    expect send("eve", "AT+KEY={"A".repeat(26)}\rAT+KEY=\r") == error + error
-    expect not send("eve", "ATI\r").contains("8675309")
-
-    _ = claim_number("eve", "8675310")
-    expect send("eve", "ATS7=1&W\r") == ok
-    expect send("ann", "ATZS7?\r") == "\r\n050\r\n{ok}"
-  })
-}
-
-test "of several machines that claim a number at once, one gets it" {
-  with_server(() => {
-    replies = simulate(only: [], () => tasks.map_index(3, i => send("{i}", "AT+CLAIM=411\r")))
-    expect replies.count(reply => reply.ends_with(ok)) == 1
-    expect replies.count(reply => reply.ends_with(error)) == 2
-  })
-}
-
-test "one address can claim only twenty numbers in a day" {
-  with_server(() => {
-    switch_on(["ann"])
-    for number in 100..120 { _ = claim_number("ann", "{number}") }
-    expect send("ann", "AT+CLAIM=120\r") == error
-  })
-}
-
-test "the limit on claims is for each address, outlasts a connection, and takes a day to recover" {
-  with_server(() => {
-    fake_net.at("198.51.100.1")
-    for number in 100..120 { expect Terminal().ask("AT+CLAIM={number}\r").ends_with(ok) }
-    wait(1h)
-    expect Terminal().ask("AT+CLAIM=120\r") == error
-
-    fake_net.at("203.0.113.1")
-    expect Terminal().ask("AT+CLAIM=120\r").ends_with(ok)
-
-    wait(23h)
-    fake_net.at("198.51.100.1")
-    for number in 200..220 { expect Terminal().ask("AT+CLAIM={number}\r").ends_with(ok) }
-  })
-}
-
-test "a new number starts with the settings that were last stored" {
-  with_server(() => {
-    switch_on(["ann", "later"])
-    expect send("ann", "ATS7=1&WS7=2\r") == ok
-    first = claim_number("ann", "411")
-    expect send("later", "AT+KEY={first};S7?\r") == "\r\n001\r\n{ok}"
-
-    expect send("ann", "ATS7=3&WS7=4\r") == ok
-    second = claim_number("ann", "611")
-    expect send("later", "AT+KEY={second};S7?\r") == "\r\n003\r\n{ok}"
-  })
-}
-
-test "whatever fails, the stored settings are the old or the new, and the new after OK" {
-  with_server(() => {
-    switch_on(["ann"])
-    key = claim_number("ann", "411")
-    expect send("ann", "ATS7=1S8=1&W\r") == ok
-    reply = simulate(() => send_until("ann", "ATS7=2S8=2&W\r", ok))
-    power_loss()
-    start([])
-
-    switch_on(["later"])
-    stored = send("later", "AT+KEY={key};S7?S8?\r")
-    if stored != "\r\n002\r\n\r\n002\r\n{ok}" {
-      expect reply != ok and stored == "\r\n001\r\n\r\n001\r\n{ok}"
-    }
-  })
-}
-
-test "when a board's lines store their settings at once, one line's are kept whole" {
-  with_server(() => {
-    lines: List<Str> = ["0", "1", "2"]
-    open_board(lines)
-    replies =
-      simulate(only: [], () => tasks.map(lines, line => send(line, "ATS8={line}S9={line}&W\r")))
-    expect replies == [ok, ok, ok]
-    stored = lines.map(line => send(line, "ATZS8?S9?\r"))
-    expect lines.any(line => stored.all(it => it == "\r\n00{line}\r\n".repeat(2) + ok))
-  })
-}
-
-test "settings that can't be saved get ERROR" {
-  with_server(() => {
-    switch_on(["ann"])
-    _ = claim_number("ann", "411")
-    set_disk_fault(:full)
-    expect send("ann", "ATS7=9&W\r") == error
-    expect send("ann", "ATZS7?\r") == "\r\n050\r\n{ok}"
-  })
-}
-
-// What the server has sent since recording began, including what a broken connection lost.
-fn sent_by_server() -> Text {
-  Network.recorded_events()
-    .flat_map(event => if event.side is :server and event.kind is :sent(bytes) {
-      copy bytes
-    } else {
-      []
-    })
-    .utf8_lossy()
-}
-
-fn claim_despite_faults(replay: Str = "") {
-  with_server(() => {
-    Network.set_recording(true)
-    reply = simulate(replay: replay, () => send_until("ann", "AT+CLAIM=411\r", ok))
-    if not reply.ends_with(ok) { wait(10s) }  // A slow disk may still be saving the claim.
-
-    sent_key = key_in(reply) else key_in(sent_by_server())
-    switch_on(["later"])
-    is_kept = sent_key is some(key) and send("later", "AT+KEY={key}\r") == ok
-    if reply.ends_with(ok) { expect is_kept }
-    if not is_kept { _ = claim_number("later", "411") }
-  })
-}
-
-test "whatever fails, a number is either still free, or opens with the key that was sent" {
-  claim_despite_faults()
-}
-
-test "a power failure that loses a key on its way leaves the number with that key" {
-  claim_despite_faults(
-    "random_fault(step, 1), random_fault(step, 2), order(3229601472), dice(2094)"
-  )
-}
-
-test "a claim whose connection is lost while it's being saved opens with its key afterwards" {
-  with_server(() => {
-    switch_on(["ann", "later"])
-    set_disk_fault(:slow(2s))
-    shown = send("ann", "AT+CLAIM=411\r")
-    key = key_in(shown) else panic("no key")
-    expect shown == "\r\nKEY {key}\r\n"
-    close("ann")
-    expect send_until("later", "AT+CLAIM=411\r", error).ends_with(error)
-    expect send("later", "AT+KEY={key}\r") == ok
   })
 }
 
@@ -1551,8 +1387,6 @@ test "whatever a caller has got a board to set, its owner's next line stores jus
 
 // ## The hunt setting
 
-fn shows_hunt(rings: Int) -> Text { "\r\nHUNT {rings}\r\n{ok}" }
-
 // The lines of a board whose number is 2001, in order of their own numbers.
 unique type Board { a: Terminal, b: Terminal, c: Terminal, numbers: List<Text>, key: Text }
 
@@ -1607,20 +1441,6 @@ test "a mistake in a board's command stops its whole line" {
     board = open_hunting_board()
     expect board.a.ask("ATS7=9{each("+HUNT=10", "+HUNT=", "+LINES;I")}\r") == error
     expect board.a.ask("ATS7?+HUNT?\r") == "\r\n050\r\n{shows_hunt(1)}"
-  })
-}
-
-test "whatever fails, the hunt setting is the old or the new, and the new after OK" {
-  with_server(() => {
-    switch_on(["ann"])
-    key = claim_number("ann", "411")
-    expect send("ann", "AT+HUNT=1\r") == ok
-    reply = simulate(() => send_until("ann", "AT+HUNT=2\r", ok))
-    power_loss()
-    start([])
-
-    shown = Terminal().ask("AT+KEY={key};+HUNT?\r")
-    if shown != shows_hunt(2) { expect reply != ok and shown == shows_hunt(1) }
   })
 }
 

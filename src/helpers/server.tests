@@ -1,5 +1,6 @@
 // Runs the real main on a simulated network, clock and disk.
 import sim
+import tasks
 import server/scenarios
 import ../main
 
@@ -15,3 +16,12 @@ pub fn with_timed_server(scene: fn()) {
 
 // Stops the server for this long, as a heavy load would, and returns at once.
 pub fn pause_server(time: Duration) { scenarios.main_host().pause(time) }
+
+// Has this many machines act at once, and gives the server a second. The test is run in many
+// orders.
+pub fn race(count: Size, act: concurrent fn(Int)) {
+  simulate(only: [], () => {
+    _ = tasks.map_index(count, i => act(i))
+    _ = tasks.sleep(1s)
+  })
+}

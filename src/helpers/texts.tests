@@ -12,3 +12,5 @@ pub const dial_board = "ATD2001\r"
 
 // Text in which no stretch repeats, so that a lost or moved piece shows.
 pub fn long_text(size: Size) -> Text { List.filled_by(size / 8, i => "{i.zero_pad(7)} ").join("") }
+
+pub fn shows_hunt(rings: Int) -> Text { "\r\nHUNT {rings}\r\n{ok}" }
