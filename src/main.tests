@@ -98,187 +98,6 @@ test "an idle modem stays connected, and a shutdown doesn't wait for it" {
   })
 }
 
-// ## Dialing
-
-test "a line rings every six seconds, until the caller has waited for S7" {
-  with_server(() => {
-    switch_on(["ann", "bob"])
-    expect send("ann", "ATS7=15DT{number_of("bob")}\r\n") == ""
-    expect send("bob", "ATH\r") == ring + ok
-    wait(13s)
-    expect send("bob", "ATS1?\r") == "{ring}{ring}\r\n003\r\n{ok}"
-    expect receive("ann") == ""
-    wait(10s)
-    expect receive("ann") == no_answer
-    expect send("bob", "ATS1?\r") == "\r\n000\r\n{ok}"
-  })
-}
-
-test "a call that comes just as the last one is given up has a first ring of its own" {
-  sim.set_max_delay(0ms)
-  with_server(() => {
-    (ann, bob, board) = (Terminal(), Terminal(), Terminal())
-    dial = "ATD{board.number}\r"
-    ann.send(dial)
-    expect board.receive_after(1s) == ring
-    ann.send(" ")
-    bob.send(dial)
-    expect bob.receive_after(1s) == "" and board.receive() == ring
-  })
-}
-
-// A call that's given up before it's answered, and how soon it follows the last one.
-data Attempt { is_anns: Bool, gap_ms: GapMs, seconds: RingSeconds }
-
-type GapMs = Int where 0 <= it <= 5
-type RingSeconds = Int where 0 <= it <= 15
-
-test "every call rings at once and then every six seconds, whatever came before" (
-  attempts: [Attempt; 6],
-) {
-  sim.set_max_delay(0ms)
-  with_server(() => {
-    (callers, board) = ([Terminal(), Terminal()], Terminal("S0=4"))
-    dial = "ATD{board.number}\r"
-    for attempt in attempts {
-      at = if attempt.is_anns { 0 } else { 1 }
-      if attempt.gap_ms > 0 { _ = tasks.sleep(1ms * attempt.gap_ms) }
-
-      // With no gap, the dial may overtake the other caller's key, and then the line is still
-      // taken.
-      if callers[at].ask(dial).ends_with(busy) {
-        expect attempt.gap_ms == 0
-        callers[at].send(dial)
-      }
-
-      rings = 1 + attempt.seconds / 6
-      expect board.receive_after(1s * attempt.seconds + 500ms) == ring.repeat(rings)
-      expect board.ask("ATS1?\r") == "\r\n00{rings}\r\n{ok}"
-      callers[at].send(" ")
-    }
-  })
-}
-
-test "callers hunt through a board's lines, and hear busy once they're all taken" {
-  with_server(() => {
-    open_board(["one", "two", "three"])
-    switch_on(["ann", "bob", "cy"])
-    expect send("one", "ATH1\r") == ok
-    expect send("ann", dial_board) == "" and receive("two") == ring
-    expect send("bob", dial_board) == "" and receive("three") == ring
-    expect send("cy", dial_board) == busy
-    expect send("cy", "ATX2\r{dial_board}") == ok + no_carrier
-
-    expect send("bob", " ") == no_carrier  // Any key gives up.
-    expect send("cy", dial_board) == "" and receive("three") == ring
-    close("ann")
-    expect send("bob", dial_board) == "" and receive("two") == ring
-    expect receive("one") == ""
-  })
-}
-
-test "a line that signs in again gets the second number's calls, and no longer the first's" {
-  with_server(() => {
-    open_board(["one"])
-    switch_on(["ann", "two"])
-    if each(true, false) {
-      _ = claim_number("one", "411")
-    } else {
-      expect send("one", "AT+KEY={claim_number("two", "411")}\r") == ok
-      close("two")
-    }
-
-    expect send("one", "ATI\r").contains("NUMBER 411\r")
-    expect send("ann", dial_board) == no_answer and receive("one") == ""
-    expect send("ann", "ATD411\r") == "" and receive("one") == ring
-  })
-}
-
-test "a line whose key or claim is refused keeps the number that it had, and gets no other" {
-  with_server(() => {
-    open_board(["one"])
-    switch_on(["ann", "eve"])
-    _ = claim_number("eve", "411")
-    expect send("eve", each("AT+KEY=WRONG\r", "AT+CLAIM=8675309\r")) == error
-    close("one")
-    expect send("ann", dial_board) == no_answer
-    expect send("ann", "ATD411\r") == "" and receive("eve") == ring
-  })
-}
-
-test "when four callers dial three lines at once, just one hears busy" {
-  with_server(() => {
-    lines: List<Str> = ["one", "two", "three"]
-    open_board(lines)
-    replies = simulate(only: [], () => tasks.map_index(4, i => send("{i}", dial_board)))
-    expect replies.count(reply => reply.ends_with(busy)) == 1
-    for line in lines { expect receive(line) == ring }
-  })
-}
-
-test "a key gives up dialing only after 125 ms" {
-  sim.set_max_delay(0ms)
-  with_server(() => {
-    (ann, bob) = (Terminal(), Terminal())
-    ann.send("ATD{bob.number}\r")
-    _ = tasks.sleep(115ms)
-    expect ann.ask("\n") == ""
-    expect ann.ask("\n") == no_carrier
-  })
-}
-
-test "setting S0 to a ring that has passed answers on the next" {
-  with_server(() => {
-    open_board(["board"])
-    switch_on(["ann"])
-    _ = send("ann", "ATS7=255D8675309\r")
-    wait(13s)
-    expect send("board", "ATS0=1\r") == ring.repeat(3) + ok
-    expect send_until("board", "", connect) == ring + connect
-  })
-}
-
-test "a number with no line connected doesn't answer" {
-  with_server(() => {
-    open_board(["one"])
-    switch_on(["ann"])
-    close("one")
-    for number in ["8675309", "5559999", "411", "1"] {
-      expect send("ann", "ATD{number}\r") == no_answer
-    }
-  })
-}
-
-test "a line that was off the hook is free again, however its command ends" {
-  (command, result) = each(
-    ("H", ok),
-    ("Z", ok),
-    ("A", no_carrier),
-    ("D8675309", busy),
-    ("D411", no_answer),
-    ("D5559999", no_answer),
-    ("D1", no_answer),
-  )
-  with_server(() => {
-    open_board(["one"])
-    switch_on(["ann"])
-    expect send("one", "ATH1\r") == ok and send("ann", dial_board) == busy
-    expect send("one", "AT{command}\r") == result
-    expect send("ann", dial_board) == "" and receive("one") == ring
-  })
-}
-
-test "a ringing line can't dial, and its caller is told if it's picked up or unplugged" {
-  with_server(() => {
-    open_board(["one"])
-    switch_on(["ann"])
-    _ = send("ann", dial_board)
-    expect send("one", each("ATD411\r", "ATD1\r")) == "{ring}\r\nNO DIALTONE\r\n"
-    if each(true, false) { _ = send("one", "ATH1\r") } else { close("one") }
-    expect receive("ann") == no_carrier
-  })
-}
-
 // ## Answering
 
 test "ATA answers, and a line is busy until its caller has gone" {

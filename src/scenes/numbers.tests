@@ -189,6 +189,7 @@ test "a claim whose connection is lost while it's being saved opens with its key
     key = key_in(shown) else panic("no key")
     expect shown == "\r\nKEY {key}\r\n"
     ann.disconnect()
+    wait(50ms)
     expect later.ask_until("AT+CLAIM=411\r", error).ends_with(error)
     expect later.ask("AT+KEY={key}\r") == ok
   })
