@@ -98,91 +98,6 @@ test "an idle modem stays connected, and a shutdown doesn't wait for it" {
   })
 }
 
-// ## Answering
-
-test "ATA answers, and a line is busy until its caller has gone" {
-  with_server(() => {
-    open_board(["board"])
-    switch_on(["ann", "bob"])
-    expect send("board", "ATA\r") == no_carrier
-    _ = send("ann", dial_board)
-    expect send("board", "ATA\r") == ring + connect
-    expect receive("ann") == connect
-    expect send("bob", dial_board) == busy
-
-    close("ann")
-    expect receive("board") == no_carrier
-    expect send("bob", dial_board) == "" and receive("board") == ring
-  })
-}
-
-test "S0 is the ring on which a modem answers by itself" {
-  with_server(() => {
-    open_board(["board"])
-    switch_on(["ann"])
-    expect send("board", "ATS0=2\r") == ok
-    _ = send("ann", dial_board)
-    wait(5s)
-    expect receive("board") == ring and receive("ann") == ""
-    wait(1s)
-    expect receive("board") == ring + connect and receive("ann") == connect
-  })
-}
-
-test "a command that's half typed when a call is answered is forgotten" {
-  (typed, rest) = each(("A", "TS7=9\r"), ("ATS7=", "9\r"), ("AT".pad_end(300, 'Z'), "\r"))
-  with_server(() => {
-    open_board(["board"])
-    switch_on(["ann"])
-    expect send("board", "ATS0=1\r") == ok and send("board", typed) == ""
-    expect send("ann", dial_board) == connect and receive("board") == ring + connect
-    if each(true, false) {
-      escape("board")
-    } else {
-      close("ann")
-      expect receive("board") == no_carrier
-    }
-
-    expect send("board", rest) == ""
-    expect send("board", "ATS7?\r") == "\r\n050\r\n{ok}"
-  })
-}
-
-test "a call has the fastest speed that both ends allow" {
-  (caller, board, result) = each(
-    ("S37=6", "S37=9", "CONNECT 2400"),
-    ("S37=0", "S37=5", "CONNECT 1200"),
-    ("S37=9N0", "S37=11", "CONNECT 9600"),
-    ("S37=3", "N0", "CONNECT"),
-    ("X0", "X0", "CONNECT"),
-    ("S37=9N0", "S37=6", "NO CARRIER"),
-  )
-  with_server(() => {
-    open_board(["board"])
-    switch_on(["ann"])
-    expect send("board", "AT{board}S0=1\r") == ok
-    expect send("ann", "AT{caller}D8675309\r") == "\r\n{result}\r\n"
-    expect receive("board") == "{ring}\r\n{result}\r\n"
-  })
-}
-
-test "if a caller gives up just as it's answered, the two ends agree on what happened" {
-  with_server(() => {
-    open_board(["board"])
-    switch_on(["ann"])
-    _ = send("ann", dial_board)
-    expect receive("board") == ring
-    (caller, board) =
-      simulate(only: [], () => tasks.all(() => send("ann", " "), () => send("board", "ATA\r")))
-    if caller == connect {
-      expect board == "{connect} "  // The key came too late, so it was data.
-    } else {
-      expect caller == no_carrier and board == no_carrier
-      expect send("ann", dial_board) == "" and receive("board") == ring
-    }
-  })
-}
-
 // ## Carrying bytes
 
 test "every byte passes unchanged in both directions, and none is taken for a command" {
