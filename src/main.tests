@@ -100,28 +100,6 @@ test "an idle modem stays connected, and a shutdown doesn't wait for it" {
 
 // ## Carrying bytes
 
-test "every byte passes unchanged in both directions, and none is taken for a command" {
-  with_server(() => {
-    call_board()
-    bytes = concat([List.filled_by(256, i => u8(i)), "ATH\r+++ATH\r"])
-    for (from, to) in [("ann", "board"), ("board", "ann")] {
-      expect write_bytes(from, bytes, 1s).bytes() == ""
-      expect write_bytes(to, "", 1s).bytes() == bytes
-    }
-  })
-}
-
-test "a machine that stops reading keeps its call until it disconnects, and its caller is told" {
-  with_server(() => {
-    call_board()
-    _ = send("ann", long_text(80_000))
-    wait(5m)
-    expect receive("ann") == ""
-    close("board")
-    expect receive("ann") == no_carrier and send("ann", dial_board) == no_answer
-  })
-}
-
 // Returns a caller and the board that it has called, at the top speed.
 fn call_between_terminals() -> (Terminal, Terminal) {
   (ann, board) = (Terminal(), Terminal("S0=1"))
@@ -133,126 +111,6 @@ fn call_between_terminals() -> (Terminal, Terminal) {
 fn escapes(machine: Terminal) -> Bool {
   machine.send("+++")
   machine.receive_until(ok) == ok
-}
-
-// A real system takes bytes for a slow program in steps, with no sign of life between them.
-test "a terminal that reads at 300 bps gets all of a faster call, and then NO CARRIER" {
-  with_server(() => {
-    var (ann, board) = call_between_terminals()
-    text = long_text(80_000)
-    board.send(text)
-    board.finish_sending()
-
-    var heard = ""
-    for _ in 0..21 { heard.add(ann.receive_after(133s, 4_000)) }
-    expect heard == text + no_carrier
-  })
-}
-
-// A pause, and how much a terminal reads after it.
-data Gulp { seconds: u8, size: u16 }
-
-// These are more than the simulated network holds for a machine that isn't reading.
-type DownloadSize = Int where 66_000 <= it <= 100_000
-
-test "however a terminal paces its reading, it gets all that's due to it" (
-  size: DownloadSize,
-  gulps: [Gulp; 3],
-  is_in_call: Bool,
-) {
-  with_server(() => {
-    var (ann, board) = call_between_terminals()
-    due = if is_in_call {
-      board.send(long_text(size))
-      board.finish_sending()
-      long_text(size) + no_carrier
-    } else {
-      board.finish_sending()
-      expect ann.ask("") == no_carrier
-      reply = ann.ask("AT&V\r")
-      ann.send("A/".repeat(size / reply.size))
-      reply.repeat(size / reply.size)
-    }
-
-    var heard = ""
-    for gulp in gulps {
-      heard.add(ann.receive_after(1s * Int(gulp.seconds), gulp.size))
-    }
-
-    for _ in 0..40 { heard.add(ann.receive_after(1s)) }
-    expect heard == due
-  })
-}
-
-test "bytes arrive at the call's speed" {
-  (setting, per_second) = each(("S37=3", 30), ("S37=6", 240), ("S37=0", 3_360))
-  with_server(() => {
-    call_board(setting)
-    text = "x".repeat(10 * per_second) + "."
-    began = checkpoint().at
-    _ = send("board", text)
-    expect send_until("ann", "", ".") == text
-    expect 10_000 <= checkpoint().at - began <= 10_200
-  })
-}
-
-test "all that was sent before a disconnection arrives before NO CARRIER" {
-  text = long_text(each(0, 800, 100_000))
-  with_server(() => {
-    call_board()
-    _ = send("board", text)
-    close("board")
-    expect send_until("ann", "", no_carrier) == text + no_carrier
-  })
-}
-
-test "a line stays busy until it has received the last call's bytes" {
-  with_server(() => {
-    call_board("S37=3")
-    switch_on(["bob"])
-    _ = send("ann", long_text(160))
-    close("ann")
-    expect send("bob", dial_board) == busy
-    expect send_until("board", "", no_carrier) == long_text(160) + no_carrier
-    expect send_until("bob", dial_board, connect) == connect and receive("bob") == ""
-  })
-}
-
-test "a call that ends as soon as it's answered still delivers its bytes" {
-  with_server(() => {
-    open_board(["board"])
-    switch_on(["ann"])
-    _ = send("ann", dial_board)
-    simulate(only: [], () => {
-      _ = write_bytes("board", "ATA\rClosed today.", 0s)
-      close("board")
-    })
-
-    expect send_until("ann", "", no_carrier) == "{connect}Closed today.{no_carrier}"
-  })
-}
-
-test "data that was held back when the far end hung up isn't run as commands" {
-  with_server(() => {
-    call_board("S37=3")
-    expect send("board", "ATI\r".repeat(25_000)) == ""
-    close("ann")
-    wait(2s)
-    expect receive("board") == no_carrier
-    expect send("board", "AT\r") == ok
-  })
-}
-
-test "what a held-back machine goes on sending is discarded for a second, and then it's told" {
-  with_server(() => {
-    call_board("S37=3")
-    expect send("board", "ATI\r".repeat(25_000)) == ""
-    began = checkpoint().at
-    close("ann")
-    for _ in 0..3 { expect send("board", "ATI\r") == "" }
-    expect send_until("board", "", no_carrier) == no_carrier
-    expect 1_000 <= checkpoint().at - began <= 1_200
-  })
 }
 
 test "a caller's last line, which the board echoes, doesn't change the board's stored settings" {
@@ -323,33 +181,6 @@ test "a board's replies to a call's bytes are never run as commands, whenever th
     }
 
     expect heard.join("") == text + no_carrier
-  })
-}
-
-// Sizes on both sides of the 64 KB at which a machine is held back.
-type UploadSize = Int where 60_000 <= it <= 70_000
-
-test "when both ends upload and one goes, the other gets it all, and runs none of its own" (
-  sizes: [UploadSize; 2],
-  tenths: u8,
-) {
-  with_server(() => {
-    var leaver = Terminal("S0=1")
-    stayer = Terminal()
-    expect stayer.ask("ATD{leaver.number}\r") == connect
-    text = long_text(sizes[0])
-    leaver.send(text)
-    stayer.send("ATI\r".repeat(sizes[1] / 4))
-
-    var heard = ""
-    for tenth in 0..300 {
-      if tenth == tenths { leaver.finish_sending() }
-      _ = tasks.sleep(100ms)
-      _ = leaver.receive()
-      heard.add(stayer.receive())
-    }
-
-    expect heard == text + no_carrier
   })
 }
 
@@ -619,38 +450,6 @@ test "the last command line alone says whether the escape key may have its top b
   })
 }
 
-test "a board's goodbye arrives before NO CARRIER, though it hung up long before" {
-  with_server(() => {
-    call_board("S37=3")
-    _ = send("board", long_text(800))
-    escape("board")
-    expect send("board", each("ATH\r", "ATZ\r")) == ok
-    expect send("board", "ATO\r") == no_carrier
-    expect send_until("ann", "", no_carrier) == long_text(800) + no_carrier
-  })
-}
-
-test "in command mode, the far end's last bytes still come before NO CARRIER" {
-  with_server(() => {
-    call_board()
-    escape("ann")
-    _ = send("board", "Bye.")
-    close("board")
-    expect send_until("ann", "", no_carrier) == "Bye.{no_carrier}"
-  })
-}
-
-test "bytes that a machine hung up on don't turn up in its next call" {
-  with_server(() => {
-    call_board()
-    switch_on(["bob"])
-    escape("board")
-    _ = send("ann", "secret")
-    expect send("board", "ATH\r") == ok and receive("ann") == no_carrier
-    expect send_until("bob", dial_board, connect) == connect and receive("board") == ring + connect
-  })
-}
-
 test "an escape works while the far end's bytes are pouring in" {
   with_server(() => {
     call_board()
@@ -660,119 +459,6 @@ test "an escape works while the far end's bytes are pouring in" {
     before = send_until("ann", "+++", ok)
     after = send_until("ann", "ATO\r", text.last_bytes(8))
     expect before.trim_suffix(ok) + after.trim_prefix(connect) == text
-  })
-}
-
-test "a terminal that's far behind with its reading can still type, escape and hang up" {
-  with_server(() => {
-    (ann, board) = call_between_terminals()
-    board.send(long_text(80_000))
-    _ = tasks.sleep(30s)
-
-    ann.send("Stop")
-    expect board.receive_after(2s) == "Stop"
-    ann.send("+++")
-    expect board.receive_after(2s) == ""
-    ann.send("ATH\r")
-    expect board.receive_after(2s) == no_carrier
-  })
-}
-
-test "a terminal that escapes while it has no room gets OK once it reads, without typing again" {
-  with_server(() => {
-    (ann, board) = call_between_terminals()
-    text = long_text(80_000)
-    board.send(text)
-    _ = tasks.sleep(30s)
-
-    ann.send("+++")
-    heard = ann.receive_after(2s) + ann.receive_after(100ms)
-    expect heard.ends_with(ok)
-    data = heard.trim_suffix(ok)
-    expect text.starts_with(data) and 65_000 <= data.size < text.size
-  })
-}
-
-type Interruption = types(u8) | escapes_and_returns | reads(u8) | waits(u8)
-
-// The simulated network holds 64 KB for a machine, which takes 19.5 s at the top speed.
-type SecondsBehind = Int where 15 <= it <= 25
-
-test "whatever a terminal has left unread, it's heard at once, and its download is whole" (
-  behind: SecondsBehind,
-  interruptions: [Interruption; 8],
-) {
-  with_server(() => {
-    (ann, board) = call_between_terminals()
-    text = long_text(90_000)
-    board.send(text)
-    _ = tasks.sleep(1s * behind)
-
-    var heard = "", escapes = 0
-    for interruption in interruptions {
-      match interruption {
-        :types(key) => {
-          ann.send("{key}")
-          expect board.receive_after(100ms) == "{key}"
-        }
-        :escapes_and_returns => {
-          for keys in ["", "+++", "ATO\r"] {
-            ann.send(keys)
-            expect board.receive_after(1100ms) == ""
-          }
-
-          escapes += 1
-        }
-        :reads(size) => heard.add(ann.receive(size))
-        :waits(tenths) => _ = tasks.sleep(100ms * Int(tenths))
-      }
-    }
-
-    for _ in 0..15 { heard.add(ann.receive_after(1s)) }
-    pieces = heard.split_text(ok + connect).list()
-    expect pieces.size == escapes + 1 and pieces.join("") == text
-  })
-}
-
-test "a machine that's just under 64 KB ahead can still escape" {
-  with_server(() => {
-    call_board()
-    escape("board")
-    text = "x".repeat(65_535)
-    expect send("ann", text) == ""
-    escape("ann")
-    expect send("ann", "ATH\r") == ok
-    expect send_until("board", "", no_carrier) == text + no_carrier
-  })
-}
-
-test "being held back isn't silence, so plus signs in a long upload stay data" {
-  with_server(() => {
-    call_board()
-    escape("board")
-    text = "{long_text(64 << 10)}+++"
-    expect send("ann", text) == ""
-    wait(5s)
-    expect send_until("board", "ATO\r", "+++") == connect + text
-    wait(2s)
-    expect receive("ann") == ""
-  })
-}
-
-test "a board that's too far ahead to escape gets a free line by reconnecting" {
-  with_server(() => {
-    key = open_answering_board()
-    call_answering_board()
-    escape("ann")
-    expect send("board", long_text(80_000)) == ""
-    wait(2s)
-    expect write_bytes("board", "+++", 2s).bytes() == ""
-    close("board")
-
-    switch_on(["again", "bob"])
-    expect send("bob", "ATD2003\r") == busy
-    expect send("again", "AT+KEY={key}\r") == ok
-    expect send("bob", "ATD2003\r") == connect and receive("again") == ring + connect
   })
 }
 

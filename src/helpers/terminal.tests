@@ -1,7 +1,7 @@
 // A machine that's connected to a scene's server, and the steps that most tests begin with.
 import net
 import tasks
-import ./texts { ok, ring }
+import ./texts { connect, ok, ring }
 
 pub unique type Terminal {
   connection: net.Conn?,
@@ -118,7 +118,8 @@ pub fn Terminal.add_line(self, setup: Str = "") -> Terminal { Terminal("+KEY={@k
 // Runs these commands and dials 2001, which this board has to answer at once.
 pub fn Terminal.call(self, board: Terminal, setup: Str = "") {
   connected = @ask("AT{setup}D2001\r")
-  expect connected.contains("CONNECT") and board.receive() == ring + connected
+  expect if setup.contains("S37=") { connected.contains("CONNECT") } else { connected == connect }
+  expect board.receive() == ring + connected
 }
 
 // Stays silent for a second, and then escapes to command mode.
