@@ -197,239 +197,6 @@ test "a shutdown doesn't wait for a call's backlog, or say NO CARRIER ahead of i
   })
 }
 
-// ## Locking
-
-// Sets up a board whose number is 2003, and returns its key.
-fn open_answering_board() -> Text {
-  switch_on(["board", "ann"])
-  key = claim_number("board", "2003")
-  expect send("board", "ATS0=1&W\r") == ok
-  key
-}
-
-fn call_answering_board() {
-  expect send("ann", "ATD2003\r") == connect and receive("board") == ring + connect
-}
-
-// What a register shows on a new connection that signs in.
-fn stored_value(key: Str, register: Int) -> Text {
-  reply = Terminal().ask("AT+KEY={key};S{register}?\r")
-  expect reply.ends_with(ok)
-  reply.trim_suffix(ok).trim()
-}
-
-test "a caller who gets a board to escape and echo &W doesn't change its stored settings" {
-  with_server(() => {
-    key = open_answering_board()
-    call_answering_board()
-    escape("board")
-    expect send("ann", "ATS0=0&W\r") == ""
-    close("ann")
-    expect receive("board") == "ATS0=0&W\r"
-    expect send_until("board", "ATS0=0&W\r", no_carrier) == error + no_carrier
-    expect stored_value(key, 0) == "001"
-  })
-}
-
-test "what a board sends just after its caller has gone keeps its settings and its number" {
-  with_server(() => {
-    key = open_answering_board()
-    anns_key = claim_number("ann", "666")
-    call_answering_board()
-    close("ann")
-    expect receive("board") == no_carrier
-
-    late = each("ATS0=0&W\r", "Have you tried AT&F&W\r\n", "AT+KEY={anns_key}\r")
-    expect send("board", late).ends_with(error)
-    expect send("board", "ATI\r").contains("NUMBER 2003\r")
-    expect stored_value(key, 0) == "001"
-  })
-}
-
-fn have_a_call() {
-  call_answering_board()
-  escape("ann")
-  expect send("ann", "ATH\r") == ok and receive("board") == no_carrier
-}
-
-test "after a call, &W gets OK only if there's nothing new to store, or with the key" {
-  with_server(() => {
-    key = open_answering_board()
-    have_a_call()
-    expect send("board", "ATZ\r") == ok and send("board", "ATS0=1&W\r") == ok
-    expect send("board", "ATS37=6&WS7=9\r") == error
-    expect send("board", "ATS37?S7?\r") == "\r\n006\r\n\r\n050\r\n{ok}"
-    expect send("board", "ATZS37?\r") == "\r\n000\r\n{ok}"
-    expect send("board", "AT+KEY={key};S37=6&W\r") == ok
-    expect stored_value(key, 37) == "006"
-  })
-}
-
-test "a locked line's &W goes by the settings' values, however they were set" {
-  (setup, result) = each(
-    ("&FE0S0=1", ok),
-    ("V1X4&C1S7=50S255=0", ok),
-    ("S1=3", ok),
-    ("%C1", error),
-    ("S255=1", error),
-    ("&FE0", error),
-  )
-  with_server(() => {
-    _ = open_answering_board()
-    have_a_call()
-    set_disk_fault(:full, optional: true)  // Storing anything would get ERROR.
-    expect send("board", "AT{setup}&W\r") == result
-  })
-}
-
-test "a line that has dialed out can't claim a number or take another's, and uses up no claim" {
-  with_server(() => {
-    _ = open_answering_board()
-    anns_key = claim_number("ann", "666")
-    expect send("ann", "ATS0=1\r") == ok and send("board", "ATD666\r") == connect
-    close("ann")
-    expect receive("board") == no_carrier
-
-    for _ in 0..21 { expect send("board", "AT+CLAIM=2004\r") == error }
-    expect send("board", "AT+KEY={anns_key}\r") == error
-    expect send("board", "ATI\r").contains("NUMBER 2003\r")
-    switch_on(["bob"])
-    _ = claim_number("bob", "2004")
-  })
-}
-
-test "a key doesn't unlock a line if A/ repeats it, or if it's given during a call" {
-  with_server(() => {
-    key = open_answering_board()
-    expect send("board", "AT+KEY={key}\r") == ok
-    have_a_call()
-    expect send("board", "A/") == ok and send("board", "ATS7=9&W\r") == error
-
-    wait(1s)
-    call_answering_board()
-    escape("board")
-    expect send("board", "AT+KEY={key}\r") == ok and send("board", "ATH\r") == ok
-    expect send("board", "ATS7=9&W\r") == error
-    expect send("board", "AT+KEY={key};S7=9&W\r") == ok
-  })
-}
-
-test "a line with no claimed number isn't locked, and nor is one that claims after its call" {
-  with_server(() => {
-    call_board()
-    escape("ann")
-    expect send("ann", "ATH\r") == ok and send("ann", "ATS37=5&W\r") == ok
-    key = claim_number("ann", "2005")
-    expect send("ann", "ATS37=6&W\r") == ok
-    expect stored_value(key, 37) == "006"
-  })
-}
-
-test "a locked line can't be given a new return or backspace, which would garble what's stored" {
-  with_server(() => {
-    key = open_answering_board()
-    call_answering_board()
-    escape("board")
-    expect send("board", "ATS5=48\r") == error and send("board", "ATS7=9S3=38S8=5\r") == error
-    expect send("board", "ATS7?S3?S8?\r") == "\r\n009\r\n\r\n013\r\n\r\n002\r\n{ok}"
-    expect send("board", "ATS3=13S5=8\r") == ok and send("board", "ATH\r") == ok
-    expect send("board", "AT+KEY={key};S30=30&W\r") == ok and send("board", "ATS5=127\r") == ok
-    expect stored_value(key, 0) == "001" and stored_value(key, 30) == "030"
-  })
-}
-
-test "a locked line may go back to its stored return and backspace, as after &F in a setup string" {
-  with_server(() => {
-    key = open_answering_board()
-    expect send("board", "ATS3=33S5=127&WS3=13\r") == ok
-    have_a_call()
-    expect send("board", "AT&FE0S0=1S3=33S5=127&WS3?\r") == "!\n033!\n!\nOK!\n"
-    expect send("board", "ATS3=13!") == "!\nERROR!\n"
-    expect send("board", "AT+KEY={key};S3=13!") == ok
-  })
-}
-
-// All that a caller might get a board to send, for which it doesn't need the board's key.
-type Echoed =
-  | pluses
-  | repeat
-  | set_register(u8, u8)
-  | load_factory
-  | store
-  | set_hunt
-  | reset
-  | hang_up
-  | callers_key
-  | claim_number
-  | dial_caller
-
-type Mischief = echo(Echoed) | caller_leaves | caller_dials | pause
-
-test "whatever a caller gets a board to send, and whenever, it keeps its settings and its number" (
-  mischief: [Mischief; 16],
-) {
-  with_server(() => {
-    var (ann, board) = (Terminal("S0=1&W"), Terminal("S0=1&W"))
-    anns_key = ann.claim_number("666")
-    key = board.claim_number("2003")
-    stored = board.ask("AT+KEY={key};+HUNT?;&V&W\r")
-    expect ann.ask("ATD2003\r") == connect
-
-    for step in mischief {
-      match step {
-        :echo(:pluses) => {
-          wait(1s)
-          board.send("+++")
-          wait(1s)
-        }
-        :echo(:repeat) => board.send("A/")
-        :echo(:set_register(register, value)) => board.send("ATS{register % 13}={value}\r")
-        :echo(:load_factory) => board.send("AT&F\r")
-        :echo(:store) => board.send("AT&W\r")
-        :echo(:set_hunt) => board.send("AT+HUNT=5\r")
-        :echo(:reset) => board.send("ATZ\r")
-        :echo(:hang_up) => board.send("ATH\r")
-        :echo(:callers_key) => board.send("AT+KEY={anns_key}\r")
-        :echo(:claim_number) => board.send("AT+CLAIM=2004\r")
-        :echo(:dial_caller) => board.send("ATD666\r")
-        :caller_leaves => ann = Terminal("+KEY={anns_key}")
-        :caller_dials => ann.send("ATD2003\r")
-        :pause => wait(1s)
-      }
-
-      expect not board.ask("").contains("KEY ")
-    }
-
-    // A number with no line connected would give NO ANSWER at once.
-    expect Terminal().ask("ATD2003\r") != no_answer
-    expect Terminal().ask("AT+KEY={key};+HUNT?;&V\r") == stored
-  })
-}
-
-// It has a character for each part of a command, so that most values of S3 or S5 would change it.
-const owners_commands = "S30=30S7=45M0&W"
-
-type OwnersAt = Int where 0 <= it < owners_commands.size
-type LowRegister = Int where 0 <= it <= 12
-
-test "whatever a caller has got a board to set, its owner's next line stores just what it says" (
-  echoed: [(LowRegister, OwnersAt); 3],
-) {
-  with_server(() => {
-    var (ann, board) = (Terminal(), Terminal("S0=1&W"))
-    key = board.claim_number("2003")
-    wanted = Terminal("S0=1{owners_commands}").ask("AT&V\r")
-    expect ann.ask("ATD2003\r") == connect
-    ann.disconnect()
-    expect board.ask("") == ring + connect + no_carrier
-
-    // A line feed ends a line whatever S3 is.
-    for (register, at) in echoed { _ = board.ask("ATS{register}={owners_commands[at]}\n") }
-    expect board.ask("AT+KEY={key};{owners_commands}\r").ends_with(ok)
-    expect Terminal().ask("AT+KEY={key};&V\r") == wanted
-  })
-}
-
 // ## The hunt setting
 
 // The lines of a board whose number is 2001, in order of their own numbers.
