@@ -115,6 +115,11 @@ pub fn open_board(setup: Str = "") -> Terminal {
 // Returns a new machine that has signed in with this board's key, and has then run these commands.
 pub fn Terminal.add_line(self, setup: Str = "") -> Terminal { Terminal("+KEY={@key};{setup}") }
 
+// The reply to +LINES, given the rest of each line's row.
+pub fn rows(lines: [read Terminal], states: [Str]) -> Text {
+  "\r\n{List.filled_by(lines.size, at => "{lines[at].number} {states[at]}\r\n").join("")}{ok}"
+}
+
 // Runs these commands and dials 2001, which this board has to answer at once.
 pub fn Terminal.call(self, board: Terminal, setup: Str = "") {
   connected = @ask("AT{setup}D2001\r")

@@ -9,6 +9,7 @@ pub const no_answer = "\r\nNO ANSWER\r\n"
 pub const no_carrier = "\r\nNO CARRIER\r\n"
 
 pub const dial_board = "ATD2001\r"
+pub const list_lines = "AT+LINES\r"
 
 // Text in which no stretch repeats, so that a lost or moved piece shows.
 pub fn long_text(size: Size) -> Text { List.filled_by(size / 8, i => "{i.zero_pad(7)} ").join("") }
