@@ -9,6 +9,7 @@ import ./hunting
 import ./locking
 import ./quiet
 import ./helpers/server { pause_server, with_server }
+import ./helpers/stopwatch { Stopwatch }
 import ./helpers/terminal { key_in, Terminal }
 import ./helpers/texts {
   busy, connect, error, long_text, no_answer, no_carrier, ok, ring, shows_hunt,
@@ -220,38 +221,14 @@ fn rows(numbers: [Text], states: [Str]) -> Text {
   "\r\n{List.filled_by(numbers.size, at => "{numbers[at]} {states[at]}\r\n").join("")}{ok}"
 }
 
-// Times what the machines are told from the moment of a dial, in seconds.
-type Stopwatch { began: MonotonicTime }
-
-fn dial_and_time(caller: Terminal, line: Str) -> Stopwatch {
-  caller.send("AT{line}\r")
-  Stopwatch { began: Clock.monotonic() }
-}
-
-// Returns what each machine is told from now until just after that second, as in "6 RING, 12 RING".
-// Nothing may come more than a tenth of a second after a whole one. What a silence brings is due a
-// hundredth sooner, since that's rounded to a fiftieth.
-fn Stopwatch.until(self, second: Int, machines: [read Terminal]) -> List<Text> {
-  var logs = List.filled(machines.size, List<Text>())
-  while Clock.monotonic() - @began < 1s * second + 50ms {
-    for at, machine in machines {
-      for line in machine.receive_after(5ms).lines().filter(line => not line.is_empty()) {
-        ms = (Clock.monotonic() - @began).ms() + if line == "OK" or line == "++" { 10 } else { 0 }
-        expect ms % 1000 < 100
-        logs[at].push("{ms / 1000} {line}")
-      }
-    }
-  }
-
-  logs.map(log => log.join(", "))
-}
-
 test "a call moves on from a line that doesn't answer, which is left free" {
   with_server(() => {
     Board { a, b, c, numbers, .. } = open_hunting_board()
     ann = Terminal()
     expect b.ask("ATS0=1\r") == ok
-    expect dial_and_time(ann, "D2001").until(6, [ann, a, b, c])
+    watch = Stopwatch()
+    ann.send("ATD2001\r")
+    expect watch.until(6, [ann, a, b, c])
       == ["6 CONNECT 33600", "0 RING", "6 RING, 6 CONNECT 33600", ""]
     expect a.ask("ATS1?\r") == "\r\n000\r\n{ok}" and a.ask("ATA\r") == no_carrier
     expect ann.ask("Hello?") == "" and b.ask("Welcome!") == "Hello?"
@@ -265,7 +242,8 @@ test "a call keeps the setting that it was dialed under, and stays on its last l
     Board { a, b, c, numbers, .. } = open_hunting_board()
     ann = Terminal()
     expect b.ask("AT+HUNT=2\r") == ok and c.ask("AT+HUNT?\r") == shows_hunt(2)
-    watch = dial_and_time(ann, "S7=40D2001")
+    watch = Stopwatch()
+    ann.send("ATS7=40D2001\r")
     expect watch.until(3, [a]) == ["0 RING"] and b.ask("AT+HUNT=0\r") == ok
     expect watch.until(50, [ann, a, b, c])
       == ["40 NO ANSWER", "6 RING", "12 RING, 18 RING", "24 RING, 30 RING, 36 RING"]
@@ -278,7 +256,8 @@ test "a call with no next line looks again at each ring, and finds one that has 
     Board { a, b, c, numbers, .. } = open_hunting_board()
     (ann, bob) = (Terminal(), Terminal())
     expect b.ask("ATH1\r") == ok and c.ask("ATH1\r") == ok
-    watch = dial_and_time(ann, "D2001")
+    watch = Stopwatch()
+    ann.send("ATD2001\r")
     expect watch.until(7, [a]) == ["0 RING, 6 RING"] and bob.ask("ATD2001\r") == busy
     expect b.ask(list_lines) == rows(numbers, ["RINGING 0", "OFFHOOK 0", "OFFHOOK 0"])
     expect watch.until(8, [a]) == [""] and c.ask("ATH0S0=1\r") == ok
@@ -292,7 +271,8 @@ test "a call looks again every six seconds whatever its setting, and finds a lin
     Board { a, b, c, key, .. } = open_hunting_board()
     ann = Terminal()
     expect b.ask("ATH1+HUNT=2\r") == ok and c.ask("ATH1\r") == ok
-    watch = dial_and_time(ann, "D2001")
+    watch = Stopwatch()
+    ann.send("ATD2001\r")
     expect watch.until(13, [a]) == ["0 RING, 6 RING, 12 RING"]
     d = Terminal("+KEY={key}")
     expect watch.until(24, [ann, a, d]) == ["", "", "18 RING, 24 RING"]
@@ -306,8 +286,9 @@ test "a call to a line's own number doesn't move, and nor does one that's dialed
     expect b.ask("ATS0=1\r") == ok
     number = each(numbers[0], "2001")
     if number == "2001" { expect a.ask("AT+HUNT=0\r") == ok }
-    expect dial_and_time(ann, "S7=14D{number}").until(20, [ann, a, b])
-      == ["14 NO ANSWER", "0 RING, 6 RING, 12 RING", ""]
+    watch = Stopwatch()
+    ann.send("ATS7=14D{number}\r")
+    expect watch.until(20, [ann, a, b]) == ["14 NO ANSWER", "0 RING, 6 RING, 12 RING", ""]
   })
 }
 
@@ -317,7 +298,8 @@ test "a ringing line that takes another number doesn't take the call there" {
     (d, ann) = (Terminal(), Terminal())
     key = d.claim_number("666")
     expect d.ask("ATS0=1\r") == ok and b.ask("ATS0=1\r") == ok
-    watch = dial_and_time(ann, "D2001")
+    watch = Stopwatch()
+    ann.send("ATD2001\r")
     expect watch.until(2, [a]) == ["0 RING"] and a.ask("AT+KEY={key}\r") == ok
     expect watch.until(6, [ann, a, b, d]) == ["6 CONNECT 33600", "", "6 RING, 6 CONNECT 33600", ""]
     expect c.ask(list_lines) == rows(numbers[1..], ["CALL 0", "FREE 0"])
@@ -347,7 +329,8 @@ test "a call moves at once from a line that's too slow or disconnects, and tries
     is_last_line_free = each(true, false)
     expect board.a.ask("ATS0=1S37=6\r") == ok and board.c.ask("ATS0=1\r") == ok
     if not is_last_line_free { expect board.c.ask("ATH1\r") == ok }
-    watch = dial_and_time(ann, "S37=9N0D2001")
+    watch = Stopwatch()
+    ann.send("ATS37=9N0D2001\r")
     expect watch.until(2, [ann, board.a, board.b, board.c])
       == ["", "0 RING, 0 NO CARRIER", "0 RING", ""]
     board.b.disconnect()
@@ -364,7 +347,8 @@ test "a line that's picked up passes its call on, with a full time for the next,
   with_server(() => {
     Board { a, b, c, numbers, .. } = open_hunting_board()
     ann = Terminal()
-    watch = dial_and_time(ann, "D2001")
+    watch = Stopwatch()
+    ann.send("ATD2001\r")
     expect watch.until(2, [a]) == ["0 RING"]
     a.send("ATH1\r")
     expect watch.until(9, [ann, a, b, c]) == ["", "2 OK", "2 RING", "8 RING"]
@@ -410,8 +394,9 @@ test "a call moves on even if neither machine is reading" {
     a.send("AT{long_question}\r".repeat(4))
     ann.send("AT{long_question}\r".repeat(2))
     _ = tasks.sleep(1s)
-    expect dial_and_time(ann, "S7=15{long_question}D2001").until(30, [b, c])
-      == ["6 RING", "12 RING"]
+    watch = Stopwatch()
+    ann.send("ATS7=15{long_question}D2001\r")
+    expect watch.until(30, [b, c]) == ["6 RING", "12 RING"]
     expect b.ask(list_lines) == rows(numbers, ["FREE 1", "FREE 1", "FREE 1"])
 
     // A modem that hadn't been waiting would have said RING.
@@ -422,6 +407,9 @@ test "a call moves on even if neither machine is reading" {
 }
 
 // ## Quiet calls
+
+// A silence is rounded to a fiftieth of a second, so what it brings is due this much early.
+const rounding = 10ms
 
 // A one-line board whose number is 2001 and whose S30 is 1, and a caller.
 unique type Pair { board: Terminal, ann: Terminal, number: Text, key: Text }
@@ -435,25 +423,12 @@ fn open_timed_board() -> Pair {
   Pair { board, ann: Terminal(), number, key }
 }
 
-// The stopwatch starts as the call connects.
-fn connect_and_time(ann: Terminal, board: Terminal, setup: Str = "") -> Stopwatch {
-  watch = dial_and_time(ann, "{setup}D2001")
-  connected = ann.receive_after(5ms)
-  expect connected.contains("CONNECT") and board.receive() == ring + connected
-  watch
-}
-
-// Sends text at that second.
-fn Stopwatch.send_at(self, second: Int, machine: Terminal, text: Str) {
-  @sleep_until(1s * second)
-  machine.send(text)
-}
-
 test "a call that stays quiet for S30 is hung up, and its line is free for the next" {
   with_server(() => {
     Pair { board, ann, number, .. } = open_timed_board()
     bob = Terminal()
-    watch = connect_and_time(ann, board)
+    watch = Stopwatch()
+    ann.call(board)
     expect watch.until(9, [board, ann]) == ["", ""] and bob.ask("ATD2001\r") == busy
     expect watch.until(11, [board, ann]) == ["10 NO CARRIER", "10 NO CARRIER"]
     expect board.ask(list_lines) == rows([number], ["FREE 0"])
@@ -466,7 +441,8 @@ test "a call that stays quiet for S30 is hung up, and its line is free for the n
 test "a byte from either end starts the quiet time again" {
   with_server(() => {
     Pair { board, ann, .. } = open_timed_board()
-    watch = connect_and_time(ann, board)
+    watch = Stopwatch()
+    ann.call(board)
     watch.send_at(7, ann, "x")
     expect watch.until(13, [board, ann]) == ["7 x", ""]
     watch.send_at(14, board, "y")
@@ -477,7 +453,8 @@ test "a byte from either end starts the quiet time again" {
 test "a long listing at a slow speed keeps the call up while it's arriving" {
   with_server(() => {
     Pair { board, ann, .. } = open_timed_board()
-    watch = connect_and_time(ann, board, "S37=3")
+    watch = Stopwatch()
+    ann.call(board, "S37=3")
     text = long_text(600)
     board.send(text)
     heard = ann.receive_after(19_900ms)
@@ -505,7 +482,7 @@ test "with S30 at 0, a quiet call stays up" {
   with_server(() => {
     Pair { board, ann, .. } = open_timed_board()
     expect board.ask("ATS30=0\r") == ok
-    _ = connect_and_time(ann, board)
+    ann.call(board)
     _ = tasks.sleep(each(60s, 1h))
     expect ann.ask("x") == "" and board.ask("y") == "x" and ann.receive() == "y"
   })
@@ -519,9 +496,10 @@ test "S30 is read again at the CONNECT after O, and a change makes no difference
   )
   with_server(() => {
     Pair { board, ann, .. } = open_timed_board()
-    watch = connect_and_time(ann, board)
+    watch = Stopwatch()
+    ann.call(board)
     watch.send_at(2, board, "+++")
-    expect watch.until(4, [board, ann]) == ["3 OK", ""]
+    expect watch.until(4, [board, ann], early_by: rounding) == ["3 OK", ""]
     watch.send_at(5, board, command)
     expect watch.until(40, [board, ann]) == [board_is_told, ann_is_told]
   })
@@ -530,9 +508,10 @@ test "S30 is read again at the CONNECT after O, and a change makes no difference
 test "O starts only its own end's time" {
   with_server(() => {
     Pair { board, ann, .. } = open_timed_board()
-    watch = connect_and_time(ann, board, "S30=1")
+    watch = Stopwatch()
+    ann.call(board, "S30=1")
     watch.send_at(2, ann, "+++")
-    expect watch.until(4, [board, ann]) == ["", "3 OK"]
+    expect watch.until(4, [board, ann], early_by: rounding) == ["", "3 OK"]
     watch.send_at(9, ann, "ATO\r")
     expect watch.until(20, [board, ann]) == ["12 NO CARRIER", "9 CONNECT 33600, 12 NO CARRIER"]
   })
@@ -542,9 +521,10 @@ test "the quiet time runs in command mode, whatever commands are sent" {
   with_server(() => {
     Pair { board, ann, .. } = open_timed_board()
     identity = ann.ask("ATI\r")
-    watch = connect_and_time(ann, board)
+    watch = Stopwatch()
+    ann.call(board)
     watch.send_at(2, ann, "+++")
-    expect watch.until(4, [board, ann]) == ["", "3 OK"]
+    expect watch.until(4, [board, ann], early_by: rounding) == ["", "3 OK"]
     for second in [5, 7, 9] {
       watch.send_at(second, ann, "ATI\r")
       expect ann.ask("") == identity
@@ -559,8 +539,9 @@ test "S30 does nothing to a line that's dialing, ringing, free or off the hook" 
   with_server(() => {
     Pair { board, ann, number, .. } = open_timed_board()
     expect board.ask("ATS0=0\r") == ok
-    expect dial_and_time(ann, "S30=1S7=20D2001").until(20, [board, ann])
-      == ["0 RING, 6 RING, 12 RING, 18 RING", "20 NO ANSWER"]
+    watch = Stopwatch()
+    ann.send("ATS30=1S7=20D2001\r")
+    expect watch.until(20, [board, ann]) == ["0 RING, 6 RING, 12 RING, 18 RING", "20 NO ANSWER"]
     expect board.ask("ATH1\r") == ok and board.receive_after(15s) == "" and ann.receive() == ""
     expect board.ask(list_lines) == rows([number], ["OFFHOOK 1"])
   })
@@ -576,19 +557,21 @@ test "a stored S30 takes effect after a crash" {
     board = Terminal()
     expect board.ask("AT+KEY={key};S30?\r") == "\r\n002\r\n{ok}"
     ann = Terminal()
-    expect connect_and_time(ann, board).until(30, [board, ann])
-      == ["20 NO CARRIER", "20 NO CARRIER"]
+    watch = Stopwatch()
+    ann.call(board)
+    expect watch.until(30, [board, ann]) == ["20 NO CARRIER", "20 NO CARRIER"]
   })
 }
 
 test "bytes that are waiting when S30 runs out come before NO CARRIER, whichever end's it is" {
   with_server(() => {
     Pair { board, ann, .. } = open_timed_board()
-    watch = connect_and_time(ann, board)
+    watch = Stopwatch()
+    ann.call(board)
     (sender, escaper) = each((0, 1), (1, 0))
     ends: [read Terminal; 2] = [board, ann]
     watch.send_at(2, ends[escaper], "+++")
-    expect watch.until(4, [ends[escaper]]) == ["3 OK"]
+    expect watch.until(4, [ends[escaper]], early_by: rounding) == ["3 OK"]
     watch.send_at(5, ends[sender], "Hello?")
     expect watch.until(20, [ends[sender], ends[escaper]])
       == ["15 NO CARRIER", "15 Hello?, 16 NO CARRIER"]
@@ -600,7 +583,7 @@ test "a terminal that stops reading loses its call to S30, but none of its bytes
     var Pair { board, ann, .. } = open_timed_board()
     (boards, anns) = each((1, 0), (0, 1), (1, 1))
     expect board.ask("ATS30={boards}\r") == ok
-    _ = connect_and_time(ann, board, "S30={anns}")
+    ann.call(board, "S30={anns}")
     text = long_text(80_000)
     board.send(text)
 
@@ -617,27 +600,29 @@ test "a terminal that stops reading loses its call to S30, but none of its bytes
 }
 
 test "neither end's S30 cuts short an escape, or loses plus signs that are being held" {
-  (keys, told, far_end_is_told) = each(
-    ("+++", "14 OK, 19 NO CARRIER", "19 NO CARRIER"),
-    ("++", "24 NO CARRIER", "14 ++, 24 NO CARRIER"),
-  )
+  (keys, told, far_end_is_told, goodbye) =
+    each(("+++", "14 OK", "", "19 NO CARRIER"), ("++", "", "14 ++", "24 NO CARRIER"))
   with_server(() => {
     Pair { board, ann, .. } = open_timed_board()
     expect board.ask("ATS12=250\r") == ok
-    watch = connect_and_time(ann, board, "S12=250")
+    watch = Stopwatch()
+    ann.call(board, "S12=250")
     (typist, far_end) = each((0, 1), (1, 0))
     ends: [read Terminal; 2] = [board, ann]
     watch.send_at(9, ends[typist], keys)
-    expect watch.until(30, [ends[typist], ends[far_end]]) == [told, far_end_is_told]
+    expect watch.until(14, [ends[typist], ends[far_end]], early_by: rounding)
+      == [told, far_end_is_told]
+    expect watch.until(30, [board, ann]) == [goodbye, goodbye]
   })
 }
 
 test "a board that's held back by a caller who has walked away is freed, and runs none of its data" {
   with_server(() => {
     Pair { board, ann, number, .. } = open_timed_board()
-    watch = connect_and_time(ann, board)
+    watch = Stopwatch()
+    ann.call(board)
     watch.send_at(2, ann, "+++")
-    expect watch.until(4, [ann]) == ["3 OK"]
+    expect watch.until(4, [ann], early_by: rounding) == ["3 OK"]
     watch.send_at(5, board, "ATI\r".repeat(25_000))
     expect watch.until(20, [board]) == ["16 NO CARRIER"]
     expect board.ask(list_lines) == rows([number], ["FREE 0"])
@@ -648,7 +633,8 @@ test "a board that's held back by a caller who has walked away is freed, and run
 test "S30 hangs up even if its modem is waiting for its machine to read" {
   with_server(() => {
     Pair { board, ann, number, .. } = open_timed_board()
-    watch = connect_and_time(ann, board)
+    watch = Stopwatch()
+    ann.call(board)
     watch.send_at(2, board, "+++")
     watch.send_at(4, board, "AT{long_question}\r".repeat(4))
     expect watch.until(20, [ann]) == ["12 NO CARRIER"]
@@ -663,13 +649,15 @@ test "S30 hangs up even if its modem is waiting for its machine to read" {
 test "the last call's S30 doesn't end one that a waiting modem has yet to say CONNECT to" {
   with_server(() => {
     Pair { board, ann, .. } = open_timed_board()
-    expect connect_and_time(ann, board, "S30=1").until(10, [board, ann])
-      == ["10 NO CARRIER", "10 NO CARRIER"]
+    watch = Stopwatch()
+    ann.call(board, "S30=1")
+    expect watch.until(10, [board, ann]) == ["10 NO CARRIER", "10 NO CARRIER"]
     expect board.ask("ATS30=0\r") == ok
     ann.send("AT{long_question}\r".repeat(2))
     _ = tasks.sleep(1s)
-    expect dial_and_time(ann, "{long_question}D2001").until(30, [board])
-      == ["0 RING, 0 CONNECT 33600"]
+    next_watch = Stopwatch()
+    ann.send("AT{long_question}D2001\r")
+    expect next_watch.until(30, [board]) == ["0 RING, 0 CONNECT 33600"]
     expect (ann.receive() + ann.receive_after(10ms)).ends_with(connect)
     expect ann.receive_after(9_900ms) == "" and ann.receive_after(200ms) == no_carrier
   })
@@ -678,9 +666,10 @@ test "the last call's S30 doesn't end one that a waiting modem has yet to say CO
 test "if both machines send just as S30 runs out, the two ends agree on what happened" {
   with_server(() => {
     Pair { board, ann, .. } = open_timed_board()
-    watch = connect_and_time(ann, board, "S30=1")
+    watch = Stopwatch()
+    ann.call(board, "S30=1")
     ms = each(9_999, 10_000, 10_019, 10_020, 10_021, 10_022, 10_030)
-    _ = tasks.sleep(watch.began + 1ms * ms - Clock.monotonic())
+    watch.sleep_until(1ms * ms)
     simulate(only: [], () => {
       _ = tasks.all(() => ann.send("x"), () => board.send("y"))
       _ = tasks.sleep(2s)
@@ -698,7 +687,8 @@ test "if both machines send just as S30 runs out, the two ends agree on what hap
 test "a byte that came in time keeps the call up, though the server was paused until after S30" {
   with_server(() => {
     Pair { board, ann, .. } = open_timed_board()
-    watch = connect_and_time(ann, board)
+    watch = Stopwatch()
+    ann.call(board)
     watch.sleep_until(9s)
     pause_server(2s)
     watch.sleep_until(9200ms)
@@ -716,7 +706,7 @@ test "whatever data is waiting after a stall, S30 leaves its call up" (seconds: 
   (waiting, (sender, receiver)) = (each(Waiting.all), each((0, 1), (1, 0)))
   with_server(() => {
     Pair { board, ann, .. } = open_timed_board()
-    _ = connect_and_time(ann, board)
+    ann.call(board)
     ends: [read Terminal; 2] = [board, ann]
     (from, to) = (ends[sender], ends[receiver])
     _ = tasks.sleep(1s)
@@ -753,7 +743,7 @@ fn open_party() -> Party {
   (board, ann, eve) = (Terminal(), Terminal(), Terminal())
   key = board.claim_number("2001")
   expect board.ask("ATS0=1&W\r") == ok
-  _ = connect_and_time(ann, board, "S30=1")
+  ann.call(board, "S30=1")
   Party { board, ann, eve, key }
 }
 
@@ -761,18 +751,15 @@ fn open_party() -> Party {
 fn Party.lose_caller(edit self) -> Stopwatch {
   @ann.disconnect()
   expect @board.receive_until(no_carrier) == no_carrier
-  Stopwatch { began: Clock.monotonic() }
+  Stopwatch()
 }
 
 // The board escapes, and the stopwatch starts as it sends this line.
 fn Party.hang_up(self, line: Str) -> Stopwatch {
   _ = tasks.sleep(1s)
   expect escapes(@board)
-  dial_and_time(@board, line)
-}
-
-fn Stopwatch.sleep_until(self, time: Duration) {
-  _ = tasks.sleep(@began + time - Clock.monotonic())
+  @board.send("AT{line}\r")
+  Stopwatch()
 }
 
 test "what a board is still sending as a call ends doesn't reach a stranger who's redialing" {
@@ -858,7 +845,7 @@ test "nothing that's sent within a second of a call's end reaches the next calle
         :resets => party.hang_up("Z")
         :times_out => {
           expect party.board.receive_until(no_carrier) == no_carrier
-          Stopwatch { began: Clock.monotonic() }
+          Stopwatch()
         }
       }
 
