@@ -15,3 +15,6 @@ pub const list_lines = "AT+LINES\r"
 pub fn long_text(size: Size) -> Text { List.filled_by(size / 8, i => "{i.zero_pad(7)} ").join("") }
 
 pub fn shows_hunt(rings: Int) -> Text { "\r\nHUNT {rings}\r\n{ok}" }
+
+// The simulated network holds two replies to this, so a modem has to wait to write the third.
+pub const long_question = "&V".repeat(120)
