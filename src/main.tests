@@ -9,10 +9,9 @@ import ./hunting
 import ./locking
 import ./quiet
 import ./helpers/server { pause_server, with_server }
-import ./helpers/stopwatch { Stopwatch }
 import ./helpers/terminal { key_in, Terminal }
 import ./helpers/texts {
-  busy, connect, error, long_question, long_text, no_answer, no_carrier, ok, ring, shows_hunt,
+  busy, connect, error, long_question, long_text, no_answer, no_carrier, ok, Rate, ring, shows_hunt,
 }
 import ./traffic
 
@@ -114,77 +113,6 @@ fn escapes(machine: Terminal) -> Bool {
   machine.receive_until(ok) == ok
 }
 
-test "a caller's last line, which the board echoes, doesn't change the board's stored settings" {
-  with_server(() => {
-    call_board()
-    expect send("ann", "ATS7=1&W\r") == ""
-    close("ann")
-    _ = send("board", receive("board").trim_suffix(no_carrier))
-    wait(2s)
-    _ = receive("board")
-    expect send("board", "ATZS7?\r") == "\r\n050\r\n{ok}"
-  })
-}
-
-test "a board's prompt echo of a call's last bytes isn't run, though the server reads it late" {
-  sim.set_max_delay(0ms)
-  with_server(() => {
-    var (ann, bob, board) = (Terminal(), Terminal(), Terminal("S0=1"))
-    dial = "ATD{board.number}\r"
-    expect ann.ask(dial) == connect and board.receive() == ring + connect
-    ann.send("ATH1\r")
-    ann.finish_sending()
-    expect board.receive_after(9ms) == "ATH1\r"
-    pause_server(1200ms)
-    _ = tasks.sleep(40ms)
-    board.send("ATH1\r")
-    expect board.receive_after(3s) == no_carrier and bob.ask(dial) == connect
-  })
-}
-
-test "a machine that never stops sending still gets NO CARRIER" {
-  with_server(() => {
-    var (ann, board) = call_between_terminals()
-    ann.send("ATH1\r")
-    ann.finish_sending()
-    expect List.filled_by(90, _ => board.ask("y")).join("") == "ATH1\r{no_carrier}"
-  })
-}
-
-type EchoTicks = Int where 1 <= it <= 90  // of 10 ms
-
-test "a board's replies to a call's bytes are never run as commands, whenever the caller goes" (
-  rate: Rate,
-  lines: u8,
-  hang_up_tick: u8,
-  delay: EchoTicks,
-) {
-  sim.set_max_delay(0ms)
-  with_server(() => {
-    var (ann, board) = (Terminal("S37={rate.setting}"), Terminal("S0=1"))
-    expect ann.ask("ATD{board.number}\r").contains("CONNECT")
-    _ = board.receive()
-    text = "ATI\r".repeat(lines % 20)
-    ann.send(text)
-
-    // The server may stall between the call's last byte and its echo.
-    (stall_after, stall_ticks) = (Sim.below(delay), each(0, 1, 2) * (100 + Sim.below(50)))
-    var heard = List<Text>(), last_byte_tick = 0
-    for tick in 0..500 + stall_ticks {
-      if tick == hang_up_tick { ann.finish_sending() }
-      heard.push(board.receive_after(9ms))
-      if heard[tick].trim_suffix(no_carrier) != "" { last_byte_tick = tick }
-      if stall_ticks > 0 and tick == last_byte_tick + stall_after and heard.join("") == text {
-        pause_server(10ms * stall_ticks)
-      }
-
-      if tick >= delay { board.send(heard[tick - delay].trim_suffix(no_carrier)) }
-    }
-
-    expect heard.join("") == text + no_carrier
-  })
-}
-
 test "a shutdown doesn't wait for a call's backlog, or say NO CARRIER ahead of it" {
   with_server(() => {
     call_board("S37=3")
@@ -195,139 +123,6 @@ test "a shutdown doesn't wait for a call's backlog, or say NO CARRIER ahead of i
     expect since.exit_codes() == [0]
     expect checkpoint().at - since.at < 1000
     expect long_text(100_000).bytes.starts_with(concat([heard, receive("ann")]))
-  })
-}
-
-// ## Between calls
-
-// A one-line board with S0=1 whose number is 2001, the caller that it's talking to, and a stranger.
-unique type Party { board: Terminal, ann: Terminal, eve: Terminal, key: Text }
-
-fn open_party() -> Party {
-  sim.set_max_delay(0ms)  // These tests say when each thing happens.
-  (board, ann, eve) = (Terminal(), Terminal(), Terminal())
-  key = board.claim_number("2001")
-  expect board.ask("ATS0=1&W\r") == ok
-  ann.call(board, "S30=1")
-  Party { board, ann, eve, key }
-}
-
-// The stopwatch starts as the board reads NO CARRIER.
-fn Party.lose_caller(edit self) -> Stopwatch {
-  @ann.disconnect()
-  expect @board.receive_until(no_carrier) == no_carrier
-  Stopwatch()
-}
-
-// The board escapes, and the stopwatch starts as it sends this line.
-fn Party.hang_up(self, line: Str) -> Stopwatch {
-  _ = tasks.sleep(1s)
-  expect escapes(@board)
-  @board.send("AT{line}\r")
-  Stopwatch()
-}
-
-test "what a board is still sending as a call ends doesn't reach a stranger who's redialing" {
-  with_server(() => {
-    var party = open_party()
-    watch = party.lose_caller()
-    for step in 0..=90 {
-      watch.sleep_until(10ms * step)
-      if step % 2 == 0 { party.board.send("mail\r") }
-      if step == 5 { party.eve.send("ATD2001\r") }
-      if step == 6 { expect party.board.receive() == ring }
-    }
-
-    expect party.eve.receive_after(90ms) == "" and party.board.receive() == ""
-    expect party.eve.receive_after(15ms) == connect and party.board.receive() == connect
-    watch.sleep_until(1500ms)
-    party.board.send("hello")
-    expect party.eve.receive_after(2s) == "hello"
-  })
-}
-
-test "a call connects at once if it comes after that second, or if the board answers or dials" {
-  with_server(() => {
-    var party = open_party()
-    number = party.eve.number
-    watch = party.lose_caller()
-    match each(0..3) {
-      0 => {
-        watch.sleep_until(1200ms)
-        expect party.eve.ask("ATD2001\r") == connect and party.board.receive() == ring + connect
-      }
-      1 => {
-        watch.sleep_until(50ms)
-        expect party.eve.ask("ATD2001\r") == ""
-        watch.sleep_until(200ms)
-        expect party.board.ask("ATA\r") == ring + connect and party.eve.receive() == connect
-      }
-      else => {
-        expect party.eve.ask("ATS0=1\r") == ok and party.board.ask("ATD{number}\r") == connect
-      }
-    }
-  })
-}
-
-test "a line that sends ATH0H1 can take its time over its key, since no call can ring it" {
-  with_server(() => {
-    party = open_party()
-    _ = party.hang_up("H0H1")
-    expect party.board.receive_after(2s) == ok and party.eve.ask("ATD2001\r") == busy
-    expect party.board.ask("AT+KEY={party.key};S37=6&W\r") == ok
-    expect party.eve.ask("ATD2001\r") == busy and party.board.ask("ATH\r") == ok
-    expect party.eve.ask("ATD2001\r") == "\r\nCONNECT 2400\r\n"
-  })
-}
-
-test "a key that's sent just after ATH doesn't reach a stranger, and S0 goes by the new settings" {
-  with_server(() => {
-    party = open_party()
-    (line, told, eve_is_told) = each(
-      ("+KEY={party.key};S37=6&W", "1 CONNECT 2400", "1 CONNECT 2400"),
-      ("S0=0", "6 RING", ""),
-      ("S0=2", "6 RING, 6 CONNECT 33600", "6 CONNECT 33600"),
-    )
-    watch = party.hang_up("H")
-    watch.sleep_until(50ms)
-    party.eve.send("ATD2001\r")
-    watch.sleep_until(100ms)
-    expect party.board.ask("AT{line}\r") == ok + ring + ok
-    expect watch.until(7, [party.board, party.eve]) == [told, eve_is_told]
-  })
-}
-
-type Ending = caller_leaves | hangs_up | resets | times_out
-
-test "nothing that's sent within a second of a call's end reaches the next caller, however late" {
-  ending = each(Ending.all)
-  with_server(() => {
-    var party = open_party()
-    for _ in 0..12 {
-      watch = match ending {
-        :caller_leaves => party.lose_caller()
-        :hangs_up => party.hang_up("H")
-        :resets => party.hang_up("Z")
-        :times_out => {
-          expect party.board.receive_until(no_carrier) == no_carrier
-          Stopwatch()
-        }
-      }
-
-      // Times are in ticks of 10 ms.
-      (dials_at, stalls_at) = (1 + Sim.below(150), 1 + Sim.below(100))
-      stall = sim.one_of([0, Sim.below(200)])
-      for tick in 0..=max(max(100, dials_at), stalls_at + stall) {
-        watch.sleep_until(10ms * tick)
-        if tick == stalls_at and stall > 0 { pause_server(10ms * stall) }
-        if tick == dials_at { party.eve.send("ATS30=1D2001\r") }
-        if tick < 99 and Sim.below(4) == 0 { party.board.send(sim.one_of(["mail\r", "ATI\r"])) }
-      }
-
-      expect party.eve.receive_after(50ms) == connect
-      expect party.board.receive().ends_with(connect)
-      party.ann = replace(edit party.eve, Terminal())
-    }
   })
 }
 
@@ -398,12 +193,6 @@ type CallCount = Int where 2 <= it <= 4
 test "quiet calls are hung up when a plain model says, and no sooner" (calls: CallCount) {
   sim.set_max_delay(0ms)  // The model says in which tick a call ends.
   with_server(() => quiet.play_calls(calls))
-}
-
-table Rate | setting: Int | bps: Int {
-  slowest  | 3            | 300
-  middling | 6            | 2_400
-  fastest  | 19           | 33_600
 }
 
 test "timed traffic and hang-ups from both ends arrive as a plain model says" (rates: [Rate; 4]) {

@@ -18,3 +18,10 @@ pub fn shows_hunt(rings: Int) -> Text { "\r\nHUNT {rings}\r\n{ok}" }
 
 // The simulated network holds two replies to this, so a modem has to wait to write the third.
 pub const long_question = "&V".repeat(120)
+
+// A few of the speeds, each with the value of S37 that asks for it.
+pub table Rate | setting: Int | bps: Int {
+  slowest      | 3            | 300
+  middling     | 6            | 2_400
+  fastest      | 19           | 33_600
+}
