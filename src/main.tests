@@ -4,16 +4,11 @@ import tasks
 import server/scenarios {
   checkpoint, close, kill, power_loss, send_sigterm, set_disk_fault, start, wait, write_bytes,
 }
-import ./dialing
-import ./hunting
-import ./locking
-import ./quiet
 import ./helpers/server { pause_server, with_server }
 import ./helpers/terminal { key_in, Terminal }
 import ./helpers/texts {
   busy, connect, error, long_question, long_text, no_answer, no_carrier, ok, Rate, ring, shows_hunt,
 }
-import ./traffic
 
 with scenarios
 
@@ -173,34 +168,6 @@ test "nothing that a stranger is told depends on a key, a stored profile or anot
 }
 
 // ## Anything at all
-
-type StepCount = Int where 100 <= it <= 200
-
-test "four machines dial, answer, hang up and sign in as a plain model says" (steps: StepCount) {
-  with_server(() => dialing.play_evening(steps))
-}
-
-test "calls ring, move on and are missed as a plain model says" (steps: StepCount) {
-  with_server(() => hunting.play_evening(steps))
-}
-
-test "a line is locked and unlocked as a plain model says" (steps: StepCount) {
-  with_server(() => locking.play_day(steps / 2))
-}
-
-type CallCount = Int where 2 <= it <= 4
-
-test "quiet calls are hung up when a plain model says, and no sooner" (calls: CallCount) {
-  sim.set_max_delay(0ms)  // The model says in which tick a call ends.
-  with_server(() => quiet.play_calls(calls))
-}
-
-test "timed traffic and hang-ups from both ends arrive as a plain model says" (rates: [Rate; 4]) {
-  sim.set_max_delay(0ms)  // The model says in which tick each thing arrives.
-  with_server(() => {
-    for rate in rates { traffic.play_call(rate.setting, rate.bps) }
-  })
-}
 
 table Machine | label: Str {
   first       | "one"

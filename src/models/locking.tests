@@ -3,8 +3,12 @@
 // the server's code.
 import sim
 import tasks
-import ./helpers/terminal { key_in, Terminal }
-import ./helpers/texts { connect, error, no_carrier, ok, ring }
+import server/scenarios
+import ../helpers/server { with_server }
+import ../helpers/terminal { key_in, Terminal }
+import ../helpers/texts { connect, error, no_carrier, ok, ring }
+
+with scenarios
 
 // Two registers and a switch, which begin with the factory's values.
 data Settings { s0: Int = 0, s5: Int = 8, m: Int = 1 }
@@ -209,7 +213,7 @@ fn Day.check_machine(edit self) {
   @last_line = none
 }
 
-pub fn play_day(step_count: Int) {
+fn play_day(step_count: Int) {
   (machine, owner) = (Terminal(), Terminal())
   boards = ["100", "101"].map(number => {
     key = owner.claim_number(number)
@@ -233,4 +237,10 @@ pub fn play_day(step_count: Int) {
   }
 
   day.check_machine()
+}
+
+type StepCount = Int where 100 <= it <= 200
+
+test "a line is locked and unlocked as a plain model says" (steps: StepCount) {
+  with_server(() => play_day(steps / 2))
 }

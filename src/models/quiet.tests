@@ -2,8 +2,12 @@
 // NOTES.md. The model calls none of the server's code, and goes by what the machines see.
 import sim
 import tasks
-import ./helpers/terminal { Terminal }
-import ./helpers/texts { no_carrier, ok, ring }
+import server/scenarios
+import ../helpers/server { with_timed_server }
+import ../helpers/terminal { Terminal }
+import ../helpers/texts { no_carrier, ok, ring }
+
+with scenarios
 
 // The model learns that a byte has arrived up to a tick late.
 const tick = 100ms
@@ -113,7 +117,7 @@ fn Call.expect_hang_up(self) {
 }
 
 // Makes one call after another between the same two machines, until one outlasts its steps.
-pub fn play_calls(count: Int) {
+fn play_calls(count: Int) {
   var call = Call {
     ends: [End { terminal: Terminal("S0=1S12=5S37=3") }, End { terminal: Terminal("S0=1S12=5") }],
   }
@@ -138,4 +142,10 @@ pub fn play_calls(count: Int) {
     call.expect_hang_up()
     _ = tasks.sleep(1s)  // S0 waits for this long after a call.
   }
+}
+
+type CallCount = Int where 2 <= it <= 4
+
+test "quiet calls are hung up when a plain model says, and no sooner" (calls: CallCount) {
+  with_timed_server(() => play_calls(calls))
 }

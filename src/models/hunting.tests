@@ -3,8 +3,12 @@
 // code.
 import sim
 import tasks
-import ./helpers/terminal { Terminal }
-import ./helpers/texts { ok }
+import server/scenarios
+import ../helpers/server { with_timed_server }
+import ../helpers/terminal { Terminal }
+import ../helpers/texts { ok }
+
+with scenarios
 
 // Times are in milliseconds. A step is a little over a second, so that nothing which one step
 // starts comes due along with anything that another starts, or in the first quarter of a step, when
@@ -284,8 +288,7 @@ fn Town.act(edit self, who: Size, action: Action) {
   }
 }
 
-pub fn play_evening(step_count: Int) {
-  sim.set_max_delay(0ms)
+fn play_evening(step_count: Int) {
   boards: List<Board> = [Board("411"), Board("611")]
   machines = List.filled_by(7, _ => plug_in(boards))
   var town = Town { machines, boards }
@@ -307,4 +310,10 @@ pub fn play_evening(step_count: Int) {
       expect board.owner.ask("AT+LINES\r") == "\r\n{town.rows(board)}\r\n{ok}"
     }
   }
+}
+
+type StepCount = Int where 100 <= it <= 200
+
+test "calls ring, move on and are missed as a plain model says" (steps: StepCount) {
+  with_timed_server(() => play_evening(steps))
 }

@@ -2,8 +2,12 @@
 // 3, 5 and 6 in NOTES.md, and of +LINES. The model calls none of the server's code.
 import sim
 import tasks
-import ./helpers/terminal { Terminal }
-import ./helpers/texts { ring }
+import server/scenarios
+import ../helpers/server { with_server }
+import ../helpers/terminal { Terminal }
+import ../helpers/texts { ring }
+
+with scenarios
 
 // The slowest and the fastest speed that a modem's settings allow.
 data Speeds { slowest: Int = 300, fastest: Int = 33_600 }
@@ -228,7 +232,7 @@ fn Town.act(edit self, who: Size, action: Action) {
   }
 }
 
-pub fn play_evening(step_count: Int) {
+fn play_evening(step_count: Int) {
   boards: List<Board> = [
     Board("411", "S37=6", Speeds { fastest: 2_400 }),
     Board("611", "S37=9N0", Speeds { slowest: 9_600, fastest: 9_600 }),
@@ -241,4 +245,10 @@ pub fn play_evening(step_count: Int) {
     town.act(who, if Sim.below(3) == 0 { likeliest } else { sim.one_of(Action.all) })
     town.check()
   }
+}
+
+type StepCount = Int where 100 <= it <= 200
+
+test "four machines dial, answer, hang up and sign in as a plain model says" (steps: StepCount) {
+  with_server(() => play_evening(steps))
 }

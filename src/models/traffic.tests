@@ -2,8 +2,12 @@
 // model of rules 1, 2 and 4 in NOTES.md. The model calls none of the server's code.
 import sim
 import tasks
-import ./helpers/terminal { Terminal }
-import ./helpers/texts { no_carrier, ok, ring }
+import server/scenarios
+import ../helpers/server { with_timed_server }
+import ../helpers/terminal { Terminal }
+import ../helpers/texts { no_carrier, ok, Rate, ring }
+
+with scenarios
 
 // The machines act between ticks. A tick is longer than the gap between two bursts, and each guard
 // time is half a tick from a whole number of them, so that a pause is plainly a silence or not.
@@ -234,7 +238,7 @@ fn connect_call(setting: Int, bps: Int) -> Call {
 }
 
 // Makes a call at the speed that this value of S37 asks for, and plays it to its end.
-pub fn play_call(setting: Int, bps: Int) {
+fn play_call(setting: Int, bps: Int) {
   var call = connect_call(setting, bps)
   for _ in 0..Sim.below(60) { call.take_step() }
   while call.ends.any(end => end.mode is not :over) {
@@ -242,4 +246,10 @@ pub fn play_call(setting: Int, bps: Int) {
   }
 
   call.wait(10)
+}
+
+test "timed traffic and hang-ups from both ends arrive as a plain model says" (rates: [Rate; 4]) {
+  with_timed_server(() => {
+    for rate in rates { play_call(rate.setting, rate.bps) }
+  })
 }
