@@ -4,8 +4,8 @@ import sim
 import server/scenarios { wait }
 import ../helpers/server { pause_server, with_server, with_timed_server }
 import ../helpers/stopwatch { Stopwatch }
-import ../helpers/terminal { open_board, Terminal }
-import ../helpers/texts { busy, connect, dial_board, no_carrier, ok, Rate, ring }
+import ../helpers/terminal { open_board, rows, Terminal }
+import ../helpers/texts { busy, connect, dial_board, list_lines, no_carrier, ok, Rate, ring }
 
 with scenarios
 
@@ -135,6 +135,26 @@ test "a call connects at once if it comes after that second, or if the board ans
       else => {
         expect eve.ask("ATS0=1\r") == ok and board.ask("ATD{eve.number}\r") == connect
       }
+    }
+  })
+}
+
+test "a call that's given up in that second isn't answered, and the next one is" {
+  is_dialed_again = each(true, false)
+  with_timed_server(() => {
+    var (ann, bob, cy, board) = (Terminal(), Terminal(), Terminal(), open_board("S0=1&W"))
+    ann.call(board)
+    watch = lose_caller(edit ann, board)
+    watch.sleep_until(100ms)
+    bob.send(dial_board)
+    watch.sleep_until(400ms)
+    expect bob.ask(" ") == no_carrier and board.receive() == ring
+    if is_dialed_again {
+      watch.sleep_until(700ms)
+      expect cy.ask(dial_board) == "" and board.receive() == ring
+      expect watch.until(2, [board, cy]) == ["1 CONNECT 33600", "1 CONNECT 33600"]
+    } else {
+      expect watch.until(2, [board]) == [""] and board.ask(list_lines) == rows([board], ["FREE 1"])
     }
   })
 }

@@ -45,6 +45,31 @@ test "a line that's too long gets ERROR, and S5 is the backspace" {
   })
 }
 
+test "a new machine's A/ is echoed and gets OK, and AT&V shows the factory's settings" {
+  with_server(() => {
+    ann = Terminal.connect()
+    expect ann.ask("A/") == "A/{ok}" and ann.ask("ATE0\r") == "ATE0\r{ok}"
+    lines = [
+      "E0 Q0 V1 N1 X4 B1 L2 M1 W0 Y0",
+      "&A0 &B1 &C1 &D2 &G0 &H0 &I0 &K3 &M0 &Q0",
+      "&R0 &S0 \\N0 %C0",
+      "S00:000 S01:000 S02:043 S03:013",
+      "S04:010 S05:008 S06:002 S07:050",
+      "S08:002 S09:006 S10:014 S11:095",
+      "S12:050 S37:000",
+    ]
+    expect ann.ask("AT&V\r") == "\r\n{lines.join("\r\n")}\r\n{ok}"
+  })
+}
+
+test "after a line that's too long, A/ repeats the line before it" {
+  with_server(() => {
+    ann = Terminal()
+    shown = ann.ask("ATS8?\r")
+    expect ann.ask("AT{"E0".repeat(128)}\r") == error and ann.ask("A/") == shown
+  })
+}
+
 test "ATZ brings back what AT&W stored, and AT&F the factory's settings" {
   with_server(() => {
     ann = Terminal.connect()

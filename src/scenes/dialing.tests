@@ -151,6 +151,15 @@ test "a number with no line connected doesn't answer" {
   })
 }
 
+test "a leading zero makes a different number" {
+  with_server(() => {
+    (ann, bob, board) = (Terminal(), Terminal(), open_board("S0=1&W"))
+    expect ann.ask("ATD02001\r") == no_answer
+    _ = bob.claim_number("02001")
+    expect ann.ask("ATD0-2001\r", 200ms) == "" and bob.receive() == ring and board.receive() == ""
+  })
+}
+
 test "a line that was off the hook is free again, however its command ends" {
   (command, result) = each(
     ("H", ok),

@@ -3,7 +3,7 @@ import sim
 import server/scenarios { wait }
 import ../helpers/server { pause_server, with_server, with_timed_server }
 import ../helpers/terminal { open_board, Terminal }
-import ../helpers/texts { connect, dial_board, ok, ring }
+import ../helpers/texts { busy, connect, dial_board, ok, ring }
 
 with scenarios
 
@@ -57,6 +57,30 @@ test "a line feed that's kept out of the call still ends a silence" {
     expect ann.receive_after(100ms) == connect
     ann.send("\n+++")
     expect ann.receive_after(1s) == "" and board.receive() == "{ring}{connect}+++"
+  })
+}
+
+test "the slash of A/ counts as a return, and a line feed that ends a line doesn't" {
+  (dial, heard) = each(("A/", "hi"), ("ATD2001\n", "\nhi"))
+  with_timed_server(() => {
+    (ann, board) = (Terminal(), open_board("S0=1&W"))
+    if dial == "A/" {
+      expect board.ask("ATH1\r") == ok and ann.ask(dial_board) == busy and board.ask("ATH\r") == ok
+    }
+
+    ann.send(dial)
+    expect ann.receive_until(connect) == connect
+    wait(4ms)
+    ann.send("\nhi")
+    expect board.receive_after(1s) == ring + connect + heard
+  })
+}
+
+test "in command mode, a line feed is only echoed if it's read apart from its return" {
+  with_server(() => {
+    ann = Terminal.connect()
+    expect ann.ask("AT\r\nAT\r\n\n") == "AT\r{ok}AT\r{ok}\n"
+    expect ann.ask("AT\r") == "AT\r{ok}" and ann.ask("\n") == "\n"
   })
 }
 

@@ -146,6 +146,18 @@ test "a locked line may go back to its stored return and backspace, as after &F 
   })
 }
 
+test "&F gives a locked line the factory's backspace, which it can't store" {
+  with_server(() => {
+    (ann, board) = (Terminal(), open_board("S0=1S5=35&W"))
+    ann.call(board)
+    ann.escape()
+    board.escape()
+    expect board.ask("AT&FE0S5?\r") == "\r\n008\r\n{ok}" and board.ask("AT&W\r") == error
+    expect stored_value(board.key, 5) == "035"
+    expect ann.ask("ATS5=35\r") == ok  // She has no claimed number, so she isn't locked.
+  })
+}
+
 // All that a caller might get a board to send, for which it doesn't need the board's key.
 type Echoed =
   | pluses

@@ -58,6 +58,18 @@ test "one address can claim only twenty numbers in a day" {
   })
 }
 
+test "a claim that's refused doesn't count toward the twenty" {
+  with_server(() => {
+    (ann, _board) = (Terminal(), open_board("S0=1&W"))
+    for _ in 0..25 {
+      expect ann.ask("AT+CLAIM=2001\r") == error and ann.ask("AT+CLAIM=5550001\r") == error
+    }
+
+    for number in 3001..=3019 { _ = ann.claim_number("{number}") }
+    expect ann.ask("AT+CLAIM=3020\r") == error
+  })
+}
+
 test "the limit on claims is for each address, outlasts a connection, and takes a day to recover" {
   with_server(() => {
     fake_net.at("198.51.100.1")
