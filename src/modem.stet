@@ -23,12 +23,6 @@ const claims = rate.Rate { name: "claims", n: 20, per: 24h }
 const behind_size = 1 << 10
 const max_kept_output = 4 << 10
 
-// This is more input than the systems at both ends of a connection can hold.
-const max_waiting = 64 << 20
-
-// S30 waits for this much of a machine's commands to be run, in case there's data behind them.
-const max_waiting_commands = 64 << 10
-
 // Many programs end a command with CR LF or CR NUL. The second byte has this long to come.
 const line_end_time = 125ms
 
@@ -45,8 +39,7 @@ pub unique type Modem {
   editor: CommandLine = CommandLine(),
   last_heard: MonotonicTime = MonotonicTime.distant_past(),  // when input last came, in any mode
   is_after_return: Bool = false,  // whether that ended with a command's return
-  progress: Progress = Progress(max_waiting),
-  quiet_progress: Progress = Progress(max_waiting_commands),  // the same, as S30 counts it
+  progress: Progress = Progress(),
   call: Call = :idle,
   answers_from: MonotonicTime = MonotonicTime.distant_past(),  // when S0 may, after the last call
   seen: Status = Status {},  // the line, as `advance` last left it
@@ -90,7 +83,7 @@ pub unique type Modem {
   // **Between calls.** However a call ends, S0 waits until a second's more input has been taken.
   claim every method { @puts_off_answer(old self) }
   claim every pub method except [take_input] {
-    before Modem.answer(answering) { answering.progress.until >= answering.answers_from }
+    before Modem.answer(answering) { answering.progress.until() >= answering.answers_from }
   }
   // **The lock.** A call sets it, and it stays until the line's own key is typed.
   claim if @call is :connected(_) { @has_had_call }
@@ -217,7 +210,6 @@ pub fn Modem.take_input(edit self, input: [u8]) -> Size {
   }
 
   @progress.count(taken, @last_heard)
-  @quiet_progress.count(taken, @last_heard)
   taken
 }
 
@@ -227,15 +219,12 @@ fn may_follow_return(byte: u8) -> Bool { without_parity(byte) is '\n' | 0 }
 // a key that gives up dialing.
 fn Modem.awaits_line_end(self) -> Bool {
   @is_after_return
-    and @progress.until - @last_heard < line_end_time
+    and @progress.until() - @last_heard < line_end_time
     and (@is_online() or @call is :dialing(_))
 }
 
 // Notes that none of the machine's input was waiting at `time`.
-pub fn Modem.catch_up(edit self, time: MonotonicTime) {
-  @progress.catch_up(time)
-  @quiet_progress.catch_up(time)
-}
+pub fn Modem.catch_up(edit self, time: MonotonicTime) { @progress.catch_up(time) }
 
 // Notes that the machine had sent nothing more by `time`.
 pub fn Modem.note_silence(edit self, time: MonotonicTime) {

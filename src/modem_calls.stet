@@ -110,7 +110,7 @@ fn Modem.deliver(edit self, now: MonotonicTime) {
   is_behind = @is_behind()
   if edit @call is :connected(link) {
     @output.append(link.deliver(now, was_held_back, is_behind))
-    if link.lose_carrier(now, @progress.until) { @end_call(:no_carrier) }
+    if link.lose_carrier(now, @progress.until()) { @end_call(:no_carrier) }
   }
 }
 
@@ -127,7 +127,7 @@ fn Modem.answers_on(self, count: u8) -> Bool {
 }
 
 fn Modem.answer_if_due(edit self) {
-  if @call is :ringing(count, next_ring, true) and @progress.until >= @answers_from {
+  if @call is :ringing(count, next_ring, true) and @progress.until() >= @answers_from {
     @call = :ringing(count, next_ring, false)
     if @answers_on(count) { @report(@answer()) }
   }
@@ -191,14 +191,14 @@ fn Modem.start_quiet_time(self) {
 
 // Tells the exchange up to when this end has no data waiting, so that S30 can judge its call.
 pub fn Modem.report_progress(self) {
-  :connected(link) = @call else return Exchange.note_caught_up(@line(), @quiet_progress.until)
+  :connected(link) = @call else return Exchange.note_caught_up(@line(), @progress.until_for_s30())
   status = Exchange.status(@line())
   time = if link.can_deliver(status) and not @is_behind() {
     MonotonicTime.distant_past()  // Its next burst will start the quiet time again.
   } else if link.is_online() and not status.has_room {
     Clock.monotonic()  // What's beyond the first 64 KB doesn't count.
   } else {
-    @quiet_progress.until
+    @progress.until_for_s30()
   }
 
   Exchange.note_caught_up(@line(), time)

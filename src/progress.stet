@@ -1,27 +1,57 @@
 // How far a modem has got through its machine's input. A server that's running late has to go by
 // this, and not by the clock, before it takes it that something didn't come in time.
 
+// This is more input than the systems at both ends of a connection can hold.
+const max_waiting_input = 64 << 20
+
+// S30 waits for this much of a machine's commands to be run, in case there's data behind them.
+const max_waiting_commands = 64 << 10
+
+// The two differ only while a machine sends faster than it's read.
+pub type Progress {
+  for_modem: Watermark = Watermark(max_waiting_input),
+  for_s30: Watermark = Watermark(max_waiting_commands),
+}
+
+pub fn Progress.new() -> Progress { Progress {} }
+
+// All the input that had come by this time has been taken.
+pub fn Progress.until(self) -> MonotonicTime { @for_modem.until }
+
+// This is the same, but a flood of commands doesn't hold it back for as long.
+pub fn Progress.until_for_s30(self) -> MonotonicTime { @for_s30.until }
+
+// Notes that no input was waiting at `time`.
+pub fn Progress.catch_up(edit self, time: MonotonicTime) {
+  @for_modem.catch_up(time)
+  @for_s30.catch_up(time)
+}
+
+// Notes that input has been taken. That's the only way past a machine that never stops sending.
+pub fn Progress.count(edit self, size: Size, now: MonotonicTime) {
+  @for_modem.count(size, now)
+  @for_s30.count(size, now)
+}
+
 // All the input that had come by `until` has been taken, if no more than `max_waiting` bytes were
 // waiting then.
-pub type Progress {
+type Watermark {
   max_waiting: Size,
-  pub readonly until: MonotonicTime = MonotonicTime.distant_past(),
+  until: MonotonicTime = MonotonicTime.distant_past(),
   marked: MonotonicTime = MonotonicTime.distant_past(),
   taken_since_marked: Int = 0,
 }
 
-pub fn Progress.new(max_waiting: Size) -> Progress { Progress { max_waiting } }
+fn Watermark.new(max_waiting: Size) -> Watermark { Watermark { max_waiting } }
 
-// Notes that no input was waiting at `time`.
-pub fn Progress.catch_up(edit self, time: MonotonicTime) { @advance_to(time, time) }
+fn Watermark.catch_up(edit self, time: MonotonicTime) { @advance_to(time, time) }
 
-// Notes that input has been taken. That's the only way past a machine that never stops sending.
-pub fn Progress.count(edit self, size: Size, now: MonotonicTime) {
+fn Watermark.count(edit self, size: Size, now: MonotonicTime) {
   @taken_since_marked += size
   if @taken_since_marked >= @max_waiting { @advance_to(@marked, now) }
 }
 
-fn Progress.advance_to(edit self, until: MonotonicTime, now: MonotonicTime) {
+fn Watermark.advance_to(edit self, until: MonotonicTime, now: MonotonicTime) {
   @until = until
   @marked = now
   @taken_since_marked = 0
