@@ -4,6 +4,7 @@ must not panic
 
 import tasks
 import ./numbers { Destination, LineId, Number }
+import ./progress { ProgressReport }
 import ./speeds { Offer, Speed }
 import ./switchboard { quiet_unit, ring_interval, Dialed, Patience, Row, State, Switchboard }
 
@@ -22,8 +23,8 @@ pub shared port Exchange = Office {
   receive,
   start_quiet_time,
   first_quiet_deadline,
-  ask_quiet_calls,
-  note_caught_up,
+  request_reports,
+  note_report,
   end_quiet_calls,
   lose_carrier,
   hang_up,
@@ -70,8 +71,8 @@ pub data Status {
   state: State = :on_hook,
   has_bytes: Bool = false,
   has_room: Bool = true,
-  last_rung: MonotonicTime? = none,   // This tells a call from the one just before it.
-  last_asked: MonotonicTime? = none,  // This changes when S30 is waiting for the modem to catch up.
+  last_rung: MonotonicTime? = none,  // This tells a call from the one just before it.
+  report_requests: u64 = 0,          // Each new one wakes the modem, whose turn ends with a report.
 }
 
 fn Office.status(self, line: LineId) -> Status {
@@ -80,7 +81,7 @@ fn Office.status(self, line: LineId) -> Status {
     has_bytes: @board.has_bytes(line),
     has_room: @room(line) > 0,
     last_rung: @board.last_rung(line),
-    last_asked: @board.last_asked(line),
+    report_requests: @board.report_requests(line),
   }
 }
 
@@ -134,16 +135,16 @@ fn Office.start_quiet_time(edit self, line: LineId, limit: u8) {
 fn Office.first_quiet_deadline(self) -> MonotonicTime? { @board.first_quiet_deadline() }
 
 // Has both modems of each call whose S30 has run out say how far they've got.
-fn Office.ask_quiet_calls(edit self, now: MonotonicTime) {
+fn Office.request_reports(edit self, now: MonotonicTime) {
   for line in @board.quiet_lines(now) {
-    @board.ask_to_catch_up(line, now)
-    if @board.far_end(line) is some(other) { @board.ask_to_catch_up(other, now) }
+    @board.request_report(line)
+    if @board.far_end(line) is some(other) { @board.request_report(other) }
     @wake_both_ends(line)
   }
 }
 
-fn Office.note_caught_up(edit self, line: LineId, time: MonotonicTime) {
-  @board.note_caught_up(line, time)
+fn Office.note_report(edit self, line: LineId, report: ProgressReport) {
+  @board.note_report(line, report)
 }
 
 fn Office.end_quiet_calls(edit self, time: MonotonicTime) {
@@ -210,11 +211,10 @@ fn run_hunts() {
   }
 }
 
-// A server that's running late may see that S30 has run out before it sees the data that came
-// first. So the modems are asked to catch up, and asked again this often until they have.
-const catch_up_time = 20ms
+// How often a quiet call's modems are asked for their reports, and so how long they have to reply.
+const request_interval = 20ms
 
-// Hangs up each call when its S30 runs out.
+// Hangs up each call when its S30 runs out, once its modems have caught up (see progress.stet).
 fn run_quiet_timers() {
   // No call is judged by a time that has yet to come.
   claim before Exchange.end_quiet_calls(time) {
@@ -231,8 +231,8 @@ fn run_quiet_timers() {
 
     if tasks.sleep(pause) is not :woke { return }
     woke_at = Clock.monotonic()
-    Exchange.ask_quiet_calls(woke_at)
-    if tasks.sleep(catch_up_time) is not :woke { return }
+    Exchange.request_reports(woke_at)
+    if tasks.sleep(request_interval) is not :woke { return }
     Exchange.end_quiet_calls(woke_at)
   }
 }

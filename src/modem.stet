@@ -10,7 +10,7 @@ import ./exchange { Exchange, Jack, Status }
 import ./link { received, sent, Link }
 import ./numbers { HuntRings, LineId, Number }
 import ./profile { Profile }
-import ./progress { Progress }
+import ./progress { Progress, ProgressReport }
 import ./results { Result }
 import ./speeds { Speed }
 import ./switchboard { ring_interval, Patience, Row, State }

@@ -189,26 +189,24 @@ fn Modem.start_quiet_time(self) {
   Exchange.start_quiet_time(@line(), @settings.register(profile.quiet_limit))
 }
 
-// Tells the exchange up to when this end has no data waiting, so that S30 can judge its call.
-pub fn Modem.report_progress(self) {
-  :connected(link) = @call else return Exchange.note_caught_up(@line(), @progress.until_for_s30())
-  status = Exchange.status(@line())
-  time = if link.can_deliver(status) and not @is_behind() {
-    MonotonicTime.distant_past()  // Its next burst will start the quiet time again.
-  } else if link.is_online() and not status.has_room {
-    Clock.monotonic()  // What's beyond the first 64 KB doesn't count.
-  } else {
-    @progress.until_for_s30()
+// Tells the exchange how far this end has got, so that S30 can judge its call (see progress.stet).
+pub fn Modem.report_progress(self) { Exchange.note_report(@line(), @progress_report()) }
+
+fn Modem.progress_report(self) -> ProgressReport {
+  if @call is :connected(link) {
+    status = Exchange.status(@line())
+    if link.can_deliver(status) and not @is_behind() { return :wait_for_me }
+
+    // What's beyond the first 64 KB doesn't count.
+    if link.is_online() and not status.has_room { return :caught_up(Clock.monotonic()) }
   }
 
-  Exchange.note_caught_up(@line(), time)
+  :caught_up(@progress.until_for_s30())
 }
 
 // Lets S30 go ahead without this modem until its next report, since it's about to wait for a
 // machine that may never read.
-pub fn Modem.stop_listening(self) {
-  Exchange.note_caught_up(@line(), MonotonicTime.distant_future())
-}
+pub fn Modem.report_waiting_to_write(self) { Exchange.note_report(@line(), :dont_wait_for_me) }
 
 fn Modem.new_escape(self) -> Escape {
   // It has S2's key and S12's silence, to the nearest fiftieth of a second, which counts from the

@@ -1,5 +1,23 @@
-// How far a modem has got through its machine's input. A server that's running late has to go by
-// this, and not by the clock, before it takes it that something didn't come in time.
+// How far a modem has got through its machine's input.
+//
+// A server that's running late can see a time run out before it sees the input that came first. So
+// before it takes it that something didn't come in time, it goes by a modem's `Progress`, and not
+// by the clock. A modem looks at its own to end the wait for a line feed, the discarding of a
+// call's echoes, and the second in which S0 doesn't answer.
+//
+// S30 is timed by the exchange, which has to ask both of a call's modems:
+// 1. When S30 has run out by the clock, `exchange.run_quiet_timers` requests a report from each.
+//    That changes its `Status`, which wakes it.
+// 2. Each takes a turn in `talk.run`. Any data that it moves starts the quiet time again.
+// 3. Every turn ends with `Modem.report_progress`, whether or not that was requested, and the
+//    switchboard keeps each line's latest `ProgressReport`.
+// 4. The timer has `Switchboard.end_if_quiet` hang up, if S30 has run out by both reports too.
+//    Otherwise it asks again, for as long as S30 has run out by the clock.
+
+pub type ProgressReport =
+  | wait_for_me                      // It's about to deliver data, or has yet to report.
+  | caught_up(until: MonotonicTime)  // It has no data left to move from before then.
+  | dont_wait_for_me                 // It's stuck writing to a machine that may never read.
 
 // This is more input than the systems at both ends of a connection can hold.
 const max_waiting_input = 64 << 20

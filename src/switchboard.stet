@@ -3,6 +3,7 @@
 must not panic
 
 import ./numbers { line_count, Destination, HuntRings, LineId, Number }
+import ./progress { ProgressReport }
 import ./speeds { Offer, Speed }
 
 // A modem stops reading from its machine while this many of its bytes are on their way.
@@ -36,8 +37,8 @@ data Line {
   misses: Int = 0,  // the calls that have stopped ringing it, since one last connected
   quiet_limit: u8 = 0,  // S30 at this call's last CONNECT, or 0 until its modem has said one
   quiet_since: MonotonicTime = MonotonicTime.distant_past(),  // then, or the call's last data since
-  caught_up: MonotonicTime = MonotonicTime.distant_past(),  // as far as its modem has got
-  last_asked: MonotonicTime = MonotonicTime.distant_past(),  // when that was last asked for
+  report: ProgressReport = :wait_for_me,  // its modem's latest
+  report_requests: u64 = 0,  // how often S30 has asked for one
 }
 
 // How many rings a call gives each line, and when its caller stops waiting.
@@ -308,8 +309,18 @@ pub spec fn Switchboard.is_too_quiet(self, id: LineId, time: MonotonicTime) -> B
 pub spec fn Switchboard.is_known_quiet(self, id: LineId, time: MonotonicTime) -> Bool {
   @is_too_quiet(id, time)
     and @state(id) is :talking(to, _)
-    and @is_too_quiet(id, @caught_up(id))
-    and @is_too_quiet(id, @caught_up(to))
+    and @is_confirmed_by(id, id)
+    and @is_confirmed_by(id, to)
+}
+
+// Whether the modem at this end has caught up to when a line's S30 ran out, or isn't waited for.
+spec fn Switchboard.is_confirmed_by(self, id: LineId, end: LineId) -> Bool {
+  @report(end) is :dont_wait_for_me
+    or (@report(end) is :caught_up(until) and @is_too_quiet(id, until))
+}
+
+spec fn Switchboard.report(self, id: LineId) -> ProgressReport {
+  @lines.get(id)?.report else :wait_for_me
 }
 
 // Whether each other line that's in a call was in it before, with the same S30 and quiet time.
@@ -735,6 +746,15 @@ fn Line.has_run_out(self, time: MonotonicTime) -> Bool {
   @max_quiet() is some(limit) and time - @quiet_since >= limit
 }
 
+// Whether it has as far as one of its call's modems can tell.
+fn Line.has_run_out_by(self, report: ProgressReport, time: MonotonicTime) -> Bool {
+  match report {
+    :wait_for_me => false
+    :caught_up(until) => @has_run_out(min(time, until))
+    :dont_wait_for_me => @has_run_out(time)
+  }
+}
+
 pub fn Switchboard.first_quiet_deadline(self) -> MonotonicTime? {
   // No S30 runs out before it.
   claim every id: LineId {
@@ -753,29 +773,26 @@ pub fn Switchboard.quiet_lines(self, time: MonotonicTime) -> List<LineId> {
   @lines.keys().filter(id => @lines[id].has_run_out(time))
 }
 
-// Notes that this line's modem has no data left to move from before `time`.
-pub fn Switchboard.note_caught_up(edit self, id: LineId, time: MonotonicTime) {
+pub fn Switchboard.note_report(edit self, id: LineId, report: ProgressReport) {
   claim every other: LineId {
-    @caught_up(other)
-      == if other == id and @lines.has(id) { time } else { (old self).caught_up(other) }
+    @report(other) == if other == id and @lines.has(id) { report } else { (old self).report(other) }
   }
 
   claim @keeps_inboxes(old self, none)
 
-  if edit @lines.get(id) is some(line) { line.caught_up = time }
+  if edit @lines.get(id) is some(line) { line.report = report }
 }
 
-pub fn Switchboard.caught_up(self, id: LineId) -> MonotonicTime {
-  @lines.get(id)?.caught_up else MonotonicTime.distant_past()
-}
-
-pub fn Switchboard.ask_to_catch_up(edit self, id: LineId, now: MonotonicTime) {
+pub fn Switchboard.request_report(edit self, id: LineId) {
   claim @keeps_inboxes(old self, none)
 
-  if edit @lines.get(id) is some(line) { line.last_asked = now }
+  // A modem only looks for a change in the count, so it may wrap.
+  if edit @lines.get(id) is some(line) { line.report_requests +%= 1 }
 }
 
-pub fn Switchboard.last_asked(self, id: LineId) -> MonotonicTime? { @lines.get(id)?.last_asked }
+pub fn Switchboard.report_requests(self, id: LineId) -> u64 {
+  @lines.get(id)?.report_requests else 0
+}
 
 // Hangs up this line's call if its S30 had run out by `time`, and both modems have caught up to
 // that. Both ends are told NO CARRIER, so each first receives what it was sent, as if the other had
@@ -794,7 +811,8 @@ pub fn Switchboard.end_if_quiet(edit self, id: LineId, time: MonotonicTime) {
   claim @keeps_inboxes(old self, none)
 
   :talking(to, speed) = @state(id) else return
-  if not @lines[id].has_run_out(min(time, min(@caught_up(id), @caught_up(to)))) { return }
+  reports = [@lines[id].report, @lines[to].report]
+  if not reports.all(report => @lines[id].has_run_out_by(report, time)) { return }
   @lines[id].state = :ending(speed)
   @lines[to].state = :ending(speed)
 }

@@ -193,7 +193,7 @@ fn flush_output(edit connection: listener.Connection, edit modem: Modem) {
   claim before listener.Connection.send(_, bytes) { bytes == (old modem).output }
   claim if succeeds { modem.output == [] and listener.Connection.flush returned _ }
 
-  if not modem.output.is_empty() { modem.stop_listening() }
+  if not modem.output.is_empty() { modem.report_waiting_to_write() }
   connection.send(modem.output)
   connection.flush()
   modem.drop_output(modem.output.size)
