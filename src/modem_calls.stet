@@ -8,11 +8,13 @@ const dial_grace = 125ms
 // typing its key.
 const answer_delay = 1s
 
-type Call =
-  | idle
-  | ringing(count: u8, next_ring: MonotonicTime, is_answer_due: Bool)
-  | dialing(since: MonotonicTime)
-  | connected(Link)
+type Call = idle | ringing(Ringing) | dialing(since: MonotonicTime) | connected(Link)
+
+data Ringing {
+  count: u8,
+  next_ring: MonotonicTime,
+  is_answer_due: Bool,  // whether S0 called for an answer at the last ring, which is still to come
+}
 
 // Whether something has changed on the line since the last `advance`.
 pub fn Modem.has_news(self) -> Bool { Exchange.status(@line()) != @seen }
@@ -29,11 +31,8 @@ pub fn Modem.deadline(self) -> MonotonicTime {
 fn Modem.call_deadline(self) -> MonotonicTime {
   match @call {
     :idle => MonotonicTime.distant_future()
-    :ringing(_, next_ring, is_answer_due) => if is_answer_due {
-      min(next_ring, @answers_from)
-    } else {
-      next_ring
-    }
+    :ringing(ringing) if ringing.is_answer_due => min(ringing.next_ring, @answers_from)
+    :ringing(ringing) => ringing.next_ring
     :dialing(since) => since + @carrier_wait()
     :connected(link) => link.deadline(@seen)
   }
@@ -86,12 +85,12 @@ fn Modem.follow_line(edit self, now: MonotonicTime) {
   match (@call, status.state) {
     (:idle, :ringing(_)) => @ring(1, now)
     (:idle, _) => {}
-    (:ringing(_, _, _), :ringing(_)) if status.last_rung != @seen.last_rung => @ring(1, now)
-    (:ringing(count, next_ring, _), :ringing(_)) if now >= next_ring => {
-      @ring(count.saturating_add(1), now)  // S1 stops at 255.
+    (:ringing(_), :ringing(_)) if status.last_rung != @seen.last_rung => @ring(1, now)
+    (:ringing(ringing), :ringing(_)) if now >= ringing.next_ring => {
+      @ring(ringing.count.saturating_add(1), now)  // S1 stops at 255.
     }
-    (:ringing(_, _, _), :ringing(_)) => @answer_if_due()
-    (:ringing(_, _, _), _) => @call = :idle
+    (:ringing(_), :ringing(_)) => @answer_if_due()
+    (:ringing(_), _) => @call = :idle
     (:dialing(_), :calling(_)) => if now >= @call_deadline() { @end_call(:no_answer) }
     (:dialing(_), :talking(_, speed) | :ending(speed)) => @report(@connect(speed))
     (:dialing(_), :unanswered) => @end_call(:no_answer)
@@ -117,7 +116,8 @@ fn Modem.deliver(edit self, now: MonotonicTime) {
 fn Modem.ring(edit self, count: u8, now: MonotonicTime) {
   proved require @call is not :connected(_)
 
-  @call = :ringing(count, now + ring_interval, @answers_on(count))
+  @call =
+    :ringing(Ringing { count, next_ring: now + ring_interval, is_answer_due: @answers_on(count) })
   @report(:ring)
   @answer_if_due()
 }
@@ -127,10 +127,12 @@ fn Modem.answers_on(self, count: u8) -> Bool {
 }
 
 fn Modem.answer_if_due(edit self) {
-  if @call is :ringing(count, next_ring, true) and @progress.until() >= @answers_from {
-    @call = :ringing(count, next_ring, false)
-    if @answers_on(count) { @report(@answer()) }
-  }
+  :ringing(ringing) = edit @call else return
+  if not ringing.is_answer_due or @progress.until() < @answers_from { return }
+  ringing.is_answer_due = false
+
+  // S0 may have changed while the answer was put off.
+  if @answers_on(@ring_count()) { @report(@answer()) }
 }
 
 fn Modem.answer(edit self) -> Result {
@@ -220,7 +222,7 @@ fn Modem.new_escape(self) -> Escape {
 }
 
 fn Modem.ring_count(self) -> u8 {
-  if @call is :ringing(count, _, _) { count } else { 0 }
+  if @call is :ringing(ringing) { ringing.count } else { 0 }
 }
 
 fn Modem.dial(edit self, number: Number?) -> Outcome {
