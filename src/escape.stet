@@ -59,6 +59,17 @@ pub spec fn Escape.has_paused(self, before: Escape, time: MonotonicTime) -> Bool
   }
 }
 
+// Whether it has `before`'s key and guard time, and has heard neither a silence nor a key since
+// `now`.
+pub spec fn Escape.has_restarted(self, before: Escape, now: MonotonicTime) -> Bool {
+  not @was_silent
+    and @since_silence.size == 0
+    and @last_heard == now
+    and @key == before.key
+    and @ignores_parity == before.ignores_parity
+    and @guard == before.guard
+}
+
 // Whether a silence and three keys have been heard, and staying silent until `time` is enough.
 pub spec fn Escape.is_complete_at(self, time: MonotonicTime) -> Bool {
   @was_silent
@@ -106,6 +117,14 @@ pub fn Escape.hear(edit self, bytes: [u8], now: MonotonicTime) -> List<u8> {
   data.extend(bytes)
   @is_armed = false
   data
+}
+
+// Starts again as a new detector would, whose machine's last byte came at this time.
+pub fn Escape.restart(edit self, now: MonotonicTime) {
+  proved require @held == []
+  claim @has_restarted(old self, now)
+
+  self = Escape(@key, @ignores_parity, @guard, now)
 }
 
 pub type Pause = escaped | data(List<u8>)

@@ -91,6 +91,13 @@ pub fn Link.take_data(edit self, input: [u8], now: MonotonicTime) -> Size {
   bytes.size
 }
 
+// Notes a byte that's neither data nor a key of an escape.
+pub fn Link.end_silence(edit self, now: MonotonicTime) {
+  proved require @held() == []
+
+  if edit @mode is :online(escape) { escape.restart(now) }
+}
+
 // No silence follows a machine's last bytes, so they're all data.
 pub fn Link.take_last_data(self, input: [u8]) {
   claim sent() == if @is_online() { @held() + input } else { [] }

@@ -1,7 +1,8 @@
 // A modem's side of a call.
 part of modem
 
-// For this long after a dial command, a key doesn't give up the call. It may be the line's end.
+// For this long after a dial command, a key doesn't give up the call. Nobody changes their mind
+// that quickly, so it's more likely to be padding from a program.
 const dial_grace = 125ms
 
 // For this long after a call, S0 doesn't answer. The machine may still be sending for that call, or

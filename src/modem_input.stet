@@ -25,7 +25,7 @@ pub fn Modem.take_input(edit self, input: [u8]) -> Size {
       and @output == old @output
       and @is_online() == old @is_online()
       and if @escape() is some(escape) {
-        any Modem.new_escape(_) returned fresh { identical(escape, fresh) }
+        (old self).escape() is some(before) and escape.has_restarted(before, @last_heard)
       }
   }
 
@@ -53,12 +53,9 @@ pub fn Modem.take_input(edit self, input: [u8]) -> Size {
   // Any input ends a silence, as far as the next call is concerned.
   claim any Clock.monotonic() returned now { @last_heard == now }
 
-  is_line_end = @awaits_line_end() and input.first() is some(byte) and may_follow_return(byte)
-  @is_after_return = false
+  if not @awaits_line_end() { @is_after_return = false }
   @last_heard = Clock.monotonic()
-  taken = if is_line_end {
-    escape = @new_escape()  // It isn't data, but it does end a silence.
-    if edit @call is :connected(link) { link.go_online(escape) }
+  taken = if @drop_line_end(input) {
     1
   } else if edit @call is :connected(link) and link.is_online() {
     link.take_data(input, @last_heard)
@@ -66,17 +63,28 @@ pub fn Modem.take_input(edit self, input: [u8]) -> Size {
     @press_key_while_dialing(since)
     1
   } else {
-    @take_command(input)
+    size = @take_command(input)
+    if @drop_line_end(input[size..]) { size + 1 } else { size }
   }
 
   @progress.count(taken, @last_heard)
   taken
 }
 
-fn may_follow_return(byte: u8) -> Bool { without_parity(byte) is '\n' | 0 }
+// Looks at the byte that follows a command's return, in the same read or a later one. Returns true
+// if it's an LF or a NUL, which the caller then skips.
+fn Modem.drop_line_end(edit self, input: [u8]) -> Bool {
+  byte = input.first() else return false
+  is_line_end = @is_after_return and without_parity(byte) is '\n' | 0
+  @is_after_return = false
 
-// Whether an LF or a NUL that comes next is the end of the last command, and so is neither data nor
-// a key that gives up dialing.
+  // It isn't data, but it does end a silence.
+  if is_line_end and edit @call is :connected(link) { link.end_silence(@last_heard) }
+  is_line_end
+}
+
+// Whether an LF or a NUL in the next read is still the end of the last command. That only matters
+// if it would otherwise be data, or a key that gives up dialing.
 fn Modem.awaits_line_end(self) -> Bool {
   @is_after_return
     and @progress.until() - @last_heard < line_end_time
@@ -144,10 +152,8 @@ fn Modem.take_command(edit self, input: [u8]) -> Size {
       :too_long => @report(:error)
     }
 
-    if without_parity(byte) == '\n' { return at + 1 }
-    next = input.get(at + 1)
-    @is_after_return = next is none
-    return if next is some(it) and may_follow_return(it) { at + 2 } else { at + 1 }
+    @is_after_return = without_parity(byte) != '\n'
+    return at + 1
   }
 
   input.size
