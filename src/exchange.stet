@@ -1,5 +1,6 @@
 // Shares one switchboard among all the connections, and wakes a line's task when the far end has
-// changed something.
+// changed something. It also runs two timers: one moves on the calls that hunt, and the other hangs
+// up those that have been quiet for S30.
 must not panic
 
 import tasks
@@ -44,9 +45,10 @@ fn Office.wake_far_end(self, line: LineId) {
   if @board.far_end(line) is some(other) { signal_for(other).wake_all() }
 }
 
-// Call this after a change that may have moved the far end's call to another line.
-fn Office.wake_both_ends(self, far_end: LineId?) {
-  line = far_end else return
+// Wakes this end of a call, and whichever line is at its other end now. So call this after a change
+// that may have moved the call, and before one that ends it.
+fn Office.wake_both_ends(self, end: LineId?) {
+  line = end else return
   signal_for(line).wake_all()
   @wake_far_end(line)
 }

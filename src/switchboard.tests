@@ -20,7 +20,7 @@ fn town() -> Switchboard {
   board
 }
 
-test "a hunt skips the lines that are taken" {
+test "a call skips the lines that are taken" {
   var board = town()
   board.pick_up(2, second(0))
   expect board.dial(4, board_number, Offer {}, second(1)) == :rings(1)

@@ -22,7 +22,12 @@ spec fn Switchboard.comes_before(self, id: LineId, other: LineId) -> Bool {
 
 // Picks the free line that was rung longest ago, so that a machine which has stopped answering
 // doesn't get every call.
-fn Switchboard.hunt(self, caller: LineId, destination: Destination, tried: Set<LineId>) -> Dialed {
+fn Switchboard.pick_line(
+  self,
+  caller: LineId,
+  destination: Destination,
+  tried: Set<LineId>,
+) -> Dialed {
   claim result is not :no_dial_tone
   claim (result is :no_lines) == every id, _ in @lines { not @is_in(id, destination) }
   claim if result is :rings(id) {
@@ -107,7 +112,7 @@ pub fn Switchboard.dial(
   claim @keeps_inboxes(before, none) and @keeps_times(before, caller)
 
   if not @lines.has(caller) or @state(caller) is not :on_hook | :off_hook { return :no_dial_tone }
-  dialed = @hunt(caller, destination, Set())
+  dialed = @pick_line(caller, destination, Set())
   if dialed is :rings(callee) {
     @lines[caller].offer = offer
     @ring(caller, callee, now)

@@ -128,7 +128,7 @@ fn Switchboard.move_on(edit self, caller: LineId, now: MonotonicTime) {
   hunt = @hunts.get(caller) else return
   if now >= hunt.patience.ends {
     @leave_call(caller, :unanswered)
-  } else if @hunt(caller, :group(hunt.number), hunt.tried) is :rings(next) {
+  } else if @pick_line(caller, :group(hunt.number), hunt.tried) is :rings(next) {
     @hunts[caller].due = hunt.patience.due(now)
     @hunts[caller].tried.add(next)
     @ring(caller, next, now)
