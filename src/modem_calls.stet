@@ -78,6 +78,7 @@ pub fn Modem.advance(edit self) {
 fn Modem.follow_line(edit self, now: MonotonicTime) {
   claim if old @call is :connected(_) { identical(self, old self) }
   claim identical(@settings, old @settings)
+  claim if (old self).locked_to() is some(number) { @locked_to() == number }
 
   // A move takes the place of a ring or an answer, even if this task runs before the exchange's.
   if Exchange.status(@line()).state is :ringing(caller) { Exchange.move_if_due(caller, now) }

@@ -57,7 +57,7 @@ type Watermark {
   max_waiting: Size,
   until: MonotonicTime = MonotonicTime.distant_past(),
   marked: MonotonicTime = MonotonicTime.distant_past(),
-  taken_since_marked: Int = 0,
+  taken_since_marked: Size = 0,
 }
 
 fn Watermark.new(max_waiting: Size) -> Watermark { Watermark { max_waiting } }
@@ -65,8 +65,8 @@ fn Watermark.new(max_waiting: Size) -> Watermark { Watermark { max_waiting } }
 fn Watermark.catch_up(edit self, time: MonotonicTime) { @advance_to(time, time) }
 
 fn Watermark.count(edit self, size: Size, now: MonotonicTime) {
-  @taken_since_marked += size
-  if @taken_since_marked >= @max_waiting { @advance_to(@marked, now) }
+  taken = @taken_since_marked + size
+  if taken >= @max_waiting { @advance_to(@marked, now) } else { @taken_since_marked = taken }
 }
 
 fn Watermark.advance_to(edit self, until: MonotonicTime, now: MonotonicTime) {

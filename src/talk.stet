@@ -57,6 +57,8 @@ fn run(edit connection: listener.Connection, edit modem: Modem) {
 
   loop {
     invariant modem.output.size <= 4_096 and not modem.has_unsaved_claim()
+    invariant modem.output == []
+      or (last Net.write_some(_, offered) returned :sent(size) and modem.output == offered[size..])
 
     connection.mark_idle()
     if wait(edit connection, modem) {
