@@ -12,7 +12,7 @@ import termios
 
 sys.dont_write_bytecode = True
 sys.path.append(str(pathlib.Path(__file__).parent.parent / "test"))
-from calls import CONNECT, NO_CARRIER, OK, RING, Machine, call, run
+from rig import NO_CARRIER, OK, Machine, run
 
 
 def unsent_size(machine):
@@ -28,11 +28,9 @@ async def call_with_accepted(data):
         caller, board = await Machine.connect(), await Machine.connect()
         for _ in range(20):
             board.send(b" " * random.randrange(60_000, 200_000))
-            number = (await board.command(b"I")).split()[1]
+            await board.command(b"I")
             await asyncio.sleep(0.01)
-        caller.send(b"ATD" + number + b"\r")
-        await caller.expect(CONNECT)
-        await board.expect(RING + CONNECT)
+        await caller.call(board)
         board.send(data)
         await asyncio.sleep(0.5)
         if unsent_size(board) == 0:
@@ -59,9 +57,12 @@ async def typing_at_a_board_that_left_a_long_file(resets_at_once):
 
 async def call_that_falls_behind():
     """A serial bridge with small buffers takes nothing of a download for two minutes."""
-    caller, board = await call(
-        (socket.IPPROTO_TCP, socket.TCP_MAXSEG, 1460), (socket.SOL_SOCKET, socket.SO_RCVBUF, 4096)
-    )
+    small = [
+        (socket.IPPROTO_TCP, socket.TCP_MAXSEG, 1460),
+        (socket.SOL_SOCKET, socket.SO_RCVBUF, 4096),
+    ]
+    caller, board = await Machine.connect(socket_options=small), await Machine.connect()
+    await caller.call(board)
     caller.writer.transport.pause_reading()
     data = random.randbytes(430_000)
     board.send(data)

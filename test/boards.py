@@ -2,13 +2,12 @@
 """Tries a board's lines on the built server, which starts on data that an earlier build wrote."""
 import asyncio
 import pathlib
-import resource
 import sys
 import tarfile
 import time
 
 sys.dont_write_bytecode = True
-from calls import CONNECT, NO_CARRIER, OK, RING, Machine, run
+from rig import CONNECT, NO_CARRIER, OK, RING, Machine, run
 
 # The last build without +HUNT wrote this, after AT+CLAIM=2001 and ATE0S7=9M0&W.
 OLD_DATA = pathlib.Path(__file__).parent / "data_before_hunting.tar.gz"
@@ -21,12 +20,6 @@ async def number_from_before_hunting():
     shown = await line.command(b"I&V")
     assert b"NUMBER 2001\r\n" in shown and b" M0 " in shown
     assert await line.command(b"+HUNT=1;+HUNT?") == b"\r\nHUNT 1\r\n" + OK
-    return line
-
-
-async def join(setup):
-    line = await Machine.connect()
-    await line.command(KEY + b";" + setup)
     return line
 
 
@@ -77,14 +70,12 @@ async def many_calls_at_once(owner, lines):
 async def check(_server):
     """The server is full, and all its machines but one are the board's."""
     owner = await number_from_before_hunting()
-    lines = [await join(b"") for _ in range(4998)]
+    lines = [await Machine.connect(KEY) for _ in range(4998)]
     await through_every_line(await Machine.connect(), [owner] + lines)
     await many_calls_at_once(owner, lines)
 
 
 if __name__ == "__main__":
-    _, max_files = resource.getrlimit(resource.RLIMIT_NOFILE)
-    resource.setrlimit(resource.RLIMIT_NOFILE, (max_files, max_files))
     with tarfile.open(OLD_DATA) as archive:
         archive.extractall()
     run(check, 120)

@@ -3,13 +3,11 @@
 import asyncio
 import contextlib
 import random
-import resource
-import signal
 import sys
 import time
 
 sys.dont_write_bytecode = True
-from calls import CONNECT, NO_CARRIER, OK, RING, Machine, run
+from rig import CONNECT, NO_CARRIER, OK, RING, Machine, open_call, pause, run
 
 
 class Crowd:
@@ -30,12 +28,6 @@ class Crowd:
         for _ in range(lines):
             for machine in self.machines:
                 await machine.reader.readuntil(OK)
-
-
-async def pause(server, seconds):
-    server.send_signal(signal.SIGSTOP)
-    await asyncio.sleep(seconds)
-    server.send_signal(signal.SIGCONT)
 
 
 @contextlib.asynccontextmanager
@@ -61,44 +53,31 @@ async def escape(machine):
     await machine.expect(OK)
 
 
-async def open_call(board_setup=b"", setup=b""):
-    """Returns a caller, its board, and the command that dials that."""
-    caller, board = await Machine.connect(), await Machine.connect()
-    await caller.command(setup)
-    dial = b"ATD" + (await board.command(setup + board_setup + b"I")).split()[1] + b"\r"
-    caller.send(dial)
-    await caller.expect(CONNECT)
-    await board.expect(RING + CONNECT)
-    return caller, board, dial
-
-
 async def prompt_echo(delay_server, copies=1):
     """A caller's last bytes are echoed at once, but the server doesn't read that for over a second."""
-    caller, board, dial = await open_call()
+    caller, board = await open_call()
     caller.send(b"ATH1\r")
     caller.writer.close()
     await board.expect(b"ATH1\r")
     await asyncio.sleep(0.01)
-    delay = asyncio.create_task(delay_server())
+    delay = asyncio.ensure_future(delay_server())
     await asyncio.sleep(0.04)
     board.send(b"ATH1\r" * copies)
     await asyncio.gather(delay, board.expect(NO_CARRIER))
 
     next_caller = await Machine.connect()
-    next_caller.send(dial)
-    assert await next_caller.reader.readline() + await next_caller.reader.readline() == CONNECT
-    await board.expect(RING + CONNECT)
+    await next_caller.call(board)
 
 
 async def mail_after_the_call(server):
     """A board goes on sending after NO CARRIER, and the server reads that only when S0 is due."""
-    caller, board, dial = await open_call()
+    caller, board = await open_call()
     stranger = await Machine.connect()
     caller.writer.close()
     await board.expect(NO_CARRIER)
-    stranger.send(dial)
+    stranger.dial(board)
     await board.expect(RING)
-    delay = asyncio.create_task(pause(server, 1.5))
+    delay = pause(server, 1.5)
     await asyncio.sleep(0.1)
     board.send(b"mail\r" * 20_000)
     await asyncio.gather(delay, board.expect(CONNECT))
@@ -108,7 +87,7 @@ async def mail_after_the_call(server):
 
 async def board_that_never_stops():
     """It sends as fast as it can, so the server may never find that nothing is waiting."""
-    caller, board, _ = await open_call()
+    caller, board = await open_call()
     async with flooding(board, b"y"):
         await caller.expect(b"y")
         caller.writer.close()
@@ -120,7 +99,7 @@ async def data_just_in_time(crowd):
     ways = [(False, b"x", b"x"), (False, b"++", b"++"), (True, b"AT\r" * 1000 + b"ATO\rx", b"x")]
     began, calls = time.monotonic(), []
     for escapes, data, heard in ways * 10:
-        ends = (await open_call(b"S30=1", b"S12=10"))[:2]
+        ends = await open_call(b"S12=10", b"S12=10S30=1")
         calls.append((*random.sample(ends, 2), escapes, data, heard))
     await asyncio.gather(*(escape(sender) for sender, _, escapes, _, _ in calls if escapes))
 
@@ -142,7 +121,7 @@ async def data_just_in_time(crowd):
 
 async def commands_that_never_stop():
     """They aren't data, so S30 hangs up though the server never gets to the end of them."""
-    caller, board, _ = await open_call(b"S30=1", b"S12=10")
+    caller, board = await open_call(b"S12=10", b"S12=10S30=1")
     await escape(caller)
     caller.send(b"ATQ1\r")
     async with flooding(caller, b"A/"):
@@ -161,6 +140,4 @@ async def check(server):
 
 
 if __name__ == "__main__":
-    _, max_files = resource.getrlimit(resource.RLIMIT_NOFILE)
-    resource.setrlimit(resource.RLIMIT_NOFILE, (max_files, max_files))
     run(check, 240)

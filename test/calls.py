@@ -1,58 +1,11 @@
 #!/usr/bin/env python3
 """Tries the built server for what a simulation can't show: real sockets, real time and load."""
 import asyncio
-import os
 import random
-import signal
-import socket
-import struct
-import subprocess
+import sys
 
-PORT = int(os.environ["PORT"])
-OK = b"\r\nOK\r\n"
-ERROR = b"\r\nERROR\r\n"
-BUSY = b"\r\nBUSY\r\n"
-CONNECT = b"\r\nCONNECT 33600\r\n"
-RING = b"\r\nRING\r\n"
-NO_CARRIER = b"\r\nNO CARRIER\r\n"
-
-
-class Machine:
-    @staticmethod
-    async def connect(*options):
-        machine, sock = Machine(), socket.socket(proto=socket.IPPROTO_TCP)
-        for option in options:
-            sock.setsockopt(*option)
-        sock.connect(("127.0.0.1", PORT))
-        machine.reader, machine.writer = await asyncio.open_connection(sock=sock, limit=1 << 20)
-        await machine.command(b"E0S0=1&W")
-        return machine
-
-    def send(self, data):
-        self.writer.write(data)
-
-    def reset(self):
-        linger = struct.pack("ii", 1, 0)
-        self.writer.get_extra_info("socket").setsockopt(socket.SOL_SOCKET, socket.SO_LINGER, linger)
-        self.writer.close()
-
-    async def command(self, line):
-        """With its own LF, the line can't take one from random data that follows it."""
-        self.send(b"AT" + line + b"\r\n")
-        return await self.reader.readuntil(OK)
-
-    async def expect(self, wanted):
-        got = await self.reader.readexactly(len(wanted))
-        assert got == wanted, f"expected …{wanted[-60:]}, got …{got[-60:]}"
-
-
-async def call(*caller_options):
-    caller, board = await Machine.connect(*caller_options), await Machine.connect()
-    number = (await board.command(b"I")).split()[1]
-    caller.send(b"ATD" + number + b"\r")
-    await caller.expect(CONNECT)
-    await board.expect(RING + CONNECT)
-    return caller, board
+sys.dont_write_bytecode = True
+from rig import BUSY, CONNECT, ERROR, NO_CARRIER, OK, RING, Machine, open_call, pause, run
 
 
 async def busy_evening(line_count=200, caller_count=250):
@@ -74,7 +27,7 @@ async def busy_evening(line_count=200, caller_count=250):
 
     async def dial(caller):
         caller.send(b"ATDT867-5309\r\n")
-        result = await caller.reader.readline() + await caller.reader.readline()
+        result = await caller.read_result()
         if result == CONNECT:
             data = random.randbytes(size)
             caller.send(data)
@@ -87,7 +40,7 @@ async def busy_evening(line_count=200, caller_count=250):
 
 
 async def more_than_the_backlog():
-    caller, board = await call()
+    caller, board = await open_call()
     data = random.randbytes(80_000)
     board.send(data)
     board.writer.close()
@@ -96,7 +49,7 @@ async def more_than_the_backlog():
 
 async def typing_at_a_board_that_has_gone():
     """The caller's keys make the board's closed connection reset, with its data still unread."""
-    caller, board = await call()
+    caller, board = await open_call()
     data = random.randbytes(140_000)
     board.send(data)
     await asyncio.sleep(1)
@@ -109,7 +62,7 @@ async def typing_at_a_board_that_has_gone():
 
 async def last_words_and_a_reset(delay):
     """A board says goodbye and resets its connection, while the caller's bytes are pouring in."""
-    caller, board = await call()
+    caller, board = await open_call()
     caller.send(b"?" * 10_000)
     await asyncio.sleep(delay)
     board.send(b"Goodbye.")
@@ -136,7 +89,7 @@ async def flood_of_commands():
 
 async def flood_on_a_locked_line():
     """The longest line of &Ws is compared with the largest profile, and others are still served."""
-    caller, board = await call()
+    caller, board = await open_call()
     await asyncio.sleep(1.5)
     board.send(b"+++")
     await board.expect(OK)
@@ -158,25 +111,23 @@ async def flood_that_gets_no_replies():
     await asyncio.wait_for(other.command(b""), 1)
 
 
-async def server_that_runs_late(server):
+async def pause_during_the_guard_time(server):
     """A byte arrives within the guard time, but the server doesn't run again until after it."""
-    caller, board = await call()
+    caller, board = await open_call()
     await asyncio.sleep(1.5)
     caller.send(b"+++")
     await asyncio.sleep(0.1)
-    server.send_signal(signal.SIGSTOP)
+    resumed = pause(server, 2)
     caller.send(b"x")
-    await asyncio.sleep(2)
-    server.send_signal(signal.SIGCONT)
+    await resumed
     await board.expect(b"+++x")
 
 
 async def escape_right_at_connect():
     """A simulated machine can't reply as quickly as this one."""
     caller, board = await Machine.connect(), await Machine.connect()
-    number = (await board.command(b"I")).split()[1]
     await asyncio.sleep(2)
-    caller.send(b"ATD" + number + b"\r")
+    caller.dial(board)
     await board.expect(RING + CONNECT)
     board.send(b"+++")
     await asyncio.wait_for(board.expect(OK), 10)
@@ -186,24 +137,12 @@ async def escape_right_at_connect():
 
 async def check(server):
     await escape_right_at_connect()
-    await server_that_runs_late(server)
+    await pause_during_the_guard_time(server)
     await asyncio.gather(*(last_words_and_a_reset(0.2 + ms / 1000) for ms in range(100)))
     await flood_of_commands()
     await flood_on_a_locked_line()
     await asyncio.gather(busy_evening(), more_than_the_backlog(), typing_at_a_board_that_has_gone())
     await flood_that_gets_no_replies()
-
-
-def run(check, seconds):
-    command = [os.environ["PROGRAM"], "--listen", f"127.0.0.1:{PORT}"]
-    server = subprocess.Popen(command, stdout=subprocess.PIPE)
-    try:
-        assert server.stdout.readline().startswith(b"listening")
-        asyncio.run(asyncio.wait_for(check(server), seconds))
-        server.terminate()
-        assert server.wait(10) == 0
-    finally:
-        server.kill()
 
 
 if __name__ == "__main__":
