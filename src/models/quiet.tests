@@ -1,4 +1,4 @@
-// Draws calls with long pauses, and compares when they end with a plain model of rules 12 and 13 in
+// Draws calls with long pauses, and compares when they end with a plain model of rule 11 in
 // NOTES.md. The model calls none of the server's code, and goes by what the machines see.
 import sim
 import tasks
