@@ -112,8 +112,8 @@ pub fn open_board(setup: Str = "") -> Terminal {
   board
 }
 
-// Returns a new machine that has signed in with this board's key, and has then run these commands.
-pub fn Terminal.add_line(self, setup: Str = "") -> Terminal { Terminal("+KEY={@key};{setup}") }
+// Returns a new machine that has signed in with this board's key.
+pub fn Terminal.add_line(self) -> Terminal { Terminal("+KEY={@key}") }
 
 // The reply to +LINES, given the rest of each line's row.
 pub fn rows(lines: [read Terminal], states: [Str]) -> Text {
